@@ -1,0 +1,74 @@
+// The operator's description of the patches, the telescopes and the waiting times.
+import json { Json }
+import time
+import ./sky { Declination, Position, RightAscension }
+
+// Names are printed as they are, so one mustn't be able to pass for two, or for a line of output.
+pub type Name = Text where is_name(it), "must be one word, with no control characters"
+
+fn is_name(text: Str) -> Bool {
+  not text.is_empty() and not text.chars.any(c => c.is_space() or c.is_unsafe_to_print())
+}
+
+pub type Period = time.Seconds where it >= 1ms, "must be at least 0.001 seconds"
+pub type Degrees = F64 where 0.0 <= it <= 180.0, "must be 0 to 180 degrees"
+pub type TurnCost = time.Seconds where it >= 0s, "can't be negative"
+
+pub data PatchEntry { name: Name, ra: RightAscension, dec: Declination }
+
+pub fn PatchEntry.position(self) -> Position { Position { ra: @ra, dec: @dec } }
+
+pub data Telescope {
+  name: Name,
+  field_degrees: Degrees,  // the diameter of its round field of view
+  exposure: Period,
+  turn_per_degree: TurnCost,
+  settle: Period,  // added to every turn, however short
+  parked_at: Position,
+}
+
+pub Telescope is Json {
+  exposure as "exposure_seconds"
+  turn_per_degree as "turn_seconds_per_degree"
+  settle as "settle_seconds"
+}
+
+pub data Observatory {
+  minimum_gap: Period,     // from the end of a first look to the start of the second
+  timeout: Period = 30s,   // how long after an exposure's end its telescope may answer
+  retry: Period = 5m,      // how long a telescope leaves alone the patches that it missed
+  patch_degrees: Degrees,  // the diameter of a circle that holds any one patch
+  telescopes: List<Telescope>,
+  patches: List<PatchEntry>,
+}
+
+pub Observatory is Json {
+  minimum_gap as "minimum_gap_seconds"
+  timeout as "timeout_seconds"
+  retry as "retry_seconds"
+}
+
+// Says what's wrong with an observatory whose fields are each in range, if anything is.
+pub fn Observatory.problem(self) -> Text? {
+  if @telescopes.is_empty() { return "there are no telescopes" }
+  if @patches.is_empty() { return "there are no patches" }
+  if repeated(@telescopes.map(telescope => telescope.name)) is some(name) {
+    return "two telescopes are named {name}"
+  }
+
+  if repeated(@patches.map(patch => patch.name)) is some(name) {
+    return "two patches are named {name}"
+  }
+
+  narrow = try @telescopes.first_where(telescope => telescope.field_degrees < @patch_degrees)
+  "the field of {narrow.name} is too small to hold a patch"
+}
+
+fn repeated(names: [Name]) -> Text? {
+  var seen = Set<Text>()
+  for name in names {
+    if not seen.add(name) { return name }
+  }
+
+  none
+}
