@@ -1,0 +1,93 @@
+// The newest map of each alert, which alerts are retracted, and how much of each is covered.
+import ./looks { Looks }
+import ./sky { Patch }
+
+// Probabilities are whole numbers of trillionths, so that their sums are exact in any order.
+pub const certain = 1_000_000_000_000
+pub type Probability = Int where 1 <= it <= certain
+
+// A patch with no probability is left out of `map`.
+pub data Alert { revision: Int, event: Moment, map: Map<Patch, Probability> }
+
+pub data Coverage { once: Int, twice: Int }
+
+pub fn Alert.coverage(self, looks: Looks) -> Coverage {
+  // Each patch of the map counts once if it has been seen, however many looks it has had.
+  claim result.once == @map.entry_list()
+    .sum(entry => if looks.has_seen(entry.key, @event) { entry.value } else { 0 })
+
+  // A report never promises more than the map holds.
+  claim 0 <= result.twice <= result.once <= @map.entry_list().sum(entry => entry.value)
+
+  var once = 0, twice = 0
+  for entry in @map.entry_list() {
+    progress = looks.progress(entry.key, @event)
+    if progress is not :unseen { once += entry.value }
+    if progress is :seen_twice { twice += entry.value }
+  }
+
+  Coverage { once, twice }
+}
+
+// A look that an alert is waiting for. It's of no use to the alert if it begins before `due`.
+pub data Need { is_second: Bool, due: Moment, probability: Probability }
+
+pub fn Alert.need(self, looks: Looks, patch: Patch) -> Need? {
+  claim if result is some(need) {
+    if need.is_second {
+      looks.leaves_gap(patch, @event, need.due)
+    } else {
+      not looks.has_seen(patch, @event)
+    }
+  }
+
+  // No patch of the map is given up on before its second look.
+  claim (result is not none)
+    == (@map.has(patch) and looks.progress(patch, @event) is not :seen_twice)
+
+  probability = try @map.get(patch)
+  match looks.progress(patch, @event) {
+    :unseen => Need { is_second: false, due: @event, probability }
+    :seen_once(due) => Need { is_second: true, due, probability }
+    :seen_twice => none
+  }
+}
+
+// `retracted` keeps an alert's last map for the reports. It has none if the retraction came first.
+pub type Alerts {
+  pub readonly active: Map<Text, Alert> = Map(),
+  pub readonly retracted: Map<Text, Alert?> = Map(),
+}
+  claim every id, _ in @retracted { not @active.has(id) }
+
+pub fn Alerts.new() -> Alerts { Alerts {} }
+
+pub type Verdict = accepted | outdated | retracted
+
+// Notices may be repeated or arrive out of order, so the revision number says which is newest.
+pub fn Alerts.receive(edit self, id: Str, take alert: Alert) -> Verdict {
+  claim (result is :accepted)
+    == old (not @retracted.has(id)
+      and not (@active.get(id) is some(known) and known.revision >= alert.revision))
+  claim if result is :accepted {
+    @active.get(id) is some(newest) and identical(newest, old alert)
+  } else {
+    identical(self, old self)
+  }
+
+  if @retracted.has(id) { return :retracted }
+  if @active.get(id) is some(known) and known.revision >= alert.revision { return :outdated }
+  @active[id] = alert
+  :accepted
+}
+
+pub fn Alerts.retract(edit self, id: Str) {
+  claim @retracted.has(id)
+  claim every other: Text {
+    other == id or identical(@active.get(other), (old @active).get(other))
+  }
+
+  if @retracted.has(id) { return }
+  last = @active.swap_remove(id)
+  @retracted[id] = last
+}

@@ -1,0 +1,32 @@
+import ./fixtures { at, span }
+
+fn revision(number: Int, map: [(Patch, Probability)] = [(0, 1)]) -> Alert {
+  Alert { revision: number, event: at(0), map: Map.of_pairs(map) }
+}
+
+test "a patch counts once, at the probability of the map that's asked about" {
+  var looks = Looks.new(100s)
+  for start in [0, 10, 200, 400] { looks.record(0, span(start, start + 10)) }
+  looks.record(1, span(20, 30))
+  expect revision(1, [(0, 50), (1, 30), (2, 20)]).coverage(looks)
+    == Coverage { once: 80, twice: 50 }
+  expect revision(2, [(1, 5), (2, 95)]).coverage(looks) == Coverage { once: 5, twice: 0 }
+}
+
+test "a repeated or late revision doesn't replace the newest" {
+  var alerts = Alerts.new()
+  expect alerts.receive("S1", revision(2)) == :accepted
+  expect alerts.receive("S1", revision(each(1, 2), [(7, 1)])) == :outdated
+  expect alerts.active["S1"] == revision(2)
+  expect alerts.receive("S1", revision(3)) == :accepted
+}
+
+test "a retraction is final, even if it overtakes its alert or is repeated" {
+  var alerts = Alerts.new()
+  is_known = each(true, false)
+  if is_known { _ = alerts.receive("S1", revision(1)) }
+  alerts.retract("S1")
+  alerts.retract("S1")
+  expect alerts.receive("S1", revision(2)) == :retracted
+  expect alerts.active.is_empty() and (alerts.retracted["S1"] is not none) == is_known
+}

@@ -1,0 +1,49 @@
+// Every look that has been made at each patch, and how far that gets an alert with the patch.
+//
+// Looks belong to no alert. An alert's progress is worked out from them whenever it's wanted, so
+// there's no queue or total that a revision could leave out of date.
+import ./sky { Patch }
+
+pub data Span { start: Moment, end: Moment }
+
+pub type Progress = unseen | seen_once(second_due: Moment) | seen_twice
+
+pub type Looks {
+  pub readonly minimum_gap: Duration,
+  pub readonly by_patch: Map<Patch, List<Span>> = Map(),
+}
+
+pub fn Looks.new(minimum_gap: Duration) -> Looks { Looks { minimum_gap } }
+
+pub fn Looks.at(self, patch: Patch) -> [Span] { @by_patch.get(patch) else return [] }
+
+pub fn Looks.record(edit self, patch: Patch, look: Span) {
+  claim @at(patch) == (old self).at(patch) + [look]
+  claim every other: Patch { other == patch or @at(other) == (old self).at(other) }
+  claim @minimum_gap == old @minimum_gap
+
+  @by_patch.get_or_insert(patch, []).push(look)
+}
+
+// A look that began before an event can't be trusted to show what the event left behind.
+pub spec fn Looks.has_seen(self, patch: Patch, event: Moment) -> Bool {
+  any look in @at(patch) { look.start >= event }
+}
+
+// Whether a look since the event had ended at least the minimum gap before `start`.
+pub spec fn Looks.leaves_gap(self, patch: Patch, event: Moment, start: Moment) -> Bool {
+  any look in @at(patch) { look.start >= event and look.end + @minimum_gap <= start }
+}
+
+pub fn Looks.progress(self, patch: Patch, event: Moment) -> Progress {
+  claim (result is not :unseen) == @has_seen(patch, event)
+  claim if result is :seen_once(due) { @leaves_gap(patch, event, due) }
+  claim if result is :seen_twice {
+    any second in @at(patch) { @leaves_gap(patch, event, second.start) }
+  }
+
+  looks = @at(patch)
+  first = looks.filter(look => look.start >= event).min_by(look => look.end) else return :unseen
+  due = first.end + @minimum_gap
+  if looks.any(look => look.start >= due) { :seen_twice } else { :seen_once(due) }
+}
