@@ -30,15 +30,24 @@ pub fn Alert.coverage(self, looks: Looks) -> Coverage {
 }
 
 // A look that an alert is waiting for. It's of no use to the alert if it begins before `due`.
-pub data Need { is_second: Bool, due: Moment, probability: Probability }
+pub data Need {
+  patch: Patch,
+  event: Moment,
+  probability: Probability,
+  is_second: Bool,
+  due: Moment,
+}
+
+pub spec fn Need.respects_gap(self, looks: Looks, start: Moment) -> Bool {
+  not @is_second or looks.leaves_gap(@patch, @event, start)
+}
 
 pub fn Alert.need(self, looks: Looks, patch: Patch) -> Need? {
   claim if result is some(need) {
-    if need.is_second {
-      looks.leaves_gap(patch, @event, need.due)
-    } else {
-      not looks.has_seen(patch, @event)
-    }
+    need.patch == patch
+      and need.event == @event
+      and need.is_second == looks.has_seen(patch, @event)
+      and need.respects_gap(looks, need.due)
   }
 
   // No patch of the map is given up on before its second look.
@@ -47,8 +56,8 @@ pub fn Alert.need(self, looks: Looks, patch: Patch) -> Need? {
 
   probability = try @map.get(patch)
   match looks.progress(patch, @event) {
-    :unseen => Need { is_second: false, due: @event, probability }
-    :seen_once(due) => Need { is_second: true, due, probability }
+    :unseen => Need { patch, event: @event, probability, is_second: false, due: @event }
+    :seen_once(due) => Need { patch, event: @event, probability, is_second: true, due }
     :seen_twice => none
   }
 }

@@ -1,0 +1,172 @@
+// Chooses where one telescope should look next.
+import ./alerts { Need }
+import ./looks { Span }
+import ./observatory { Observatory, Telescope }
+import ./sky { Direction, Patch }
+import ./visibility { Visibility }
+
+// One exposure of the field around `center`, and the needs that it meets.
+pub data Pointing { center: Patch, turn_degrees: F64, exposure: Span, needs: List<Need> }
+
+pub fn Pointing.patches(self) -> List<Patch> { patches_of(@needs) }
+
+// Two alerts may need the same patch, but it's listed once.
+pub fn patches_of(needs: [Need]) -> List<Patch> {
+  Set.of(needs.map(need => need.patch)).keys().sorted()
+}
+
+pub fn Pointing.is_visible(self, sight: Visibility) -> Bool {
+  claim result
+    == (sight.covers(@center, @exposure)
+      and every need in @needs { sight.covers(need.patch, @exposure) })
+
+  sight.covers(@center, @exposure) and @needs.all(need => sight.covers(need.patch, @exposure))
+}
+
+// What fields are ranked by: the probability that's covered for each second of a telescope's time.
+pub fn rate(probability: Int, time: Duration) -> F64 { F64(probability) / time.float_seconds() }
+
+pub type Plan = point(Pointing) | wait_until(Moment) | nothing
+
+pub type Planner {
+  pub readonly telescope: Telescope,
+  centers: List<Direction>,
+  // For each patch, the patches that lie wholly inside a field that's centered on it.
+  fields: List<List<Patch>>,
+  // The telescope points no more than `doubt_degrees` away from `aim`.
+  aim: Direction,
+  doubt_degrees: F64 = 0.0,
+  avoided_until: Map<Patch, Moment> = Map(),
+}
+
+pub fn Planner.new(site: Observatory, telescope: Telescope) -> Planner {
+  centers = site.patches.map(patch => patch.position().direction())
+  fields = sky.neighbors(centers, (telescope.field_degrees - site.patch_degrees) / 2.0)
+  Planner { telescope, centers, fields, aim: telescope.parked_at.direction() }
+}
+
+// Until the telescope says that it has arrived, it may be anywhere along its turn.
+pub fn Planner.begin_turn(edit self, pointing: Pointing) {
+  @aim = @centers[pointing.center]
+  @doubt_degrees = pointing.turn_degrees
+}
+
+pub fn Planner.finish_turn(edit self) { @doubt_degrees = 0.0 }
+
+pub fn Planner.avoid(edit self, patches: [Patch], until: Moment) {
+  for patch in patches { @avoided_until[patch] = until }
+}
+
+pub fn Planner.plan(self, queue: [Need], sight: Visibility, now: Moment) -> Plan {
+  claim if result is :point(pointing) { pointing.is_visible(sight) }
+  claim if result is :point(pointing) {
+    every need in pointing.needs { queue.has(need) and need.due <= pointing.exposure.start }
+  }
+
+  search = @search(@chances(queue, sight), sight, now)
+  (center, exposure) = search.best else {
+    return if search.next_chance is some(moment) { :wait_until(moment) } else { :nothing }
+  }
+
+  field = Set.of(@fields[center])
+  needs = queue.filter(need => {
+    field.has(need.patch)
+      and @earliest_start(need) <= exposure.start
+      and sight.covers(need.patch, exposure)
+  })
+
+  :point(Pointing { center, turn_degrees: @turn_degrees(center), exposure, needs })
+}
+
+fn Planner.earliest_start(self, need: Need) -> Moment {
+  max(need.due, @avoided_until.get(need.patch) else need.due)
+}
+
+fn Planner.turn_degrees(self, center: Patch) -> F64 {
+  min(@aim.degrees_to(@centers[center]) + @doubt_degrees, 180.0)
+}
+
+// Includes settling, and is rounded to a millisecond.
+fn Planner.turn_time(self, center: Patch) -> Duration {
+  ms = @turn_degrees(center) * @telescope.turn_per_degree.float_seconds() * 1000.0
+  @telescope.settle
+    + Duration.from_ms(ms.round().to_int() else panic("180 Durations fit in an Int of ms"))
+}
+
+// An exposure that starts from `earliest` to `latest` would cover this much probability.
+data Chance { earliest: Moment, latest: Moment, probability: Int }
+
+// Returns the chances that each patch offers.
+fn Planner.chances(self, queue: [Need], sight: Visibility) -> List<List<Chance>> {
+  var chances = List.filled(@centers.size, List<Chance>())
+  for need in queue {
+    for window in sight.windows(need.patch) {
+      earliest = max(window.start, @earliest_start(need))
+      latest = window.end - @telescope.exposure
+      if earliest <= latest {
+        chances[need.patch].push(Chance { earliest, latest, probability: need.probability })
+      }
+    }
+  }
+
+  chances
+}
+
+// The best field to turn to now, and the first later moment to start turning to any.
+data Search { best: (Patch, Span)?, next_chance: Moment? }
+
+fn Planner.search(self, chances: [List<Chance>], sight: Visibility, now: Moment) -> Search {
+  claim if result.best is some((center, exposure)) { sight.covers(center, exposure) }
+
+  var best: (Patch, Span)? = none, best_rate = 0.0, next_chance: Moment? = none
+  for center, field in @fields {
+    if field.all(patch => chances[patch].is_empty()) { continue }
+    turn = @turn_time(center)
+    exposure = Span { start: now + turn, end: now + turn + @telescope.exposure }
+    if sight.covers(center, exposure) {
+      field_rate = rate(gain(field, chances, exposure.start), exposure.end - now)
+      if field_rate > best_rate { (best, best_rate) = ((center, exposure), field_rate) }
+    }
+
+    if best is none {
+      for window in sight.windows(center) {
+        starts = Span {
+          start: max(window.start, exposure.start),
+          end: window.end - @telescope.exposure,
+        }
+
+        next_chance =
+          sooner(next_chance, first_start(field, chances, starts).map(start => start - turn))
+      }
+    }
+  }
+
+  Search { best, next_chance }
+}
+
+fn gain(field: [Patch], chances: [List<Chance>], start: Moment) -> Int {
+  var total = 0
+  for patch in field {
+    for chance in chances[patch] {
+      if chance.earliest <= start <= chance.latest { total += chance.probability }
+    }
+  }
+
+  total
+}
+
+// The first moment among `starts` at which an exposure of this field would cover something.
+fn first_start(field: [Patch], chances: [List<Chance>], starts: Span) -> Moment? {
+  var first: Moment? = none
+  for patch in field {
+    for chance in chances[patch] {
+      start = max(chance.earliest, starts.start)
+      if start <= min(chance.latest, starts.end) { first = sooner(first, start) }
+    }
+  }
+
+  first
+}
+
+// Here none stands for never.
+pub fn sooner(a: Moment?, b: Moment?) -> Moment? { min(a else return b, b else return a) }

@@ -1,0 +1,106 @@
+import ./fixtures { at, small_site, span, telescope }
+import ./visibility { Window }
+
+fn planner(field_degrees: F64 = 1.0) -> Planner {
+  scope = telescope("north", field_degrees)
+  Planner.new(small_site([scope]), scope)
+}
+
+fn want(patch: Patch, probability: Int, due: Int = 0) -> Need {
+  Need { patch, event: at(0), probability, is_second: false, due: at(due) }
+}
+
+fn visible(start: Int = 0, end: Int = 9999, patches: [Patch] = [0, 1, 2, 3, 4, 5]) -> Visibility {
+  Visibility.new([Window { patches, span: span(start, end) }])
+}
+
+fn Planner.choice(self, queue: [Need], sight: Visibility, now: Int = 0) -> Text {
+  match @plan(queue, sight, at(now)) {
+    :point(pointing) => "{pointing.patches()} at {pointing.exposure.start.seconds()}"
+    :wait_until(moment) => "wait until {moment.seconds()}"
+    :nothing => "nothing"
+  }
+}
+
+test "the likeliest patch goes first" {
+  expect planner().choice([want(0, 20), want(3, 50), want(1, 30)], visible()) == "[3] at 5"
+}
+
+test "a far patch has to be likely enough to pay for the turn" {
+  expect planner().choice([want(0, 32), want(5, 121)], visible()) == "[0] at 2"
+  expect planner().choice([want(0, 32), want(5, 123)], visible()) == "[5] at 92"
+}
+
+test "a wide field adds up its patches, and may be centered on an empty one" {
+  expect planner(3.0).choice([want(0, 25), want(2, 30), want(4, 35)], visible()) == "[2, 4] at 5"
+  expect planner(2.9).choice([want(0, 25), want(2, 30), want(4, 35)], visible()) == "[4] at 6"
+}
+
+test "a field is never centered out of sight" {
+  expect planner(3.0).choice([want(2, 30), want(4, 35)], visible(patches: [2, 4])) == "[4] at 6"
+}
+
+test "a patch that two alerts need is worth their sum" {
+  expect planner().choice([want(0, 50), want(1, 30), want(1, 30)], visible()) == "[1] at 3"
+}
+
+test "the turn and the exposure both have to end before the patch sets" {
+  expect planner().choice([want(5, 1)], visible(end: 122)) == "[5] at 92"
+  expect planner().choice([want(5, 1)], visible(end: 121)) == "nothing"
+}
+
+test "a telescope turns ahead of time, to catch a window that only just fits" {
+  expect planner().choice([want(5, 1)], visible(500, 530)) == "wait until 408"
+  expect planner().choice([want(5, 1)], visible(500, 530), 408) == "[5] at 500"
+  expect planner().choice([want(5, 1, due: 501)], visible(500, 530)) == "nothing"
+}
+
+test "an interrupted turn is allowed for from its worst point" {
+  var north = planner()
+  :point(far) = north.plan([want(5, 1)], visible(), at(0)) else panic("p5 is visible")
+  north.begin_turn(far)
+  expect north.choice([want(5, 1)], visible()) == "[5] at 92"
+  north.finish_turn()
+  expect north.choice([want(5, 1)], visible()) == "[5] at 2"
+}
+
+type Near = Int where 0 <= it <= 4
+type Weight = Int where 1 <= it <= 9
+type Soon = Int where 0 <= it <= 60
+
+test "the plan matches a trial of every field at every second" (
+  wanted: List<(Near, Weight, Soon)>,
+  windows: List<(Near, Soon, Soon)>,
+) {
+  queue = wanted.map(((patch, weight, due)) => want(patch, weight, due))
+  sight = Visibility.new(windows.map(((patch, start, extra)) => {
+    Window { patches: [patch], span: span(start, start + 28 + extra) }
+  }))
+
+  north = planner(3.0)
+  for now in 0..150 {
+    var best = "", best_total = 0, best_time = 1
+    for center in 0..5 {
+      exposure = span(now + center + 2, now + center + 32)
+      met = queue.filter(need => {
+        (need.patch - center).abs() <= 1
+          and need.due <= exposure.start
+          and sight.covers(need.patch, exposure)
+      })
+
+      total = met.sum(need => need.probability)
+      if sight.covers(center, exposure) and total * best_time > best_total * (center + 32) {
+        (best, best_total, best_time) =
+          ("{patches_of(met)} at {now + center + 2}", total, center + 32)
+      }
+    }
+
+    if best != "" {
+      expect north.choice(queue, sight, now) == best
+      if now > 0 { expect north.choice(queue, sight) == "wait until {now}" }
+      return
+    }
+  }
+
+  expect north.choice(queue, sight) == "nothing"
+}
