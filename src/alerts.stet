@@ -100,3 +100,17 @@ pub fn Alerts.retract(edit self, id: Str) {
   last = @active.swap_remove(id)
   @retracted[id] = last
 }
+
+// Every look that an active alert is waiting for.
+pub fn Alerts.needs(self, looks: Looks) -> List<Need> {
+  claim every need in result { need.respects_gap(looks, need.due) }
+
+  var needs = List<Need>()
+  for _, alert in @active {
+    for patch, _ in alert.map {
+      if alert.need(looks, patch) is some(need) { needs.push(need) }
+    }
+  }
+
+  needs
+}

@@ -1,6 +1,6 @@
 // Chooses where one telescope should look next.
-import ./alerts { Need }
-import ./looks { Span }
+import ./alerts { Alert, Need }
+import ./looks { Looks, Span }
 import ./observatory { Observatory, Telescope }
 import ./sky { Direction, Patch }
 import ./visibility { Visibility }
@@ -21,6 +21,14 @@ pub fn Pointing.is_visible(self, sight: Visibility) -> Bool {
       and every need in @needs { sight.covers(need.patch, @exposure) })
 
   sight.covers(@center, @exposure) and @needs.all(need => sight.covers(need.patch, @exposure))
+}
+
+// Whether the exposure would give this alert a look that it needs. The alert may have come, or been
+// revised, since the pointing was chosen.
+pub fn Pointing.serves(self, alert: Alert, looks: Looks) -> Bool {
+  @needs.any(
+    booked => alert.need(looks, booked.patch) is some(need) and need.due <= @exposure.start
+  )
 }
 
 // What fields are ranked by: the probability that's covered for each second of a telescope's time.

@@ -1,0 +1,230 @@
+// All of the worker's state, and every change to it. Nothing here waits or reads a clock: a caller
+// passes on what has happened, calls `advance`, and acts on the events that result.
+import ./alerts { Alert, Alerts, Need }
+import ./events { Assignment, Event, Ignored, Observation, Reason, Report, Return }
+import ./looks { Looks, Span }
+import ./observatory { Observatory }
+import ./planner { Planner, Pointing, patches_of, sooner }
+import ./sky { Patch }
+import ./station { Job, Station }
+import ./visibility { Visibility }
+
+pub type Dispatcher {
+  site: Observatory,
+  alerts: Alerts,
+  looks: Looks,
+  stations: List<Station>,
+  next_id: Int,
+  events: List<Event> = [],
+}
+  // No second look is ever assigned sooner than the minimum gap after a first.
+  claim every station in @stations {
+    if station.job is some(job) {
+      every need in job.pointing.needs { need.respects_gap(@looks, job.pointing.exposure.start) }
+    }
+  }
+
+  // No patch is with two telescopes at once.
+  claim every i in 0..@stations.size {
+    every j in 0..@stations.size {
+      i == j or every need in @stations[i].booked() { not @stations[j].holds(need.patch) }
+    }
+  }
+
+pub fn Dispatcher.new(site: Observatory, first_id: Int = 1) -> Dispatcher {
+  Dispatcher {
+    site,
+    alerts: Alerts.new(),
+    looks: Looks.new(site.minimum_gap),
+    stations: site.telescopes.map(telescope => Station.new(Planner.new(site, telescope))),
+    next_id: first_id,
+  }
+}
+
+pub fn Dispatcher.take_events(edit self) -> List<Event> { replace(edit @events, []) }
+
+// ## Notices
+
+pub fn Dispatcher.receive(edit self, id: Str, take alert: Alert) {
+  revision = alert.revision
+  verdict = @alerts.receive(id, alert)
+  if verdict is not :accepted {
+    @events.push(:ignored(Ignored { alert: id, revision, retracted: verdict is :retracted }))
+    return
+  }
+
+  @events.push(@coverage(id, @alerts.active[id]))
+}
+
+pub fn Dispatcher.set_visibility(edit self, telescope: Size, take sight: Visibility) {
+  if @stations[telescope].set_sight(sight) is some(job) {
+    @events.push(@returned(telescope, job, :out_of_sight))
+  }
+}
+
+// ## Answers from the telescopes
+
+pub type Outcome = observed | clouded | failed
+
+// An answer for a job that has already ended is dropped, since its patches may have moved on.
+pub fn Dispatcher.answer(edit self, id: Int, outcome: Outcome, now: Moment) {
+  claim outcome is :observed or identical(@looks, old @looks)
+
+  telescope = @stations.find_where(station => station.job?.id == id) else return
+  match outcome {
+    :observed => @complete(telescope, now)
+    :clouded => @miss(telescope, :clouded, now)
+    :failed => @miss(telescope, :failed, now)
+  }
+}
+
+fn Dispatcher.complete(edit self, telescope: Size, now: Moment) {
+  edit station = @stations[telescope]
+  job = station.end()
+  station.planner.finish_turn()
+  station.rests_until = job.pointing.exposure.end
+
+  // A telescope that answers late may have exposed late, so the gap runs from its answer.
+  look = Span { start: job.pointing.exposure.start, end: max(job.pointing.exposure.end, now) }
+  patches = job.pointing.patches()
+  @events.push(:observed(Observation {
+    id: job.id,
+    telescope: @site.telescopes[telescope].name,
+    patches: @names(patches),
+    start: look.start,
+    end: look.end,
+  }))
+
+  @record(patches, look)
+}
+
+fn Dispatcher.record(edit self, patches: [Patch], look: Span) {
+  for patch in patches { @looks.record(patch, look) }
+  for id, alert in @alerts.active {
+    if patches.any(patch => alert.map.has(patch)) { @events.push(@coverage(id, alert)) }
+  }
+}
+
+// Any other telescope may have the patches at once. This one sits out the rest of its exposure, so
+// that a dead one isn't asked in a tight loop, and then tries elsewhere, so that one cloud doesn't
+// keep it from the rest of the sky.
+fn Dispatcher.miss(edit self, telescope: Size, reason: Reason, now: Moment) {
+  edit station = @stations[telescope]
+  job = station.end()
+  rested = max(job.pointing.exposure.end, now)
+  station.rests_until = rested
+  station.planner.avoid(job.pointing.patches(), rested + @site.retry)
+  @events.push(@returned(telescope, job, reason))
+}
+
+// ## Assigning work
+
+// Times out late jobs and puts free telescopes to work. Returns when to call it again if nothing
+// else happens first, or none if there's nothing more to do until another notice comes.
+pub fn Dispatcher.advance(edit self, now: Moment) -> Moment? {
+  claim identical(@looks, old @looks)
+
+  for telescope in 0..@stations.size {
+    if @deadline(telescope) is some(deadline) and deadline <= now {
+      @miss(telescope, :timed_out, now)
+    }
+  }
+
+  @employ_all(now)
+}
+
+fn Dispatcher.deadline(self, telescope: Size) -> Moment? {
+  (try @stations[telescope].job).pointing.exposure.end + @site.timeout
+}
+
+fn Dispatcher.employ_all(edit self, now: Moment) -> Moment? {
+  var wake: Moment? = none
+  for telescope in 0..@stations.size { wake = sooner(wake, @employ(telescope, now)) }
+  wake
+}
+
+// Gives a telescope a job if it's free and has one to do. Returns when it next needs attention.
+fn Dispatcher.employ(edit self, telescope: Size, now: Moment) -> Moment? {
+  station = @stations[telescope]
+  if station.job is not none { return @deadline(telescope) }
+  if station.rests_until is some(rested) and now < rested { return rested }
+  match station.planner.plan(@queue(), station.sight, now) {
+    :point(pointing) => @assign(telescope, pointing)
+    :wait_until(moment) => return moment
+    :nothing => return none
+  }
+
+  @deadline(telescope)
+}
+
+// Every look that an active alert needs, at a patch that no telescope has. It's worked out afresh,
+// so a patch is back in the queue as soon as its job ends, however that happened.
+fn Dispatcher.queue(self) -> List<Need> {
+  claim every need in result {
+    need.respects_gap(@looks, need.due)
+      and every station in @stations { not station.holds(need.patch) }
+  }
+
+  var booked = Set<Patch>()
+  for station in @stations {
+    for need in station.booked() { booked.add(need.patch) }
+  }
+
+  @alerts.needs(@looks).filter(need => not booked.has(need.patch))
+}
+
+fn Dispatcher.assign(edit self, telescope: Size, pointing: Pointing) {
+  proved require telescope < @stations.size and @stations[telescope].job is none
+  proved require pointing.is_visible(@stations[telescope].sight)
+  proved require every need in pointing.needs {
+    need.respects_gap(@looks, pointing.exposure.start)
+      and every station in @stations { not station.holds(need.patch) }
+  }
+
+  @events.push(@assigned(telescope, @next_id, pointing))
+  @stations[telescope].begin(Job { id: @next_id, pointing })
+  @next_id += 1
+}
+
+// ## Events
+
+pub fn Dispatcher.report(edit self) {
+  for id, alert in @alerts.active { @events.push(@coverage(id, alert)) }
+}
+
+fn Dispatcher.coverage(self, id: Str, alert: Alert) -> Event {
+  covered = alert.coverage(@looks)
+  :coverage(Report {
+    alert: id,
+    revision: alert.revision,
+    retracted: @alerts.retracted.has(id),
+    covered: F64(covered.once) / F64(alerts.certain),
+    covered_twice: F64(covered.twice) / F64(alerts.certain),
+  })
+}
+
+fn Dispatcher.assigned(self, telescope: Size, id: Int, pointing: Pointing) -> Event {
+  center = @site.patches[pointing.center]
+  :assigned(Assignment {
+    id,
+    telescope: @site.telescopes[telescope].name,
+    ra: center.ra,
+    dec: center.dec,
+    start: pointing.exposure.start,
+    end: pointing.exposure.end,
+    patches: @names(pointing.patches()),
+    second_looks: @names(patches_of(pointing.needs.filter(need => need.is_second))),
+    alerts: @alerts.active.keys()
+      .filter(name => pointing.serves(@alerts.active[name], @looks))
+      .sorted(),
+  })
+}
+
+fn Dispatcher.returned(self, telescope: Size, job: Job, reason: Reason) -> Event {
+  name = @site.telescopes[telescope].name
+  :returned(Return { id: job.id, telescope: name, patches: @names(job.pointing.patches()), reason })
+}
+
+fn Dispatcher.names(self, patches: [Patch]) -> List<Text> {
+  patches.map(patch => "{@site.patches[patch].name}")
+}

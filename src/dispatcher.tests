@@ -1,0 +1,105 @@
+import ./fixtures { at, small_site, span, telescope }
+import ./visibility { Window }
+
+fn all_visible(until: Int) -> Visibility {
+  Visibility.new([Window { patches: [0, 1, 2, 3, 4, 5], span: span(0, until) }])
+}
+
+fn clear_night(telescopes: [Str] = ["north"]) -> Dispatcher {
+  var night = Dispatcher.new(small_site(telescopes.map(name => telescope(name))))
+  for i in 0..telescopes.size { night.set_visibility(i, all_visible(9999)) }
+  night
+}
+
+// Probabilities are in percent.
+fn Dispatcher.alert(edit self, id: Str, revision: Int, map: [(Patch, Int)], event: Int = 0) {
+  scaled =
+    Map.of(map, ((patch, percent)) => (patch, alerts.Probability(alerts.certain / 100 * percent)))
+  @receive(id, Alert { revision, event: at(event), map: scaled })
+}
+
+// Advances to this second, and sums up the events since the last time.
+fn Dispatcher.step(edit self, now: Int) -> Text {
+  _ = @advance(at(now))
+  @take_events().map(event => summary(event)).join("; ")
+}
+
+fn summary(event: Event) -> Text {
+  match event {
+    :assigned(job) => {
+      verb = if job.second_looks.is_empty() { "takes" } else { "retakes" }
+      "{job.telescope} {verb} {job.patches.join(" ")} at {job.start.seconds()}"
+    }
+    :observed(look) => "saw {look.patches.join(" ")}"
+    :returned(job) => "{job.patches.join(" ")} {job.reason.name}"
+    :coverage(report) => "{report.alert} {report.covered}/{report.covered_twice}"
+    :ignored(notice) => "ignored {notice.alert}"
+  }
+}
+
+test "patches are seen likeliest first, and again after the gap" {
+  var night = clear_night()
+  night.alert("A", 1, [(0, 30), (1, 70)])
+  expect night.step(0) == "A 0/0; north takes p1 at 3"
+  night.answer(1, :observed, at(33))
+  expect night.step(33) == "saw p1; A 0.7/0; north takes p0 at 36"
+  night.answer(2, :observed, at(66))
+  expect night.advance(at(66)) == at(1030)
+  expect night.step(1029) == "saw p0; A 1/0"
+  expect night.step(1030) == "north retakes p1 at 1033"
+  night.answer(3, :observed, at(1063))
+  expect night.step(1063) == "saw p1; A 1/0.7; north retakes p0 at 1066"
+  night.answer(4, :observed, at(1096))
+  expect night.step(1096) == "saw p0; A 1/1"
+  expect night.advance(at(1096)) is none
+}
+
+test "the gap runs from the exposure's end or its answer, whichever is later" {
+  (answered, due) = each((5, 1032), (40, 1040))
+  var night = clear_night()
+  night.alert("A", 1, [(0, 100)])
+  _ = night.step(0)
+  night.answer(1, :observed, at(answered))
+  expect night.advance(at(40)) == at(due - 2)
+}
+
+test "a clouded patch goes to another telescope, while the first rests and then looks elsewhere" {
+  var night = clear_night(["north", "south"])
+  night.alert("A", 1, [(0, 100)])
+  expect night.step(0) == "A 0/0; north takes p0 at 2"
+  night.answer(1, :clouded, at(5))
+  night.alert("B", 1, [(1, 10)])
+  expect night.step(5) == "p0 clouded; B 0/0; south takes p0 at 7"
+  expect night.step(32) == "north takes p1 at 35"
+}
+
+test "a timeout returns the patch, and an answer after that isn't counted" {
+  var night = clear_night()
+  night.alert("A", 1, [(0, 100)])
+  _ = night.step(0)
+  expect night.step(41) == "" and night.step(42) == "p0 timed_out"
+  expect night.step(139) == "" and night.step(140) == "north takes p0 at 142"
+  night.answer(1, :observed, at(141))
+  night.report()
+  expect night.step(141) == "A 0/0"
+}
+
+test "one look serves every alert whose event came before it" {
+  var night = clear_night()
+  night.alert("A", 1, [(0, 60)])
+  _ = night.step(0)
+  night.answer(1, :observed, at(32))
+  night.alert("B", 1, [(0, 40)])
+  night.alert("C", 1, [(0, 20)], event: 10)
+  expect night.step(32) == "saw p0; A 0.6/0; B 0.4/0; C 0/0; north takes p0 at 34"
+}
+
+test "new visibility times end a job only if it no longer fits" {
+  var night = clear_night()
+  night.alert("A", 1, [(0, 100)])
+  _ = night.step(0)
+  night.set_visibility(0, all_visible(32))
+  expect night.step(1) == ""
+  night.set_visibility(0, all_visible(31))
+  expect night.step(1) == "p0 out_of_sight"
+}
