@@ -4,7 +4,7 @@ import ./alerts { Alert, Alerts, Need }
 import ./events { Assignment, Event, Ignored, Observation, Reason, Report, Return }
 import ./looks { Looks, Span }
 import ./observatory { Observatory }
-import ./planner { Planner, Pointing, patches_of, sooner }
+import ./planner { Planner, Pointing, patches_of, rate, sooner }
 import ./sky { Patch }
 import ./station { Job, Station }
 import ./visibility { Visibility }
@@ -15,6 +15,7 @@ pub type Dispatcher {
   looks: Looks,
   stations: List<Station>,
   next_id: Int,
+  just_revised: Set<Text> = Set(),  // since the last call of `advance`
   events: List<Event> = [],
 }
   // No second look is ever assigned sooner than the minimum gap after a first.
@@ -47,6 +48,7 @@ pub fn Dispatcher.take_events(edit self) -> List<Event> { replace(edit @events, 
 
 pub fn Dispatcher.receive(edit self, id: Str, take alert: Alert) {
   revision = alert.revision
+  is_revision = @alerts.active.has(id)
   verdict = @alerts.receive(id, alert)
   if verdict is not :accepted {
     @events.push(:ignored(Ignored { alert: id, revision, retracted: verdict is :retracted }))
@@ -54,6 +56,49 @@ pub fn Dispatcher.receive(edit self, id: Str, take alert: Alert) {
   }
 
   @events.push(@coverage(id, @alerts.active[id]))
+  if is_revision { @just_revised.add(id) }
+  @cancel_unneeded()
+}
+
+pub fn Dispatcher.retract(edit self, id: Str) {
+  // A job goes on, unchanged, if it serves another active alert. Otherwise it's canceled.
+  claim @stations.size == (old @stations).size
+  claim every i in 0..@stations.size {
+    if (old @stations)[i].job is some(job) {
+      if any other, alert in old @alerts.active {
+        other != id and job.pointing.serves(alert, @looks)
+      } {
+        identical(@stations[i].job, (old @stations)[i].job)
+      } else {
+        @stations[i].job is none
+      }
+    }
+  }
+
+  // No other alert loses its map, or a look that has been made.
+  claim identical(@looks, old @looks)
+  claim every other: Text {
+    other == id or identical(@alerts.active.get(other), (old @alerts.active).get(other))
+  }
+
+  last = copy @alerts.active.get(id)
+  @alerts.retract(id)
+  if last is some(alert) { @events.push(@coverage(id, alert)) }
+  @cancel_unneeded()
+}
+
+fn Dispatcher.cancel_unneeded(edit self) {
+  for telescope in 0..@stations.size {
+    job = @stations[telescope].job else continue
+    if not @alerts.active.any((_, alert) => job.pointing.serves(alert, @looks)) {
+      @cancel(telescope, :unneeded)
+    }
+  }
+}
+
+fn Dispatcher.cancel(edit self, telescope: Size, reason: Reason) {
+  job = @stations[telescope].end()
+  @events.push(@returned(telescope, job, reason))
 }
 
 pub fn Dispatcher.set_visibility(edit self, telescope: Size, take sight: Visibility) {
@@ -130,7 +175,35 @@ pub fn Dispatcher.advance(edit self, now: Moment) -> Moment? {
     }
   }
 
+  if not @just_revised.is_empty() {
+    // Free telescopes go first, so that no exposure is given up for a field that one could take.
+    _ = @employ_all(now)
+    for telescope in 0..@stations.size { @redirect(telescope, now) }
+    @just_revised.clear()
+  }
+
   @employ_all(now)
+}
+
+// Gives up a job that only serves alerts that were just revised, if another field now offers more
+// probability per second than finishing it does.
+fn Dispatcher.redirect(edit self, telescope: Size, now: Moment) {
+  station = @stations[telescope]
+  current = (station.job else return).pointing
+  if current.exposure.end <= now { return }
+
+  var worth = 0
+  for id, alert in @alerts.active {
+    if current.serves(alert, @looks) and not @just_revised.has(id) { return }
+    worth += current.worth(alert, @looks)
+  }
+
+  :point(other) = station.planner.plan(@queue(), station.sight, now) else return
+  other_worth = other.needs.sum(need => need.probability)
+  if rate(other_worth, other.exposure.end - now) > rate(worth, current.exposure.end - now) {
+    @cancel(telescope, :redirected)
+    @assign(telescope, other)
+  }
 }
 
 fn Dispatcher.deadline(self, telescope: Size) -> Moment? {
@@ -189,7 +262,10 @@ fn Dispatcher.assign(edit self, telescope: Size, pointing: Pointing) {
 // ## Events
 
 pub fn Dispatcher.report(edit self) {
-  for id, alert in @alerts.active { @events.push(@coverage(id, alert)) }
+  for id in @alerts.active.keys().sorted() { @events.push(@coverage(id, @alerts.active[id])) }
+  for id, last in @alerts.retracted {
+    if last is some(alert) { @events.push(@coverage(id, alert)) }
+  }
 }
 
 fn Dispatcher.coverage(self, id: Str, alert: Alert) -> Event {

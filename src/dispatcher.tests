@@ -103,3 +103,65 @@ test "new visibility times end a job only if it no longer fits" {
   night.set_visibility(0, all_visible(31))
   expect night.step(1) == "p0 out_of_sight"
 }
+
+test "a retraction cancels only the work that no other alert needs" {
+  var night = clear_night(["north", "south"])
+  night.alert("A", 1, [(0, 60), (1, 40)])
+  expect night.step(0) == "A 0/0; north takes p0 at 2; south takes p1 at 3"
+  night.alert("B", 1, [(1, 10)])
+  night.retract("A")
+  expect night.step(10) == "B 0/0; A 0/0; p0 unneeded"
+  night.answer(2, :observed, at(33))
+  expect night.step(33) == "saw p1; B 0.1/0"
+}
+
+test "a retraction drops its second looks, and keeps those that another alert shares" {
+  var night = clear_night(["north", "south"])
+  night.alert("A", 1, [(0, 60), (1, 40)])
+  night.alert("B", 1, [(1, 10)])
+  _ = night.step(0)
+  for id in [1, 2] { night.answer(id, :observed, at(33)) }
+  night.retract("A")
+  _ = night.step(33)
+  expect night.step(2000) == "north retakes p1 at 2003"
+  night.report()
+  expect night.step(2000) == "B 0.1/0; A 1/0"
+}
+
+test "a revision recounts what was seen, and cancels work that's off the map" {
+  var night = clear_night()
+  night.alert("A", 1, [(0, 60), (1, 40)])
+  _ = night.step(0)
+  night.answer(1, :observed, at(32))
+  expect night.step(32) == "saw p0; A 0.6/0; north takes p1 at 35"
+  night.alert("A", 2, [(0, 90), (2, 10)])
+  night.alert("A", 1, [(0, 60), (1, 40)])
+  expect night.step(40) == "A 0.9/0; p1 unneeded; ignored A; north takes p2 at 44"
+}
+
+test "a revision redirects a telescope, unless its exposure is nearly done" {
+  (now, expected) =
+    each((5, "A 0/0; p0 redirected; north takes p4 at 11"), (30, "A 0/0"), (35, "A 0/0"))
+  var night = clear_night()
+  night.alert("A", 1, [(0, 90), (4, 10)])
+  _ = night.step(0)
+  night.alert("A", 2, [(0, 10), (4, 90)])
+  expect night.step(now) == expected
+}
+
+test "a revision doesn't take away work that another alert needs" {
+  var night = clear_night()
+  night.alert("A", 1, [(0, 90)])
+  night.alert("B", 1, [(0, 1)])
+  _ = night.step(0)
+  night.alert("A", 2, [(4, 90)])
+  expect night.step(5) == "A 0/0"
+}
+
+test "a free telescope takes a revision's new field before a busy one is redirected" {
+  var night = clear_night(["north", "south"])
+  night.alert("A", 1, [(0, 90)])
+  _ = night.step(0)
+  night.alert("A", 2, [(0, 10), (4, 90)])
+  expect night.step(5) == "A 0/0; south takes p4 at 11"
+}

@@ -26,9 +26,39 @@ pub fn Pointing.is_visible(self, sight: Visibility) -> Bool {
 // Whether the exposure would give this alert a look that it needs. The alert may have come, or been
 // revised, since the pointing was chosen.
 pub fn Pointing.serves(self, alert: Alert, looks: Looks) -> Bool {
+  // An exposure after the event, of a patch on the map that's still unseen, is always wanted.
+  claim every booked in @needs {
+    if alert.map.has(booked.patch)
+        and alert.event <= @exposure.start
+        and not looks.has_seen(booked.patch, alert.event) {
+      result
+    }
+  }
+
+  // So is a second look that's due.
+  claim every booked in @needs {
+    if alert.map.has(booked.patch)
+        and looks.progress(booked.patch, alert.event) is :seen_once(due)
+        and due <= @exposure.start {
+      result
+    }
+  }
+
+  claim if result {
+    any booked in @needs { alert.map.has(booked.patch) }
+  }
+
   @needs.any(
     booked => alert.need(looks, booked.patch) is some(need) and need.due <= @exposure.start
   )
+}
+
+// The probability, by this alert's map, of the looks that the exposure would give it.
+pub fn Pointing.worth(self, alert: Alert, looks: Looks) -> Int {
+  @patches()
+    .filter_map(patch => alert.need(looks, patch))
+    .filter(need => need.due <= @exposure.start)
+    .sum(need => need.probability)
 }
 
 // What fields are ranked by: the probability that's covered for each second of a telescope's time.
