@@ -14,6 +14,9 @@ pub type Dispatcher {
   alerts: Alerts,
   looks: Looks,
   stations: List<Station>,
+  // The order in which telescopes choose. One that misses goes to the back, or two bad ones could
+  // pass a patch back and forth all night while a good one stood idle.
+  order: List<Size>,
   next_id: Int,
   just_revised: Set<Text> = Set(),  // since the last call of `advance`
   events: List<Event> = [],
@@ -38,6 +41,7 @@ pub fn Dispatcher.new(site: Observatory, first_id: Int = 1) -> Dispatcher {
     alerts: Alerts.new(),
     looks: Looks.new(site.minimum_gap),
     stations: site.telescopes.map(telescope => Station.new(Planner.new(site, telescope))),
+    order: List.filled_by(site.telescopes.size, i => Size(i)),
     next_id: first_id,
   }
 }
@@ -159,6 +163,7 @@ fn Dispatcher.miss(edit self, telescope: Size, reason: Reason, now: Moment) {
   rested = max(job.pointing.exposure.end, now)
   station.rests_until = rested
   station.planner.avoid(job.pointing.patches(), rested + @site.retry)
+  @order = @order.filter(other => other != telescope) + [telescope]
   @events.push(@returned(telescope, job, reason))
 }
 
@@ -212,7 +217,7 @@ fn Dispatcher.deadline(self, telescope: Size) -> Moment? {
 
 fn Dispatcher.employ_all(edit self, now: Moment) -> Moment? {
   var wake: Moment? = none
-  for telescope in 0..@stations.size { wake = sooner(wake, @employ(telescope, now)) }
+  for telescope in copy @order { wake = sooner(wake, @employ(telescope, now)) }
   wake
 }
 

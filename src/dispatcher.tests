@@ -165,3 +165,11 @@ test "a free telescope takes a revision's new field before a busy one is redirec
   night.alert("A", 2, [(0, 10), (4, 90)])
   expect night.step(5) == "A 0/0; south takes p4 at 11"
 }
+
+test "two dead telescopes can't keep a patch from a working one" {
+  var night = clear_night(["north", "south", "west"])
+  night.alert("A", 1, [(5, 100)])
+  _ = night.step(0)
+  expect night.step(132) == "p5 timed_out; south takes p5 at 224"
+  expect night.step(264) == "p5 timed_out; west takes p5 at 356"
+}
