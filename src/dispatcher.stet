@@ -91,8 +91,29 @@ pub fn Dispatcher.retract(edit self, id: Str) {
   @cancel_unneeded()
 }
 
+spec fn keeps_only_if_needed(before: Station, after: Station, known: Alerts, made: Looks) -> Bool {
+  if before.job is some(job) and any _, alert in known.active { job.pointing.serves(alert, made) } {
+    identical(after.job, before.job)
+  } else {
+    after.job is none
+  }
+}
+
 fn Dispatcher.cancel_unneeded(edit self) {
+  claim identical(@alerts, old @alerts) and identical(@looks, old @looks)
+  claim @stations.size == (old @stations).size
+  claim every i in 0..@stations.size {
+    keeps_only_if_needed((old @stations)[i], @stations[i], @alerts, @looks)
+  }
+
   for telescope in 0..@stations.size {
+    invariant @stations.size == (old @stations).size
+    invariant every i in 0..telescope {
+      keeps_only_if_needed((old @stations)[i], @stations[i], @alerts, @looks)
+    }
+
+    invariant every i in telescope..@stations.size { identical(@stations[i], (old @stations)[i]) }
+
     job = @stations[telescope].job else continue
     if not @alerts.active.any((_, alert) => job.pointing.serves(alert, @looks)) {
       @cancel(telescope, :unneeded)
