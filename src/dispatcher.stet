@@ -3,6 +3,7 @@
 import ./alerts { Alert, Alerts, Need }
 import ./events { Assignment, Event, Ignored, Observation, Reason, Report, Return }
 import ./looks { Looks, Span }
+import ./notices { Notice }
 import ./observatory { Observatory }
 import ./planner { Planner, Pointing, patches_of, rate, sooner }
 import ./sky { Patch }
@@ -50,7 +51,20 @@ pub fn Dispatcher.take_events(edit self) -> List<Event> { replace(edit @events, 
 
 // ## Notices
 
-pub fn Dispatcher.receive(edit self, id: Str, take alert: Alert) {
+pub fn Dispatcher.apply(edit self, take notice: Notice) {
+  match take notice {
+    :alert(id, alert) => @receive(id, alert)
+    :retraction(id) => @retract(id)
+    :visibility(telescope, sight) => @set_visibility(telescope, sight)
+    :observed(patches, look) => {
+      @record(patches, look)
+      @cancel_unneeded()
+    }
+    :report => @report()
+  }
+}
+
+fn Dispatcher.receive(edit self, id: Str, take alert: Alert) {
   revision = alert.revision
   is_revision = @alerts.active.has(id)
   verdict = @alerts.receive(id, alert)
@@ -64,7 +78,7 @@ pub fn Dispatcher.receive(edit self, id: Str, take alert: Alert) {
   @cancel_unneeded()
 }
 
-pub fn Dispatcher.retract(edit self, id: Str) {
+fn Dispatcher.retract(edit self, id: Str) {
   // A job goes on, unchanged, if it serves another active alert. Otherwise it's canceled.
   claim @stations.size == (old @stations).size
   claim every i in 0..@stations.size {
@@ -126,7 +140,7 @@ fn Dispatcher.cancel(edit self, telescope: Size, reason: Reason) {
   @events.push(@returned(telescope, job, reason))
 }
 
-pub fn Dispatcher.set_visibility(edit self, telescope: Size, take sight: Visibility) {
+fn Dispatcher.set_visibility(edit self, telescope: Size, take sight: Visibility) {
   if @stations[telescope].set_sight(sight) is some(job) {
     @events.push(@returned(telescope, job, :out_of_sight))
   }

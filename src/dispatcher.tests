@@ -173,3 +173,12 @@ test "two dead telescopes can't keep a patch from a working one" {
   expect night.step(132) == "p5 timed_out; south takes p5 at 224"
   expect night.step(264) == "p5 timed_out; west takes p5 at 356"
 }
+
+test "a look that was made elsewhere counts, and takes the place of a running one" {
+  var night = clear_night()
+  night.alert("A", 1, [(0, 90)])
+  _ = night.step(50)
+  night.apply(:observed([0], span(10, 40)))
+  expect night.step(55) == "A 0.9/0; p0 unneeded"
+  expect night.advance(at(55)) == at(1038)
+}

@@ -1,0 +1,105 @@
+// Reads the worker's input, which has a JSON object on each line. A line is used whole or not at
+// all.
+import json { Json }
+import ./alerts { Alert, Probability, certain }
+import ./looks { Span }
+import ./observatory { Name, Observatory }
+import ./sky { Patch }
+import ./visibility { Visibility, Window }
+
+pub type Notice =
+  | alert(id: Text, Alert)
+  | retraction(id: Text)
+  | visibility(telescope: Size, Visibility)
+  | observed(patches: List<Patch>, Span)
+  | report
+
+pub data BadNotice { reason: Text }
+
+// A notice as it's written, with names that haven't been looked up.
+type Line =
+  | alert(AlertLine)
+  | retraction(RetractionLine)
+  | visibility(VisibilityLine)
+  | observed(PatchesAndTimes)
+  | report
+
+Line is Json { tag = :member("type") }
+
+type Fraction = F64 where 0.0 <= it <= 1.0, "must be a probability, from 0 to 1"
+
+data AlertLine { id: Name, revision: Int, event_time: Moment, map: Map<Text, Fraction> }
+data RetractionLine { id: Name }
+data VisibilityLine { telescope: Text, windows: List<PatchesAndTimes> }
+data PatchesAndTimes { patches: List<Text>, start: Moment, end: Moment }
+
+// A sender that rounds its numbers can overshoot a total of 1 by this much.
+const rounding_allowance = certain / 1000
+
+pub type Parser { patches: Map<Text, Patch>, telescopes: Map<Text, Size> }
+
+pub fn Parser.new(site: Observatory) -> Parser {
+  var parser = Parser { patches: Map(), telescopes: Map() }
+  for index, patch in site.patches { parser.patches[patch.name] = index }
+  for index, telescope in site.telescopes { parser.telescopes[telescope.name] = index }
+  parser
+}
+
+pub fn Parser.parse(self, text: [u8], now: Moment) -> Notice {
+  line = json.decode_strict<Line>(text, ignores_unknown_names: true) catch e {
+    fail BadNotice { reason: "{e}" }
+  }
+
+  match line {
+    :alert(given) => {
+      map = @sky_map(given.map)
+      :alert(given.id, Alert { revision: given.revision, event: given.event_time, map })
+    }
+    :retraction(given) => :retraction(given.id)
+    :visibility(given) => {
+      telescope = @telescopes.get(given.telescope)
+        else fail BadNotice { reason: "no telescope is named {given.telescope}" }
+      :visibility(telescope, Visibility.new(given.windows.map(window => @window(window))))
+    }
+    :observed(given) => {
+      look = @window(given)
+      if look.span.end > now { fail BadNotice { reason: "that look hasn't ended yet" } }
+      :observed(look.patches, look.span)
+    }
+    :report => :report
+  }
+}
+
+fn Parser.patch(self, name: Str) -> Patch {
+  @patches.get(name) else fail BadNotice { reason: "no patch is named {name}" }
+}
+
+fn Parser.window(self, given: PatchesAndTimes) -> Window {
+  if given.end <= given.start {
+    fail BadNotice { reason: "an end has to be after its start" }
+  }
+
+  patches = given.patches.map(name => @patch(name))
+  Window { patches, span: Span { start: given.start, end: given.end } }
+}
+
+// A map that overshoots by rounding is scaled down, so that no report shows more than certainty.
+fn Parser.sky_map(self, given: Map<Text, Fraction>) -> Map<Patch, Probability> {
+  shares = given.map((name, fraction) => (@patch(name), trillionths(fraction)))
+  total = shares.sum(((_, share)) => share)
+  if total > certain + rounding_allowance {
+    fail BadNotice { reason: "the map's probabilities add up to more than 1" }
+  }
+
+  var map = Map<Patch, Probability>()
+  for (patch, share) in shares {
+    scaled = share.mul_div(certain, max(total, certain), :down) else panic("a share only shrinks")
+    if scaled > 0 { map[patch] = scaled }
+  }
+
+  map
+}
+
+fn trillionths(fraction: Fraction) -> Int {
+  (fraction * F64(certain)).round().to_int() else panic("a fraction is from 0 to 1")
+}

@@ -1,0 +1,60 @@
+import ./fixtures { at, small_site, span, telescope }
+
+fn parse(line: [u8]) -> Notice {
+  Parser.new(small_site([telescope("north")])).parse(line, at(60))
+}
+
+fn refusal(line: Str) -> Text {
+  _ = parse(line) catch e { return e.reason }
+  "accepted"
+}
+
+fn alert_line(map: Str) -> Text {
+  `{"type":"alert","id":"S1","revision":2,"event_time":"1970-01-01T00:00:05Z","map":{` + map + "}}"
+}
+
+fn map_of(map: Str) -> List<Int> {
+  :alert(_, alert) = parse(alert_line(map)) else panic("that's an alert")
+  alert.map.map((_, probability) => Int(probability))
+}
+
+const first_minute = `"patches":["p1"],"start":"1970-01-01T00:00:00Z","end":"1970-01-01T00:01:00Z"`
+const look_line = `{"type":"observed","id":7,` + first_minute + "}"
+const sight_line = `{"type":"visibility","telescope":"north","windows":[{` + first_minute + "}]}"
+
+test "each kind of notice is read" {
+  expect parse(alert_line(`"p3":0.25,"p4":0`))
+    == :alert("S1", Alert { revision: 2, event: at(5), map: Map.of_pairs([(3, certain / 4)]) })
+  expect parse(`{"id":"S1","type":"retraction"}`) == :retraction("S1")
+  expect parse(sight_line)
+    == :visibility(0, Visibility.new([Window { patches: [1], span: span(0, 60) }]))
+  expect parse(look_line) == :observed([1], span(0, 60))
+  expect parse(`{"type":"report"}`) == :report
+}
+
+test "a map may be partial or empty, and one that's just over 1 is scaled down" {
+  expect map_of("").is_empty()
+  expect map_of(`"p0":0.1,"p1":3e-12,"p2":1e-30`) == [certain / 10, 3]
+  expect map_of(`"p0":0.5005,"p1":0.5005`) == [certain / 2, certain / 2]
+}
+
+test "a notice that makes no sense is refused, with the reason" {
+  expect refusal(alert_line(`"p0":0.5006,"p1":0.5005`))
+    == "the map's probabilities add up to more than 1"
+  expect refusal(alert_line(`"p9":0.1`)) == "no patch is named p9"
+  expect refusal(alert_line(`"p0":` + each("-0.1", "1.5", `"NaN"`)))
+    .contains("must be a probability")
+  expect refusal(alert_line(`"p0":0.1,"p0":0.2`)).contains("twice")
+  expect refusal(sight_line.replace("north", "east")) == "no telescope is named east"
+  expect refusal(sight_line.replace("00:01:00", "00:00:00")) == "an end has to be after its start"
+  expect refusal(look_line.replace("00:01:00", "00:01:01")) == "that look hasn't ended yet"
+}
+
+test "a damaged line never causes a panic" (position: u8, new_byte: u8?) {
+  for line in [alert_line(`"p0":0.5,"p1":5e-1`), look_line, sight_line] {
+    var damaged = copy line.bytes
+    index = Int(position) % damaged.size
+    if new_byte is some(byte) { damaged[index] = byte } else { damaged.truncate(index) }
+    _ = parse(damaged) catch _ { continue }
+  }
+}
