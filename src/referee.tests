@@ -1,0 +1,184 @@
+// Plays generated nights, and checks the spec's rules from the outside. The referee sees only what
+// goes into the dispatcher and the events that come out, and calls none of its logic.
+import ./alerts { Alert, Probability, certain }
+import ./dispatcher { Dispatcher, Outcome }
+import ./events { Assignment, Event }
+import ./fixtures { at, small_site, span, telescope }
+import ./looks { Span }
+import ./sky { Patch }
+import ./visibility { Visibility, Window }
+
+const gap = 1000s
+const dawn = 100_000
+const telescopes: List<Text> = ["narrow", "wide"]
+
+type Id = a | b
+type Which = Int where 0 <= it <= 1
+type Small = Int where 0 <= it <= 5
+
+type Step =
+  | alert(Id, revision: Small, minutes_ago: Small, map: List<(Small, Small)>)
+  | retract(Id)
+  | set_soon(Which, patch: Small, quarter_minutes: Small)
+  | answer(Which, Outcome)
+  | wait(u8)
+  | wait_to_be_woken
+
+data SkyMap { revision: Int, event: Moment, percents: Map<Text, Int> }
+
+type Referee {
+  night: Dispatcher,
+  now: Moment = at(0),
+  wake: Moment? = none,
+  maps: Map<Text, SkyMap> = Map(),
+  retracted: Set<Text> = Set(),
+  setting: Map<Text, (Text, Moment)> = Map(),  // for a telescope, the patch that sets before dawn
+  running: Map<Text, Assignment> = Map(),
+  pictures: List<(Text, Span)> = [],
+}
+
+fn Referee.play(edit self, step: Step) {
+  match step {
+    :alert(id, revision, minutes_ago, map) =>
+      @send_alert(id.name, revision, @now - 1m * minutes_ago, map)
+    :retract(id) => {
+      @retracted.add(id.name)
+      @night.apply(:retraction(id.name))
+    }
+    :set_soon(which, patch, quarters) => @send_visibility(which, patch, @now + 15s * quarters)
+    :answer(which, outcome) => if @running.get(telescopes[which]) is some(job) {
+      if outcome is :observed {
+        @now = max(@now, job.end)
+        for patch in job.patches {
+          @pictures.push((patch, Span { start: job.start, end: @now }))
+        }
+      }
+
+      @night.answer(job.id, outcome, @now)
+    }
+    :wait(seconds) => @now += 1s * Int(seconds)
+    :wait_to_be_woken => @now = @wake else @now
+  }
+
+  @wake = @night.advance(@now)
+  if @wake is some(wake) { expect wake > @now }
+  @night.report()
+  for event in @night.take_events() { @judge(event, step) }
+  if step is :retract(_) {
+    for _, job in @running { expect not @needed_by(job).is_empty() }
+  }
+}
+
+fn Referee.send_alert(edit self, id: Str, revision: Int, event: Moment, map: [(Small, Small)]) {
+  if not @retracted.has(id) and revision > (@maps.get(id)?.revision else -1) {
+    percents = Map.of(map, ((patch, weight)) => ("p{patch}", 1 + 3 * weight))
+    @maps[id] = SkyMap { revision, event, percents }
+  }
+
+  shares =
+    Map.of(map, ((patch, weight)) => (Patch(patch), Probability(certain / 100 * (1 + 3 * weight))))
+  @night.apply(:alert(id, Alert { revision, event, map: shares }))
+}
+
+fn Referee.send_visibility(edit self, which: Which, patch: Patch, sets: Moment) {
+  @setting[telescopes[which]] = ("p{patch}", sets)
+  windows = List.filled_by(6, i => {
+    Window {
+      patches: [i],
+      span: if i == patch { Span { start: at(0), end: sets } } else { span(0, dawn) },
+    }
+  })
+
+  @night.apply(:visibility(which, Visibility.new(windows)))
+}
+
+fn Referee.judge(edit self, event: Event, step: Step) {
+  match event {
+    :assigned(job) => {
+      expect job.start >= @now and not @running.has(job.telescope)
+      expect not job.alerts.is_empty() and job.alerts == @needed_by(job)
+      (setting, sets) = @setting[job.telescope]
+      for patch in job.patches {
+        expect patch != setting or job.end <= sets
+        expect not @running.any((_, other) => other.patches.has(patch))
+        expect job.alerts.any(id => @needs(id, patch, job.start))
+      }
+
+      @running[job.telescope] = job
+    }
+    :observed(look) => expect @running.swap_remove(look.telescope)?.id == look.id
+    :returned(ended) => {
+      job = @running.swap_remove(ended.telescope) else panic("it had no job to return")
+      if ended.reason is :unneeded or step is :retract(_) { expect @needed_by(job).is_empty() }
+      if ended.reason is :redirected {
+        expect step is :alert(id, _, _, _) and @needed_by(job) == [id.name]
+      }
+    }
+    :coverage(report) => {
+      expect report.revision == @maps[report.alert].revision
+      expect report.covered == @covered(report.alert, 1)
+      expect report.covered_twice == @covered(report.alert, 2)
+    }
+    :ignored(_) => {}
+  }
+}
+
+fn Referee.pictures_for(self, id: Str, patch: Str) -> List<Span> {
+  @pictures
+    .filter(((of, taken)) => of == patch and taken.start >= @maps[id].event)
+    .map(each => each.1)
+}
+
+fn Referee.looks(self, id: Str, patch: Str) -> Int {
+  taken = @pictures_for(id, patch)
+  if taken.any(first => taken.any(second => second.start - first.end >= gap)) {
+    2
+  } else {
+    min(taken.size, 1)
+  }
+}
+
+fn Referee.covered(self, id: Str, times: Int) -> F64 {
+  var total = 0
+  for patch, percent in @maps[id].percents {
+    if @looks(id, patch) >= times { total += percent }
+  }
+
+  F64(total) / 100.0
+}
+
+fn Referee.needs(self, id: Str, patch: Str, start: Moment) -> Bool {
+  if @retracted.has(id) or not @maps[id].percents.has(patch) { return false }
+  match @looks(id, patch) {
+    0 => start >= @maps[id].event
+    1 => @pictures_for(id, patch).any(first => start - first.end >= gap)
+    else => false
+  }
+}
+
+fn Referee.needed_by(self, job: Assignment) -> List<Text> {
+  @maps.keys().filter(id => job.patches.any(patch => @needs(id, patch, job.start))).sorted()
+}
+
+test "the rules hold all night, and once the sky clears every patch gets both looks" (
+  first_map: List<(Small, Small)>,
+  steps: List<Step>,
+) {
+  site = small_site([telescope("narrow"), telescope("wide", 3.0)])
+  var referee = Referee { night: Dispatcher.new(site) }
+  for which in 0..2 { referee.send_visibility(which, 0, at(dawn)) }
+  referee.play(:alert(:a, 0, 0, first_map))
+  for step in steps { referee.play(step) }
+
+  for which in 0..2 { referee.send_visibility(which, 0, at(dawn)) }
+  referee.play(:wait(0))
+  while referee.wake is not none {
+    if referee.running.is_empty() { referee.play(:wait_to_be_woken) }
+    for which in 0..2 { referee.play(:answer(which, :observed)) }
+  }
+
+  for id, map in referee.maps {
+    expect referee.retracted.has(id)
+      or map.percents.all((patch, _) => referee.looks(id, patch) == 2)
+  }
+}
