@@ -1,4 +1,6 @@
 // What the dispatcher tells the outside world. Patches and telescopes go by their names here.
+import format
+import json { Json }
 
 pub type Event =
   | assigned(Assignment)
@@ -6,6 +8,8 @@ pub type Event =
   | returned(Return)
   | coverage(Report)
   | ignored(Ignored)
+
+pub Event is Json { tag = :member("type") }
 
 // `second_looks` are those of `patches` that some alert has seen once already.
 pub data Assignment {
@@ -25,10 +29,55 @@ pub data Observation { id: Int, telescope: Text, patches: List<Text>, start: Mom
 // An assignment has ended without a look. Its patches are in the queue again, if they're needed.
 pub data Return { id: Int, telescope: Text, patches: List<Text>, reason: Reason }
 
-pub type Reason = clouded | failed | timed_out | unneeded | redirected | out_of_sight | stopped
+pub table Reason | words: Str {
+  clouded        | "clouded out"
+  failed         | "the telescope failed"
+  timed_out      | "no answer in time"
+  unneeded       | "no alert needs it now"
+  redirected     | "the new map has a better field"
+  out_of_sight   | "no longer visible"
+  stopped        | "the worker is stopping"
+}
 
 // `covered` and `covered_twice` are probabilities, from 0 to 1.
 pub data Report { alert: Text, revision: Int, retracted: Bool, covered: F64, covered_twice: F64 }
 
 // A revision that's no newer than the one in use, or whose alert is retracted.
 pub data Ignored { alert: Text, revision: Int, retracted: Bool }
+
+data Entry is Json { at: Moment, event: format.Flat<Event> }
+
+pub type Style = text | json
+
+// Returns a line for each event.
+pub fn Style.lines(self, events: [Event], at: Moment) -> Text {
+  events
+    .map(event => match self {
+      :text => "{at} {event.sentence()}\n"
+      :json => "{json.encode(Entry { at, event: format.Flat(event) })}\n"
+    })
+    .join("")
+}
+
+fn Event.sentence(self) -> Text {
+  match self {
+    :assigned(job) => {
+      again = Set.of(job.second_looks)
+      patches = job.patches.map(patch => if again.has(patch) { "{patch}(2nd)" } else { patch })
+      "{job.telescope} #{job.id} takes {patches.join(" ")} for {job.alerts.join(" ")}"
+    }
+    :observed(look) => "{look.telescope} #{look.id} observed {look.patches.join(" ")}"
+    :returned(job) =>
+      "{job.telescope} #{job.id} gives up {job.patches.join(" ")}: {job.reason.words}"
+    :coverage(report) => {
+      state = if report.retracted { "retracted" } else { "revision {report.revision}" }
+      "{report.alert} {state}: {percent(report.covered)} covered, {percent(report.covered_twice)} twice"
+    }
+    :ignored(notice) => {
+      why = if notice.retracted { "the alert is retracted" } else { "it isn't newer" }
+      "{notice.alert} revision {notice.revision} is ignored: {why}"
+    }
+  }
+}
+
+fn percent(probability: F64) -> Text { "{(probability * 100.0).to_fixed(2)}%" }

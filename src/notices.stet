@@ -16,6 +16,8 @@ pub type Notice =
 
 pub data BadNotice { reason: Text }
 
+pub fn BadNotice.message(self, line_number: Int) -> Text { "line {line_number}: {@reason}" }
+
 // A notice as it's written, with names that haven't been looked up.
 type Line =
   | alert(AlertLine)
