@@ -18,14 +18,14 @@
 2027-03-01T09:04:15.774Z S270301a revision 2: 10.00% covered, 0.00% twice
 2027-03-01T09:04:24.070Z wide #3 observed b1 b2 b3
 2027-03-01T09:04:24.070Z S270301a revision 2: 100.00% covered, 0.00% twice
-2027-03-01T09:31:28.849Z wide #7 takes a4(2nd) for S270301a
-2027-03-01T09:34:10.774Z quick #8 takes a3(2nd) for S270301a
-2027-03-01T09:34:25.750Z wide #7 observed a4
-2027-03-01T09:34:25.750Z S270301a revision 2: 100.00% covered, 8.00% twice
-2027-03-01T09:34:25.750Z wide #9 takes b1(2nd) b2(2nd) b3(2nd) for S270301a
+2027-03-01T09:32:20.500Z quick #7 takes a4(2nd) for S270301a
+2027-03-01T09:33:25.750Z quick #7 observed a4
+2027-03-01T09:33:25.750Z S270301a revision 2: 100.00% covered, 8.00% twice
+2027-03-01T09:34:10.524Z quick #8 takes a3(2nd) for S270301a
+2027-03-01T09:34:14.070Z wide #9 takes b1(2nd) b2(2nd) b3(2nd) for S270301a
 2027-03-01T09:35:15.774Z quick #8 observed a3
 2027-03-01T09:35:15.774Z S270301a revision 2: 100.00% covered, 10.00% twice
-2027-03-01T09:37:22.651Z wide #9 observed b1 b2 b3
-2027-03-01T09:37:22.651Z S270301a revision 2: 100.00% covered, 100.00% twice
-2027-03-01T09:37:22.651Z S270301a revision 2: 100.00% covered, 100.00% twice
-2027-03-01T09:37:22.651Z S270301b retracted: 40.00% covered, 40.00% twice
+2027-03-01T09:36:24.070Z wide #9 observed b1 b2 b3
+2027-03-01T09:36:24.070Z S270301a revision 2: 100.00% covered, 100.00% twice
+2027-03-01T09:36:24.070Z S270301a revision 2: 100.00% covered, 100.00% twice
+2027-03-01T09:36:24.070Z S270301b retracted: 40.00% covered, 40.00% twice

@@ -101,10 +101,9 @@ pub fn Planner.plan(self, queue: [Need], sight: Visibility, now: Moment) -> Plan
     every need in pointing.needs { queue.has(need) and need.due <= pointing.exposure.start }
   }
 
-  search = @search(@chances(queue, sight), sight, now)
-  (center, exposure) = search.best else {
-    return if search.next_chance is some(moment) { :wait_until(moment) } else { :nothing }
-  }
+  options = @options(@chances(queue, sight), sight, now)
+  Option { center, departure, exposure, .. } = best_of(options) else return :nothing
+  if departure > now { return :wait_until(departure) }
 
   field = Set.of(@fields[center])
   needs = queue.filter(need => {
@@ -150,36 +149,39 @@ fn Planner.chances(self, queue: [Need], sight: Visibility) -> List<List<Chance>>
   chances
 }
 
-// The best field to turn to now, and the first later moment to start turning to any.
-data Search { best: (Patch, Span)?, next_chance: Moment? }
+// The first exposure of a field that would cover anything, and when to start turning for it.
+data Option { center: Patch, departure: Moment, exposure: Span, probability: Int }
 
-fn Planner.search(self, chances: [List<Chance>], sight: Visibility, now: Moment) -> Search {
-  claim if result.best is some((center, exposure)) { sight.covers(center, exposure) }
+fn Planner.options(self, chances: [List<Chance>], sight: Visibility, now: Moment) -> List<Option> {
+  claim every option in result { sight.covers(option.center, option.exposure) }
 
-  var best: (Patch, Span)? = none, best_rate = 0.0, next_chance: Moment? = none
+  var options = List<Option>()
   for center, field in @fields {
     if field.all(patch => chances[patch].is_empty()) { continue }
     turn = @turn_time(center)
-    exposure = Span { start: now + turn, end: now + turn + @telescope.exposure }
-    if sight.covers(center, exposure) {
-      field_rate = rate(gain(field, chances, exposure.start), exposure.end - now)
-      if field_rate > best_rate { (best, best_rate) = ((center, exposure), field_rate) }
-    }
-
-    if best is none {
-      for window in sight.windows(center) {
-        starts = Span {
-          start: max(window.start, exposure.start),
-          end: window.end - @telescope.exposure,
-        }
-
-        next_chance =
-          sooner(next_chance, first_start(field, chances, starts).map(start => start - turn))
+    for window in sight.windows(center) {
+      start = first_start(field, chances, max(window.start, now + turn)) else break
+      exposure = Span { start, end: start + @telescope.exposure }
+      if exposure.end <= window.end {
+        probability = gain(field, chances, start)
+        options.push(Option { center, departure: start - turn, exposure, probability })
+        break
       }
     }
   }
 
-  Search { best, next_chance }
+  options
+}
+
+// A short wait for a better field counts as part of its cost. Otherwise, when many fields come into
+// view together, the farthest would always win, since its turn has to begin first. But a telescope
+// never waits for so long that it could have finished another exposure.
+fn best_of(options: [Option]) -> Option? {
+  first_departure = try options.map(option => option.departure).min()
+  first_end = try options.map(option => option.exposure.end).min()
+  options
+    .filter(option => option.departure < first_end)
+    .min_by(option => -rate(option.probability, option.exposure.end - first_departure))
 }
 
 fn gain(field: [Patch], chances: [List<Chance>], start: Moment) -> Int {
@@ -193,13 +195,15 @@ fn gain(field: [Patch], chances: [List<Chance>], start: Moment) -> Int {
   total
 }
 
-// The first moment among `starts` at which an exposure of this field would cover something.
-fn first_start(field: [Patch], chances: [List<Chance>], starts: Span) -> Moment? {
+// The first moment from `ready` on at which an exposure of this field would cover something.
+fn first_start(field: [Patch], chances: [List<Chance>], ready: Moment) -> Moment? {
+  claim if result is some(start) { start >= ready }
+
   var first: Moment? = none
   for patch in field {
     for chance in chances[patch] {
-      start = max(chance.earliest, starts.start)
-      if start <= min(chance.latest, starts.end) { first = sooner(first, start) }
+      start = max(chance.earliest, ready)
+      if start <= chance.latest { first = sooner(first, start) }
     }
   }
 

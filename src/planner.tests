@@ -55,6 +55,17 @@ test "a telescope turns ahead of time, to catch a window that only just fits" {
   expect planner().choice([want(5, 1, due: 501)], visible(500, 530)) == "nothing"
 }
 
+test "when the whole sky comes into view at once, the likeliest patch still goes first" {
+  queue = [want(0, 90), want(5, 10)]
+  expect planner().choice(queue, visible(start: 500), each(0, 408, 450)) == "wait until 498"
+  expect planner().choice(queue, visible(start: 500), 498) == "[0] at 500"
+}
+
+test "a telescope fills a long wait with a less likely patch" {
+  expect planner().choice([want(0, 1), want(1, 99, due: 34)], visible()) == "wait until 31"
+  expect planner().choice([want(0, 1), want(1, 99, due: 35)], visible()) == "[0] at 2"
+}
+
 test "an interrupted turn is allowed for from its worst point" {
   var north = planner()
   :point(far) = north.plan([want(5, 1)], visible(), at(0)) else panic("p5 is visible")
@@ -77,30 +88,41 @@ test "the plan matches a trial of every field at every second" (
     Window { patches: [patch], span: span(start, start + 28 + extra) }
   }))
 
-  north = planner(3.0)
-  for now in 0..150 {
-    var best = "", best_total = 0, best_time = 1
-    for center in 0..5 {
-      exposure = span(now + center + 2, now + center + 32)
-      met = queue.filter(need => {
-        (need.patch - center).abs() <= 1
-          and need.due <= exposure.start
-          and sight.covers(need.patch, exposure)
-      })
+  trials = [0, 1, 2, 3, 4].filter_map(center => first_trial(center, queue, sight))
+  expect planner(3.0).choice(queue, sight) == verdict(trials)
+}
 
-      total = met.sum(need => need.probability)
-      if sight.covers(center, exposure) and total * best_time > best_total * (center + 32) {
-        (best, best_total, best_time) =
-          ("{patches_of(met)} at {now + center + 2}", total, center + 32)
+data Trial { leaves: Int, start: Int, patches: List<Patch>, total: Int }
+
+fn first_trial(center: Int, queue: [Need], sight: Visibility) -> Trial? {
+  for leaves in 0..150 {
+    start = leaves + center + 2
+    exposure = span(start, start + 30)
+    met = queue.filter(need => {
+      (need.patch - center).abs() <= 1
+        and need.due <= at(start)
+        and sight.covers(need.patch, exposure)
+    })
+
+    if sight.covers(center, exposure) and not met.is_empty() {
+      return Trial {
+        leaves,
+        start,
+        patches: patches_of(met),
+        total: met.sum(need => need.probability),
       }
-    }
-
-    if best != "" {
-      expect north.choice(queue, sight, now) == best
-      if now > 0 { expect north.choice(queue, sight) == "wait until {now}" }
-      return
     }
   }
 
-  expect north.choice(queue, sight) == "nothing"
+  none
+}
+
+fn verdict(trials: [Trial]) -> Text {
+  origin = trials.map(trial => trial.leaves).min() else return "nothing"
+  rivals = trials.filter(trial => trials.all(other => trial.leaves < other.start + 30))
+  best = rivals.first_where(trial => rivals.all(other => {
+    trial.total * (other.start + 30 - origin) >= other.total * (trial.start + 30 - origin)
+  })) else panic("one of them is the best")
+
+  if best.leaves > 0 { "wait until {best.leaves}" } else { "{best.patches} at {best.start}" }
 }
