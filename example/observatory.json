@@ -4,6 +4,7 @@
   "telescopes": [
     {
       "name": "wide",
+      "url": "http://127.0.0.1:8701/wide",
       "field_degrees": 3.2,
       "exposure_seconds": 120,
       "turn_seconds_per_degree": 1,
@@ -12,6 +13,7 @@
     },
     {
       "name": "quick",
+      "url": "http://127.0.0.1:8701/quick",
       "field_degrees": 1,
       "exposure_seconds": 60,
       "turn_seconds_per_degree": 0.25,

@@ -299,9 +299,18 @@ fn Dispatcher.assign(edit self, telescope: Size, pointing: Pointing) {
   @next_id += 1
 }
 
+// Cancels whatever is running, and gives the final report.
+pub fn Dispatcher.stop(edit self) {
+  for telescope in 0..@stations.size {
+    if @stations[telescope].job is not none { @cancel(telescope, :stopped) }
+  }
+
+  @report()
+}
+
 // ## Events
 
-pub fn Dispatcher.report(edit self) {
+fn Dispatcher.report(edit self) {
   for id in @alerts.active.keys().sorted() { @events.push(@coverage(id, @alerts.active[id])) }
   for id, last in @alerts.retracted {
     if last is some(alert) { @events.push(@coverage(id, alert)) }

@@ -12,7 +12,7 @@ pub type Event =
 pub Event is Json { tag = :member("type") }
 
 // `second_looks` are those of `patches` that some alert has seen once already.
-pub data Assignment {
+pub data Assignment is Json {
   id: Int,
   telescope: Text,
   ra: F64,

@@ -2,10 +2,13 @@
 import cli
 import io
 import settings
+import sockets
 import system
 import ./events { Style }
-import ./observatory { Observatory }
+import ./link { Link }
+import ./observatory { Observatory, Telescope }
 import ./rehearsal { Percent, Weather }
+import ./worker
 
 // Turns gravitational wave sky maps into telescope assignments.
 data Options {
@@ -14,6 +17,8 @@ data Options {
 }
 
 type Command =
+  // read notices from standard input, and drive the telescopes
+  | run(observatory: cli.File)
   // play a night on simulated telescopes
   | rehearse(observatory: cli.File, script: cli.File, Rehearse)
 
@@ -34,8 +39,14 @@ fn lost_output(cause: io.Error) -> Failure {
   Failure { exit_code: 3, message: "the output is incomplete: {cause}" }
 }
 
-fn load_observatory(file: cli.File) -> Observatory {
-  site = settings.json_file<Observatory>(file.path()) catch e { fail bad_input("{e}") }
+// The file is read as configuration, since it names the hosts that the program may connect to.
+fn load_observatory() -> Observatory {
+  site = settings.load(() => match cli.given<Options>().command {
+    :run(file) | :rehearse(file, _, _) => settings.read_json<Observatory>(file.path())
+  }) catch e {
+    fail bad_input("{e}")
+  }
+
   if site.problem() is some(problem) { fail bad_input(problem) }
   site
 }
@@ -51,11 +62,32 @@ fn rehearse(site: Observatory, script: Path, options: Rehearse, style: Style) {
   }
 }
 
+fn connect(telescope: Telescope) -> Link {
+  url = settings.parse_url(telescope.url else fail bad_input("{telescope.name} has no url"))
+    else fail bad_input("the url of {telescope.name} isn't an HTTP address")
+  Link.new(telescope.name, url) catch e {
+    fail bad_input("{telescope.name}: {e.operator_message()}")
+  }
+}
+
+fn work(site: Observatory, style: Style) {
+  links = site.telescopes.map(connect)
+  (was_all_good, received) = sockets.until_signal([:int, :term, :hup], 10s, () => {
+    worker.run(site, links, style) catch e { fail lost_output(e) }
+  })
+
+  if received is some(signal) { Signals.exit_with_signal(signal) }
+  if not was_all_good {
+    fail Failure { exit_code: 1, message: "some of the input was refused" }
+  }
+}
+
 fn run(options: Options) {
+  site = load_observatory()
   style: Style = if options.json { :json } else { :text }
   match options.command {
-    :rehearse(site, script, weather) =>
-      rehearse(load_observatory(site), script.path(), weather, style)
+    :run(_) => work(site, style)
+    :rehearse(_, script, weather) => rehearse(site, script.path(), weather, style)
   }
 }
 

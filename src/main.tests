@@ -1,5 +1,10 @@
 // These tests run the real main on a simulated machine.
-import server/scenarios { CommandResult, run_command, write_file }
+import json
+import server/scenarios {
+  CommandResult, FakeResponse, HostProcess, PeerRequest, Peers, peer_address, run_command, set_peer,
+  start_command, wait, write_file,
+}
+import ./events { Assignment }
 
 const site_file: Str = embed "../example/observatory.json"
 const night_file: Str = embed "../example/night.jsonl"
@@ -39,5 +44,158 @@ test "bad input stops a rehearsal before it starts" with scenarios {
     expect run_command("rehearse missing night").exit_code == 2
     expect run_command("rehearse site missing").exit_code == 2
     expect run_command("rehearse site night --clouds 60 --timeouts 41").exit_code == 2
+  })
+}
+
+// ## The live worker
+
+// Both telescopes on a clear night. Each answers when its exposure ends.
+shared type Telescopes { jobs: List<Assignment> = [], canceled: List<Text> = [] }
+
+Telescopes is Peers {
+  fn respond(edit self, request: PeerRequest) -> FakeResponse {
+    match request.route {
+      ["POST", _, "exposures"] => {
+        job = json.try_decode<Assignment>(request.body) else panic("that isn't an assignment")
+        expect job.telescope == request.peer and not @jobs.any(other => other.id == job.id)
+        expect job.telescope == "wide" or not job.patches.any(patch => patch.starts_with("b"))
+        for patch in job.second_looks {
+          expect @jobs.any(first => first.patches.has(patch) and job.start - first.end >= 30m)
+        }
+
+        @jobs.push(job)
+        FakeResponse {
+          body: `{"outcome":"observed"}`,
+          delay_ms: max((job.end - request.at).ms(), 0),
+        }
+      }
+      ["DELETE", _, "exposures", id] => {
+        if @jobs.first_where(job => "{job.id}" == id) is some(known) {
+          @canceled.push(known.patches.join(" "))
+        }
+
+        FakeResponse { status: 204 }
+      }
+      else => FakeResponse { status: 404 }
+    }
+  }
+}
+
+with Peers = Telescopes {}
+
+fn with_telescopes(scene: fn()) {
+  var site: Text = site_file
+  for name in ["wide", "quick"] {
+    site = site.replace("http://127.0.0.1:8701/{name}", "{peer_address(name)}/{name}")
+  }
+
+  scenarios.run(main, autostart: false, files: [("site", site)], scene)
+}
+
+// Lines 0 and 1 of the example are visibility, 2 and 3 an alert's maps, and 4 and 5 a false alarm.
+fn night_lines(from: Size, to: Size) -> Text { night_file.lines()[from..to].join("\n") + "\n" }
+
+fn start_search() -> HostProcess {
+  process = start_command("run site")
+  process.type_text(night_lines(0, 3))
+  wait(1s)
+  process
+}
+
+fn assigned() -> List<Text> { Peers.jobs.map(job => job.patches.join(" ")).sorted() }
+
+const finished = "S270301a revision 1: 100.00% covered, 100.00% twice\n"
+
+test "both telescopes work at once, and notices reach them in mid-exposure" with scenarios {
+  with_telescopes(() => {
+    process = start_search()
+    expect assigned() == ["a1", "a2 a3 a4"]
+    wait(79s)
+    process.type_text(night_lines(3, 4))
+    wait(40s)
+    expect Peers.canceled == ["a2 a3 a4"] and assigned().has("b1 b2 b3")
+    process.type_text(night_lines(4, 5))
+    wait(60s)
+    process.type_text(night_lines(5, 6))
+    process.close_input()
+    expect process.wait_for_exit(1h) == 0 and process.stderr() == ""
+    expect Peers.canceled == ["a2 a3 a4", "c1"]
+    expect process.stdout().contains("S270301a revision 2: 100.00% covered, 100.00% twice")
+  })
+}
+
+test "a broken telescope's patches go to the other one" with scenarios {
+  with_telescopes(() => {
+    set_peer("quick", each(:stall, :down, :drop, :status(500)))
+    night = start_search()
+    night.close_input()
+    expect night.wait_for_exit(3h) == 0
+    expect night.stdout().contains("gives up a1") and night.stdout().ends_with(finished)
+    expect not night.stdout()
+      .lines()
+      .any(line => line.contains("quick") and line.contains("observed"))
+  })
+}
+
+test "the search finishes though both telescopes are unreliable" with scenarios {
+  with_telescopes(() => {
+    for name in ["wide", "quick"] { set_peer(name, :flaky(30)) }
+    simulate(only: [], () => {
+      night = start_search()
+      night.close_input()
+      expect night.wait_for_exit(3h) == 0 and night.stdout().ends_with(finished)
+    })
+  })
+}
+
+test "a signal calls off the exposures, and prints the report" with scenarios {
+  with_telescopes(() => {
+    process = start_search()
+    process.signal(:term)
+    expect process.wait_for_exit(5s) == 143 and process.stderr() == ""
+    expect Peers.canceled.sorted() == ["a1", "a2 a3 a4"]
+    expect process.stdout().ends_with("revision 1: 0.00% covered, 0.00% twice\n")
+  })
+}
+
+test "losing the output calls off the exposures too" with scenarios {
+  with_telescopes(() => {
+    process = start_search()
+    process.close_output()
+    process.type_text(`{"type":"report"}` + "\n")
+    expect process.wait_for_exit(5s) == 3
+    expect Peers.canceled.sorted() == ["a1", "a2 a3 a4"]
+  })
+}
+
+test "a bad line is reported, and the night goes on" with scenarios {
+  with_telescopes(() => {
+    process = start_search()
+    process.type_text("\n" + night_lines(3, 4).replace("b3", "b4"))
+    process.close_input()
+    expect process.wait_for_exit(3h) == 1 and process.stdout().ends_with(finished)
+    expect process.stderr().starts_with("skysearch: line 5: no patch is named b4\n")
+  })
+}
+
+test "a new run carries on from the looks that a killed one printed" with scenarios {
+  with_telescopes(() => {
+    first = start_command("--json run site", piped_input: night_lines(0, 3))
+    wait(15m)
+    first.signal(:kill)
+    made = first.stdout().lines().filter(line => line.contains(`"type":"observed"`)).join("\n")
+    before = Peers.jobs.size
+
+    second = start_command("run site", piped_input: "{made}\n{night_lines(0, 3)}")
+    expect second.wait_for_exit(1h) == 0 and second.stdout().ends_with(finished)
+    expect Peers.jobs[before..].all(job => job.second_looks == job.patches)
+  })
+}
+
+test "every telescope needs an address" with scenarios {
+  with_example(() => {
+    write_file("site", site_file.replace(`"url": "http://127.0.0.1:8701/quick",`, ""))
+    expect run_command("run site")
+      == CommandResult { exit_code: 2, stderr: "skysearch: quick has no url\n" }
   })
 }

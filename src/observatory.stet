@@ -1,5 +1,6 @@
 // The operator's description of the patches, the telescopes and the waiting times.
 import json { Json }
+import system
 import time
 import ./sky { Declination, Position, RightAscension }
 
@@ -20,7 +21,8 @@ pub fn PatchEntry.position(self) -> Position { Position { ra: @ra, dec: @dec } }
 
 pub data Telescope {
   name: Name,
-  field_degrees: Degrees,  // the diameter of its round field of view
+  url: system.Setting? = none,  // a rehearsal needs none
+  field_degrees: Degrees,       // the diameter of its round field of view
   exposure: Period,
   turn_per_degree: TurnCost,
   settle: Period,  // added to every turn, however short

@@ -1,3 +1,8 @@
+import settings
+import system { FakeDisk }
+
+with Fs, Disk, FileInfo, FileControl = FakeDisk.new()
+
 const north = `{"name":"north","field_degrees":3,"exposure_seconds":30,"settle_seconds":2,`
   + `"turn_seconds_per_degree":0.5,"parked_at":{"ra":0,"dec":90}}`
 
@@ -11,10 +16,15 @@ fn describe(telescopes: Str = north, patches: Str = two_patches) -> Text {
     + "]}"
 }
 
-fn problem_in(text: Str) -> Text? { json.decode_strict<Observatory>(text).problem() }
+fn load(text: Str) -> Observatory {
+  Fs.files["site"] = text.bytes
+  settings.load(() => settings.read_json<Observatory>("site"))
+}
+
+fn problem_in(text: Str) -> Text? { load(text).problem() }
 
 test "times are read as seconds, and have defaults" {
-  site = json.decode_strict<Observatory>(describe())
+  site = load(describe())
   expect site.problem() is none
   expect site.minimum_gap == 30m and site.timeout == 30s and site.retry == 5m
   expect site.telescopes[0].turn_per_degree == 500ms
@@ -38,5 +48,5 @@ test "a value that's out of range is refused" {
     (`"a"`, `"a\nb"`),
     (`"a"`, `""`),
   )
-  expect problem_in(describe().replace(good, bad)) fails json.Error { .. }
+  expect problem_in(describe().replace(good, bad)) fails settings.Invalid { .. }
 }

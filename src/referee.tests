@@ -62,7 +62,7 @@ fn Referee.play(edit self, step: Step) {
 
   @wake = @night.advance(@now)
   if @wake is some(wake) { expect wake > @now }
-  @night.report()
+  @night.apply(:report)
   for event in @night.take_events() { @judge(event, step) }
   if step is :retract(_) {
     for _, job in @running { expect not @needed_by(job).is_empty() }

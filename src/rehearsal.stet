@@ -79,6 +79,6 @@ pub fn play<E>(
     now = sooner(wake, sooner(next_answer, cues.get(played)?.at)) else break
   }
 
-  night.report()
+  night.stop()
   show(night.take_events(), now)
 }

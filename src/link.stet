@@ -1,0 +1,93 @@
+// Carries assignments to one telescope over HTTP. Each link runs in a task of its own.
+import json { Json }
+import tasks
+import web
+import ./dispatcher { Outcome }
+import ./events { Assignment, Event }
+
+// What each telescope should be doing now. It isn't a queue, so a link that falls behind skips the
+// assignments that have already been withdrawn.
+pub type Board { by_telescope: Map<Text, Assignment> = Map() }
+
+pub shared port Orders = Board { update, newer_than, is_standing }
+
+const changed = tasks.Notify.new()
+
+pub fn Board.new() -> Board { Board {} }
+
+pub fn Board.update(edit self, happened: [Event]) {
+  for event in happened {
+    match event {
+      :assigned(job) => @by_telescope[job.telescope] = job
+      :observed(look) => _ = @by_telescope.swap_remove(look.telescope)
+      :returned(job) => _ = @by_telescope.swap_remove(job.telescope)
+      :coverage(_) | :ignored(_) => {}
+    }
+  }
+
+  changed.wake_all()
+}
+
+pub fn Board.newer_than(self, telescope: Str, last_id: Int?) -> Assignment? {
+  job = try @by_telescope.get(telescope)
+  if job.id == last_id { none } else { job }
+}
+
+pub fn Board.is_standing(self, telescope: Str, id: Int) -> Bool {
+  @by_telescope.get(telescope)?.id == id
+}
+
+// The telescope's next assignment waits for a cancellation, so this has to be short.
+const cancel_timeout = 2s
+
+type Result = observed | clouded
+data Reply is Json { outcome: Result }
+
+pub type Link { telescope: Text, api: web.Client }
+
+pub fn Link.new(telescope: Str, url: Url) -> Link {
+  Link { telescope, api: web.Client { site: web.site(url) } }
+}
+
+// Runs until its task is canceled, and then calls off any exposure that's under way.
+pub fn Link.serve(self, answer: fn(Int, Outcome)) {
+  var last_id: Int? = none
+  while not tasks.is_canceled() {
+    :ok(job) = changed.wait_for_item(() => Orders.newer_than(@telescope, last_id)) else continue
+    last_id = job.id
+    outcome = tasks.cancel_when(
+      () => @expose(job),
+      () => {
+        _ = changed.wait_until(forever, () => not Orders.is_standing(job.telescope, job.id))
+      },
+    )
+    if outcome is some(known) { answer(job.id, known) }
+
+    // After a failure the telescope may still be at work, since only its reply may have been lost.
+    if outcome is none | some(:failed) { as_cleanup(() => @call_off(job.id)) }
+  }
+}
+
+// Returns none if it's interrupted. It has no time limit, because the dispatcher withdraws a job
+// that's late.
+fn Link.expose(self, job: Assignment) -> Outcome? {
+  body = json.encode(job)
+  call = web.Request { method: "POST", body: :json(body), timeout: forever }
+  reply = (@api.request("/exposures", call).parse_json<Reply>()) catch e {
+    if tasks.is_canceled() { return none }
+    Log.line("skysearch: {@telescope} #{job.id} failed: {e}")
+    return :failed
+  }
+
+  match reply.outcome {
+    :observed => :observed
+    :clouded => :clouded
+  }
+}
+
+fn Link.call_off(self, id: Int) {
+  sent = @api.send("/exposures/{id}", web.Request { method: "DELETE", timeout: cancel_timeout })
+  if sent.status() is not some(200..=299 | 404) {
+    Log.line("skysearch: {@telescope} didn't confirm that #{id} is canceled: {sent}")
+  }
+}
