@@ -1,0 +1,67 @@
+#!/usr/bin/env python3
+"""Rehearses three alerts with four telescopes, on a whole sky, and recounts the coverage.
+
+Usage: whole_sky.py [PATCHES [MINUTES]]
+"""
+import json
+import math
+import os
+import subprocess
+import sys
+import time
+from pathlib import Path
+
+count = int(sys.argv[1]) if len(sys.argv) > 1 else 49_152
+minutes = int(sys.argv[2]) if len(sys.argv) > 2 else 45
+
+
+def at(minute):
+    return f"2027-03-01T{minute // 60:02}:{minute % 60:02}:00.000Z"
+
+
+# A Fibonacci spiral spreads the patches evenly.
+patches = [
+    {"name": f"p{i}", "ra": i * 137.50776405 % 360, "dec": math.degrees(math.asin((2 * i + 1) / count - 1))}
+    for i in range(count)
+]
+telescopes = [
+    {
+        "name": f"t{field}",
+        "field_degrees": field,
+        "exposure_seconds": 60,
+        "turn_seconds_per_degree": 0.5,
+        "settle_seconds": 5,
+        "parked_at": {"ra": 0, "dec": 0},
+    }
+    for field in [8, 5, 3, 1.5]
+]
+site = {"minimum_gap_seconds": 900, "patch_degrees": 1.2, "telescopes": telescopes, "patches": patches}
+
+
+def alert(minute, name, revision, event, ra):
+    """A blob on a faint background, so that every patch of the sky is in the queue."""
+    weights = [math.exp(-((p["ra"] - ra) / 20) ** 2 - (p["dec"] / 6) ** 2) + 1e-4 for p in patches]
+    total = sum(weights)
+    shares = {p["name"]: weight / total for p, weight in zip(patches, weights)}
+    return dict(at=at(minute), type="alert", id=name, revision=revision, event_time=at(event), map=shares)
+
+
+window = {"patches": [p["name"] for p in patches], "start": at(0), "end": at(minutes)}
+script = [dict(at=at(0), type="visibility", telescope=t["name"], windows=[window]) for t in telescopes]
+alerts = [alert(0, "A", 1, 0, 100), alert(3, "B", 1, 2, 120), alert(5, "C", 1, 4, 250), alert(8, "A", 2, 0, 90)]
+script += alerts + [dict(at=at(9), type="retraction", id="C")]
+Path("site.json").write_text(json.dumps(site))
+Path("script.jsonl").write_text("\n".join(map(json.dumps, script)))
+
+began = time.monotonic()
+output = subprocess.check_output([os.environ["PROGRAM"], "rehearse", "site.json", "script.jsonl", "--json", "--clouds", "10"])
+events = [json.loads(line) for line in output.splitlines()]
+assigned = sum(event["type"] == "assigned" for event in events)
+print(f"{assigned} assignments in {time.monotonic() - began:.1f} s")
+
+looks = [event for event in events if event["type"] == "observed"]
+reports = {event["alert"]: event for event in events if event["type"] == "coverage"}
+for name, newest in {each["id"]: each for each in alerts}.items():
+    seen = {patch for look in looks if look["start"] >= newest["event_time"] for patch in look["patches"]}
+    assert abs(reports[name]["covered"] - sum(newest["map"][patch] for patch in seen)) < 1e-7
+assert reports["A"]["covered"] > 0.5 and reports["A"]["covered_twice"] > 0.25, reports
