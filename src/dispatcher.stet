@@ -121,12 +121,9 @@ fn Dispatcher.cancel_unneeded(edit self) {
   }
 
   for telescope in 0..@stations.size {
-    invariant @stations.size == (old @stations).size
     invariant every i in 0..telescope {
       keeps_only_if_needed((old @stations)[i], @stations[i], @alerts, @looks)
     }
-
-    invariant every i in telescope..@stations.size { identical(@stations[i], (old @stations)[i]) }
 
     job = @stations[telescope].job else continue
     if not @alerts.active.any((_, alert) => job.pointing.serves(alert, @looks)) {
