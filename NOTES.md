@@ -30,3 +30,4 @@
 - Nothing is observed for an alert before its `event_time`, even if that's in the future.
 - A map may add up to less than 1. One that adds up to at most 1.001 is scaled down to 1, and a larger one is refused. Probabilities are rounded to 12 places.
 - A notice that names an unknown patch or telescope is refused whole.
+- A telescope that says "observed" early is believed, but gets no new job until the exposure's end.
