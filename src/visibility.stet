@@ -6,17 +6,82 @@ pub data Window { patches: List<Patch>, span: Span }
 
 pub type Visibility { by_patch: Map<Patch, List<Span>> }
 
+// The end is left out, so that two spans with even a microsecond between them have a hole.
+pub spec fn is_within(spans: [Span], moment: Moment) -> Bool {
+  any span in spans { span.start <= moment < span.end }
+}
+
+pub spec fn Window.includes(self, patch: Patch, moment: Moment) -> Bool {
+  @patches.has(patch) and @span.start <= moment < @span.end
+}
+
+pub spec fn is_supplied(windows: [Window], patch: Patch, moment: Moment) -> Bool {
+  any window in windows { window.includes(patch, moment) }
+}
+
 pub fn Visibility.new(windows: [Window]) -> Visibility {
-  var by_patch = Map<Patch, List<Span>>()
-  for window in windows.sorted_by(window => window.span.start) {
-    for patch in window.patches { join(edit by_patch.get_or_insert(patch, []), window.span) }
+  // A patch is in sight at just the moments that were supplied for it.
+  claim every patch: Patch {
+    every moment: Moment {
+      is_within(result.windows(patch), moment) == is_supplied(windows, patch, moment)
+    }
   }
 
-  Visibility { by_patch }
+  in_order = windows.sorted_by(window => window.span.start)
+  var sight = Visibility { by_patch: Map() }
+  for index, window in in_order {
+    invariant every later in in_order[index..] { sight.all_start_by(later.span.start) }
+    invariant every patch: Patch {
+      every moment: Moment {
+        is_within(sight.windows(patch), moment) == is_supplied(in_order[..index], patch, moment)
+      }
+    }
+
+    sight.add(window)
+  }
+
+  sight
+}
+
+spec fn Visibility.all_start_by(self, moment: Moment) -> Bool {
+  every patch: Patch {
+    every span in @windows(patch) { span.start <= moment }
+  }
+}
+
+fn Visibility.add(edit self, window: Window) {
+  proved require @all_start_by(window.span.start)
+  claim @all_start_by(window.span.start)
+  claim every patch: Patch {
+    every moment: Moment {
+      is_within(@windows(patch), moment)
+        == (is_within((old self).windows(patch), moment) or window.includes(patch, moment))
+    }
+  }
+
+  for index, patch in window.patches {
+    invariant @all_start_by(window.span.start)
+    invariant every other: Patch {
+      every moment: Moment {
+        is_within(@windows(other), moment)
+          == (is_within((old self).windows(other), moment)
+            or (window.patches[..index].has(other)
+              and window.span.start <= moment < window.span.end))
+      }
+    }
+
+    join(edit @by_patch.get_or_insert(patch, []), window.span)
+  }
 }
 
 // Windows that touch or overlap become one, so that an exposure can run across the seam.
 fn join(edit spans: List<Span>, next: Span) {
+  proved require every span in spans { span.start <= next.start }
+  claim every span in spans { span.start <= next.start }
+  claim every moment: Moment {
+    is_within(spans, moment) == (is_within(old spans, moment) or next.start <= moment < next.end)
+  }
+
   if spans.last() is some(last) and next.start <= last.end {
     spans[spans.size - 1].end = max(last.end, next.end)
   } else {
@@ -32,6 +97,10 @@ pub fn Visibility.covers(self, patch: Patch, exposure: Span) -> Bool {
     if result and exposure.start <= moment <= exposure.end {
       any window in @windows(patch) { window.start <= moment <= window.end }
     }
+  }
+
+  claim every moment: Moment {
+    if result and exposure.start <= moment < exposure.end { is_within(@windows(patch), moment) }
   }
 
   @windows(patch).any(window => window.start <= exposure.start and exposure.end <= window.end)

@@ -1,10 +1,20 @@
-import ./fixtures { span }
+import ./fixtures { at, span }
 
 test "an exposure has to fit at both ends" {
   sight = Visibility.new([Window { patches: [0], span: span(10, 40) }])
   expect sight.covers(0, span(10, 40))
   expect not sight.covers(0, span(9, 39)) and not sight.covers(0, span(11, 41))
   expect not sight.covers(1, span(10, 40))
+}
+
+test "an exposure can cross a seam between windows, but not the smallest hole" {
+  hole = each(0s, 1us, 1ms, 500ms)
+  sight = Visibility.new([
+    Window { patches: [0], span: span(0, 20) },
+    Window { patches: [0], span: Span { start: at(20) + hole, end: at(60) } },
+  ])
+
+  expect sight.covers(0, span(10, 40)) == (hole == 0s)
 }
 
 type Second = Int where 0 <= it <= 12
