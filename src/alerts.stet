@@ -16,6 +16,10 @@ pub fn Alert.coverage(self, looks: Looks) -> Coverage {
   claim result.once == @map.entry_list()
     .sum(entry => if looks.has_seen(entry.key, @event) { entry.value } else { 0 })
 
+  // It counts as covered twice only if two of those looks are the minimum gap apart.
+  claim result.twice == @map.entry_list()
+    .sum(entry => if looks.has_seen_twice(entry.key, @event) { entry.value } else { 0 })
+
   // A report never promises more than the map holds.
   claim 0 <= result.twice <= result.once <= @map.entry_list().sum(entry => entry.value)
 
@@ -27,6 +31,16 @@ pub fn Alert.coverage(self, looks: Looks) -> Coverage {
   }
 
   Coverage { once, twice }
+}
+
+// Whether a look at this patch that began at `start` would be the alert's first, or its second.
+pub spec fn Alert.wants(self, looks: Looks, patch: Patch, start: Moment) -> Bool {
+  @map.has(patch)
+    and if looks.has_seen(patch, @event) {
+      looks.leaves_gap(patch, @event, start) and not looks.has_seen_twice(patch, @event)
+    } else {
+      @event <= start
+    }
 }
 
 // A look that an alert is waiting for. It's of no use to the alert if it begins before `due`.
@@ -51,8 +65,10 @@ pub fn Alert.need(self, looks: Looks, patch: Patch) -> Need? {
   }
 
   // No patch of the map is given up on before its second look.
-  claim (result is not none)
-    == (@map.has(patch) and looks.progress(patch, @event) is not :seen_twice)
+  claim (result is not none) == (@map.has(patch) and not looks.has_seen_twice(patch, @event))
+  claim every start: Moment {
+    @wants(looks, patch, start) == (result is some(need) and need.due <= start)
+  }
 
   probability = try @map.get(patch)
   match looks.progress(patch, @event) {

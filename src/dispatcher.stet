@@ -84,7 +84,7 @@ fn Dispatcher.retract(edit self, id: Str) {
   claim every i in 0..@stations.size {
     if (old @stations)[i].job is some(job) {
       if any other, alert in old @alerts.active {
-        other != id and job.pointing.serves(alert, @looks)
+        other != id and job.pointing.is_wanted_by(alert, @looks)
       } {
         identical(@stations[i].job, (old @stations)[i].job)
       } else {
@@ -106,7 +106,8 @@ fn Dispatcher.retract(edit self, id: Str) {
 }
 
 spec fn keeps_only_if_needed(before: Station, after: Station, known: Alerts, made: Looks) -> Bool {
-  if before.job is some(job) and any _, alert in known.active { job.pointing.serves(alert, made) } {
+  if before.job is some(job)
+      and any _, alert in known.active { job.pointing.is_wanted_by(alert, made) } {
     identical(after.job, before.job)
   } else {
     after.job is none

@@ -35,11 +35,17 @@ pub spec fn Looks.leaves_gap(self, patch: Patch, event: Moment, start: Moment) -
   any look in @at(patch) { look.start >= event and look.end + @minimum_gap <= start }
 }
 
+pub spec fn Looks.has_seen_twice(self, patch: Patch, event: Moment) -> Bool {
+  any second in @at(patch) { @leaves_gap(patch, event, second.start) }
+}
+
 pub fn Looks.progress(self, patch: Patch, event: Moment) -> Progress {
   claim (result is not :unseen) == @has_seen(patch, event)
-  claim if result is :seen_once(due) { @leaves_gap(patch, event, due) }
-  claim if result is :seen_twice {
-    any second in @at(patch) { @leaves_gap(patch, event, second.start) }
+  claim (result is :seen_twice) == @has_seen_twice(patch, event)
+
+  // The second look is due as soon as the gap has passed, and no sooner.
+  claim if result is :seen_once(due) {
+    every start: Moment { @leaves_gap(patch, event, start) == (due <= start) }
   }
 
   looks = @at(patch)

@@ -23,30 +23,14 @@ pub fn Pointing.is_visible(self, sight: Visibility) -> Bool {
   sight.covers(@center, @exposure) and @needs.all(need => sight.covers(need.patch, @exposure))
 }
 
+pub spec fn Pointing.is_wanted_by(self, alert: Alert, looks: Looks) -> Bool {
+  any booked in @needs { alert.wants(looks, booked.patch, @exposure.start) }
+}
+
 // Whether the exposure would give this alert a look that it needs. The alert may have come, or been
 // revised, since the pointing was chosen.
 pub fn Pointing.serves(self, alert: Alert, looks: Looks) -> Bool {
-  // An exposure after the event, of a patch on the map that's still unseen, is always wanted.
-  claim every booked in @needs {
-    if alert.map.has(booked.patch)
-        and alert.event <= @exposure.start
-        and not looks.has_seen(booked.patch, alert.event) {
-      result
-    }
-  }
-
-  // So is a second look that's due.
-  claim every booked in @needs {
-    if alert.map.has(booked.patch)
-        and looks.progress(booked.patch, alert.event) is :seen_once(due)
-        and due <= @exposure.start {
-      result
-    }
-  }
-
-  claim if result {
-    any booked in @needs { alert.map.has(booked.patch) }
-  }
+  claim result == @is_wanted_by(alert, looks)
 
   @needs.any(
     booked => alert.need(looks, booked.patch) is some(need) and need.due <= @exposure.start
