@@ -85,20 +85,40 @@ pub type Alerts {
 }
   claim every id, _ in @retracted { not @active.has(id) }
 
+  // A retraction is final.
+  claim every method {
+    every id, _ in old @retracted { @retracted.has(id) }
+  }
+
 pub fn Alerts.new() -> Alerts { Alerts {} }
 
 pub type Verdict = accepted | outdated | retracted
 
+pub spec fn Alerts.agrees_apart_from(self, before: Alerts, id: Str) -> Bool {
+  every other: Text {
+    other == id
+      or (identical(@active.get(other), before.active.get(other))
+        and identical(@retracted.get(other), before.retracted.get(other)))
+  }
+}
+
+pub spec fn Alerts.is_news(self, id: Str, alert: Alert) -> Bool {
+  not @retracted.has(id)
+    and not (@active.get(id) is some(known) and known.revision >= alert.revision)
+}
+
+pub spec fn Alerts.has_received(self, before: Alerts, id: Str, alert: Alert) -> Bool {
+  if before.is_news(id, alert) {
+    @active.get(id) is some(newest) and identical(newest, alert) and @agrees_apart_from(before, id)
+  } else {
+    identical(self, before)
+  }
+}
+
 // Notices may be repeated or arrive out of order, so the revision number says which is newest.
 pub fn Alerts.receive(edit self, id: Str, take alert: Alert) -> Verdict {
-  claim (result is :accepted)
-    == old (not @retracted.has(id)
-      and not (@active.get(id) is some(known) and known.revision >= alert.revision))
-  claim if result is :accepted {
-    @active.get(id) is some(newest) and identical(newest, old alert)
-  } else {
-    identical(self, old self)
-  }
+  claim (result is :accepted) == (old self).is_news(id, old alert)
+  claim @has_received(old self, id, old alert)
 
   if @retracted.has(id) { return :retracted }
   if @active.get(id) is some(known) and known.revision >= alert.revision { return :outdated }
@@ -106,11 +126,14 @@ pub fn Alerts.receive(edit self, id: Str, take alert: Alert) -> Verdict {
   :accepted
 }
 
+pub spec fn Alerts.has_retracted(self, before: Alerts, id: Str) -> Bool {
+  @retracted.get(id) is some(last)
+    and identical(last, before.retracted.get(id) else before.active.get(id))
+    and @agrees_apart_from(before, id)
+}
+
 pub fn Alerts.retract(edit self, id: Str) {
-  claim @retracted.has(id)
-  claim every other: Text {
-    other == id or identical(@active.get(other), (old @active).get(other))
-  }
+  claim @has_retracted(old self, id)
 
   if @retracted.has(id) { return }
   last = @active.swap_remove(id)

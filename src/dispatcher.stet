@@ -52,6 +52,25 @@ pub fn Dispatcher.take_events(edit self) -> List<Event> { replace(edit @events, 
 // ## Notices
 
 pub fn Dispatcher.apply(edit self, take notice: Notice) {
+  claim if old notice is :retraction(id) { is_retraction(old self, self, id) }
+
+  // An alert's map is replaced exactly when a higher revision comes and it isn't retracted.
+  claim if old notice is :alert(id, alert) {
+    @alerts.has_received(old @alerts, id, alert)
+  } else {
+    old notice is :retraction(_) or identical(@alerts, old @alerts)
+  }
+
+  // A telescope's windows are the last ones that were sent for it.
+  claim @stations.size == (old @stations).size
+  claim every i in 0..@stations.size {
+    if old notice is :visibility(telescope, sight) and telescope == i {
+      identical(@stations[i].sight, sight)
+    } else {
+      identical(@stations[i].sight, (old @stations)[i].sight)
+    }
+  }
+
   match take notice {
     :alert(id, alert) => @receive(id, alert)
     :retraction(id) => @retract(id)
@@ -78,26 +97,25 @@ fn Dispatcher.receive(edit self, id: Str, take alert: Alert) {
   @cancel_unneeded()
 }
 
-fn Dispatcher.retract(edit self, id: Str) {
-  // A job goes on, unchanged, if it serves another active alert. Otherwise it's canceled.
-  claim @stations.size == (old @stations).size
-  claim every i in 0..@stations.size {
-    if (old @stations)[i].job is some(job) {
-      if any other, alert in old @alerts.active {
-        other != id and job.pointing.is_wanted_by(alert, @looks)
+spec fn is_retraction(before: Dispatcher, after: Dispatcher, id: Str) -> Bool {
+  after.alerts.has_retracted(before.alerts, id)
+    and identical(after.looks, before.looks)
+    and identical(after.just_revised, before.just_revised)
+    and after.stations.size == before.stations.size
+    and every i in 0..before.stations.size {
+      // A job goes on, unchanged, if another active alert wants it. Otherwise it's canceled.
+      if before.stations[i].job is some(job) and any other, alert in before.alerts.active {
+        other != id and job.pointing.is_wanted_by(alert, before.looks)
       } {
-        identical(@stations[i].job, (old @stations)[i].job)
+        identical(after.stations[i].job, before.stations[i].job)
       } else {
-        @stations[i].job is none
+        after.stations[i].job is none
       }
     }
-  }
+}
 
-  // No other alert loses its map, or a look that has been made.
-  claim identical(@looks, old @looks)
-  claim every other: Text {
-    other == id or identical(@alerts.active.get(other), (old @alerts.active).get(other))
-  }
+fn Dispatcher.retract(edit self, id: Str) {
+  claim is_retraction(old self, self, id)
 
   last = copy @alerts.active.get(id)
   @alerts.retract(id)
