@@ -22,6 +22,8 @@ pub type Dispatcher {
   just_revised: Set<Text> = Set(),  // since the last call of `advance`
   events: List<Event> = [],
 }
+  claim @looks.minimum_gap == @site.minimum_gap
+
   // No second look is ever assigned sooner than the minimum gap after a first.
   claim every station in @stations {
     if station.job is some(job) {
@@ -34,6 +36,23 @@ pub type Dispatcher {
     every j in 0..@stations.size {
       i == j or every need in @stations[i].booked() { not @stations[j].holds(need.patch) }
     }
+  }
+
+  // No id is used twice, so an answer can't be taken for another job's.
+  claim every i, station in @stations {
+    if station.job is some(job) {
+      job.id < @next_id and every j, other in @stations { i == j or other.job?.id != job.id }
+    }
+  }
+
+  // A look is only recorded when a telescope or a notice says that it was made.
+  claim every pub method except [apply, answer] { identical(@looks, old @looks) }
+
+  // Only a notice changes the maps or the windows.
+  claim every pub method except [apply] {
+    identical(@alerts, old @alerts)
+      and @stations.size == (old @stations).size
+      and every i, station in @stations { identical(station.sight, (old @stations)[i].sight) }
   }
 
 pub fn Dispatcher.new(site: Observatory, first_id: Int = 1) -> Dispatcher {
@@ -59,6 +78,12 @@ pub fn Dispatcher.apply(edit self, take notice: Notice) {
     @alerts.has_received(old @alerts, id, alert)
   } else {
     old notice is :retraction(_) or identical(@alerts, old @alerts)
+  }
+
+  claim if old notice is :observed(patches, look) {
+    @looks.has_gained(old @looks, patches, look)
+  } else {
+    identical(@looks, old @looks)
   }
 
   // A telescope's windows are the last ones that were sent for it.
@@ -166,9 +191,27 @@ fn Dispatcher.set_visibility(edit self, telescope: Size, take sight: Visibility)
 
 pub type Outcome = observed | clouded | failed
 
+spec fn look_made(job: Job, answered: Moment) -> Span {
+  Span { start: job.pointing.exposure.start, end: max(job.pointing.exposure.end, answered) }
+}
+
 // An answer for a job that has already ended is dropped, since its patches may have moved on.
 pub fn Dispatcher.answer(edit self, id: Int, outcome: Outcome, now: Moment) {
   claim outcome is :observed or identical(@looks, old @looks)
+  claim identical(self, old self) or any station in old @stations { station.job?.id == id }
+
+  // It ends that job and no other. If it was observed, the job's patches get the look, and only
+  // they.
+  claim every i, station in old @stations {
+    if station.job is some(job) and job.id == id {
+      @stations[i].job is none
+        and if outcome is :observed {
+          @looks.has_gained(old @looks, job.pointing.patches(), look_made(job, now))
+        }
+    } else {
+      identical(@stations[i].job, station.job)
+    }
+  }
 
   telescope = @stations.find_where(station => station.job?.id == id) else return
   match outcome {
@@ -199,7 +242,14 @@ fn Dispatcher.complete(edit self, telescope: Size, now: Moment) {
 }
 
 fn Dispatcher.record(edit self, patches: [Patch], look: Span) {
-  for patch in patches { @looks.record(patch, look) }
+  claim @looks.has_gained(old @looks, patches, look)
+
+  for done, patch in patches {
+    invariant @looks.has_gained(old @looks, patches[..done], look)
+
+    @looks.record(patch, look)
+  }
+
   for id, alert in @alerts.active {
     if patches.any(patch => alert.map.has(patch)) { @events.push(@coverage(id, alert)) }
   }
@@ -223,8 +273,6 @@ fn Dispatcher.miss(edit self, telescope: Size, reason: Reason, now: Moment) {
 // Times out late jobs and puts free telescopes to work. Returns when to call it again if nothing
 // else happens first, or none if there's nothing more to do until another notice comes.
 pub fn Dispatcher.advance(edit self, now: Moment) -> Moment? {
-  claim identical(@looks, old @looks)
-
   for telescope in 0..@stations.size {
     if @deadline(telescope) is some(deadline) and deadline <= now {
       @miss(telescope, :timed_out, now)

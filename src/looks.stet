@@ -17,6 +17,15 @@ pub fn Looks.new(minimum_gap: Duration) -> Looks { Looks { minimum_gap } }
 
 pub fn Looks.at(self, patch: Patch) -> [Span] { @by_patch.get(patch) else return [] }
 
+// Each of these patches has gained this look, and nothing else has changed.
+pub spec fn Looks.has_gained(self, before: Looks, patches: [Patch], look: Span) -> Bool {
+  @minimum_gap == before.minimum_gap and every patch: Patch {
+    every span: Span {
+      @at(patch).has(span) == (before.at(patch).has(span) or (patches.has(patch) and span == look))
+    }
+  }
+}
+
 pub fn Looks.record(edit self, patch: Patch, look: Span) {
   claim @at(patch) == (old self).at(patch) + [look]
   claim every other: Patch { other == patch or @at(other) == (old self).at(other) }

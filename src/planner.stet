@@ -8,10 +8,20 @@ import ./visibility { Visibility }
 // One exposure of the field around `center`, and the needs that it meets.
 pub data Pointing { center: Patch, turn_degrees: F64, exposure: Span, needs: List<Need> }
 
-pub fn Pointing.patches(self) -> List<Patch> { patches_of(@needs) }
+pub fn Pointing.patches(self) -> List<Patch> {
+  claim every patch: Patch {
+    result.has(patch) == any need in @needs { need.patch == patch }
+  }
+
+  patches_of(@needs)
+}
 
 // Two alerts may need the same patch, but it's listed once.
 pub fn patches_of(needs: [Need]) -> List<Patch> {
+  claim every patch: Patch {
+    result.has(patch) == any need in needs { need.patch == patch }
+  }
+
   Set.of(needs.map(need => need.patch)).keys().sorted()
 }
 
