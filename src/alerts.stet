@@ -60,6 +60,7 @@ pub fn Alert.need(self, looks: Looks, patch: Patch) -> Need? {
   claim if result is some(need) {
     need.patch == patch
       and need.event == @event
+      and need.probability == @map.get(patch)
       and need.is_second == looks.has_seen(patch, @event)
       and need.respects_gap(looks, need.due)
   }
@@ -140,13 +141,32 @@ pub fn Alerts.retract(edit self, id: Str) {
   @retracted[id] = last
 }
 
+pub spec fn Alerts.has_need(self, looks: Looks, need: Need) -> Bool {
+  any _, alert in @active { alert.need(looks, need.patch) == need }
+}
+
 // Every look that an active alert is waiting for.
 pub fn Alerts.needs(self, looks: Looks) -> List<Need> {
   claim every need in result { need.respects_gap(looks, need.due) }
+  claim every need: Need { result.has(need) == @has_need(looks, need) }
 
   var needs = List<Need>()
   for _, alert in @active {
+    invariant every need in needs { @has_need(looks, need) }
+    invariant every id, done in @active {
+      _rest.has(id) or every patch, _ in done.map {
+        if done.need(looks, patch) is some(need) { needs.has(need) }
+      }
+    }
+
+    spec earlier = needs
     for patch, _ in alert.map {
+      invariant every need in needs { @has_need(looks, need) }
+      invariant every need in earlier { needs.has(need) }
+      invariant every done, _ in alert.map {
+        _rest.has(done) or if alert.need(looks, done) is some(need) { needs.has(need) }
+      }
+
       if alert.need(looks, patch) is some(need) { needs.push(need) }
     }
   }

@@ -176,7 +176,21 @@ fn Dispatcher.cancel_unneeded(edit self) {
   }
 }
 
+spec fn changes_only_job(before: Dispatcher, after: Dispatcher, telescope: Size) -> Bool {
+  identical(after.alerts, before.alerts)
+    and identical(after.looks, before.looks)
+    and after.next_id >= before.next_id
+    and telescope < before.stations.size
+    and after.stations.size == before.stations.size
+    and identical(after.stations[telescope].sight, before.stations[telescope].sight)
+    and every i, station in before.stations {
+      i == telescope or identical(after.stations[i], station)
+    }
+}
+
 fn Dispatcher.cancel(edit self, telescope: Size, reason: Reason) {
+  claim changes_only_job(old self, self, telescope) and @stations[telescope].job is none
+
   job = @stations[telescope].end()
   @events.push(@returned(telescope, job, reason))
 }
@@ -270,28 +284,90 @@ fn Dispatcher.miss(edit self, telescope: Size, reason: Reason, now: Moment) {
 
 // ## Assigning work
 
+spec fn Dispatcher.is_late(self, job: Job, now: Moment) -> Bool {
+  job.pointing.exposure.end + @site.timeout <= now
+}
+
+// Whether the job is safe from being redirected.
+spec fn Dispatcher.is_settled(self, job: Job) -> Bool {
+  @just_revised.is_empty() or any id, alert in @alerts.active {
+    not @just_revised.has(id) and job.pointing.is_wanted_by(alert, @looks)
+  }
+}
+
 // Times out late jobs and puts free telescopes to work. Returns when to call it again if nothing
 // else happens first, or none if there's nothing more to do until another notice comes.
 pub fn Dispatcher.advance(edit self, now: Moment) -> Moment? {
-  for telescope in 0..@stations.size {
-    if @deadline(telescope) is some(deadline) and deadline <= now {
-      @miss(telescope, :timed_out, now)
+  // A job that's late is ended. Any other goes on, unless a revision redirects it.
+  claim every i, station in old @stations {
+    if station.job is some(job) {
+      if (old self).is_late(job, now) {
+        @stations[i].job?.id != job.id
+      } else if (old self).is_settled(job) {
+        identical(@stations[i].job, station.job)
+      }
     }
   }
 
+  // A new job has only patches that an active alert wants.
+  claim every i in 0..@stations.size { is_same_or_new(old self, self, i) }
+
+  @time_out(now)
   if not @just_revised.is_empty() {
     // Free telescopes go first, so that no exposure is given up for a field that one could take.
     _ = @employ_all(now)
-    for telescope in 0..@stations.size { @redirect(telescope, now) }
+    @redirect_all(now)
     @just_revised.clear()
   }
 
   @employ_all(now)
 }
 
+fn Dispatcher.time_out(edit self, now: Moment) {
+  claim @stations.size == (old @stations).size
+  claim every i, station in old @stations {
+    if station.job is some(job) and not @is_late(job, now) {
+      identical(@stations[i].job, station.job)
+    } else {
+      @stations[i].job is none
+    }
+  }
+
+  for telescope in 0..@stations.size {
+    if @deadline(telescope) is some(deadline) and deadline <= now {
+      @miss(telescope, :timed_out, now)
+    }
+  }
+}
+
+spec fn keeps_settled_jobs(before: Dispatcher, after: Dispatcher) -> Bool {
+  after.next_id >= before.next_id
+    and after.stations.size == before.stations.size
+    and every i, station in before.stations {
+      is_same_or_new(before, after, i)
+        and if station.job is some(job) and before.is_settled(job) {
+          identical(after.stations[i].job, station.job)
+        }
+    }
+}
+
+fn Dispatcher.redirect_all(edit self, now: Moment) {
+  proved require not @just_revised.is_empty()
+  claim keeps_settled_jobs(old self, self)
+
+  for telescope in 0..@stations.size {
+    invariant keeps_settled_jobs(old self, self)
+
+    @redirect(telescope, now)
+  }
+}
+
 // Gives up a job that only serves alerts that were just revised, if another field now offers more
 // probability per second than finishing it does.
 fn Dispatcher.redirect(edit self, telescope: Size, now: Moment) {
+  proved require not @just_revised.is_empty()
+  claim keeps_settled_jobs(old self, self)
+
   station = @stations[telescope]
   current = (station.job else return).pointing
   if current.exposure.end <= now { return }
@@ -314,7 +390,29 @@ fn Dispatcher.deadline(self, telescope: Size) -> Moment? {
   (try @stations[telescope].job).pointing.exposure.end + @site.timeout
 }
 
+// Whether the telescope's job is the one it had, or else a new one that's wanted, or none.
+spec fn is_same_or_new(before: Dispatcher, after: Dispatcher, telescope: Size) -> Bool {
+  telescope < min(before.stations.size, after.stations.size)
+    and (identical(after.stations[telescope].job, before.stations[telescope].job)
+      or if after.stations[telescope].job is some(job) {
+        job.id >= before.next_id and before.is_all_wanted(job.pointing)
+      })
+}
+
+spec fn only_fills_vacancies(before: Dispatcher, after: Dispatcher) -> Bool {
+  identical(after.alerts, before.alerts)
+    and identical(after.looks, before.looks)
+    and after.next_id >= before.next_id
+    and after.stations.size == before.stations.size
+    and every i, station in before.stations {
+      is_same_or_new(before, after, i)
+        and (station.job is none or identical(after.stations[i].job, station.job))
+    }
+}
+
 fn Dispatcher.employ_all(edit self, now: Moment) -> Moment? {
+  claim only_fills_vacancies(old self, self)
+
   var wake: Moment? = none
   for telescope in copy @order { wake = sooner(wake, @employ(telescope, now)) }
   wake
@@ -322,6 +420,8 @@ fn Dispatcher.employ_all(edit self, now: Moment) -> Moment? {
 
 // Gives a telescope a job if it's free and has one to do. Returns when it next needs attention.
 fn Dispatcher.employ(edit self, telescope: Size, now: Moment) -> Moment? {
+  claim only_fills_vacancies(old self, self)
+
   station = @stations[telescope]
   if station.job is not none { return @deadline(telescope) }
   if station.rests_until is some(rested) and now < rested { return rested }
@@ -342,12 +442,37 @@ fn Dispatcher.queue(self) -> List<Need> {
       and every station in @stations { not station.holds(need.patch) }
   }
 
+  // Nothing else is in the queue, and nothing is left out of it.
+  claim every need: Need {
+    result.has(need)
+      == (@alerts.has_need(@looks, need)
+        and every station in @stations { not station.holds(need.patch) })
+  }
+
   var booked = Set<Patch>()
-  for station in @stations {
-    for need in station.booked() { booked.add(need.patch) }
+  for done, station in @stations {
+    invariant every patch: Patch {
+      booked.has(patch) == any other in @stations[..done] { other.holds(patch) }
+    }
+
+    spec earlier = booked
+    for at, need in station.booked() {
+      invariant every patch: Patch {
+        booked.has(patch)
+          == (earlier.has(patch) or any other in station.booked()[..at] { other.patch == patch })
+      }
+
+      booked.add(need.patch)
+    }
   }
 
   @alerts.needs(@looks).filter(need => not booked.has(need.patch))
+}
+
+spec fn Dispatcher.is_all_wanted(self, pointing: Pointing) -> Bool {
+  every need in pointing.needs {
+    any _, alert in @alerts.active { alert.wants(@looks, need.patch, pointing.exposure.start) }
+  }
 }
 
 fn Dispatcher.assign(edit self, telescope: Size, pointing: Pointing) {
@@ -357,6 +482,13 @@ fn Dispatcher.assign(edit self, telescope: Size, pointing: Pointing) {
     need.respects_gap(@looks, pointing.exposure.start)
       and every station in @stations { not station.holds(need.patch) }
   }
+
+  // Whatever a need says of itself, an active alert wants a look at its patch at that time.
+  proved require @is_all_wanted(pointing)
+  claim changes_only_job(old self, self, telescope)
+  claim @stations[telescope].job is some(job)
+    and job.id == old @next_id
+    and identical(job.pointing, pointing)
 
   @events.push(@assigned(telescope, @next_id, pointing))
   @stations[telescope].begin(Job { id: @next_id, pointing })
