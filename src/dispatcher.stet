@@ -1,7 +1,7 @@
 // All of the worker's state, and every change to it. Nothing here waits or reads a clock: a caller
 // passes on what has happened, calls `advance`, and acts on the events that result.
 import ./alerts { Alert, Alerts, Need }
-import ./events { Assignment, Event, Ignored, Observation, Reason, Report, Return }
+import ./events { Assignment, Event, Ignored, Observation, Reason, Report, Return, standing }
 import ./looks { Looks, Span }
 import ./notices { Notice }
 import ./observatory { Observatory }
@@ -21,6 +21,7 @@ pub type Dispatcher {
   next_id: Int,
   just_revised: Set<Text> = Set(),  // since the last call of `advance`
   events: List<Event> = [],
+  taken: ProofOnly<List<Event>> = proof_only([]),  // every event that `take_events` has returned
 }
   claim @looks.minimum_gap == @site.minimum_gap
 
@@ -45,6 +46,17 @@ pub type Dispatcher {
     }
   }
 
+  // The assignments that the events have given, and not ended, are the jobs that are running.
+  claim every i, station in @stations {
+    if station.job is some(job) {
+      standing(@taken + @events, job.id) is some(sent) and describes(sent, job, i, @site)
+    }
+  }
+
+  claim every id: Int {
+    standing(@taken + @events, id) is none or any station in @stations { station.job?.id == id }
+  }
+
   // A look is only recorded when a telescope or a notice says that it was made.
   claim every pub method except [apply, answer] { identical(@looks, old @looks) }
 
@@ -54,6 +66,29 @@ pub type Dispatcher {
       and @stations.size == (old @stations).size
       and every i, station in @stations { identical(station.sight, (old @stations)[i].sight) }
   }
+
+// Whether an assignment names this telescope, and has the job's place, times and patches.
+spec fn describes(sent: Assignment, job: Job, telescope: Size, site: Observatory) -> Bool {
+  sent.id == job.id
+    and site.telescopes.get(telescope)?.name == sent.telescope
+    and site.patches.get(job.pointing.center) is some(center)
+    and identical(sent.ra, center.ra)
+    and identical(sent.dec, center.dec)
+    and sent.start == job.pointing.exposure.start
+    and sent.end == job.pointing.exposure.end
+    and names_patches_of(sent.patches, job, site)
+}
+
+spec fn names_patches_of(names: [Text], job: Job, site: Observatory) -> Bool {
+  needs = job.pointing.needs
+  has_no_others = every name in names {
+    any need in needs { site.patches.get(need.patch)?.name == name }
+  }
+
+  has_no_others and every need in needs {
+    site.patches.get(need.patch) is some(entry) and names.has(entry.name)
+  }
+}
 
 pub fn Dispatcher.new(site: Observatory, first_id: Int = 1) -> Dispatcher {
   Dispatcher {
@@ -66,7 +101,14 @@ pub fn Dispatcher.new(site: Observatory, first_id: Int = 1) -> Dispatcher {
   }
 }
 
-pub fn Dispatcher.take_events(edit self) -> List<Event> { replace(edit @events, []) }
+pub fn Dispatcher.take_events(edit self) -> List<Event> {
+  claim identical(result, old @events)
+    and identical(@taken, old @taken + result)
+    and @events.is_empty()
+
+  @taken = proof_only(@taken + @events)
+  replace(edit @events, [])
+}
 
 // ## Notices
 
@@ -192,12 +234,12 @@ fn Dispatcher.cancel(edit self, telescope: Size, reason: Reason) {
   claim changes_only_job(old self, self, telescope) and @stations[telescope].job is none
 
   job = @stations[telescope].end()
-  @events.push(@returned(telescope, job, reason))
+  @events.push(returned(@site, telescope, job, reason))
 }
 
 fn Dispatcher.set_visibility(edit self, telescope: Size, take sight: Visibility) {
   if @stations[telescope].set_sight(sight) is some(job) {
-    @events.push(@returned(telescope, job, :out_of_sight))
+    @events.push(returned(@site, telescope, job, :out_of_sight))
   }
 }
 
@@ -227,6 +269,15 @@ pub fn Dispatcher.answer(edit self, id: Int, outcome: Outcome, now: Moment) {
     }
   }
 
+  // The look that's printed is the one that's counted, since a later run may be fed it.
+  claim every station in old @stations {
+    if station.job is some(job) and job.id == id and outcome is :observed {
+      @events.get((old @events).size) is some(:observed(printed))
+        and Span { start: printed.start, end: printed.end } == look_made(job, now)
+        and names_patches_of(printed.patches, job, @site)
+    }
+  }
+
   telescope = @stations.find_where(station => station.job?.id == id) else return
   match outcome {
     :observed => @complete(telescope, now)
@@ -247,7 +298,7 @@ fn Dispatcher.complete(edit self, telescope: Size, now: Moment) {
   @events.push(:observed(Observation {
     id: job.id,
     telescope: @site.telescopes[telescope].name,
-    patches: @names(patches),
+    patches: @site.names(patches),
     start: look.start,
     end: look.end,
   }))
@@ -279,7 +330,7 @@ fn Dispatcher.miss(edit self, telescope: Size, reason: Reason, now: Moment) {
   station.rests_until = rested
   station.planner.avoid(job.pointing.patches(), rested + @site.retry)
   @order = @order.filter(other => other != telescope) + [telescope]
-  @events.push(@returned(telescope, job, reason))
+  @events.push(returned(@site, telescope, job, reason))
 }
 
 // ## Assigning work
@@ -514,6 +565,15 @@ fn Dispatcher.report(edit self) {
 }
 
 fn Dispatcher.coverage(self, id: Str, alert: Alert) -> Event {
+  // A report is of the alert's newest map.
+  proved require (@alerts.retracted.get(id) else @alerts.active.get(id)) is some(newest)
+    and identical(newest, alert)
+  claim result is :coverage(report)
+    and report.alert == id
+    and report.revision == alert.revision
+    and identical(report.covered, F64(alert.coverage(@looks).once) / F64(alerts.certain))
+    and identical(report.covered_twice, F64(alert.coverage(@looks).twice) / F64(alerts.certain))
+
   covered = alert.coverage(@looks)
   :coverage(Report {
     alert: id,
@@ -525,6 +585,8 @@ fn Dispatcher.coverage(self, id: Str, alert: Alert) -> Event {
 }
 
 fn Dispatcher.assigned(self, telescope: Size, id: Int, pointing: Pointing) -> Event {
+  claim result is :assigned(sent) and describes(sent, Job { id, pointing }, telescope, @site)
+
   center = @site.patches[pointing.center]
   :assigned(Assignment {
     id,
@@ -533,19 +595,20 @@ fn Dispatcher.assigned(self, telescope: Size, id: Int, pointing: Pointing) -> Ev
     dec: center.dec,
     start: pointing.exposure.start,
     end: pointing.exposure.end,
-    patches: @names(pointing.patches()),
-    second_looks: @names(patches_of(pointing.needs.filter(need => need.is_second))),
+    patches: @site.names(pointing.patches()),
+    second_looks: @site.names(patches_of(pointing.needs.filter(need => need.is_second))),
     alerts: @alerts.active.keys()
       .filter(name => pointing.serves(@alerts.active[name], @looks))
       .sorted(),
   })
 }
 
-fn Dispatcher.returned(self, telescope: Size, job: Job, reason: Reason) -> Event {
-  name = @site.telescopes[telescope].name
-  :returned(Return { id: job.id, telescope: name, patches: @names(job.pointing.patches()), reason })
-}
-
-fn Dispatcher.names(self, patches: [Patch]) -> List<Text> {
-  patches.map(patch => "{@site.patches[patch].name}")
+fn returned(site: Observatory, telescope: Size, job: Job, reason: Reason) -> Event {
+  name = site.telescopes[telescope].name
+  :returned(Return {
+    id: job.id,
+    telescope: name,
+    patches: site.names(job.pointing.patches()),
+    reason,
+  })
 }

@@ -45,6 +45,17 @@ pub data Report { alert: Text, revision: Int, retracted: Bool, covered: F64, cov
 // A revision that's no newer than the one in use, or whose alert is retracted.
 pub data Ignored { alert: Text, revision: Int, retracted: Bool }
 
+// The assignment with this id, if these events have given it and haven't ended it.
+pub spec fn standing(events: [Event], id: Int) -> Assignment? {
+  last = events.last() else return none
+  match last {
+    :assigned(job) if job.id == id => job
+    :observed(look) if look.id == id => none
+    :returned(job) if job.id == id => none
+    else => standing(events[..events.size - 1], id)
+  }
+}
+
 data Entry is Json { at: Moment, event: format.Flat<Event> }
 
 pub type Style = text | json

@@ -2,7 +2,7 @@
 import json { Json }
 import system
 import time
-import ./sky { Declination, Position, RightAscension }
+import ./sky { Declination, Patch, Position, RightAscension }
 
 // Names are printed as they are, so one mustn't be able to pass for two, or for a line of output.
 pub type Name = Text where is_name(it), "must be one word, with no control characters"
@@ -48,6 +48,18 @@ pub Observatory is Json {
   minimum_gap as "minimum_gap_seconds"
   timeout as "timeout_seconds"
   retry as "retry_seconds"
+}
+
+pub fn Observatory.names(self, patches: [Patch]) -> List<Text> {
+  claim every name in result {
+    any patch in patches { @patches.get(patch)?.name == name }
+  }
+
+  claim every patch in patches {
+    @patches.get(patch) is some(entry) and result.has(entry.name)
+  }
+
+  patches.map(patch => "{@patches[patch].name}")
 }
 
 // Says what's wrong with an observatory whose fields are each in range, if anything is.
