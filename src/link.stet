@@ -51,26 +51,41 @@ pub fn Link.new(telescope: Str, url: Url) -> Link {
 
 // Runs until its task is canceled, and then calls off any exposure that's under way.
 pub fn Link.serve(self, answer: fn(Int, Outcome)) {
+  claim never uses Link.expose except [Link.carry_out, answer]
+
   var last_id: Int? = none
   while not tasks.is_canceled() {
     :ok(job) = changed.wait_for_item(() => Orders.newer_than(@telescope, last_id)) else continue
     last_id = job.id
-    outcome = tasks.cancel_when(
-      () => @expose(job),
-      () => {
-        _ = changed.wait_until(forever, () => not Orders.is_standing(job.telescope, job.id))
-      },
-    )
-    if outcome is some(known) { answer(job.id, known) }
-
-    // After a failure the telescope may still be at work, since only its reply may have been lost.
-    if outcome is none | some(:failed) { as_cleanup(() => @call_off(job.id)) }
+    @carry_out(job, answer)
   }
+}
+
+fn Link.carry_out(self, job: Assignment, answer: fn(Int, Outcome)) {
+  // Unless the telescope has said how the exposure went, it's called off before the next is sent.
+  claim Link.call_off(id: job.id) called or Link.expose returned some(:observed | :clouded)
+
+  outcome = tasks.cancel_when(
+    () => @expose(job),
+    () => {
+      _ = changed.wait_until(forever, () => not Orders.is_standing(job.telescope, job.id))
+    },
+  )
+  if outcome is some(known) { answer(job.id, known) }
+
+  // After a failure the telescope may still be at work, since only its reply may have been lost.
+  if outcome is none | some(:failed) { as_cleanup(() => @call_off(job.id)) }
 }
 
 // Returns none if it's interrupted. It has no time limit, because the dispatcher withdraws a job
 // that's late.
 fn Link.expose(self, job: Assignment) -> Outcome? {
+  // An exposure counts as observed, or as clouded, just when the telescope's reply says so.
+  claim (result is some(:observed))
+    == any web.Response.parse_json<Reply>(_) returned reply { reply.outcome is :observed }
+  claim (result is some(:clouded))
+    == any web.Response.parse_json<Reply>(_) returned reply { reply.outcome is :clouded }
+
   body = json.encode(job)
   call = web.Request { method: "POST", body: :json(body), timeout: forever }
   reply = (@api.request("/exposures", call).parse_json<Reply>()) catch e {
