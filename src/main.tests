@@ -4,6 +4,7 @@ import server/scenarios {
   CommandResult, FakeResponse, HostProcess, PeerRequest, Peers, peer_address, run_command, set_peer,
   start_command, wait, write_file,
 }
+import ./domes { Conduct, Domes }
 import ./events { Assignment }
 
 const site_file: Str = embed "../example/observatory.json"
@@ -198,4 +199,37 @@ test "every telescope needs an address" with scenarios {
     expect run_command("run site")
       == CommandResult { exit_code: 2, stderr: "skysearch: quick has no url\n" }
   })
+}
+
+// ## The live worker, as the telescopes see it
+
+// Sends the example night as it's timed, with a revision, a false alarm and its retraction.
+fn play_live() -> Text {
+  process = start_command("--json run site")
+  for (from, to, pause) in [(0, 3, 80s), (3, 4, 40s), (4, 5, 60s), (5, 6, 0s)] {
+    process.type_text(night_lines(from, to))
+    wait(pause)
+  }
+
+  process.close_input()
+  expect process.wait_for_exit(3h) == 0
+  process.stdout()
+}
+
+test "each kind of answer ends a job as it should" with Peers = Domes.new(), scenarios {
+  conduct = each(Conduct.all)
+  Peers.script = List.filled(6, conduct)
+  Peers.confirms_cancellations = each(true, false)
+  with_telescopes(() => Peers.audit(play_live()))
+}
+
+type Script = List<Conduct> where it.size <= 12
+
+test "whatever the telescopes do, the rules hold and the search finishes" (
+  script: Script,
+  confirms: Bool,
+) with Peers = Domes.new(), scenarios {
+  Peers.script = script
+  Peers.confirms_cancellations = confirms
+  with_telescopes(() => simulate(only: [], () => Peers.audit(play_live())))
 }
