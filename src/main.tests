@@ -4,6 +4,7 @@ import server/scenarios {
   CommandResult, FakeResponse, HostProcess, PeerRequest, Peers, peer_address, run_command, set_peer,
   start_command, wait, write_file,
 }
+import time
 import ./domes { Conduct, Domes }
 import ./events { Assignment }
 
@@ -135,6 +136,94 @@ test "a broken telescope's patches go to the other one" with scenarios {
     expect not night.stdout()
       .lines()
       .any(line => line.contains("quick") and line.contains("observed"))
+  })
+}
+
+test "a silent telescope delays neither the notices nor the other one" with scenarios {
+  with_telescopes(() => {
+    set_peer("quick", :stall)
+    process = start_search()
+    expect assigned() == ["a2 a3 a4"]
+    wait(79s)
+
+    // The revision cancels both jobs, and quick never confirms that.
+    process.type_text(night_lines(3, 4))
+    wait(100ms)
+    expect Peers.canceled == ["a2 a3 a4"] and assigned() == ["a2 a3 a4", "b1 b2 b3"]
+    process.type_text(night_lines(4, 5))
+    wait(100ms)
+    expect process.stdout().contains("S270301b revision 1")
+  })
+}
+
+test "a crowd of broken telescopes doesn't hold up the one that's listed last" with scenarios {
+  crowd = 100
+  with_telescopes(() => {
+    set_peer("quick", each(:stall, :down, :status(500)))
+    write_file("site", crowded_site(crowd))
+    process = start_command("run site", piped_input: crowded_notices(crowd))
+    wait(1s)
+    expect Peers.jobs.size == 1 and process.stdout().count(" takes ") == crowd + 1
+    wait(61s)
+    expect process.stdout().count(" observed ") == 1
+  })
+}
+
+// Each telescope can see one patch. All but the last, "wide", are at quick's address.
+fn crowded_site(crowd: Size) -> Text {
+  telescopes = List.filled_by(crowd + 1, i => {
+    (name, peer) = if i < crowd { ("t{i}", "quick") } else { ("wide", "wide") }
+    `{"name":"`
+      + name
+      + `","url":"`
+      + "{peer_address(peer)}/{name}"
+      + `","field_degrees":1,"exposure_seconds":60,"turn_seconds_per_degree":0,"settle_seconds":1,`
+      + `"parked_at":{"ra":0,"dec":0}}`
+  })
+
+  patches = List.filled_by(crowd + 1, i => `{"name":` + "\"p{i}\",\"ra\":{i}" + `,"dec":0}`)
+  `{"minimum_gap_seconds":1800,"patch_degrees":1,"telescopes":[`
+    + telescopes.join(",")
+    + `],"patches":[`
+    + patches.join(",")
+    + "]}"
+}
+
+fn crowded_notices(crowd: Size) -> Text {
+  sights = List.filled_by(crowd + 1, i => {
+    visibility_line(if i < crowd { "t{i}" } else { "wide" }, "p{i}", "09:00:00", "12:00:00")
+  })
+
+  map = List.filled_by(crowd + 1, i => "\"p{i}\":0.001").join(",")
+  sights.join("") + alert_line(map)
+}
+
+fn visibility_line(telescope: Str, patch: Str, start: Str, end: Str) -> Text {
+  window =
+    "\"patches\":[\"{patch}\"],\"start\":\"2027-03-01T{start}Z\",\"end\":\"2027-03-01T{end}Z\""
+  `{"type":"visibility","telescope":"` + telescope + `","windows":[{` + window + "}]}\n"
+}
+
+fn alert_line(map: Str) -> Text {
+  `{"type":"alert","id":"S1","revision":1,"event_time":"2027-03-01T09:00:00Z","map":{`
+    + map
+    + "}}\n"
+}
+
+test "an exposure waits for its window to the microsecond, and is called off if that shrinks"
+    with scenarios {
+  with_telescopes(() => {
+    process = start_command("run site")
+    process.type_text(
+      visibility_line("quick", "a1", "09:10:00.000900", "12:00:00") + alert_line(`"a1":1`)
+    )
+    wait(10m)
+    [job] = Peers.jobs else panic("a1 is assigned once")
+    opens = time.parse("2027-03-01T09:10:00.000900Z") else panic("that's a time")
+    expect opens <= job.start < opens + 100ms
+    process.type_text(visibility_line("quick", "a1", "09:10:00", "09:11:00.000899"))
+    process.close_input()
+    expect process.wait_for_exit(1s) == 0 and Peers.canceled == ["a1"]
   })
 }
 
