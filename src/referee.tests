@@ -9,18 +9,23 @@ import ./sky { Patch }
 import ./visibility { Visibility, Window }
 
 const gap = 1000s
+const timeout = 10s
 const dawn = 100_000
 const telescopes: List<Text> = ["narrow", "wide"]
 
 type Id = a | b
 type Which = Int where 0 <= it <= 1
 type Small = Int where 0 <= it <= 5
+type Age = Int where -2 <= it <= 5  // an event may be in the future
 
 type Step =
-  | alert(Id, revision: Small, minutes_ago: Small, map: List<(Small, Small)>)
+  | alert(Id, revision: Small, minutes_ago: Age, map: List<(Small, Small)>)
   | retract(Id)
   | set_soon(Which, patch: Small, quarter_minutes: Small)
   | answer(Which, Outcome)
+  | answer_early(Which)
+  | answer_ended_jobs(Outcome)
+  | look_elsewhere(patch: Small, five_minutes_ago: Small)
   | wait(u8)
   | wait_to_be_woken
 
@@ -34,6 +39,8 @@ type Referee {
   retracted: Set<Text> = Set(),
   setting: Map<Text, (Text, Moment)> = Map(),  // for a telescope, the patch that sets before dawn
   running: Map<Text, Assignment> = Map(),
+  ended: List<Int> = [],
+  busy_until: Map<Text, Moment> = Map(),  // the end of its last job that wasn't canceled
   pictures: List<(Text, Span)> = [],
 }
 
@@ -47,14 +54,17 @@ fn Referee.play(edit self, step: Step) {
     }
     :set_soon(which, patch, quarters) => @send_visibility(which, patch, @now + 15s * quarters)
     :answer(which, outcome) => if @running.get(telescopes[which]) is some(job) {
-      if outcome is :observed {
-        @now = max(@now, job.end)
-        for patch in job.patches {
-          @pictures.push((patch, Span { start: job.start, end: @now }))
-        }
-      }
-
-      @night.answer(job.id, outcome, @now)
+      if outcome is :observed { @now = max(@now, job.end) }
+      @send_answer(job, outcome)
+    }
+    :answer_early(which) => if @running.get(telescopes[which]) is some(job) {
+      @send_answer(job, :observed)
+    }
+    :answer_ended_jobs(outcome) => for id in @ended { @night.answer(id, outcome, @now) }
+    :look_elsewhere(patch, ago) => {
+      end = @now - 5m * ago
+      @pictures.push(("p{patch}", Span { start: end - 30s, end }))
+      @night.apply(:observed([patch], Span { start: end - 30s, end }))
     }
     :wait(seconds) => @now += 1s * Int(seconds)
     :wait_to_be_woken => @now = @wake else @now
@@ -62,11 +72,30 @@ fn Referee.play(edit self, step: Step) {
 
   @wake = @night.advance(@now)
   if @wake is some(wake) { expect wake > @now }
-  @night.apply(:report)
   for event in @night.take_events() { @judge(event, step) }
-  if step is :retract(_) {
-    for _, job in @running { expect not @needed_by(job).is_empty() }
+  for _, job in @running {
+    expect not @needed_by(job).is_empty() and @now < job.end + timeout
   }
+
+  @night.apply(:report)
+  reports = @night.take_events()
+  expect reports.size == @maps.size
+  for id, _ in @maps {
+    expect reports.any(event => event is :coverage(report) and report.alert == id)
+  }
+
+  for event in reports { @judge(event, step) }
+}
+
+fn Referee.send_answer(edit self, job: Assignment, outcome: Outcome) {
+  if outcome is :observed {
+    for patch in job.patches {
+      @pictures.push((patch, Span { start: job.start, end: max(@now, job.end) }))
+    }
+  }
+
+  @busy_until[job.telescope] = job.end
+  @night.answer(job.id, outcome, @now)
 }
 
 fn Referee.send_alert(edit self, id: Str, revision: Int, event: Moment, map: [(Small, Small)]) {
@@ -96,31 +125,52 @@ fn Referee.judge(edit self, event: Event, step: Step) {
   match event {
     :assigned(job) => {
       expect job.start >= @now and not @running.has(job.telescope)
+      expect @now >= (@busy_until.get(job.telescope) else @now) and not @ended.has(job.id)
+      expect job.end - job.start == 30s and job.dec == 0.0
       expect not job.alerts.is_empty() and job.alerts == @needed_by(job)
       (setting, sets) = @setting[job.telescope]
       for patch in job.patches {
         expect patch != setting or job.end <= sets
         expect not @running.any((_, other) => other.patches.has(patch))
         expect job.alerts.any(id => @needs(id, patch, job.start))
+        expect job.second_looks.has(patch)
+          == job.alerts.any(id => @needs(id, patch, job.start) and @looks(id, patch) == 1)
+        expect (ra_of(patch) - job.ra).abs() <= if job.telescope == "wide" { 1.0 } else { 0.0 }
       }
 
       @running[job.telescope] = job
     }
-    :observed(look) => expect @running.swap_remove(look.telescope)?.id == look.id
+    :observed(look) => {
+      expect @running.swap_remove(look.telescope)?.id == look.id
+      @ended.push(look.id)
+    }
     :returned(ended) => {
       job = @running.swap_remove(ended.telescope) else panic("it had no job to return")
+      expect ended.id == job.id and ended.patches == job.patches
+      @ended.push(job.id)
+      if ended.reason is :timed_out { expect @now >= job.end + timeout }
       if ended.reason is :unneeded or step is :retract(_) { expect @needed_by(job).is_empty() }
       if ended.reason is :redirected {
         expect step is :alert(id, _, _, _) and @needed_by(job) == [id.name]
       }
     }
     :coverage(report) => {
+      expect report.retracted == @retracted.has(report.alert)
       expect report.revision == @maps[report.alert].revision
       expect report.covered == @covered(report.alert, 1)
       expect report.covered_twice == @covered(report.alert, 2)
     }
-    :ignored(_) => {}
+    :ignored(notice) => expect notice.retracted == @retracted.has(notice.alert)
   }
+}
+
+table ra_of(patch: Str) -> F64 {
+  "p0" => 0.0
+  "p1" => 1.0
+  "p2" => 2.0
+  "p3" => 3.0
+  "p4" => 4.0
+  else => 90.0
 }
 
 fn Referee.pictures_for(self, id: Str, patch: Str) -> List<Span> {
