@@ -548,6 +548,8 @@ fn Dispatcher.assign(edit self, telescope: Size, pointing: Pointing) {
 
 // Cancels whatever is running, and gives the final report.
 pub fn Dispatcher.stop(edit self) {
+  claim every station in @stations { station.job is none }
+
   for telescope in 0..@stations.size {
     if @stations[telescope].job is not none { @cancel(telescope, :stopped) }
   }

@@ -73,6 +73,23 @@ test "a clouded patch goes to another telescope, while the first rests and then 
   expect night.step(32) == "north takes p1 at 35"
 }
 
+test "a telescope that answers early gets no new job until its exposure's end" {
+  var night = clear_night()
+  night.alert("A", 1, [(0, 70), (1, 30)])
+  _ = night.step(0)
+  night.answer(1, :observed, at(5))
+  expect night.step(31) == "saw p0; A 0.7/0" and night.step(32) == "north takes p1 at 35"
+}
+
+test "after a miss, the next turn is allowed the time for both" {
+  var night = clear_night()
+  night.alert("A", 1, [(5, 100)])
+  expect night.step(0) == "A 0/0; north takes p5 at 92"
+  night.answer(1, each(:clouded, :failed), at(5))
+  _ = night.step(5)
+  expect night.advance(at(122)) == at(130) and night.step(130) == "north takes p5 at 222"
+}
+
 test "a timeout returns the patch, and an answer after that isn't counted" {
   var night = clear_night()
   night.alert("A", 1, [(0, 100)])
@@ -115,6 +132,15 @@ test "a retraction cancels only the work that no other alert needs" {
   expect night.step(33) == "saw p1; B 0.1/0"
 }
 
+test "a job that a new alert needs outlives a retraction, though that alert has better fields" {
+  var night = clear_night()
+  night.alert("A", 1, [(0, 90)])
+  _ = night.step(0)
+  night.alert("B", 1, [(0, 1), (4, 99)])
+  night.apply(:retraction("A"))
+  expect night.step(1) == "B 0/0; A 0/0"
+}
+
 test "a retraction drops its second looks, and keeps those that another alert shares" {
   var night = clear_night(["north", "south"])
   night.alert("A", 1, [(0, 60), (1, 40)])
@@ -149,6 +175,15 @@ test "a revision redirects a telescope, unless its exposure is nearly done" {
   expect night.step(now) == expected
 }
 
+test "a field that's only as good doesn't redirect a telescope" {
+  (percent, expected) = each((36, "A 0/0"), (37, "A 0/0; p0 redirected; north takes p4 at 8"))
+  var night = clear_night()
+  night.alert("A", 1, [(0, 90)])
+  _ = night.step(0)
+  night.alert("A", 2, [(0, 30), (4, percent)])
+  expect night.step(2) == expected
+}
+
 test "a revision doesn't take away work that another alert needs" {
   var night = clear_night()
   night.alert("A", 1, [(0, 90)])
@@ -181,4 +216,13 @@ test "a look that was made elsewhere counts, and takes the place of a running on
   night.apply(:observed([0], span(10, 40)))
   expect night.step(55) == "A 0.9/0; p0 unneeded"
   expect night.advance(at(55)) == at(1038)
+}
+
+test "a look is reported for each alert that has any of its patches" {
+  var night = clear_night()
+  night.alert("A", 1, [(0, 90)])
+  night.alert("B", 1, [(1, 10)])
+  night.alert("C", 1, [(2, 10)])
+  night.apply(:observed([0, 1], span(0, 30)))
+  expect night.take_events()[3..].map(event => summary(event)) == ["A 0.9/0", "B 0.1/0"]
 }

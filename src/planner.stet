@@ -95,6 +95,12 @@ pub fn Planner.plan(self, queue: [Need], sight: Visibility, now: Moment) -> Plan
     every need in pointing.needs { queue.has(need) and need.due <= pointing.exposure.start }
   }
 
+  // Every patch is in the field that's pointed at.
+  claim if result is :point(pointing) {
+    @fields.get(pointing.center) is some(field)
+      and every need in pointing.needs { field.has(need.patch) }
+  }
+
   options = @options(@chances(queue, sight), sight, now)
   Option { center, departure, exposure, .. } = best_of(options) else return :nothing
   if departure > now { return :wait_until(departure) }

@@ -36,6 +36,39 @@ test "a wide field adds up its patches, and may be centered on an empty one" {
   expect planner(2.9).choice([want(0, 25), want(2, 30), want(4, 35)], visible()) == "[4] at 6"
 }
 
+test "a patch has to lie wholly inside the field" {
+  expect planner(2.999).choice([want(0, 50), want(1, 30)], visible()) == "[0] at 2"
+  expect planner(3.0).choice([want(0, 50), want(1, 30)], visible()) == "[0, 1] at 2"
+}
+
+test "a missed patch is left out of its neighbor's field until it may be tried again" {
+  (until, expected) = each((3, "[1] at 2"), (2, "[0, 1] at 2"))
+  var wide = planner(3.0)
+  wide.avoid([0], at(until))
+  expect wide.choice([want(0, 1), want(1, 99)], visible()) == expected
+}
+
+test "an exposure is worth only the looks that are due when it starts" {
+  pointing = Pointing {
+    center: 1,
+    turn_degrees: 0.0,
+    exposure: span(130, 160),
+    needs: [want(0, 1), want(1, 1), want(2, 1)],
+  }
+
+  var made = Looks.new(100s)
+  made.record(0, span(0, 30))
+  made.record(1, span(1, 31))
+  alert = Alert {
+    revision: 1,
+    event: at(0),
+    map: Map.of_pairs([(0, 1), (1, 10), (2, 100), (3, 1000)]),
+  }
+
+  expect pointing.worth(alert, made) == 101
+  expect pointing.worth(Alert { ..alert, event: at(131) }, made) == 0
+}
+
 test "a field is never centered out of sight" {
   expect planner(3.0).choice([want(2, 30), want(4, 35)], visible(patches: [2, 4])) == "[4] at 6"
 }
