@@ -5,6 +5,7 @@ import server/scenarios {
   start_command, wait, write_file,
 }
 import time
+import unix
 import ./domes { Conduct, Domes }
 import ./events { Assignment }
 
@@ -31,6 +32,35 @@ test "bad weather delays the search, and only a night of it prevents it" with sc
     overcast = run_command("rehearse site night --clouds 100")
     expect overcast.exit_code == 0
     expect overcast.stdout.count("% covered") == overcast.stdout.count(" 0.00% covered")
+  })
+}
+
+test "each kind of weather follows its own option, and the seed" with scenarios {
+  with_example(() => {
+    for seed in 0..30 {
+      expect run_command("rehearse site night --seed {seed}").stdout == night_output
+    }
+
+    expect not run_command("rehearse site night --clouds 50").stdout.contains("no answer in time")
+    expect not run_command("rehearse site night --timeouts 50").stdout.contains("clouded out")
+    nights =
+      [7, 7, 8].map(seed => run_command("rehearse site night --clouds 50 --seed {seed}").stdout)
+    expect nights[0] == nights[1] and nights[0] != nights[2]
+  })
+}
+
+test "a script plays in the order of its times, and stale notices change nothing" with scenarios {
+  with_example(() => {
+    write_file("jumbled", night_lines(5, 6) + night_lines(3, 5) + "\n" + night_lines(0, 3))
+    expect run_command("rehearse site jumbled").stdout == night_output
+
+    repeats = night_lines(2, 3).replace("09:00:00Z", "09:03:30Z")
+      + night_lines(4, 5).replace("09:02:00Z", "09:03:30Z")
+    write_file("repeats", night_lines(0, 6) + repeats)
+    ignored = "2027-03-01T09:03:30.000Z S270301a revision 1 is ignored: it isn't newer\n"
+      + "2027-03-01T09:03:30.000Z S270301b revision 1 is ignored: the alert is retracted\n"
+    output = run_command("rehearse site repeats").stdout
+    expect output.contains(ignored) and output.replace(ignored, "") == night_output
   })
 }
 
@@ -239,10 +269,11 @@ test "the search finishes though both telescopes are unreliable" with scenarios 
 }
 
 test "a signal calls off the exposures, and prints the report" with scenarios {
+  (signal, exit_code): (unix.SignalKind, Int) = each((:hup, 129), (:int, 130), (:term, 143))
   with_telescopes(() => {
     process = start_search()
-    process.signal(:term)
-    expect process.wait_for_exit(5s) == 143 and process.stderr() == ""
+    process.signal(signal)
+    expect process.wait_for_exit(5s) == exit_code and process.stderr() == ""
     expect Peers.canceled.sorted() == ["a1", "a2 a3 a4"]
     expect process.stdout().ends_with("revision 1: 0.00% covered, 0.00% twice\n")
   })
@@ -265,6 +296,15 @@ test "a bad line is reported, and the night goes on" with scenarios {
     process.close_input()
     expect process.wait_for_exit(3h) == 1 and process.stdout().ends_with(finished)
     expect process.stderr().starts_with("skysearch: line 5: no patch is named b4\n")
+  })
+}
+
+test "a look that hasn't ended yet isn't counted" with scenarios {
+  with_telescopes(() => {
+    look = `{"type":"observed","patches":["a1"],"start":"2027-03-01T09:00:00Z","end":"2027-03-01T09:00:01Z"}`
+    result = run_command("run site", input: alert_line(`"a1":1`) + look)
+    expect result.exit_code == 1 and result.stderr.contains("line 2: that look hasn't ended yet")
+    expect result.stdout.ends_with("S1 revision 1: 0.00% covered, 0.00% twice\n")
   })
 }
 

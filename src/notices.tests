@@ -32,6 +32,16 @@ test "each kind of notice is read" {
   expect parse(`{"type":"report"}`) == :report
 }
 
+test "every window is read, and times keep their microseconds" {
+  later = `{"patches":["p1","p2"],"start":"1970-01-01T00:01:00.000001Z","end":"1970-01-01T01:02:00+01:00"}`
+  :visibility(_, sight) =
+    parse(sight_line.replace(`}]`, `},` + later + "]")) else panic("that's visibility")
+  second = Span { start: at(60) + 1us, end: at(120) }
+  expect sight.windows(1) == [span(0, 60), second] and sight.windows(2) == [second]
+  expect parse(alert_line("").replace("05Z", "05.000001Z")) is :alert(_, alert)
+    and alert.event == at(5) + 1us
+}
+
 test "a map may be partial or empty, and one that's just over 1 is scaled down" {
   expect map_of("").is_empty()
   expect map_of(`"p0":0.1,"p1":3e-12,"p2":1e-30`) == [certain / 10, 3]
