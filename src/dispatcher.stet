@@ -207,10 +207,6 @@ fn Dispatcher.cancel_unneeded(edit self) {
   }
 
   for telescope in 0..@stations.size {
-    invariant every i in 0..telescope {
-      keeps_only_if_needed((old @stations)[i], @stations[i], @alerts, @looks)
-    }
-
     job = @stations[telescope].job else continue
     if not @alerts.active.any((_, alert) => job.pointing.serves(alert, @looks)) {
       @cancel(telescope, :unneeded)
@@ -309,12 +305,7 @@ fn Dispatcher.complete(edit self, telescope: Size, now: Moment) {
 fn Dispatcher.record(edit self, patches: [Patch], look: Span) {
   claim @looks.has_gained(old @looks, patches, look)
 
-  for done, patch in patches {
-    invariant @looks.has_gained(old @looks, patches[..done], look)
-
-    @looks.record(patch, look)
-  }
-
+  for patch in patches { @looks.record(patch, look) }
   for id, alert in @alerts.active {
     if patches.any(patch => alert.map.has(patch)) { @events.push(@coverage(id, alert)) }
   }

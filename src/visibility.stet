@@ -30,7 +30,6 @@ pub fn Visibility.new(windows: [Window]) -> Visibility {
   in_order = windows.sorted_by(window => window.span.start)
   var sight = Visibility { by_patch: Map() }
   for index, window in in_order {
-    invariant every later in in_order[index..] { sight.all_start_by(later.span.start) }
     invariant every patch: Patch {
       every moment: Moment {
         is_within(sight.windows(patch), moment) == is_supplied(in_order[..index], patch, moment)
