@@ -23,7 +23,9 @@ pub type Dispatcher {
   events: List<Event> = [],
   taken: ProofOnly<List<Event>> = proof_only([]),  // every event that `take_events` has returned
 }
+  // The gap, the timeout and the places that the claims mention are the ones that were configured.
   claim @looks.minimum_gap == @site.minimum_gap
+  claim every pub method { identical(@site, old @site) }
 
   // No second look is ever assigned sooner than the minimum gap after a first.
   claim every station in @stations {
@@ -91,6 +93,16 @@ spec fn names_patches_of(names: [Text], job: Job, site: Observatory) -> Bool {
 }
 
 pub fn Dispatcher.new(site: Observatory, first_id: Int = 1) -> Dispatcher {
+  // At first, nothing has been seen and nothing is in sight.
+  claim identical(result.site, site) and result.looks.by_patch.is_empty()
+  claim every station in result.stations {
+    every patch: Patch {
+      every moment: Moment {
+        not visibility.is_within(station.sight.windows(patch), moment)
+      }
+    }
+  }
+
   Dispatcher {
     site,
     alerts: Alerts.new(),
@@ -252,8 +264,7 @@ pub fn Dispatcher.answer(edit self, id: Int, outcome: Outcome, now: Moment) {
   claim outcome is :observed or identical(@looks, old @looks)
   claim identical(self, old self) or any station in old @stations { station.job?.id == id }
 
-  // It ends that job and no other. If it was observed, the job's patches get the look, and only
-  // they.
+  // It ends that job and no other. If it was observed, just that job's patches get the look.
   claim every i, station in old @stations {
     if station.job is some(job) and job.id == id {
       @stations[i].job is none

@@ -21,6 +21,8 @@ pub fn Station.new(take planner: Planner) -> Station {
 
 // The needs that its job was assigned for.
 pub fn Station.booked(self) -> [Need] {
+  claim if @job is some(job) { result == job.pointing.needs } else { result.is_empty() }
+
   if @job is some(job) { job.pointing.needs } else { [] }
 }
 
