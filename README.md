@@ -84,31 +84,31 @@ The numbers are those of the rules in [NOTES.md](NOTES.md). The proofs begin wit
 been read, or a telescope's answer, and end with the events of the dispatcher, which both commands
 use.
 
-1. **Coverage.** A report's figure is the sum, over the alert's newest map, of the patches seen since
-   its event, each counted once. "Twice" counts those with two looks the minimum gap apart. A map is
-   replaced exactly when a higher revision comes and the alert isn't retracted. A look is recorded
-   only for an `observed` notice, as it's given, or for a running job that's answered as observed.
-   That look has the job's patches and start, and ends with the exposure or the answer, whichever is
-   later. The `observed` event has the same patches and times.
+1. **Coverage.** A report's figure is the sum, over the alert's newest map, of the patches seen
+   since its event, each counted once. "Twice" counts those with two looks the minimum gap apart. A
+   map is replaced exactly when a higher revision comes and the alert isn't retracted. A look is
+   recorded only for an `observed` notice, as it's given, or for a running job that's answered as
+   observed. That look has the job's patches and start, and ends with the exposure or the answer,
+   whichever is later. The `observed` event has the same patches and times.
 2. **Visibility.** A telescope never holds a job unless its patches and its center are in sight for
    the whole exposure, by the last windows that were sent for it. Joining windows adds no time and
-   loses none. The `assigned` event has the job's telescope, times and patches, and its center's `ra`
-   and `dec`.
-3. **The gap.** A patch is only assigned if an active alert has it on its map, and either hasn't seen
-   it, or needs a second look and had its first at least the minimum gap before the start.
+   loses none. The `assigned` event has the job's telescope, times and patches, and its center's
+   `ra` and `dec`.
+3. **The gap.** A patch is only assigned if an active alert has it on its map, and either hasn't
+   seen it, or needs a second look and had its first at least the minimum gap before the start.
 4. **Retractions.** A retraction leaves a running job as it is if another active alert needs a first
    look, or a second that's due, at one of its patches. It cancels every other job, changes no look
    and no other alert, and is final. Whenever a job ends, an event with its id says so.
 5. **Clouds and timeouts.** A clouded or failed answer ends its job and no other, and a job that's
-   late is ended when the dispatcher is next given the time. None of these records a look, and nor
-   does an answer to a job that has ended. The queue has exactly the looks that active alerts need
-   at patches that no telescope has.
+   late is ended when the dispatcher next assigns work. None of these records a look, and nor does
+   an answer to a job that has ended. The queue has exactly the looks that active alerts need at
+   patches that no telescope has.
 6. **No overlap.** A telescope has one job at most, no patch is in two jobs at once, and no two
    running jobs share an id.
 
 Two things are also proved of the link to each telescope. It takes an exposure as observed, or as
-clouded, exactly when the reply that it parsed says so. After any other ending, it tries to call the
-exposure off before it sends the next.
+clouded, exactly when the reply that it parsed says so. After any other ending, it tries a DELETE
+before it sends the next exposure.
 
 ## What's only tested
 
@@ -119,13 +119,14 @@ exposure off before it sends the next.
 - That a telescope which answers before its exposure's end gets no new job until then.
 - Reading the observatory and the notices, when reports are made, the events' other fields, and
   writing events as text or JSON.
-- The live worker, and with it all of rule 7: that assignments, cancellations and answers get to
-  where they should, HTTP, signals, and that broken telescopes don't hold up the others.
+- The rest of the live worker, and with it all of rule 7: that assignments, cancellations and
+  answers get to where they should, HTTP, signals, and that broken telescopes don't hold up the
+  others.
 - A rehearsal's clock and weather.
 
 An independent referee (src/referee.tests) checks the dispatcher's events on generated nights. Fake
 telescopes (src/domes.tests) cloud over, fail and answer late, and audit what the live worker sent
 them and printed.
 
-Nothing here can check what a real telescope does. One that says "observed" is believed, and one that
-never gets its cancellation may go on exposing patches that another has been given.
+Nothing here can check what a real telescope does. One that says "observed" is believed, and one
+that never gets its cancellation may go on exposing patches that another has been given.

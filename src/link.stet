@@ -101,6 +101,8 @@ fn Link.expose(self, job: Assignment) -> Outcome? {
 }
 
 fn Link.call_off(self, id: Int) {
+  claim any web.Client.send(_, _, call) returned _ { call.method == "DELETE" }
+
   sent = @api.send("/exposures/{id}", web.Request { method: "DELETE", timeout: cancel_timeout })
   if sent.status() is not some(200..=299 | 404) {
     Log.line("skysearch: {@telescope} didn't confirm that #{id} is canceled: {sent}")
