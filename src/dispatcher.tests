@@ -1,4 +1,5 @@
 import ./fixtures { at, small_site, span, telescope }
+import ./observatory { Telescope }
 import ./visibility { Window }
 
 fn all_visible(until: Int) -> Visibility {
@@ -6,7 +7,11 @@ fn all_visible(until: Int) -> Visibility {
 }
 
 fn clear_night(telescopes: [Str] = ["north"]) -> Dispatcher {
-  var night = Dispatcher.new(small_site(telescopes.map(name => telescope(name))))
+  night_with(telescopes.map(name => telescope(name)))
+}
+
+fn night_with(telescopes: [Telescope]) -> Dispatcher {
+  var night = Dispatcher.new(small_site(telescopes))
   for i in 0..telescopes.size { night.set_visibility(i, all_visible(9999)) }
   night
 }
@@ -173,6 +178,15 @@ test "a revision redirects a telescope, unless its exposure is nearly done" {
   _ = night.step(0)
   night.alert("A", 2, [(0, 10), (4, 90)])
   expect night.step(now) == expected
+}
+
+test "a revision that shifts a field keeps the patches that are in both" {
+  edge = each(30, 45)
+  var night = night_with([telescope("wide", 3.0)])
+  night.alert("A", 1, [(0, 30), (1, 30), (2, 30)])
+  expect night.step(0) == "A 0/0; wide takes p0 p1 p2 at 3"
+  night.alert("A", 2, [(1, 20), (2, 20), (3, edge)])
+  expect night.step(1) == "A 0/0; p0 p1 p2 redirected; wide takes p1 p2 p3 at 5"
 }
 
 test "a field that's only as good doesn't redirect a telescope" {
