@@ -189,6 +189,43 @@ test "a revision that shifts a field keeps the patches that are in both" {
   expect night.step(1) == "A 0/0; p0 p1 p2 redirected; wide takes p1 p2 p3 at 5"
 }
 
+type Share = Int where 1 <= it <= 20
+type UnderWay = Int where 0 <= it <= 31
+
+// Its turns are free, so each job takes 32 s.
+fn nimble(name: Str, field_degrees: F64 = 1.0) -> Telescope {
+  Telescope { ..telescope(name, field_degrees), turn_per_degree: 0s }
+}
+
+fn map_of(shares: [Share]) -> List<(Patch, Int)> {
+  List.filled_by(shares.size, i => (Patch(i), Int(shares[i])))
+}
+
+// The percent for each second that the first telescope will cover, from now to its job's end.
+fn Dispatcher.pace(self, shares: [Share], now: Int) -> F64 {
+  pointing = (@stations[0].job else panic("it has work to do")).pointing
+  F64(pointing.patches().sum(patch => Int(shares[patch])))
+    / F64(pointing.exposure.end.seconds() - now)
+}
+
+test "after a revision, a telescope is on the best of all the fields" (
+  first: [Share; 5],
+  revised: [Share; 5],
+  now: UnderWay,
+) {
+  var night = night_with([nimble("wide", 3.0)])
+  night.alert("A", 1, map_of(first))
+  _ = night.step(0)
+  var best = night.pace(revised, now)
+  for left in 0..3 {
+    best = max(best, F64(revised[left..left + 3].sum(it => Int(it))) / 32.0)
+  }
+
+  night.alert("A", 2, map_of(revised))
+  _ = night.step(now)
+  expect night.pace(revised, now) == best
+}
+
 test "a field that's only as good doesn't redirect a telescope" {
   (percent, expected) = each((36, "A 0/0"), (37, "A 0/0; p0 redirected; north takes p4 at 8"))
   var night = clear_night()
