@@ -431,7 +431,7 @@ fn Dispatcher.redirect(edit self, telescope: Size, now: Moment) {
     worth += current.worth(alert, @looks)
   }
 
-  :point(other) = station.planner.plan(@queue(), station.sight, now) else return
+  :point(other) = station.planner.plan(@queue(telescope), station.sight, now) else return
   other_worth = other.needs.sum(need => need.probability)
   if rate(other_worth, other.exposure.end - now) > rate(worth, current.exposure.end - now) {
     @cancel(telescope, :redirected)
@@ -478,7 +478,7 @@ fn Dispatcher.employ(edit self, telescope: Size, now: Moment) -> Moment? {
   station = @stations[telescope]
   if station.job is not none { return @deadline(telescope) }
   if station.rests_until is some(rested) and now < rested { return rested }
-  match station.planner.plan(@queue(), station.sight, now) {
+  match station.planner.plan(@queue(telescope), station.sight, now) {
     :point(pointing) => @assign(telescope, pointing)
     :wait_until(moment) => return moment
     :nothing => return none
@@ -487,27 +487,29 @@ fn Dispatcher.employ(edit self, telescope: Size, now: Moment) -> Moment? {
   @deadline(telescope)
 }
 
-// Every look that an active alert needs, at a patch that no telescope has. It's worked out afresh,
-// so a patch is back in the queue as soon as its job ends, however that happened.
-fn Dispatcher.queue(self) -> List<Need> {
+// Every look that an active alert needs, at a patch that no other telescope has. It's worked out
+// afresh, so a patch is back in the queue as soon as its job ends, however that happened. The
+// telescope's own patches are in it, since a redirection would free them.
+fn Dispatcher.queue(self, telescope: Size) -> List<Need> {
   claim every need in result {
     need.respects_gap(@looks, need.due)
-      and every station in @stations { not station.holds(need.patch) }
+      and every i, station in @stations { i == telescope or not station.holds(need.patch) }
   }
 
   // Nothing else is in the queue, and nothing is left out of it.
   claim every need: Need {
     result.has(need)
       == (@alerts.has_need(@looks, need)
-        and every station in @stations { not station.holds(need.patch) })
+        and every i, station in @stations { i == telescope or not station.holds(need.patch) })
   }
 
   var booked = Set<Patch>()
   for done, station in @stations {
     invariant every patch: Patch {
-      booked.has(patch) == any other in @stations[..done] { other.holds(patch) }
+      booked.has(patch) == any i in 0..done { i != telescope and @stations[i].holds(patch) }
     }
 
+    if done == telescope { continue }
     spec earlier = booked
     for at, need in station.booked() {
       invariant every patch: Patch {
