@@ -226,6 +226,24 @@ test "after a revision, a telescope is on the best of all the fields" (
   expect night.pace(revised, now) == best
 }
 
+// Each patch comes into view at its own second.
+fn rising(seconds: [Int]) -> Visibility {
+  Visibility.new(List.filled_by(seconds.size, i => Window {
+    patches: [i],
+    span: span(seconds[i], 9999),
+  }))
+}
+
+test "a field that's about to rise redirects a telescope, unless there's time to finish first" {
+  (rises, expected) = each((37, "A 0/0; p0 redirected; north takes p4 at 37"), (38, "A 0/0"))
+  var night = clear_night()
+  night.set_visibility(0, rising([0, 0, 0, 0, rises]))
+  night.alert("A", 1, [(0, 90)])
+  _ = night.step(0)
+  night.alert("A", 2, [(0, 1), (3, 9), (4, 90)])
+  expect night.step(5) == expected
+}
+
 test "a field that's only as good doesn't redirect a telescope" {
   (percent, expected) = each((36, "A 0/0"), (37, "A 0/0; p0 redirected; north takes p4 at 8"))
   var night = clear_night()
