@@ -244,6 +244,25 @@ test "a field that's about to rise redirects a telescope, unless there's time to
   expect night.step(5) == expected
 }
 
+test "after a revision, a telescope is on the best of the patches that rise during its job" (
+  revised: [Share; 5],
+  rises: [UnderWay; 5],
+  now: UnderWay,
+) {
+  var night = night_with([nimble("north")])
+  night.set_visibility(0, rising([0, rises[1], rises[2], rises[3], rises[4]]))
+  night.alert("A", 1, [(0, 90)])
+  _ = night.step(0)
+  var best = night.pace(revised, now)
+  for patch in 1..5 {
+    best = max(best, F64(revised[patch]) / F64(max(rises[patch] - now, 2) + 30))
+  }
+
+  night.alert("A", 2, map_of(revised))
+  _ = night.step(now)
+  expect night.pace(revised, now) == best
+}
+
 test "a field that's only as good doesn't redirect a telescope" {
   (percent, expected) = each((36, "A 0/0"), (37, "A 0/0; p0 redirected; north takes p4 at 8"))
   var night = clear_night()
