@@ -423,7 +423,8 @@ fn Dispatcher.redirect(edit self, telescope: Size, now: Moment) {
 
   station = @stations[telescope]
   current = (station.job else return).pointing
-  if current.exposure.end <= now { return }
+  remaining = current.exposure.end - now
+  if remaining <= 0s { return }
 
   var worth = 0
   for id, alert in @alerts.active {
@@ -431,9 +432,14 @@ fn Dispatcher.redirect(edit self, telescope: Size, now: Moment) {
     worth += current.worth(alert, @looks)
   }
 
-  :point(other) = station.planner.plan(@queue(telescope), station.sight, now) else return
+  :point(other) =
+    station.planner.plan(@queue(telescope), station.sight, now, lead: remaining) else return
+
+  // There may be time to finish first.
+  if station.planner.departure(other) >= current.exposure.end { return }
+
   other_worth = other.needs.sum(need => need.probability)
-  if rate(other_worth, other.exposure.end - now) > rate(worth, current.exposure.end - now) {
+  if rate(other_worth, other.exposure.end - now) > rate(worth, remaining) {
     @cancel(telescope, :redirected)
     @assign(telescope, other)
   }

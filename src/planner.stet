@@ -89,7 +89,14 @@ pub fn Planner.avoid(edit self, patches: [Patch], until: Moment) {
   for patch in patches { @avoided_until[patch] = until }
 }
 
-pub fn Planner.plan(self, queue: [Need], sight: Visibility, now: Moment) -> Plan {
+// A pointing is given up to `lead` before its turn has to begin.
+pub fn Planner.plan(
+  self,
+  queue: [Need],
+  sight: Visibility,
+  now: Moment,
+  lead: Duration = 0s,
+) -> Plan {
   claim if result is :point(pointing) { pointing.is_visible(sight) }
   claim if result is :point(pointing) {
     every need in pointing.needs { queue.has(need) and need.due <= pointing.exposure.start }
@@ -103,7 +110,7 @@ pub fn Planner.plan(self, queue: [Need], sight: Visibility, now: Moment) -> Plan
 
   options = @options(@chances(queue, sight), sight, now)
   Option { center, departure, exposure, .. } = best_of(options) else return :nothing
-  if departure > now { return :wait_until(departure) }
+  if departure - lead > now { return :wait_until(departure - lead) }
 
   field = Set.of(@fields[center])
   needs = queue.filter(need => {
@@ -113,6 +120,11 @@ pub fn Planner.plan(self, queue: [Need], sight: Visibility, now: Moment) -> Plan
   })
 
   :point(Pointing { center, turn_degrees: @turn_degrees(center), exposure, needs })
+}
+
+// When the turn for this pointing has to begin.
+pub fn Planner.departure(self, pointing: Pointing) -> Moment {
+  pointing.exposure.start - @turn_time(pointing.center)
 }
 
 fn Planner.earliest_start(self, need: Need) -> Moment {
