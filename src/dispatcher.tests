@@ -314,3 +314,19 @@ test "a look is reported for each alert that has any of its patches" {
   night.apply(:observed([0, 1], span(0, 30)))
   expect night.take_events()[3..].map(event => summary(event)) == ["A 0.9/0", "B 0.1/0"]
 }
+
+test "a telescope takes the field that it waited for, though a better one is then in prospect" {
+  var night = night_with([nimble("north")])
+  night.set_visibility(0, rising([0, 25, 50, 75, 100]))
+  night.alert("A", 1, [(0, 3), (1, 6), (2, 12), (3, 24), (4, 48)])
+  expect night.first_start() == at(25)
+}
+
+// Wakes the dispatcher whenever it asks, until the first telescope has a job.
+fn Dispatcher.first_start(edit self) -> Moment {
+  var now = at(0)
+  loop {
+    now = @advance(now) else panic("there's work to do")
+    if @stations[0].job is some(job) { return job.pointing.exposure.start }
+  }
+}
