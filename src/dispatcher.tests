@@ -330,3 +330,14 @@ fn Dispatcher.first_start(edit self) -> Moment {
     if @stations[0].job is some(job) { return job.pointing.exposure.start }
   }
 }
+
+test "no telescope is idle for so long that it could have made an exposure" (
+  shares: [Share; 5],
+  intervals: [UnderWay; 5],
+) {
+  rises = List.filled_by(5, i => intervals[..i + 1].sum(it => Int(it)))
+  var night = night_with([nimble("north")])
+  night.set_visibility(0, rising(rises))
+  night.alert("A", 1, map_of(shares))
+  expect night.first_start() - 2s < at(max(rises[0], 2) + 30)
+}
