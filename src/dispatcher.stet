@@ -486,7 +486,10 @@ fn Dispatcher.employ(edit self, telescope: Size, now: Moment) -> Moment? {
   if station.rests_until is some(rested) and now < rested { return rested }
   match station.planner.plan(@queue(telescope), station.sight, now) {
     :point(pointing) => @assign(telescope, pointing)
-    :wait_until(moment) => return moment
+    :wait_until(moment, limit) => {
+      @stations[telescope].planner.begin_wait(limit)
+      return moment
+    }
     :nothing => return none
   }
 

@@ -58,7 +58,7 @@ pub fn Pointing.worth(self, alert: Alert, looks: Looks) -> Int {
 // What fields are ranked by: the probability that's covered for each second of a telescope's time.
 pub fn rate(probability: Int, time: Duration) -> F64 { F64(probability) / time.float_seconds() }
 
-pub type Plan = point(Pointing) | wait_until(Moment) | nothing
+pub type Plan = point(Pointing) | wait_until(Moment, limit: Moment) | nothing
 
 pub type Planner {
   pub readonly telescope: Telescope,
@@ -69,6 +69,9 @@ pub type Planner {
   aim: Direction,
   doubt_degrees: F64 = 0.0,
   avoided_until: Map<Patch, Moment> = Map(),
+  // While it waits, this is when it could have finished an exposure. Without it, each new plan
+  // could begin a new wait.
+  wait_limit: Moment? = none,
 }
 
 pub fn Planner.new(site: Observatory, telescope: Telescope) -> Planner {
@@ -81,9 +84,12 @@ pub fn Planner.new(site: Observatory, telescope: Telescope) -> Planner {
 pub fn Planner.begin_turn(edit self, pointing: Pointing) {
   @aim = @centers[pointing.center]
   @doubt_degrees = pointing.turn_degrees
+  @wait_limit = none
 }
 
 pub fn Planner.finish_turn(edit self) { @doubt_degrees = 0.0 }
+
+pub fn Planner.begin_wait(edit self, limit: Moment) { @wait_limit = limit }
 
 pub fn Planner.avoid(edit self, patches: [Patch], until: Moment) {
   for patch in patches { @avoided_until[patch] = until }
@@ -109,8 +115,9 @@ pub fn Planner.plan(
   }
 
   options = @options(@chances(queue, sight), sight, now)
-  Option { center, departure, exposure, .. } = best_of(options) else return :nothing
-  if departure - lead > now { return :wait_until(departure - lead) }
+  leaving = @time_to_leave(options) else return :nothing
+  Option { center, departure, exposure, .. } = best_of(options, leaving)
+  if departure - lead > now { return :wait_until(departure - lead, leaving.end) }
 
   field = Set.of(@fields[center])
   needs = queue.filter(need => {
@@ -185,15 +192,22 @@ fn Planner.options(self, chances: [List<Chance>], sight: Visibility, now: Moment
   options
 }
 
+// When the next turn may begin. A telescope never waits for so long that it could have finished
+// another exposure. An earlier limit lapses if there's no longer a field to leave for in time.
+fn Planner.time_to_leave(self, options: [Option]) -> Span? {
+  start = try options.map(option => option.departure).min()
+  var end = try options.map(option => option.exposure.end).min()
+  if @wait_limit is some(limit) and start < limit { end = min(end, limit) }
+  Span { start, end }
+}
+
 // A short wait for a better field counts as part of its cost. Otherwise, when many fields come into
-// view together, the farthest would always win, since its turn has to begin first. But a telescope
-// never waits for so long that it could have finished another exposure.
-fn best_of(options: [Option]) -> Option? {
-  first_departure = try options.map(option => option.departure).min()
-  first_end = try options.map(option => option.exposure.end).min()
+// view together, the farthest would always win, since its turn has to begin first.
+fn best_of(options: [Option], leaving: Span) -> Option {
   options
-    .filter(option => option.departure < first_end)
-    .min_by(option => -rate(option.probability, option.exposure.end - first_departure))
+      .filter(option => option.departure < leaving.end)
+      .min_by(option => -rate(option.probability, option.exposure.end - leaving.start))
+    else panic("the first departure is in time")
 }
 
 fn gain(field: [Patch], chances: [List<Chance>], start: Moment) -> Int {

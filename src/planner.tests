@@ -17,7 +17,7 @@ fn visible(start: Int = 0, end: Int = 9999, patches: [Patch] = [0, 1, 2, 3, 4, 5
 fn Planner.choice(self, queue: [Need], sight: Visibility, now: Int = 0) -> Text {
   match @plan(queue, sight, at(now)) {
     :point(pointing) => "{pointing.patches()} at {pointing.exposure.start.seconds()}"
-    :wait_until(moment) => "wait until {moment.seconds()}"
+    :wait_until(moment, _) => "wait until {moment.seconds()}"
     :nothing => "nothing"
   }
 }
