@@ -257,6 +257,15 @@ test "an exposure waits for its window to the microsecond, and is called off if 
   })
 }
 
+test "a window that only just fits is caught, though timers fire late" with scenarios {
+  with_telescopes(() => {
+    sight = visibility_line("quick", "a1", "09:10:00.000500", "09:11:00.000500")
+    process = start_command("run site", piped_input: sight + alert_line(`"a1":1`))
+    expect process.wait_for_exit(1h) == 0
+    expect process.stdout().ends_with("S1 revision 1: 100.00% covered, 0.00% twice\n")
+  })
+}
+
 test "the search finishes though both telescopes are unreliable" with scenarios {
   with_telescopes(() => {
     for name in ["wide", "quick"] { set_peer(name, :flaky(30)) }
