@@ -266,6 +266,21 @@ test "a window that only just fits is caught, though timers fire late" with scen
   })
 }
 
+type Micros = Int where 0 <= it < 500_000
+
+test "a live run uses every window that has room for an exposure" (opens: Micros, spare: Micros)
+    with scenarios {
+  (start, end) = ("09:10:00.{opens.zero_pad(6)}", "{(opens + spare).zero_pad(6)}")
+  input = visibility_line("quick", "a1", start, "09:11:00.{end}")
+    + visibility_line("wide", "b1", start, "09:12:00.{end}")
+    + alert_line(`"a1":0.5,"b1":0.5`)
+  with_telescopes(() => simulate(only: [], () => {
+    process = start_command("run site", piped_input: input)
+    expect process.wait_for_exit(1h) == 0
+    expect process.stdout().ends_with("S1 revision 1: 100.00% covered, 0.00% twice\n")
+  }))
+}
+
 test "the search finishes though both telescopes are unreliable" with scenarios {
   with_telescopes(() => {
     for name in ["wide", "quick"] { set_peer(name, :flaky(30)) }
