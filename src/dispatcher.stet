@@ -19,6 +19,7 @@ pub type Dispatcher {
   // pass a patch back and forth all night while a good one stood idle.
   order: List<Size>,
   next_id: Int,
+  lead: Duration,                   // how long before a turn has to begin its job may be assigned
   just_revised: Set<Text> = Set(),  // since the last call of `advance`
   events: List<Event> = [],
   taken: ProofOnly<List<Event>> = proof_only([]),  // every event that `take_events` has returned
@@ -92,7 +93,7 @@ spec fn names_patches_of(names: [Text], job: Job, site: Observatory) -> Bool {
   }
 }
 
-pub fn Dispatcher.new(site: Observatory, first_id: Int = 1) -> Dispatcher {
+pub fn Dispatcher.new(site: Observatory, first_id: Int = 1, lead: Duration = 0s) -> Dispatcher {
   // At first, nothing has been seen and nothing is in sight.
   claim identical(result.site, site) and result.looks.by_patch.is_empty()
   claim every station in result.stations {
@@ -110,6 +111,7 @@ pub fn Dispatcher.new(site: Observatory, first_id: Int = 1) -> Dispatcher {
     stations: site.telescopes.map(telescope => Station.new(Planner.new(site, telescope))),
     order: List.filled_by(site.telescopes.size, i => Size(i)),
     next_id: first_id,
+    lead,
   }
 }
 
@@ -484,7 +486,7 @@ fn Dispatcher.employ(edit self, telescope: Size, now: Moment) -> Moment? {
   station = @stations[telescope]
   if station.job is not none { return @deadline(telescope) }
   if station.rests_until is some(rested) and now < rested { return rested }
-  match station.planner.plan(@queue(telescope), station.sight, now) {
+  match station.planner.plan(@queue(telescope), station.sight, now, @lead) {
     :point(pointing) => @assign(telescope, pointing)
     :wait_until(moment, limit) => {
       @stations[telescope].planner.begin_wait(limit)

@@ -20,11 +20,15 @@ fn inbox(take request: queue.Request<Message>) -> queue.Response<Message> { Inbo
 // Waits if the inbox is full. A message is only dropped once the worker is stopping.
 fn send(take message: Message) { _ = queue.put(inbox, message) }
 
+// A timer always fires a little late, so a job that was left to its last moment would no longer
+// fit.
+const lead = 2s
+
 // Runs until the input has ended and no more work can be done, or until it's canceled. Returns
 // whether all of the input was good.
 pub fn run(site: Observatory, links: [Link], style: Style) -> Bool {
   // Ids start from the clock, so that a telescope doesn't see the same ones after a restart.
-  var worker = Worker { night: Dispatcher.new(site, Clock.now().ms()), style }
+  var worker = Worker { night: Dispatcher.new(site, Clock.now().ms(), lead), style }
   with Inbox = queue.Queue<Message>.new(64), Orders = Board.new() {
     tasks.cancel_when(
       () => worker.dispatch(),
