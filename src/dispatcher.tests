@@ -1,5 +1,6 @@
 import ./fixtures { at, small_site, span, telescope }
 import ./observatory { Telescope }
+import ./sky { Position }
 import ./visibility { Window }
 
 fn all_visible(until: Int) -> Visibility {
@@ -295,6 +296,49 @@ test "two dead telescopes can't keep a patch from a working one" {
   _ = night.step(0)
   expect night.step(132) == "p5 timed_out; south takes p5 at 224"
   expect night.step(264) == "p5 timed_out; west takes p5 at 356"
+}
+
+// The dead telescopes never answer, and can see only p0, which is by far the likeliest patch. The
+// good one is listed last, and has other work all night. Returns who was assigned p0, in order.
+fn takers(dead: [Telescope], retry: Duration) -> List<Text> {
+  site = small_site(dead + [telescope("good")])
+  var night = Dispatcher.new(Observatory { ..site, retry })
+  for i in 0..dead.size { night.set_visibility(i, rising([0])) }
+  night.set_visibility(dead.size, all_visible(9999))
+  night.alert("A", 1, [(0, 90)])
+
+  var now = at(0), names = List<Text>()
+  while not names.has("good") {
+    if night.stations[dead.size].job is none {
+      night.alert("B", now.seconds(), [(1, 1)], event: now.seconds())
+    }
+
+    wake = night.advance(now) else break
+    for event in night.take_events() {
+      if event is :assigned(job) and job.patches.has("p0") { names.push(job.telescope) }
+    }
+
+    job = night.stations[dead.size].job else break
+    now = min(wake, job.pointing.exposure.end)
+    if now == job.pointing.exposure.end { night.answer(job.id, :observed, now) }
+  }
+
+  names
+}
+
+test "a dead telescope with a long turn can't keep a patch from a busy one" {
+  far = Telescope {
+    ..telescope("far"),
+    parked_at: Position { ra: 120.0, dec: 0.0 },
+    exposure: 30.001s,
+  }
+
+  expect takers([far], 100s) == ["far", "good"]
+}
+
+test "two dead telescopes with long exposures can't keep a patch from a busy one" {
+  dead = ["north", "south"].map(name => Telescope { ..telescope(name), exposure: 120.001s })
+  expect takers(dead, 100s) == ["north", "south", "good"]
 }
 
 test "a look that was made elsewhere counts, and takes the place of a running one" {
