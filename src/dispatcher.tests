@@ -341,6 +341,26 @@ test "two dead telescopes with long exposures can't keep a patch from a busy one
   expect takers(dead, 100s) == ["north", "south", "good"]
 }
 
+type DeadTelescopes = List<(u8, u8)> where it.size <= 8
+
+test "no dead telescope gets a patch twice before a busy one has had it" (
+  drawn: DeadTelescopes,
+  extra_retry: u8,
+) {
+  dead = List.filled_by(drawn.size, i => {
+    (ra, seconds) = drawn[i]
+    Telescope {
+      ..telescope("dead{i}"),
+      parked_at: Position { ra: F64(ra), dec: 0.0 },
+      exposure: 1ms + 1s * Int(seconds),
+    }
+  })
+
+  // The good telescope's longest job takes 33 s.
+  names = takers(dead, 33s + 1s * Int(extra_retry))
+  expect names.last() == "good" and Set.of(names).size == names.size
+}
+
 test "a look that was made elsewhere counts, and takes the place of a running one" {
   var night = clear_night()
   night.alert("A", 1, [(0, 90)])

@@ -108,6 +108,11 @@ pub fn Planner.plan(
     every need in pointing.needs { queue.has(need) and need.due <= pointing.exposure.start }
   }
 
+  // A patch that it's leaving alone stays free for the others, however long the turn would take.
+  claim if result is :point(pointing) {
+    every need in pointing.needs { (@avoided_until.get(need.patch) else now) <= now }
+  }
+
   // Every patch is in the field that's pointed at.
   claim if result is :point(pointing) {
     @fields.get(pointing.center) is some(field)
