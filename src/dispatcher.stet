@@ -234,9 +234,9 @@ spec fn changes_only_job(before: Dispatcher, after: Dispatcher, telescope: Size)
     and after.next_id >= before.next_id
     and telescope < before.stations.size
     and after.stations.size == before.stations.size
-    and identical(after.stations[telescope].sight, before.stations[telescope].sight)
     and every i, station in before.stations {
-      i == telescope or identical(after.stations[i], station)
+      identical(after.stations[i].sight, station.sight)
+        and (i == telescope or identical(after.stations[i].job, station.job))
     }
 }
 
@@ -299,6 +299,7 @@ fn Dispatcher.complete(edit self, telescope: Size, now: Moment) {
   edit station = @stations[telescope]
   job = station.end()
   station.planner.finish_turn()
+  station.missed.clear()
   station.rests_until = job.pointing.exposure.end
 
   // A telescope that answers late may have exposed late, so the gap runs from its answer.
@@ -328,13 +329,24 @@ fn Dispatcher.record(edit self, patches: [Patch], look: Span) {
 // that a dead one isn't asked in a tight loop, and then tries elsewhere, so that one cloud doesn't
 // keep it from the rest of the sky.
 fn Dispatcher.miss(edit self, telescope: Size, reason: Reason, now: Moment) {
+  claim changes_only_job(old self, self, telescope) and @stations[telescope].job is none
+
   edit station = @stations[telescope]
   job = station.end()
   rested = max(job.pointing.exposure.end, now)
   station.rests_until = rested
-  station.planner.avoid(job.pointing.patches(), rested + @site.retry)
+  station.missed.extend(job.pointing.patches())
   @order = @order.filter(other => other != telescope) + [telescope]
   @events.push(returned(@site, telescope, job, reason))
+  @hold_back(job.pointing.patches(), rested + @site.retry)
+}
+
+// Every telescope that has missed these patches, and made no look since, starts its wait again.
+// Otherwise bad ones could take turns, and a busy one would never find the patches free.
+fn Dispatcher.hold_back(edit self, patches: [Patch], until: Moment) {
+  for edit station in @stations {
+    station.planner.avoid(patches.filter(patch => station.missed.has(patch)), until)
+  }
 }
 
 // ## Assigning work
@@ -486,13 +498,15 @@ fn Dispatcher.employ(edit self, telescope: Size, now: Moment) -> Moment? {
   station = @stations[telescope]
   if station.job is not none { return @deadline(telescope) }
   if station.rests_until is some(rested) and now < rested { return rested }
-  match station.planner.plan(@queue(telescope), station.sight, now, @lead) {
+  queue = @queue(telescope)
+  retry = station.planner.next_retry(queue, station.sight, now)
+  match station.planner.plan(queue, station.sight, now, @lead) {
     :point(pointing) => @assign(telescope, pointing)
     :wait_until(moment, limit) => {
       @stations[telescope].planner.begin_wait(limit)
-      return moment
+      return sooner(moment, retry)
     }
-    :nothing => return none
+    :nothing => return retry
   }
 
   @deadline(telescope)

@@ -93,7 +93,7 @@ test "after a miss, the next turn is allowed the time for both" {
   expect night.step(0) == "A 0/0; north takes p5 at 92"
   night.answer(1, each(:clouded, :failed), at(5))
   _ = night.step(5)
-  expect night.advance(at(122)) == at(130) and night.step(130) == "north takes p5 at 222"
+  expect night.advance(at(122)) == at(222) and night.step(222) == "north takes p5 at 314"
 }
 
 test "a timeout returns the patch, and an answer after that isn't counted" {
@@ -101,10 +101,32 @@ test "a timeout returns the patch, and an answer after that isn't counted" {
   night.alert("A", 1, [(0, 100)])
   _ = night.step(0)
   expect night.step(41) == "" and night.step(42) == "p0 timed_out"
-  expect night.step(139) == "" and night.step(140) == "north takes p0 at 142"
-  night.answer(1, :observed, at(141))
+  expect night.step(141) == "" and night.step(142) == "north takes p0 at 144"
+  night.answer(1, :observed, at(143))
   night.report()
-  expect night.step(141) == "A 0/0"
+  expect night.step(143) == "A 0/0"
+}
+
+test "a missed patch is only waited for if it will still be in sight" {
+  (sets, wake): (Int, Moment?) = each((162, none), (164, at(132)))
+  var night = clear_night()
+  night.set_visibility(0, all_visible(sets))
+  night.alert("A", 1, [(0, 100)])
+  _ = night.step(0)
+  night.answer(1, :clouded, at(32))
+  expect night.advance(at(32)) == wake
+}
+
+test "a telescope that has made a look since its miss isn't held back by another's" {
+  var night = clear_night(["north", "south"])
+  night.alert("A", 1, [(0, 100)])
+  _ = night.step(0)
+  night.answer(1, :clouded, at(32))
+  night.alert("B", 1, [(1, 10)])
+  expect night.step(32) == "p0 clouded; B 0/0; south takes p0 at 34; north takes p1 at 35"
+  night.answer(3, :observed, at(65))
+  _ = night.step(74)
+  expect night.step(132) == "north takes p0 at 135"
 }
 
 test "one look serves every alert whose event came before it" {

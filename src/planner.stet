@@ -92,7 +92,24 @@ pub fn Planner.finish_turn(edit self) { @doubt_degrees = 0.0 }
 pub fn Planner.begin_wait(edit self, limit: Moment) { @wait_limit = limit }
 
 pub fn Planner.avoid(edit self, patches: [Patch], until: Moment) {
-  for patch in patches { @avoided_until[patch] = until }
+  for patch in patches {
+    @avoided_until[patch] = max(until, @avoided_until.get(patch) else until)
+  }
+}
+
+fn Planner.avoids(self, patch: Patch, now: Moment) -> Bool {
+  @avoided_until.get(patch) is some(until) and now < until
+}
+
+// When it next stops avoiding a patch that it may still have time to expose.
+pub fn Planner.next_retry(self, queue: [Need], sight: Visibility, now: Moment) -> Moment? {
+  queue
+    .filter_map(need => {
+      until = try @avoided_until.get(need.patch)
+      has_time = sight.windows(need.patch).any(window => until + @telescope.exposure < window.end)
+      if now < until and has_time { until } else { none }
+    })
+    .min()
 }
 
 // A pointing is given up to `lead` before its turn has to begin.
@@ -119,7 +136,7 @@ pub fn Planner.plan(
       and every need in pointing.needs { field.has(need.patch) }
   }
 
-  options = @options(@chances(queue, sight), sight, now)
+  options = @options(@chances(queue, sight, now), sight, now)
   leaving = @time_to_leave(options) else return :nothing
   Option { center, departure, exposure, .. } = best_of(options, leaving)
   if departure - lead > now { return :wait_until(departure - lead, leaving.end) }
@@ -127,7 +144,8 @@ pub fn Planner.plan(
   field = Set.of(@fields[center])
   needs = queue.filter(need => {
     field.has(need.patch)
-      and @earliest_start(need) <= exposure.start
+      and need.due <= exposure.start
+      and not @avoids(need.patch, now)
       and sight.covers(need.patch, exposure)
   })
 
@@ -137,10 +155,6 @@ pub fn Planner.plan(
 // When the turn for this pointing has to begin.
 pub fn Planner.departure(self, pointing: Pointing) -> Moment {
   pointing.exposure.start - @turn_time(pointing.center)
-}
-
-fn Planner.earliest_start(self, need: Need) -> Moment {
-  max(need.due, @avoided_until.get(need.patch) else need.due)
 }
 
 fn Planner.turn_degrees(self, center: Patch) -> F64 {
@@ -158,11 +172,12 @@ fn Planner.turn_time(self, center: Patch) -> Duration {
 data Chance { earliest: Moment, latest: Moment, probability: Int }
 
 // Returns the chances that each patch offers.
-fn Planner.chances(self, queue: [Need], sight: Visibility) -> List<List<Chance>> {
+fn Planner.chances(self, queue: [Need], sight: Visibility, now: Moment) -> List<List<Chance>> {
   var chances = List.filled(@centers.size, List<Chance>())
   for need in queue {
+    if @avoids(need.patch, now) { continue }
     for window in sight.windows(need.patch) {
-      earliest = max(window.start, @earliest_start(need))
+      earliest = max(window.start, need.due)
       latest = window.end - @telescope.exposure
       if earliest <= latest {
         chances[need.patch].push(Chance { earliest, latest, probability: need.probability })

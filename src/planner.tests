@@ -42,7 +42,7 @@ test "a patch has to lie wholly inside the field" {
 }
 
 test "a missed patch is left out of its neighbor's field until it may be tried again" {
-  (until, expected) = each((3, "[1] at 2"), (2, "[0, 1] at 2"))
+  (until, expected) = each((1, "[1] at 2"), (0, "[0, 1] at 2"))
   var wide = planner(3.0)
   wide.avoid([0], at(until))
   expect wide.choice([want(0, 1), want(1, 99)], visible()) == expected

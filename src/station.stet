@@ -11,6 +11,7 @@ pub type Station {
   pub readonly sight: Visibility,
   pub readonly job: Job? = none,
   pub rests_until: Moment? = none,
+  pub missed: Set<Patch> = Set(),  // since it last made a look
 }
   // A telescope only ever has patches that it can see for the whole exposure.
   claim if @job is some(job) { job.pointing.is_visible(@sight) }
