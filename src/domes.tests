@@ -4,17 +4,19 @@ import json
 import server/scenarios { FakeResponse, PeerRequest, Peers }
 import ./events { Assignment, Reason }
 
-// What a telescope does with one assignment. With the last five, it's at work until it's called
+// What a telescope does with one assignment. With the last six, it's at work until it's called
 // off.
 pub type Conduct =
   | observes
-  | answers_late  // but before the timeout
+  | answers_early  // by a clock that's a little fast
+  | answers_late   // but before the timeout
   | clouded_at_once
   | clouded_at_end
   | sends_error
   | sends_nonsense
   | sends_no_outcome
   | hangs_up
+  | answers_too_early
   | answers_too_late
 
 data Exposure { job: Assignment, conduct: Conduct, answers_at: Moment, called_off: Moment? = none }
@@ -62,6 +64,8 @@ pub Domes is Peers {
 fn Conduct.answer_time(self, job: Assignment, now: Moment) -> Moment {
   match self {
     :observes | :clouded_at_end => job.end
+    :answers_early => job.end - 500ms
+    :answers_too_early => job.end - 2s
     :answers_late => job.end + 29s
     :answers_too_late => job.end + 31s
     :clouded_at_once | :sends_error | :sends_nonsense | :sends_no_outcome | :hangs_up => now
@@ -71,7 +75,8 @@ fn Conduct.answer_time(self, job: Assignment, now: Moment) -> Moment {
 fn Conduct.reply(self) -> FakeResponse {
   observed = `{"outcome":"observed"}`
   match self {
-    :observes | :answers_late | :answers_too_late => FakeResponse { body: observed }
+    :observes | :answers_early | :answers_late | :answers_too_early
+      | :answers_too_late => FakeResponse { body: observed }
     :clouded_at_once | :clouded_at_end => FakeResponse { body: `{"outcome":"clouded"}` }
     :sends_error => FakeResponse { status: 500, body: observed }
     :sends_nonsense => FakeResponse { body: `{"outcome":"maybe"}` }
@@ -82,10 +87,11 @@ fn Conduct.reply(self) -> FakeResponse {
 
 // Why the worker has to give up the job, unless it has withdrawn it first.
 table Conduct.reason(self) -> Reason? {
-  :observes or :answers_late          => none
-  :clouded_at_once or :clouded_at_end => :clouded
+  :observes or :answers_early or :answers_late => none
+  :clouded_at_once or :clouded_at_end          => :clouded
   :sends_error or :sends_nonsense or :sends_no_outcome or :hangs_up => :failed
-  :answers_too_late                   => :timed_out
+  :answers_too_early                           => :failed
+  :answers_too_late                            => :timed_out
 }
 
 fn Exposure.is_over(self, now: Moment) -> Bool {
@@ -117,7 +123,13 @@ fn check_pointing(job: Assignment) {
 }
 
 // The fields of the worker's JSON lines that the audit reads.
-data Line is json.Json { type: Text, at: Moment, id: Int? = none, reason: Reason? = none }
+data Line is json.Json {
+  type: Text,
+  at: Moment,
+  id: Int? = none,
+  reason: Reason? = none,
+  end: Moment? = none,
+}
 
 fn lines_of(output: Str) -> List<Line> { output.lines().map(line => json.decode<Line>(line)) }
 
@@ -150,6 +162,8 @@ fn Domes.check_ending(self, index: Size, ended: Line) {
     expect ended.reason == exposure.conduct.reason()
   }
 
+  if ended.end is some(end) { expect exposure.job.end <= end <= ended.at }
+
   // The telescope stops at once, and has stopped before another starts on one of its patches.
   expect exposure.is_over(ended.at + 1s)
   for later in @log[index + 1..] {
@@ -167,5 +181,7 @@ fn Domes.has_two_looks(self, patch: Str) -> Bool {
       and exposure.called_off is none
   })
 
-  taken.any(first => taken.any(second => second.job.start - first.answers_at >= 30m))
+  taken.any(
+    first => taken.any(second => second.job.start - max(first.job.end, first.answers_at) >= 30m)
+  )
 }
