@@ -266,6 +266,13 @@ pub fn Dispatcher.answer(edit self, id: Int, outcome: Outcome, now: Moment) {
   claim outcome is :observed or identical(@looks, old @looks)
   claim identical(self, old self) or any station in old @stations { station.job?.id == id }
 
+  // Nothing counts as seen before its exposure is over.
+  claim every patch: Patch {
+    every look: Span {
+      if @looks.at(patch).has(look) { (old @looks).at(patch).has(look) or look.end <= now }
+    }
+  }
+
   // It ends that job and no other. If it was observed, just that job's patches get the look.
   claim every i, station in old @stations {
     if station.job is some(job) and job.id == id {
