@@ -257,8 +257,12 @@ fn Dispatcher.set_visibility(edit self, telescope: Size, take sight: Visibility)
 
 pub type Outcome = observed | clouded | failed
 
+spec fn is_made(job: Job, outcome: Outcome, answered: Moment) -> Bool {
+  outcome is :observed and job.pointing.exposure.end <= answered
+}
+
 spec fn look_made(job: Job, answered: Moment) -> Span {
-  Span { start: job.pointing.exposure.start, end: max(job.pointing.exposure.end, answered) }
+  Span { start: job.pointing.exposure.start, end: answered }
 }
 
 // An answer for a job that has already ended is dropped, since its patches may have moved on.
@@ -277,8 +281,10 @@ pub fn Dispatcher.answer(edit self, id: Int, outcome: Outcome, now: Moment) {
   claim every i, station in old @stations {
     if station.job is some(job) and job.id == id {
       @stations[i].job is none
-        and if outcome is :observed {
+        and if is_made(job, outcome, now) {
           @looks.has_gained(old @looks, job.pointing.patches(), look_made(job, now))
+        } else {
+          identical(@looks, old @looks)
         }
     } else {
       identical(@stations[i].job, station.job)
@@ -287,7 +293,7 @@ pub fn Dispatcher.answer(edit self, id: Int, outcome: Outcome, now: Moment) {
 
   // The look that's printed is the one that's counted, since a later run may be fed it.
   claim every station in old @stations {
-    if station.job is some(job) and job.id == id and outcome is :observed {
+    if station.job is some(job) and job.id == id and is_made(job, outcome, now) {
       @events.get((old @events).size) is some(:observed(printed))
         and Span { start: printed.start, end: printed.end } == look_made(job, now)
         and names_patches_of(printed.patches, job, @site)
@@ -295,10 +301,11 @@ pub fn Dispatcher.answer(edit self, id: Int, outcome: Outcome, now: Moment) {
   }
 
   telescope = @stations.find_where(station => station.job?.id == id) else return
+  is_over = @stations[telescope].job is some(job) and job.pointing.exposure.end <= now
   match outcome {
-    :observed => @complete(telescope, now)
+    :observed if is_over => @complete(telescope, now)
     :clouded => @miss(telescope, :clouded, now)
-    :failed => @miss(telescope, :failed, now)
+    :observed | :failed => @miss(telescope, :failed, now)
   }
 }
 
@@ -307,10 +314,9 @@ fn Dispatcher.complete(edit self, telescope: Size, now: Moment) {
   job = station.end()
   station.planner.finish_turn()
   station.missed.clear()
-  station.rests_until = job.pointing.exposure.end
 
   // A telescope that answers late may have exposed late, so the gap runs from its answer.
-  look = Span { start: job.pointing.exposure.start, end: max(job.pointing.exposure.end, now) }
+  look = Span { start: job.pointing.exposure.start, end: now }
   patches = job.pointing.patches()
   @events.push(:observed(Observation {
     id: job.id,

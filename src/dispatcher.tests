@@ -60,8 +60,8 @@ test "patches are seen likeliest first, and again after the gap" {
   expect night.advance(at(1096)) is none
 }
 
-test "the gap runs from the exposure's end or its answer, whichever is later" {
-  (answered, due) = each((5, 1032), (40, 1040))
+test "the gap runs from the answer, which may be after the exposure's end" {
+  (answered, due) = each((32, 1032), (40, 1040))
   var night = clear_night()
   night.alert("A", 1, [(0, 100)])
   _ = night.step(0)
@@ -79,12 +79,12 @@ test "a clouded patch goes to another telescope, while the first rests and then 
   expect night.step(32) == "north takes p1 at 35"
 }
 
-test "a telescope that answers early gets no new job until its exposure's end" {
+test "an early answer isn't counted, and its telescope rests until the exposure's end" {
   var night = clear_night()
   night.alert("A", 1, [(0, 70), (1, 30)])
   _ = night.step(0)
   night.answer(1, :observed, at(5))
-  expect night.step(31) == "saw p0; A 0.7/0" and night.step(32) == "north takes p1 at 35"
+  expect night.step(31) == "p0 failed" and night.step(32) == "north takes p1 at 35"
 }
 
 test "after a miss, the next turn is allowed the time for both" {

@@ -1,4 +1,5 @@
 // Carries assignments to one telescope over HTTP. Each link runs in a task of its own.
+import clock
 import json { Json }
 import tasks
 import web
@@ -40,6 +41,9 @@ pub fn Board.is_standing(self, telescope: Str, id: Int) -> Bool {
 // The telescope's next assignment waits for a cancellation, so this has to be short.
 const cancel_timeout = 2s
 
+// How far a telescope's clock may be ahead of the worker's.
+const clock_allowance = 1s
+
 type Result = observed | clouded
 data Reply is Json { outcome: Result }
 
@@ -63,10 +67,10 @@ pub fn Link.serve(self, answer: fn(Int, Outcome)) {
 
 fn Link.carry_out(self, job: Assignment, answer: fn(Int, Outcome)) {
   // Unless the telescope has said how the exposure went, it's called off before the next is sent.
-  claim Link.call_off(id: job.id) called or Link.expose returned some(:observed | :clouded)
+  claim Link.call_off(id: job.id) called or Link.see_through returned some(:observed | :clouded)
 
   outcome = tasks.cancel_when(
-    () => @expose(job),
+    () => @see_through(job),
     () => {
       _ = changed.wait_until(forever, () => not Orders.is_standing(job.telescope, job.id))
     },
@@ -75,6 +79,24 @@ fn Link.carry_out(self, job: Assignment, answer: fn(Int, Outcome)) {
 
   // After a failure the telescope may still be at work, since only its reply may have been lost.
   if outcome is none | some(:failed) { as_cleanup(() => @call_off(job.id)) }
+}
+
+// Checks an answer of "observed" against the clock. Returns none if it's interrupted.
+fn Link.see_through(self, job: Assignment) -> Outcome? {
+  claim if result is some(:observed) { Link.expose returned some(:observed) }
+  claim (result is some(:clouded)) == (Link.expose returned some(:clouded))
+
+  outcome = try @expose(job)
+  if outcome is not :observed { return outcome }
+  early = job.end - Clock.now()
+  if early > clock_allowance {
+    Log.line("skysearch: {@telescope} #{job.id} failed: it answered {early} before the end")
+    return :failed
+  }
+
+  // The worker reads its clock in whole milliseconds.
+  over = Moment.from_ms(job.end.micros().ceil_div(1000))
+  if clock.sleep_until(over) is :woke { :observed } else { none }
 }
 
 // Returns none if it's interrupted. It has no time limit, because the dispatcher withdraws a job

@@ -88,9 +88,9 @@ fn Referee.play(edit self, step: Step) {
 }
 
 fn Referee.send_answer(edit self, job: Assignment, outcome: Outcome) {
-  if outcome is :observed {
+  if outcome is :observed and @now >= job.end {
     for patch in job.patches {
-      @pictures.push((patch, Span { start: job.start, end: max(@now, job.end) }))
+      @pictures.push((patch, Span { start: job.start, end: @now }))
     }
   }
 
