@@ -70,6 +70,9 @@ pub type Dispatcher {
       and every i, station in @stations { identical(station.sight, (old @stations)[i].sight) }
   }
 
+  // Only a revision can have a job redirected, and only at the next call of `advance`.
+  claim every pub method except [apply, advance] { identical(@just_revised, old @just_revised) }
+
 // Whether an assignment names this telescope, and has the job's place, times and patches.
 spec fn describes(sent: Assignment, job: Job, telescope: Size, site: Observatory) -> Bool {
   sent.id == job.id
@@ -150,6 +153,23 @@ pub fn Dispatcher.apply(edit self, take notice: Notice) {
     } else {
       identical(@stations[i].sight, (old @stations)[i].sight)
     }
+  }
+
+  // No notice starts a job, or ends one that's still wanted and in sight.
+  claim every i, station in @stations {
+    identical(station.job, (old @stations)[i].job)
+      or (station.job is none
+        and (old @stations)[i].job is some(job)
+        and not (job.pointing.is_visible(station.sight)
+          and any _, alert in @alerts.active { job.pointing.is_wanted_by(alert, @looks) }))
+  }
+
+  claim every id in @just_revised {
+    (old @just_revised).has(id)
+      or (old notice is :alert(revised, alert)
+        and revised == id
+        and (old @alerts).active.has(id)
+        and (old @alerts).is_news(id, alert))
   }
 
   match take notice {
@@ -391,6 +411,9 @@ pub fn Dispatcher.advance(edit self, now: Moment) -> Moment? {
 
   // A new job has only patches that an active alert wants.
   claim every i in 0..@stations.size { is_same_or_new(old self, self, i) }
+
+  // A revision has just one chance to redirect a job.
+  claim @just_revised.is_empty()
 
   @time_out(now)
   if not @just_revised.is_empty() {

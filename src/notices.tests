@@ -48,6 +48,23 @@ test "a map may be partial or empty, and one that's just over 1 is scaled down" 
   expect map_of(`"p0":0.5005,"p1":0.5005`) == [certain / 2, certain / 2]
 }
 
+test "a map keeps its proportions, and never adds up to more than 1" (
+  weights: List<u16>,
+  excess: u8,
+) {
+  whole = F64(weights.sum(weight => Int(weight) + 1))
+  total = 1.0 + F64(excess) / 260_000.0
+  shares = weights.map(weight => min(F64(Int(weight) + 1) / whole * total, 1.0))
+  given = List.filled_by(shares.size, i => "\"p{i}\":{shares[i]}")
+  names = List.filled_by(shares.size, i => ("p{i}", Patch(i)))
+  parser = Parser { patches: Map.of_pairs(names), telescopes: Map() }
+  :alert(_, alert) = parser.parse(alert_line(given.join(",")), at(0)) else panic("that's an alert")
+  expect alert.map.values().sum(share => Int(share)) <= certain
+  for patch, share in shares {
+    expect (F64(alert.map[patch]) / F64(certain) - share / shares.sum()).abs() < 1e-9
+  }
+}
+
 test "a notice that makes no sense is refused, with the reason" {
   expect refusal(alert_line(`"p0":0.5006,"p1":0.5005`))
     == "the map's probabilities add up to more than 1"

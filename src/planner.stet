@@ -112,6 +112,12 @@ pub fn Planner.next_retry(self, queue: [Need], sight: Visibility, now: Moment) -
     .min()
 }
 
+// Whether the exposure is of the telescope's own length, and leaves it the time to turn.
+spec fn Planner.can_make(self, center: Patch, exposure: Span, now: Moment) -> Bool {
+  now + @turn_time(center) <= exposure.start
+    and exposure.end == exposure.start + @telescope.exposure
+}
+
 // A pointing is given up to `lead` before its turn has to begin.
 pub fn Planner.plan(
   self,
@@ -124,6 +130,8 @@ pub fn Planner.plan(
   claim if result is :point(pointing) {
     every need in pointing.needs { queue.has(need) and need.due <= pointing.exposure.start }
   }
+
+  claim if result is :point(pointing) { @can_make(pointing.center, pointing.exposure, now) }
 
   // A patch that it's leaving alone stays free for the others, however long the turn would take.
   claim if result is :point(pointing) {
@@ -193,6 +201,7 @@ data Option { center: Patch, departure: Moment, exposure: Span, probability: Int
 
 fn Planner.options(self, chances: [List<Chance>], sight: Visibility, now: Moment) -> List<Option> {
   claim every option in result { sight.covers(option.center, option.exposure) }
+  claim every option in result { @can_make(option.center, option.exposure, now) }
 
   var options = List<Option>()
   for center, field in @fields {

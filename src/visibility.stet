@@ -102,5 +102,10 @@ pub fn Visibility.covers(self, patch: Patch, exposure: Span) -> Bool {
     if result and exposure.start <= moment < exposure.end { is_within(@windows(patch), moment) }
   }
 
+  // An exposure that fits in a window is never refused.
+  claim every window in @windows(patch) {
+    result or exposure.start < window.start or window.end < exposure.end
+  }
+
   @windows(patch).any(window => window.start <= exposure.start and exposure.end <= window.end)
 }
