@@ -6,6 +6,12 @@
 - **Does a look made for one alert count for another?** Yes, if it began at or after the other's event. An older picture can't show what the event left behind.
 - **When does an alert get too old to follow?** Never. It's followed until every patch has had two looks, or it's retracted.
 - **How are telescopes reached?** The spec doesn't say. Each is an HTTP service, as README.md describes.
+- **Should new visibility times apply to the part of an exposure that's already past?** They do. So a feed whose windows always begin "now" cancels every running exposure, and if it's refreshed often enough, nothing is ever observed. The alternative is to keep the old windows for the past.
+- **Should the search go on while nobody reads the output?** It pauses, retractions included, once the pipe is full, since the output is the only record of the looks. The alternative is to hold the output in memory, where a kill would lose it.
+- **Should a patch wait until its cancellation is confirmed?** It doesn't, so if a DELETE is lost, two real telescopes can expose one patch. It still counts once. Waiting would let a dead telescope hold up the others.
+- **How early may a telescope say "observed"?** By one second, for its clock, and the look then counts at the exposure's end. An earlier answer is a failure. The alternative is to believe it, with no assurance of the gap or of visibility.
+- **Where is a telescope after a restart?** It's taken to be at `parked_at`, so its first turn may get too little time. The alternative is to allow every first turn 180 degrees.
+- **Should the planner look ahead to what's about to set?** It doesn't, and it judges each field by its first useful exposure. So a faint patch can use up the last chance of a likely neighbor whose second look is due a moment later.
 
 ## Rules that must always hold
 1. A patch counts once toward an alert's coverage, at its probability in that alert's newest map.
@@ -21,13 +27,14 @@
 - A patch that several alerts need is worth the sum of their probabilities.
 - A telescope may wait for a better field, but never for so long that it could have finished another exposure.
 - Free telescopes choose in the order that they're listed, and one that misses an exposure goes to the back. Of equal fields, the one whose center is listed first wins.
-- A telescope that misses an exposure rests until it would have ended. Any other may take the patches at once.
+- A telescope that misses an exposure rests until it would have ended. Its `retry_seconds` run from then, or from the miss if that's later, to its next assignment of those patches. One that hasn't missed them may take them at once.
+- If another telescope then misses the same patch, the first one's wait starts again, unless it has made a look in between. So a busy telescope gets its chance at the patch, if its jobs are no longer than `retry_seconds`.
 - After a canceled or missed exposure, a telescope may be anywhere along its turn, so its next turn is allowed the time for both.
-- A revision cancels a job that no alert needs any more. It also redirects one that no unrevised alert needs, if another field offers more probability per second than finishing does. A new alert interrupts nothing.
+- A revision cancels a job that no alert needs any more. It also redirects one that no unrevised alert needs, if another field offers more probability per second than finishing does. That field may overlap the job's, or need a wait, but a job is finished if there's time before the turn. A new alert interrupts nothing.
 - New visibility times cancel a running job that no longer fits in them.
 - If a telescope answers after its exposure's end, the minimum gap runs from the answer. An answer after a timeout or a cancellation isn't counted.
 - A retraction holds even if it arrives before its alert. A retracted alert stays in the reports, where looks made for other alerts still add to its coverage.
 - Nothing is observed for an alert before its `event_time`, even if that's in the future.
 - A map may add up to less than 1. One that adds up to at most 1.001 is scaled down to 1, and a larger one is refused. Probabilities are rounded to 12 places.
 - A notice that names an unknown patch or telescope is refused whole.
-- A telescope that says "observed" early is believed, but gets no new job until the exposure's end.
+- `run` sends a job that it has waited for up to 2 s before the turn has to begin, in case it wakes late. A rehearsal sends it on the dot.

@@ -45,14 +45,15 @@ See [example/observatory.json](example/observatory.json). Angles are in degrees.
 | `patch_degrees` | The diameter of a circle that holds any one patch |
 | `minimum_gap_seconds` | From the end of a first look to the start of the second |
 | `timeout_seconds` | How long after an exposure's end its answer may come (default 30) |
-| `retry_seconds` | How long a telescope leaves alone the patches that it missed (default 300) |
+| `retry_seconds` | How long a telescope leaves alone the patches that it missed (default 300). Make it longer than any telescope's turn and exposure, so that a busy one can take them |
 | `telescopes` | Each one's `name`, `url`, `parked_at`, `exposure_seconds`, and the three below |
 | `field_degrees` | The diameter of its round field of view |
 | `turn_seconds_per_degree` | Its turning cost |
 | `settle_seconds` | Added to every turn. It has to cover the time to plan and deliver an assignment too |
 
 With three alerts that each cover the whole sky, planning takes about 0.03 s an assignment for
-49,152 patches, and about 0.3 s and 900 MB for 196,608.
+49,152 patches, and about 0.3 s and 900 MB for 196,608. At that size, each idle telescope adds about
+0.1 s to every round of planning.
 
 ## Notices
 
@@ -63,7 +64,7 @@ Each is a JSON object on one line, with times in RFC 3339. In a rehearsal's scri
 |-|-|-|
 | `alert` | `id`, `revision`, `event_time`, `map` of patch names to probabilities | Adds an alert, or replaces its map if the revision is higher |
 | `retraction` | `id` | Ends the alert for good |
-| `visibility` | `telescope`, `windows` that each have `patches`, `start` and `end` | Replaces all of that telescope's windows. It has none at first |
+| `visibility` | `telescope`, `windows` that each have `patches`, `start` and `end` | Replaces all of that telescope's windows. It has none at first. A running exposure is canceled unless they hold all of it, including the part that's past |
 | `observed` | `patches`, `start`, `end` | Records a look that was made elsewhere, or by an earlier run |
 | `report` | | Prints every alert's coverage |
 
@@ -75,8 +76,10 @@ with `--json`, and then the notices again, with the retractions first.
 The worker sends `POST URL/exposures`, with `id`, `telescope`, `ra`, `dec`, `start`, `end`,
 `patches`, `second_looks` and `alerts` as JSON. The telescope exposes from `start` to `end`, and
 then answers `{"outcome":"observed"}`. It may answer `{"outcome":"clouded"}` at any time, and has to
-answer with an error status if it can't keep to those times. `DELETE URL/exposures/ID` calls an
-exposure off. That call can be lost, so a telescope should also drop its job for one with a higher id.
+answer with an error status if it can't keep to those times. An `observed` that comes more than a
+second before `end`, by the worker's clock, is taken as a failure. `DELETE URL/exposures/ID` calls
+an exposure off. That call can be lost, so a telescope should also drop its job for one with a
+higher id.
 
 ## What's proved
 
@@ -88,8 +91,8 @@ use.
    since its event, each counted once. "Twice" counts those with two looks the minimum gap apart. A
    map is replaced exactly when a higher revision comes and the alert isn't retracted. A look is
    recorded only for an `observed` notice, as it's given, or for a running job that's answered as
-   observed. That look has the job's patches and start, and ends with the exposure or the answer,
-   whichever is later. The `observed` event has the same patches and times.
+   observed once its exposure is over. That look has the job's patches and start, and ends with the
+   answer. The `observed` event has the same patches and times.
 2. **Visibility.** A telescope never holds a job unless its patches and its center are in sight for
    the whole exposure, by the last windows that were sent for it. Joining windows adds no time and
    loses none. The `assigned` event has the job's telescope, times and patches, and its center's
@@ -98,17 +101,19 @@ use.
    seen it, or needs a second look and had its first at least the minimum gap before the start.
 4. **Retractions.** A retraction leaves a running job as it is if another active alert needs a first
    look, or a second that's due, at one of its patches. It cancels every other job, changes no look
-   and no other alert, and is final. Whenever a job ends, an event with its id says so.
+   and no other alert, and is final. No other notice ends a job that's still needed and in sight,
+   except that a revision gets one chance to redirect a job that no unrevised alert needs. Whenever
+   a job ends, an event with its id says so.
 5. **Clouds and timeouts.** A clouded or failed answer ends its job and no other, and a job that's
    late is ended when the dispatcher next assigns work. None of these records a look, and nor does
-   an answer to a job that has ended. The queue has exactly the looks that active alerts need at
-   patches that no telescope has.
+   an answer to a job that has ended. A telescope's queue has exactly the looks that active alerts
+   need at patches that no other telescope has.
 6. **No overlap.** A telescope has one job at most, no patch is in two jobs at once, and no two
    running jobs share an id.
 
-Two things are also proved of the link to each telescope. It takes an exposure as observed, or as
-clouded, exactly when the reply that it parsed says so. After any other ending, it tries a DELETE
-before it sends the next exposure.
+Two things are also proved of the link to each telescope. It takes an exposure as clouded exactly
+when the reply that it parsed says so, and as observed only if it says that. After any other ending,
+it tries a DELETE before it sends the next exposure.
 
 ## What's only tested
 
@@ -116,7 +121,9 @@ before it sends the next exposure.
   though a job's patches are proved to come from the list that was worked out for its field.
 - That work gets done: an exposure can cross the seam between two windows, queued patches are
   assigned, and every patch gets both looks in the end.
-- That a telescope which answers before its exposure's end gets no new job until then.
+- How long a telescope waits for a better field, or rests after a miss, and that dead telescopes
+  can't keep a patch from a working one.
+- That the link accepts an `observed` that's on time, and holds one that's slightly early.
 - Reading the observatory and the notices, when reports are made, the events' other fields, and
   writing events as text or JSON.
 - The rest of the live worker, and with it all of rule 7: that assignments, cancellations and

@@ -358,9 +358,9 @@ fn Dispatcher.record(edit self, patches: [Patch], look: Span) {
   }
 }
 
-// Any other telescope may have the patches at once. This one sits out the rest of its exposure, so
-// that a dead one isn't asked in a tight loop, and then tries elsewhere, so that one cloud doesn't
-// keep it from the rest of the sky.
+// A telescope that hasn't missed the patches may have them at once. This one sits out the rest of
+// its exposure, so that a dead one isn't asked in a tight loop, and then tries elsewhere, so that
+// one cloud doesn't keep it from the rest of the sky.
 fn Dispatcher.miss(edit self, telescope: Size, reason: Reason, now: Moment) {
   claim changes_only_job(old self, self, telescope) and @stations[telescope].job is none
 

@@ -233,9 +233,8 @@ fn Planner.time_to_leave(self, options: [Option]) -> Span? {
 // A short wait for a better field counts as part of its cost. Otherwise, when many fields come into
 // view together, the farthest would always win, since its turn has to begin first.
 fn best_of(options: [Option], leaving: Span) -> Option {
-  options
-      .filter(option => option.departure < leaving.end)
-      .min_by(option => -rate(option.probability, option.exposure.end - leaving.start))
+  in_time = options.filter(option => option.departure < leaving.end)
+  in_time.min_by(option => -rate(option.probability, option.exposure.end - leaving.start))
     else panic("the first departure is in time")
 }
 

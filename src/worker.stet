@@ -20,8 +20,7 @@ fn inbox(take request: queue.Request<Message>) -> queue.Response<Message> { Inbo
 // Waits if the inbox is full. A message is only dropped once the worker is stopping.
 fn send(take message: Message) { _ = queue.put(inbox, message) }
 
-// A timer always fires a little late, so a job that was left to its last moment would no longer
-// fit.
+// A timer always fires a little late, so a job left to its last moment might no longer fit.
 const lead = 2s
 
 // Runs until the input has ended and no more work can be done, or until it's canceled. Returns
