@@ -257,6 +257,27 @@ test "an exposure waits for its window to the microsecond, and is called off if 
   })
 }
 
+// A window for a1 that begins this long after its notice is sent.
+fn refresh_line(ahead: Duration) -> Text {
+  start = "{Clock.now() + ahead}".trim_prefix("2027-03-01T").trim_suffix("Z")
+  visibility_line("quick", "a1", start, "12:00:00")
+}
+
+test "a live feed may begin its windows now, to the microsecond, but no later" with scenarios {
+  (ahead, canceled): (Duration, List<Text>) = each((0s, []), (100ms, ["a1"]))
+  with_telescopes(() => {
+    process = start_command("run site")
+    process.type_text(refresh_line(0s) + alert_line(`"a1":1`))
+    wait(1s)
+    [job] = Peers.jobs else panic("a1 is assigned once")
+    wait(job.start - Clock.now() + 30.0005s)
+    process.type_text(refresh_line(ahead))
+    wait(31s)
+    expect Peers.canceled == canceled
+    expect process.stdout().contains("100.00% covered") == canceled.is_empty()
+  })
+}
+
 test "a window that only just fits is caught, though timers fire late" with scenarios {
   with_telescopes(() => {
     sight = visibility_line("quick", "a1", "09:10:00.000500", "09:11:00.000500")

@@ -1,7 +1,124 @@
+import ./events { Style }
+import ./fixtures { at, small_site, telescope }
+import ./observatory { Telescope }
+
 test "each kind of weather gets just its share of the rolls" (clouds: Percent, share: Percent) {
   timeouts = (100 - clouds) * share / 100
   weather = Weather { clouds, timeouts, seed: 1 }
   outcomes = List.filled_by(100, roll => weather.outcome(roll))
   expect outcomes.count(outcome => outcome is some(:clouded)) == clouds
   expect outcomes.count(outcome => outcome is none) == timeouts
+}
+
+// ## Short nights
+
+// Plays a script for one telescope, whose jobs take 10 s to settle and 2 minutes to expose. Each
+// line of the result begins with its minute and second.
+fn rehearse(script: [Text], field_degrees: F64 = 1.0, timeouts: Percent = 0) -> Text {
+  scope = Telescope {
+    ..telescope("t", field_degrees),
+    exposure: 2m,
+    turn_per_degree: 0s,
+    settle: 10s,
+  }
+
+  site = Observatory { ..small_site([scope]), minimum_gap: 10m, timeout: 30s }
+  var output = ""
+  play(
+    site,
+    read_script(site, script.join("\n")),
+    Weather { clouds: 0, timeouts, seed: 1 },
+    (happened, now) => output.add(Style.text.lines(happened, now)),
+  )
+
+  output.replace("1970-01-01T00:", "").replace(".000Z", "").trim_end()
+}
+
+fn line(arrival: Int, kind: Str, fields: Str) -> Text {
+  "\{\"at\":\"{at(arrival)}\",\"type\":\"{kind}\",{fields}}"
+}
+
+fn alert(arrival: Int, id: Str, event: Int, map: Str) -> Text {
+  fields = "\"id\":\"{id}\",\"revision\":1,\"event_time\":\"{at(event)}\",\"map\":\{{map}}"
+  line(arrival, "alert", fields)
+}
+
+fn patches_and_times(patches: Str, start: Int, end: Int) -> Text {
+  names = json.encode(patches.words().map(name => "{name}"))
+  "\"patches\":{names},\"start\":\"{at(start)}\",\"end\":\"{at(end)}\""
+}
+
+fn visibility(arrival: Int, windows: [(Str, Int, Int)]) -> Text {
+  given = windows.map(((patches, start, end)) => "\{{patches_and_times(patches, start, end)}}")
+  line(arrival, "visibility", "\"telescope\":\"t\",\"windows\":[{given.join(",")}]")
+}
+
+test "windows that begin now, and are sent every minute, cancel nothing" {
+  refreshes = List.filled_by(5, minute => visibility(60 * minute, [("p0 p1", 60 * minute, 300)]))
+  expect rehearse([alert(0, "A", 0, `"p0":0.7,"p1":0.3`)] + refreshes) == """
+    00:00 A revision 1: 0.00% covered, 0.00% twice
+    00:00 t #1 takes p0 for A
+    02:10 t #1 observed p0
+    02:10 A revision 1: 70.00% covered, 0.00% twice
+    02:10 t #2 takes p1 for A
+    04:20 t #2 observed p1
+    04:20 A revision 1: 100.00% covered, 0.00% twice
+    04:20 A revision 1: 100.00% covered, 0.00% twice
+    """
+}
+
+test "a window may end with the exposure, but may not begin after its notice arrives" {
+  script = [
+    alert(0, "A", 0, `"p0":0.7,"p1":0.3`),
+    visibility(0, [("p0 p1", 0, 360)]),
+    visibility(60, [("p0", 60, 130), ("p1", 60, 360)]),
+    visibility(180, [("p1", 181, 360)]),
+  ]
+
+  expect rehearse(script) == """
+    00:00 A revision 1: 0.00% covered, 0.00% twice
+    00:00 t #1 takes p0 for A
+    02:10 t #1 observed p0
+    02:10 A revision 1: 70.00% covered, 0.00% twice
+    02:10 t #2 takes p1 for A
+    03:00 t #2 gives up p1: no longer visible
+    03:00 t #3 takes p1 for A
+    05:10 t #3 observed p1
+    05:10 A revision 1: 100.00% covered, 0.00% twice
+    05:10 A revision 1: 100.00% covered, 0.00% twice
+    """
+}
+
+test "a hole during the turn is harmless, but the center has to stay in sight to the end" {
+  script = [
+    alert(0, "A", 0, `"p0":0.6,"p2":0.4`),
+    visibility(0, [("p0 p1 p2", 0, 240)]),
+    visibility(5, [("p0 p1 p2", 10, 240)]),
+    visibility(30, [("p0 p1 p2", 30, 240)]),
+    visibility(60, [("p0 p2", 60, 240), ("p1", 60, 129)]),
+  ]
+
+  expect rehearse(script, 3.2) == """
+    00:00 A revision 1: 0.00% covered, 0.00% twice
+    00:00 t #1 takes p0 p2 for A
+    01:00 t #1 gives up p0 p2: no longer visible
+    01:00 t #2 takes p0 for A
+    03:10 t #2 observed p0
+    03:10 A revision 1: 60.00% covered, 0.00% twice
+    03:10 A revision 1: 60.00% covered, 0.00% twice
+    """
+}
+
+test "a job whose exposure is over isn't canceled for visibility" {
+  script = [
+    alert(0, "A", 0, `"p0":1`),
+    visibility(0, [("p0", 0, 3600)]),
+    visibility(each(130, 140), []),
+  ]
+  expect rehearse(script, timeouts: 100) == """
+    00:00 A revision 1: 0.00% covered, 0.00% twice
+    00:00 t #1 takes p0 for A
+    02:40 t #1 gives up p0: no answer in time
+    02:40 A revision 1: 0.00% covered, 0.00% twice
+    """
 }
