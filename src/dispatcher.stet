@@ -148,10 +148,22 @@ pub fn Dispatcher.apply(edit self, take notice: Notice) {
   // A telescope's windows are the last ones that were sent for it.
   claim @stations.size == (old @stations).size
   claim every i in 0..@stations.size {
-    if old notice is :visibility(telescope, sight) and telescope == i {
+    if old notice is :visibility(telescope, sight, _) and telescope == i {
       identical(@stations[i].sight, sight)
     } else {
       identical(@stations[i].sight, (old @stations)[i].sight)
+    }
+  }
+
+  // New windows end their telescope's job just when they leave a hole in what remains of it.
+  claim if old notice is :visibility(telescope, sight, arrival) {
+    every i, station in old @stations {
+      if station.job is some(job) and i == telescope
+          and not job.pointing.stays_in_sight(sight, arrival) {
+        @stations[i].job is none
+      } else {
+        identical(@stations[i].job, station.job)
+      }
     }
   }
 
@@ -175,7 +187,7 @@ pub fn Dispatcher.apply(edit self, take notice: Notice) {
   match take notice {
     :alert(id, alert) => @receive(id, alert)
     :retraction(id) => @retract(id)
-    :visibility(telescope, sight) => @set_visibility(telescope, sight)
+    :visibility(telescope, sight, _) => @set_visibility(telescope, sight)
     :observed(patches, look) => {
       @record(patches, look)
       @cancel_unneeded()

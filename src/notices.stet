@@ -10,7 +10,7 @@ import ./visibility { Visibility, Window }
 pub type Notice =
   | alert(id: Text, Alert)
   | retraction(id: Text)
-  | visibility(telescope: Size, Visibility)
+  | visibility(telescope: Size, Visibility, arrival: Moment)
   | observed(patches: List<Patch>, Span)
   | report
 
@@ -61,7 +61,7 @@ pub fn Parser.parse(self, text: [u8], now: Moment) -> Notice {
     :visibility(given) => {
       telescope = @telescopes.get(given.telescope)
         else fail BadNotice { reason: "no telescope is named {given.telescope}" }
-      :visibility(telescope, Visibility.new(given.windows.map(window => @window(window))))
+      :visibility(telescope, Visibility.new(given.windows.map(window => @window(window))), now)
     }
     :observed(given) => {
       look = @window(given)

@@ -27,14 +27,14 @@ test "each kind of notice is read" {
     == :alert("S1", Alert { revision: 2, event: at(5), map: Map.of_pairs([(3, certain / 4)]) })
   expect parse(`{"id":"S1","type":"retraction"}`) == :retraction("S1")
   expect parse(sight_line)
-    == :visibility(0, Visibility.new([Window { patches: [1], span: span(0, 60) }]))
+    == :visibility(0, Visibility.new([Window { patches: [1], span: span(0, 60) }]), at(60))
   expect parse(look_line) == :observed([1], span(0, 60))
   expect parse(`{"type":"report"}`) == :report
 }
 
 test "every window is read, and times keep their microseconds" {
   later = `{"patches":["p1","p2"],"start":"1970-01-01T00:01:00.000001Z","end":"1970-01-01T01:02:00+01:00"}`
-  :visibility(_, sight) =
+  :visibility(_, sight, _) =
     parse(sight_line.replace(`}]`, `},` + later + "]")) else panic("that's visibility")
   second = Span { start: at(60) + 1us, end: at(120) }
   expect sight.windows(1) == [span(0, 60), second] and sight.windows(2) == [second]

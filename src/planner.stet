@@ -3,7 +3,7 @@ import ./alerts { Alert, Need }
 import ./looks { Looks, Span }
 import ./observatory { Observatory, Telescope }
 import ./sky { Direction, Patch }
-import ./visibility { Visibility }
+import ./visibility { Visibility, is_within }
 
 // One exposure of the field around `center`, and the needs that it meets.
 pub data Pointing { center: Patch, turn_degrees: F64, exposure: Span, needs: List<Need> }
@@ -31,6 +31,18 @@ pub fn Pointing.is_visible(self, sight: Visibility) -> Bool {
       and every need in @needs { sight.covers(need.patch, @exposure) })
 
   sight.covers(@center, @exposure) and @needs.all(need => sight.covers(need.patch, @exposure))
+}
+
+// Whether its center and its patches are all in sight at this moment.
+pub spec fn Pointing.is_in_sight(self, sight: Visibility, moment: Moment) -> Bool {
+  is_within(sight.windows(@center), moment)
+    and every need in @needs { is_within(sight.windows(need.patch), moment) }
+}
+
+pub spec fn Pointing.stays_in_sight(self, sight: Visibility, from: Moment) -> Bool {
+  every moment: Moment {
+    if from <= moment and @exposure.start <= moment < @exposure.end { @is_in_sight(sight, moment) }
+  }
 }
 
 pub spec fn Pointing.is_wanted_by(self, alert: Alert, looks: Looks) -> Bool {

@@ -22,6 +22,7 @@ type Step =
   | alert(Id, revision: Small, minutes_ago: Age, map: List<(Small, Small)>)
   | retract(Id)
   | set_soon(Which, patch: Small, quarter_minutes: Small)
+  | refresh(Which, patch: Small, seconds_ahead: Small)
   | answer(Which, Outcome)
   | answer_early(Which)
   | answer_ended_jobs(Outcome)
@@ -31,13 +32,16 @@ type Step =
 
 data SkyMap { revision: Int, event: Moment, percents: Map<Text, Int> }
 
+// A visibility notice, which has one window for each patch.
+data Forecast { telescope: Text, arrival: Moment, windows: List<Span> }
+
 type Referee {
   night: Dispatcher,
   now: Moment = at(0),
   wake: Moment? = none,
   maps: Map<Text, SkyMap> = Map(),
   retracted: Set<Text> = Set(),
-  setting: Map<Text, (Text, Moment)> = Map(),  // for a telescope, the patch that sets before dawn
+  forecasts: List<Forecast> = [],
   running: Map<Text, Assignment> = Map(),
   ended: List<Int> = [],
   busy_until: Map<Text, Moment> = Map(),  // the end of its last job that wasn't canceled
@@ -52,7 +56,10 @@ fn Referee.play(edit self, step: Step) {
       @retracted.add(id.name)
       @night.apply(:retraction(id.name))
     }
-    :set_soon(which, patch, quarters) => @send_visibility(which, patch, @now + 15s * quarters)
+    :set_soon(which, patch, quarters) =>
+      @send_visibility(which, at(0), patch, Span { start: at(0), end: @now + 15s * quarters })
+    :refresh(which, patch, ahead) =>
+      @send_visibility(which, @now, patch, Span { start: @now + 1s * ahead, end: at(dawn) })
     :answer(which, outcome) => if @running.get(telescopes[which]) is some(job) {
       if outcome is :observed { @now = max(@now, job.end) }
       @send_answer(job, outcome)
@@ -75,6 +82,7 @@ fn Referee.play(edit self, step: Step) {
   for event in @night.take_events() { @judge(event, step) }
   for _, job in @running {
     expect not @needed_by(job).is_empty() and @now < job.end + timeout
+    expect @is_in_sight(job)
   }
 
   @night.apply(:report)
@@ -109,16 +117,12 @@ fn Referee.send_alert(edit self, id: Str, revision: Int, event: Moment, map: [(S
   @night.apply(:alert(id, Alert { revision, event, map: shares }))
 }
 
-fn Referee.send_visibility(edit self, which: Which, patch: Patch, sets: Moment) {
-  @setting[telescopes[which]] = ("p{patch}", sets)
-  windows = List.filled_by(6, i => {
-    Window {
-      patches: [i],
-      span: if i == patch { Span { start: at(0), end: sets } } else { span(0, dawn) },
-    }
-  })
-
-  @night.apply(:visibility(which, Visibility.new(windows)))
+// One patch has a window of its own, and the others are in sight from `start` until dawn.
+fn Referee.send_visibility(edit self, which: Which, start: Moment, patch: Patch, own: Span) {
+  spans = List.filled_by(6, i => if i == patch { own } else { Span { start, end: at(dawn) } })
+  @forecasts.push(Forecast { telescope: telescopes[which], arrival: @now, windows: spans })
+  windows = List.filled_by(6, i => Window { patches: [i], span: spans[i] })
+  @night.apply(:visibility(which, Visibility.new(windows), @now))
 }
 
 fn Referee.judge(edit self, event: Event, step: Step) {
@@ -128,9 +132,8 @@ fn Referee.judge(edit self, event: Event, step: Step) {
       expect @now >= (@busy_until.get(job.telescope) else @now) and not @ended.has(job.id)
       expect job.end - job.start == 30s and job.dec == 0.0
       expect not job.alerts.is_empty() and job.alerts == @needed_by(job)
-      (setting, sets) = @setting[job.telescope]
+      expect @is_in_sight(job)
       for patch in job.patches {
-        expect patch != setting or job.end <= sets
         expect not @running.any((_, other) => other.patches.has(patch))
         expect job.alerts.any(id => @needs(id, patch, job.start))
         expect job.second_looks.has(patch)
@@ -149,6 +152,7 @@ fn Referee.judge(edit self, event: Event, step: Step) {
       expect ended.id == job.id and ended.patches == job.patches
       @ended.push(job.id)
       if ended.reason is :timed_out { expect @now >= job.end + timeout }
+      if ended.reason is :out_of_sight { expect not @is_in_sight(job) }
       if ended.reason is :unneeded or step is :retract(_) { expect @needed_by(job).is_empty() }
       if ended.reason is :redirected {
         expect step is :alert(id, _, _, _) and @needed_by(job) == [id.name]
@@ -162,6 +166,17 @@ fn Referee.judge(edit self, event: Event, step: Step) {
     }
     :ignored(notice) => expect notice.retracted == @retracted.has(notice.alert)
   }
+}
+
+// Checks each second of the exposure against the last notice that had arrived by then.
+fn Referee.is_in_sight(self, job: Assignment) -> Bool {
+  used = [0, 1, 2, 3, 4, 5].filter(i => job.patches.has("p{i}") or ra_of("p{i}") == job.ra)
+  List.filled_by(30, second => job.start + 1s * second).all(moment => {
+    in_force = @forecasts.last_where(
+      sent => sent.telescope == job.telescope and sent.arrival <= moment
+    ) else panic("the night begins with a notice")
+    used.all(i => in_force.windows[i].start <= moment < in_force.windows[i].end)
+  })
 }
 
 table ra_of(patch: Str) -> F64 {
@@ -216,11 +231,11 @@ test "the rules hold all night, and once the sky clears every patch gets both lo
 ) {
   site = small_site([telescope("narrow"), telescope("wide", 3.0)])
   var referee = Referee { night: Dispatcher.new(site) }
-  for which in 0..2 { referee.send_visibility(which, 0, at(dawn)) }
+  for which in 0..2 { referee.send_visibility(which, at(0), 0, span(0, dawn)) }
   referee.play(:alert(:a, 0, 0, first_map))
   for step in steps { referee.play(step) }
 
-  for which in 0..2 { referee.send_visibility(which, 0, at(dawn)) }
+  for which in 0..2 { referee.send_visibility(which, at(0), 0, span(0, dawn)) }
   referee.play(:wait(0))
   while referee.wake is not none {
     if referee.running.is_empty() { referee.play(:wait_to_be_woken) }
