@@ -6,7 +6,6 @@
 - **Does a look made for one alert count for another?** Yes, if it began at or after the other's event. An older picture can't show what the event left behind.
 - **When does an alert get too old to follow?** Never. It's followed until every patch has had two looks, or it's retracted.
 - **How are telescopes reached?** The spec doesn't say. Each is an HTTP service, as README.md describes.
-- **Should new visibility times apply to the part of an exposure that's already past?** They do. So a feed whose windows always begin "now" cancels every running exposure, and if it's refreshed often enough, nothing is ever observed. The alternative is to keep the old windows for the past.
 - **Should the search go on while nobody reads the output?** It pauses, retractions included, once the pipe is full, since the output is the only record of the looks. The alternative is to hold the output in memory, where a kill would lose it.
 - **Should a patch wait until its cancellation is confirmed?** It doesn't, so if a DELETE is lost, two real telescopes can expose one patch. It still counts once. Waiting would let a dead telescope hold up the others.
 - **How early may a telescope say "observed"?** By one second, for its clock, and the look then counts at the exposure's end. An earlier answer is a failure. The alternative is to believe it, with no assurance of the gap or of visibility.
@@ -15,7 +14,7 @@
 
 ## Rules that must always hold
 1. A patch counts once toward an alert's coverage, at its probability in that alert's newest map.
-2. A telescope is only assigned patches that it can see for the whole exposure.
+2. A telescope only holds patches that it can see for the whole exposure, by the windows in force at each moment of it. A visibility notice that changes nothing from its arrival on cancels nothing.
 3. A second look never begins sooner than the minimum gap after the first one ended.
 4. A retraction cancels the work that no other alert needs, and no other work.
 5. A patch that's lost to clouds or a timeout isn't counted, and goes back in the queue.
@@ -31,7 +30,7 @@
 - If another telescope then misses the same patch, the first one's wait starts again, unless it has made a look in between. So a busy telescope gets its chance at the patch, if its jobs are no longer than `retry_seconds`.
 - After a canceled or missed exposure, a telescope may be anywhere along its turn, so its next turn is allowed the time for both.
 - A revision cancels a job that no alert needs any more. It also redirects one that no unrevised alert needs, if another field offers more probability per second than finishing does. That field may overlap the job's, or need a wait, but a job is finished if there's time before the turn. A new alert interrupts nothing.
-- New visibility times cancel a running job that no longer fits in them.
+- In `run`, a visibility notice arrives when its line is read, by the worker's clock and to the microsecond.
 - If a telescope answers after its exposure's end, the minimum gap runs from the answer. An answer after a timeout or a cancellation isn't counted.
 - A retraction holds even if it arrives before its alert. A retracted alert stays in the reports, where looks made for other alerts still add to its coverage.
 - Nothing is observed for an alert before its `event_time`, even if that's in the future.

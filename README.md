@@ -64,9 +64,14 @@ Each is a JSON object on one line, with times in RFC 3339. In a rehearsal's scri
 |-|-|-|
 | `alert` | `id`, `revision`, `event_time`, `map` of patch names to probabilities | Adds an alert, or replaces its map if the revision is higher |
 | `retraction` | `id` | Ends the alert for good |
-| `visibility` | `telescope`, `windows` that each have `patches`, `start` and `end` | Replaces all of that telescope's windows. It has none at first. A running exposure is canceled unless they hold all of it, including the part that's past |
+| `visibility` | `telescope`, `windows` that each have `patches`, `start` and `end` | Replaces all of that telescope's windows, from the notice's arrival on. It has none at first |
 | `observed` | `patches`, `start`, `end` | Records a look that was made elsewhere, or by an earlier run |
 | `report` | | Prints every alert's coverage |
+
+For the time before a `visibility` notice arrives, the windows that were then in force stand. A
+running job goes on if the new ones hold its patches and its center for what remains of its
+exposure. Any hole cancels it at once, even one between the arrival and a window's start. A job
+whose exposure is over is never canceled for visibility.
 
 The worker saves nothing. To carry on after a restart, send it the `observed` lines that it printed
 with `--json`, and then the notices again, with the retractions first.
@@ -94,9 +99,11 @@ use.
    observed once its exposure is over. That look has the job's patches and start, and ends with the
    answer. The `observed` event has the same patches and times.
 2. **Visibility.** A telescope never holds a job unless its patches and its center are in sight for
-   the whole exposure, by the last windows that were sent for it. Joining windows adds no time and
-   loses none. The `assigned` event has the job's telescope, times and patches, and its center's
-   `ra` and `dec`.
+   the whole exposure, by the windows in force at each moment of it. New windows end its job exactly
+   when they leave a hole in what remains of the exposure, and end no other job. So a notice that
+   changes nothing from its arrival on cancels nothing. Joining windows adds no time and loses none,
+   and a seam between two is no hole. The `assigned` event has the job's telescope, times and
+   patches, and its center's `ra` and `dec`.
 3. **The gap.** A patch is only assigned if an active alert has it on its map, and either hasn't
    seen it, or needs a second look and had its first at least the minimum gap before the start.
 4. **Retractions.** A retraction leaves a running job as it is if another active alert needs a first
@@ -119,13 +126,12 @@ it tries a DELETE before it sends the next exposure.
 
 - Which field is chosen, and when a revision redirects a job. The geometry of fields and turns,
   though a job's patches are proved to come from the list that was worked out for its field.
-- That work gets done: an exposure can cross the seam between two windows, queued patches are
-  assigned, and every patch gets both looks in the end.
+- That work gets done: queued patches are assigned, and every patch gets both looks in the end.
 - How long a telescope waits for a better field, or rests after a miss, and that dead telescopes
   can't keep a patch from a working one.
 - That the link accepts an `observed` that's on time, and holds one that's slightly early.
-- Reading the observatory and the notices, when reports are made, the events' other fields, and
-  writing events as text or JSON.
+- Reading the observatory and the notices, the time at which a notice is taken to arrive, when
+  reports are made, the events' other fields, and writing events as text or JSON.
 - The rest of the live worker, and with it all of rule 7: that assignments, cancellations and
   answers get to where they should, HTTP, signals, and that broken telescopes don't hold up the
   others.

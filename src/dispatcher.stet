@@ -158,7 +158,8 @@ pub fn Dispatcher.apply(edit self, take notice: Notice) {
   // New windows end their telescope's job just when they leave a hole in what remains of it.
   claim if old notice is :visibility(telescope, sight, arrival) {
     every i, station in old @stations {
-      if station.job is some(job) and i == telescope
+      if station.job is some(job)
+          and i == telescope
           and not job.pointing.stays_in_sight(sight, arrival) {
         @stations[i].job is none
       } else {
@@ -167,13 +168,21 @@ pub fn Dispatcher.apply(edit self, take notice: Notice) {
     }
   }
 
-  // No notice starts a job, or ends one that's still wanted and in sight.
-  claim every i, station in @stations {
+  // Windows that change nothing from their arrival on cancel nothing.
+  claim if old notice is :visibility(telescope, sight, arrival) {
+    every i, station in old @stations {
+      if i != telescope or station.already_has(sight, arrival) {
+        identical(@stations[i].job, station.job)
+      }
+    }
+  }
+
+  // No other notice starts a job, or ends one that's still wanted.
+  claim old notice is :visibility(_, _, _) or every i, station in @stations {
     identical(station.job, (old @stations)[i].job)
       or (station.job is none
         and (old @stations)[i].job is some(job)
-        and not (job.pointing.is_visible(station.sight)
-          and any _, alert in @alerts.active { job.pointing.is_wanted_by(alert, @looks) }))
+        and not any _, alert in @alerts.active { job.pointing.is_wanted_by(alert, @looks) })
   }
 
   claim every id in @just_revised {
@@ -187,7 +196,7 @@ pub fn Dispatcher.apply(edit self, take notice: Notice) {
   match take notice {
     :alert(id, alert) => @receive(id, alert)
     :retraction(id) => @retract(id)
-    :visibility(telescope, sight, _) => @set_visibility(telescope, sight)
+    :visibility(telescope, sight, arrival) => @set_visibility(telescope, sight, arrival)
     :observed(patches, look) => {
       @record(patches, look)
       @cancel_unneeded()
@@ -279,8 +288,8 @@ fn Dispatcher.cancel(edit self, telescope: Size, reason: Reason) {
   @events.push(returned(@site, telescope, job, reason))
 }
 
-fn Dispatcher.set_visibility(edit self, telescope: Size, take sight: Visibility) {
-  if @stations[telescope].set_sight(sight) is some(job) {
+fn Dispatcher.set_visibility(edit self, telescope: Size, take sight: Visibility, arrival: Moment) {
+  if @stations[telescope].set_sight(sight, arrival) is some(job) {
     @events.push(returned(@site, telescope, job, :out_of_sight))
   }
 }

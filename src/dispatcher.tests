@@ -13,7 +13,7 @@ fn clear_night(telescopes: [Str] = ["north"]) -> Dispatcher {
 
 fn night_with(telescopes: [Telescope]) -> Dispatcher {
   var night = Dispatcher.new(small_site(telescopes))
-  for i in 0..telescopes.size { night.set_visibility(i, all_visible(9999)) }
+  for i in 0..telescopes.size { night.set_visibility(i, all_visible(9999), at(0)) }
   night
 }
 
@@ -110,7 +110,7 @@ test "a timeout returns the patch, and an answer after that isn't counted" {
 test "a missed patch is only waited for if it will still be in sight" {
   (sets, wake): (Int, Moment?) = each((162, none), (164, at(132)))
   var night = clear_night()
-  night.set_visibility(0, all_visible(sets))
+  night.set_visibility(0, all_visible(sets), at(0))
   night.alert("A", 1, [(0, 100)])
   _ = night.step(0)
   night.answer(1, :clouded, at(32))
@@ -143,10 +143,22 @@ test "new visibility times end a job only if it no longer fits" {
   var night = clear_night()
   night.alert("A", 1, [(0, 100)])
   _ = night.step(0)
-  night.set_visibility(0, all_visible(32))
+  night.set_visibility(0, all_visible(32), at(1))
   expect night.step(1) == ""
-  night.set_visibility(0, all_visible(31))
+  night.set_visibility(0, all_visible(31), at(1))
   expect night.step(1) == "p0 out_of_sight"
+}
+
+test "a refresh leaves nothing behind of the windows before it" {
+  var night = clear_night()
+  night.alert("A", 1, [(0, 100)])
+  _ = night.step(0)
+  for tenths in 1..=300 {
+    now = at(0) + 100ms * tenths
+    sight = Visibility.new([Window { patches: [0, 1], span: Span { start: now, end: now + 1m } }])
+    night.set_visibility(0, sight, now)
+    expect night.stations[0].sight == sight and night.events.is_empty()
+  }
 }
 
 test "a retraction cancels only the work that no other alert needs" {
@@ -260,7 +272,7 @@ fn rising(seconds: [Int]) -> Visibility {
 test "a field that's about to rise redirects a telescope, unless there's time to finish first" {
   (rises, expected) = each((37, "A 0/0; p0 redirected; north takes p4 at 37"), (38, "A 0/0"))
   var night = clear_night()
-  night.set_visibility(0, rising([0, 0, 0, 0, rises]))
+  night.set_visibility(0, rising([0, 0, 0, 0, rises]), at(0))
   night.alert("A", 1, [(0, 90)])
   _ = night.step(0)
   night.alert("A", 2, [(0, 1), (3, 9), (4, 90)])
@@ -273,7 +285,7 @@ test "after a revision, a telescope is on the best of the patches that rise duri
   now: UnderWay,
 ) {
   var night = night_with([nimble("north")])
-  night.set_visibility(0, rising([0, rises[1], rises[2], rises[3], rises[4]]))
+  night.set_visibility(0, rising([0, rises[1], rises[2], rises[3], rises[4]]), at(0))
   night.alert("A", 1, [(0, 90)])
   _ = night.step(0)
   var best = night.pace(revised, now)
@@ -325,8 +337,8 @@ test "two dead telescopes can't keep a patch from a working one" {
 fn takers(dead: [Telescope], retry: Duration) -> List<Text> {
   site = small_site(dead + [telescope("good")])
   var night = Dispatcher.new(Observatory { ..site, retry })
-  for i in 0..dead.size { night.set_visibility(i, rising([0])) }
-  night.set_visibility(dead.size, all_visible(9999))
+  for i in 0..dead.size { night.set_visibility(i, rising([0]), at(0)) }
+  night.set_visibility(dead.size, all_visible(9999), at(0))
   night.alert("A", 1, [(0, 90)])
 
   var now = at(0), names = List<Text>()
@@ -403,7 +415,7 @@ test "a look is reported for each alert that has any of its patches" {
 
 test "a telescope takes the field that it waited for, though a better one is then in prospect" {
   var night = night_with([nimble("north")])
-  night.set_visibility(0, rising([0, 25, 50, 75, 100]))
+  night.set_visibility(0, rising([0, 25, 50, 75, 100]), at(0))
   night.alert("A", 1, [(0, 3), (1, 6), (2, 12), (3, 24), (4, 48)])
   expect night.first_start() == at(25)
 }
@@ -423,7 +435,7 @@ test "no telescope is idle for so long that it could have made an exposure" (
 ) {
   rises = List.filled_by(5, i => intervals[..i + 1].sum(it => Int(it)))
   var night = night_with([nimble("north")])
-  night.set_visibility(0, rising(rises))
+  night.set_visibility(0, rising(rises), at(0))
   night.alert("A", 1, map_of(shares))
   expect night.first_start() - 2s < at(max(rises[0], 2) + 30)
 }

@@ -45,6 +45,14 @@ pub spec fn Pointing.stays_in_sight(self, sight: Visibility, from: Moment) -> Bo
   }
 }
 
+// Whether it's in sight for what remains of its exposure, which may be nothing.
+pub fn Pointing.can_finish(self, sight: Visibility, now: Moment) -> Bool {
+  claim result == @stays_in_sight(sight, now)
+
+  rest = Span { start: max(@exposure.start, now), end: @exposure.end }
+  rest.end <= rest.start or Pointing { ..self, exposure: rest }.is_visible(sight)
+}
+
 pub spec fn Pointing.is_wanted_by(self, alert: Alert, looks: Looks) -> Bool {
   any booked in @needs { alert.wants(looks, booked.patch, @exposure.start) }
 }

@@ -5,6 +5,14 @@ import ./sky { Patch }
 pub data Window { patches: List<Patch>, span: Span }
 
 pub type Visibility { by_patch: Map<Patch, List<Span>> }
+  claim every patch: Patch { are_apart(@by_patch.get(patch) else []) }
+
+// Whether the spans are in order, with a hole between each and the next.
+spec fn are_apart(spans: [Span]) -> Bool {
+  every j in 0..spans.size {
+    every i in 0..j { spans[i].end < spans[j].start }
+  }
+}
 
 // The end is left out, so that two spans with even a microsecond between them have a hole.
 pub spec fn is_within(spans: [Span], moment: Moment) -> Bool {
@@ -76,7 +84,9 @@ fn Visibility.add(edit self, window: Window) {
 // Windows that touch or overlap become one, so that an exposure can run across the seam.
 fn join(edit spans: List<Span>, next: Span) {
   proved require every span in spans { span.start <= next.start }
+  proved require are_apart(spans)
   claim every span in spans { span.start <= next.start }
+  claim are_apart(spans)
   claim every moment: Moment {
     is_within(spans, moment) == (is_within(old spans, moment) or next.start <= moment < next.end)
   }
@@ -105,6 +115,11 @@ pub fn Visibility.covers(self, patch: Patch, exposure: Span) -> Bool {
   // An exposure that fits in a window is never refused.
   claim every window in @windows(patch) {
     result or exposure.start < window.start or window.end < exposure.end
+  }
+
+  // Nor is one that's in sight at every moment, however the windows were cut up.
+  claim result or exposure.end <= exposure.start or any moment: Moment {
+    exposure.start <= moment < exposure.end and not is_within(@windows(patch), moment)
   }
 
   @windows(patch).any(window => window.start <= exposure.start and exposure.end <= window.end)
