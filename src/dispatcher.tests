@@ -279,6 +279,16 @@ test "a field that's about to rise redirects a telescope, unless there's time to
   expect night.step(5) == expected
 }
 
+test "a redirection waits for a second look that's about to fall due in the same field" {
+  var night = night_with([nimble("wide", 5.0)])
+  night.set_visibility(0, rising([0, 0]), at(0))
+  night.apply(:observed([0], span(-1020, -990)))
+  night.alert("A", 1, [(1, 90)], event: -2000)
+  expect night.step(0) == "A 0/0; wide takes p1 at 2"
+  night.alert("A", 2, [(0, 99), (1, 1)], event: -2000)
+  expect night.step(5) == "A 0.99/0; p1 redirected; wide retakes p0 p1 at 10"
+}
+
 test "after a revision, a telescope is on the best of the patches that rise during its job" (
   revised: [Share; 5],
   rises: [UnderWay; 5],

@@ -122,3 +122,67 @@ test "a job whose exposure is over isn't canceled for visibility" {
     02:40 A revision 1: 0.00% covered, 0.00% twice
     """
 }
+
+// A two-minute look that was made elsewhere, and whose second look falls due at this second.
+fn first_look(patch: Str, due: Int) -> Text {
+  line(0, "observed", patches_and_times(patch, due - 720, due - 600))
+}
+
+test "a faint patch waits a moment for its likely neighbor's second look" {
+  script = [
+    alert(0, "A", -3600, `"p0":0.99,"p1":0.01`),
+    first_look("p0", 12),
+    visibility(0, [("p0 p1", 0, 200)]),
+  ]
+
+  expect rehearse(script, 4.0) == """
+    00:00 A revision 1: 0.00% covered, 0.00% twice
+    00:00 A revision 1: 99.00% covered, 0.00% twice
+    00:02 t #1 takes p0(2nd) p1 for A
+    02:12 t #1 observed p0 p1
+    02:12 A revision 1: 100.00% covered, 99.00% twice
+    02:12 A revision 1: 100.00% covered, 99.00% twice
+    """
+}
+
+test "a field waits for the second looks that pay for the wait, and no others" {
+  script = [
+    alert(0, "A", -3600, `"p0":0.6,"p1":0.3,"p2":0.1`),
+    first_look("p0", 30),
+    first_look("p2", 70),
+    visibility(0, [("p0 p1 p2", 0, 300)]),
+  ]
+
+  expect rehearse(script, 6.0) == """
+    00:00 A revision 1: 0.00% covered, 0.00% twice
+    00:00 A revision 1: 60.00% covered, 0.00% twice
+    00:00 A revision 1: 70.00% covered, 0.00% twice
+    00:20 t #1 takes p0(2nd) p1 for A
+    02:30 t #1 observed p0 p1
+    02:30 A revision 1: 100.00% covered, 60.00% twice
+    02:30 t #2 takes p2(2nd) for A
+    04:40 t #2 observed p2
+    04:40 A revision 1: 100.00% covered, 70.00% twice
+    04:40 A revision 1: 100.00% covered, 70.00% twice
+    """
+}
+
+test "a field doesn't wait for a second look if there's time for an exposure first" {
+  script = [
+    alert(0, "A", -3600, `"p0":0.99,"p1":0.01`),
+    first_look("p0", 140),
+    visibility(0, [("p0 p1", 0, 300)]),
+  ]
+
+  expect rehearse(script, 4.0) == """
+    00:00 A revision 1: 0.00% covered, 0.00% twice
+    00:00 A revision 1: 99.00% covered, 0.00% twice
+    00:00 t #1 takes p1 for A
+    02:10 t #1 observed p1
+    02:10 A revision 1: 100.00% covered, 0.00% twice
+    02:10 t #2 takes p0(2nd) for A
+    04:20 t #2 observed p0
+    04:20 A revision 1: 100.00% covered, 99.00% twice
+    04:20 A revision 1: 100.00% covered, 99.00% twice
+    """
+}
