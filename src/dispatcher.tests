@@ -308,6 +308,29 @@ test "after a revision, a telescope is on the best of the patches that rise duri
   expect night.pace(revised, now) == best
 }
 
+test "after a revision, a telescope is on the best start of a field whose looks fall due" (
+  revised: [Share; 5],
+  dues: [UnderWay; 5],
+  now: UnderWay,
+) {
+  var night = night_with([nimble("wide", 9.0)])
+  for patch in 1..5 {
+    night.apply(:observed([patch], span(-1030, dues[patch] - 1000)))
+  }
+
+  night.alert("A", 1, [(0, 90)], event: -2000)
+  _ = night.step(0)
+  var best = night.pace(revised, now)
+  for start in now + 2..34 {
+    due = [0, 1, 2, 3, 4].filter(patch => patch == 0 or dues[patch] <= start)
+    best = max(best, F64(due.sum(patch => Int(revised[patch]))) / F64(start + 30 - now))
+  }
+
+  night.alert("A", 2, map_of(revised), event: -2000)
+  _ = night.step(now)
+  expect night.pace(revised, now) == best
+}
+
 test "a field that's only as good doesn't redirect a telescope" {
   (percent, expected) = each((36, "A 0/0"), (37, "A 0/0; p0 redirected; north takes p4 at 8"))
   var night = clear_night()
@@ -444,7 +467,7 @@ test "no telescope is idle for so long that it could have made an exposure" (
   intervals: [UnderWay; 5],
 ) {
   rises = List.filled_by(5, i => intervals[..i + 1].sum(it => Int(it)))
-  var night = night_with([nimble("north")])
+  var night = night_with([nimble("north", each(1.0, 3.0, 9.0))])
   night.set_visibility(0, rising(rises), at(0))
   night.alert("A", 1, map_of(shares))
   expect night.first_start() - 2s < at(max(rises[0], 2) + 30)

@@ -112,47 +112,58 @@ type Near = Int where 0 <= it <= 4
 type Weight = Int where 1 <= it <= 9
 type Soon = Int where 0 <= it <= 60
 
+type TurnSeconds = Int where 0 <= it <= 12
+
 test "the plan matches a trial of every field at every second" (
   wanted: List<(Near, Weight, Soon)>,
   windows: List<(Near, Soon, Soon)>,
+  turn: TurnSeconds,
+  limit: Soon?,
 ) {
   queue = wanted.map(((patch, weight, due)) => want(patch, weight, due))
   sight = Visibility.new(windows.map(((patch, start, extra)) => {
     Window { patches: [patch], span: span(start, start + 28 + extra) }
   }))
 
-  trials = [0, 1, 2, 3, 4].filter_map(center => first_trial(center, queue, sight))
-  expect planner(3.0).choice(queue, sight) == verdict(trials)
+  scope = Telescope { ..telescope("wide", 3.0), turn_per_degree: 1s * turn }
+  var wide = Planner.new(small_site([scope]), scope)
+  if limit is some(second) { wide.begin_wait(at(second)) }
+  trials = [0, 1, 2, 3, 4].flat_map(center => trials_of(center, center * turn + 2, queue, sight))
+  expect wide.choice(queue, sight) == verdict(trials, limit)
 }
 
 data Trial { leaves: Int, start: Int, patches: List<Patch>, total: Int }
 
-fn first_trial(center: Int, queue: [Need], sight: Visibility) -> Trial? {
-  for leaves in 0..150 {
-    start = leaves + center + 2
+// Every exposure of the field that would cover anything, in order. No window has room for one that
+// starts after 120 s.
+fn trials_of(center: Int, turn: Int, queue: [Need], sight: Visibility) -> List<Trial> {
+  var trials = List<Trial>()
+  for start in turn..=120 {
     exposure = span(start, start + 30)
+    if not sight.covers(center, exposure) { continue }
     met = queue.filter(need => {
       (need.patch - center).abs() <= 1
         and need.due <= at(start)
         and sight.covers(need.patch, exposure)
     })
 
-    if sight.covers(center, exposure) and not met.is_empty() {
-      return Trial {
-        leaves,
-        start,
-        patches: patches_of(met),
-        total: met.sum(need => need.probability),
-      }
+    total = met.sum(need => need.probability)
+    if total > 0 {
+      trials.push(Trial { leaves: start - turn, start, patches: patches_of(met), total })
     }
   }
 
-  none
+  trials
 }
 
-fn verdict(trials: [Trial]) -> Text {
+// Of equal trials, the first wins.
+fn verdict(trials: [Trial], limit: Soon?) -> Text {
   origin = trials.map(trial => trial.leaves).min() else return "nothing"
-  rivals = trials.filter(trial => trials.all(other => trial.leaves < other.start + 30))
+  rivals = trials.filter(trial => {
+    trials.all(other => trial.leaves < other.start + 30)
+      and not (limit is some(second) and origin < second <= trial.leaves)
+  })
+
   best = rivals.first_where(trial => rivals.all(other => {
     trial.total * (other.start + 30 - origin) >= other.total * (trial.start + 30 - origin)
   })) else panic("one of them is the best")
