@@ -10,7 +10,6 @@
 - **Should a patch wait until its cancellation is confirmed?** It doesn't, so if a DELETE is lost, two real telescopes can expose one patch. It still counts once. Waiting would let a dead telescope hold up the others.
 - **How early may a telescope say "observed"?** By one second, for its clock, and the look then counts at the exposure's end. An earlier answer is a failure. The alternative is to believe it, with no assurance of the gap or of visibility.
 - **Where is a telescope after a restart?** It's taken to be at `parked_at`, so its first turn may get too little time. The alternative is to allow every first turn 180 degrees.
-- **Should the planner look ahead to what's about to set?** It doesn't, and it judges each field by its first useful exposure. So a faint patch can use up the last chance of a likely neighbor whose second look is due a moment later.
 
 ## Rules that must always hold
 1. A patch counts once toward an alert's coverage, at its probability in that alert's newest map.
@@ -20,12 +19,13 @@
 5. A patch that's lost to clouds or a timeout isn't counted, and goes back in the queue.
 6. No telescope has two assignments at once, and no patch is assigned to two telescopes at once.
 7. A slow or dead telescope never holds up the alerts or the other telescopes.
+8. A telescope never waits for so long that it could have finished another exposure.
 
 ## Other rules that a user would notice
 - A field is centered on a patch that the telescope can see, and holds the patches that lie wholly inside it. Only those that were assigned count as seen.
 - A patch that several alerts need is worth the sum of their probabilities.
-- A telescope may wait for a better field, but never for so long that it could have finished another exposure.
-- Free telescopes choose in the order that they're listed, and one that misses an exposure goes to the back. Of equal fields, the one whose center is listed first wins.
+- A field is judged at its first useful moment, and again whenever one of its patches comes into view or falls due. The wait counts as part of its cost. This goes for redirections too.
+- Free telescopes choose in the order that they're listed, and one that misses an exposure goes to the back. Of equal choices, the center that's listed first wins, and then the earlier start.
 - A telescope that misses an exposure rests until it would have ended. Its `retry_seconds` run from then, or from the miss if that's later, to its next assignment of those patches. One that hasn't missed them may take them at once.
 - If another telescope then misses the same patch, the first one's wait starts again, unless it has made a look in between. So a busy telescope gets its chance at the patch, if its jobs are no longer than `retry_seconds`.
 - After a canceled or missed exposure, a telescope may be anywhere along its turn, so its next turn is allowed the time for both.

@@ -4,6 +4,9 @@ A worker that turns changing gravitational wave sky maps into telescope assignme
 the telescopes at once, sends each to the field with the most probability per second, goes back
 later for a second look, and redirects work when an alert is revised or retracted.
 
+A telescope may wait a little for a patch that's about to come into view or fall due, if that pays
+for the wait. The planner looks no further ahead, so a patch that's about to set gets no preference.
+
 ## Try it
 
     stet build
@@ -124,11 +127,11 @@ it tries a DELETE before it sends the next exposure.
 
 ## What's only tested
 
-- Which field is chosen, and when a revision redirects a job. The geometry of fields and turns,
+- Which field and start are chosen, and when a revision redirects a job. The geometry of fields and turns,
   though a job's patches are proved to come from the list that was worked out for its field.
 - That work gets done: queued patches are assigned, and every patch gets both looks in the end.
-- How long a telescope waits for a better field, or rests after a miss, and that dead telescopes
-  can't keep a patch from a working one.
+- How long a telescope waits for a better field (rule 8), or rests after a miss, and that dead
+  telescopes can't keep a patch from a working one.
 - That the link accepts an `observed` that's on time, and holds one that's slightly early.
 - Reading the observatory and the notices, the time at which a notice is taken to arrive, when
   reports are made, the events' other fields, and writing events as text or JSON.

@@ -164,9 +164,10 @@ pub fn Planner.plan(
       and every need in pointing.needs { field.has(need.patch) }
   }
 
-  options = @options(@chances(queue, sight, now), sight, now)
-  leaving = @time_to_leave(options) else return :nothing
-  Option { center, departure, exposure, .. } = best_of(options, leaving)
+  chances = @chances(queue, sight, now)
+  firsts = @first_options(chances, sight, now)
+  leaving = @time_to_leave(firsts) else return :nothing
+  Option { center, departure, exposure, .. } = @best_option(firsts, chances, sight, leaving)
   if departure - lead > now { return :wait_until(departure - lead, leaving.end) }
 
   field = Set.of(@fields[center])
@@ -216,10 +217,31 @@ fn Planner.chances(self, queue: [Need], sight: Visibility, now: Moment) -> List<
   chances
 }
 
-// The first exposure of a field that would cover anything, and when to start turning for it.
+// An exposure of a field, and when to start turning for it.
 data Option { center: Patch, departure: Moment, exposure: Span, probability: Int }
 
-fn Planner.options(self, chances: [List<Chance>], sight: Visibility, now: Moment) -> List<Option> {
+fn Planner.delay(self, option: Option, start: Moment) -> Option {
+  departure = option.departure + (start - option.exposure.start)
+  Option { ..option, departure, exposure: Span { start, end: start + @telescope.exposure } }
+}
+
+// Whether this is one of the first options, or the same field at a later start.
+spec fn Planner.follows(self, option: Option, firsts: [Option]) -> Bool {
+  any first in firsts {
+    option.center == first.center
+      and first.exposure.start <= option.exposure.start
+      and (option.exposure == first.exposure
+        or option.exposure.end == option.exposure.start + @telescope.exposure)
+  }
+}
+
+// The first exposure of each field that would cover anything.
+fn Planner.first_options(
+  self,
+  chances: [List<Chance>],
+  sight: Visibility,
+  now: Moment,
+) -> List<Option> {
   claim every option in result { sight.covers(option.center, option.exposure) }
   claim every option in result { @can_make(option.center, option.exposure, now) }
 
@@ -250,12 +272,96 @@ fn Planner.time_to_leave(self, options: [Option]) -> Span? {
   Span { start, end }
 }
 
-// A short wait for a better field counts as part of its cost. Otherwise, when many fields come into
-// view together, the farthest would always win, since its turn has to begin first.
-fn best_of(options: [Option], leaving: Span) -> Option {
-  in_time = options.filter(option => option.departure < leaving.end)
-  in_time.min_by(option => -rate(option.probability, option.exposure.end - leaving.start))
-    else panic("the first departure is in time")
+// The lowest rank wins. A short wait for a better field counts as part of its cost. Otherwise, when
+// many fields come into view together, the farthest would always win, since its turn has to begin
+// first.
+fn Option.rank(self, leaving: Span) -> (F64, Patch, Moment) {
+  (-rate(@probability, @exposure.end - leaving.start), @center, @exposure.start)
+}
+
+// Judges each field at its first option, and again whenever it gains a patch. One pass through the
+// whole sky's changes keeps a running total for every field, so that none is added up twice.
+fn Planner.best_option(
+  self,
+  firsts: [Option],
+  chances: [List<Chance>],
+  sight: Visibility,
+  leaving: Span,
+) -> Option {
+  proved require every first in firsts { sight.covers(first.center, first.exposure) }
+  claim sight.covers(result.center, result.exposure) and @follows(result, firsts)
+
+  in_time = firsts.filter(first => first.departure < leaving.end)
+  var best =
+    in_time.min_by(first => first.rank(leaving)) else panic("the first departure is in time")
+
+  // Each field's first option, with the probability that it has as of the latest change.
+  var running = List<Option?>.filled(@centers.size, none)
+  for first in firsts { running[first.center] = first }
+
+  for change in changes(firsts, chances, sight, leaving) {
+    invariant sight.covers(best.center, best.exposure) and @follows(best, firsts)
+    invariant every i, entry in running {
+      if entry is some(field) { field.center == i and @follows(field, firsts) }
+    }
+
+    // Being neighbors is mutual, so these are also the centers of the fields that hold the patch.
+    for center in @fields[change.patch] {
+      invariant sight.covers(best.center, best.exposure) and @follows(best, firsts)
+      invariant every i, entry in running {
+        if entry is some(field) { field.center == i and @follows(field, firsts) }
+      }
+
+      edit field = running[center] else continue
+      if change.at <= field.exposure.start { continue }
+      field.probability += change.gained
+      later = @delay(field, change.at)
+      if change.gained >= 0
+          and later.departure < leaving.end
+          and later.rank(leaving) < best.rank(leaving)
+          and sight.covers(center, later.exposure) {
+        best = later
+      }
+    }
+  }
+
+  best
+}
+
+// An exposure that starts at `at` gets this much more probability from the patch than one just
+// before it would. A loss is negative.
+data Change { at: Moment, patch: Patch, gained: Int }
+
+// The changes that come soon enough to wait for, in order. At each moment the losses are first, so
+// that no field is judged with a patch that it has lost.
+fn changes(
+  firsts: [Option],
+  chances: [List<Chance>],
+  sight: Visibility,
+  leaving: Span,
+) -> List<Change> {
+  longest_turn = firsts.map(first => first.exposure.start - first.departure).max() else return []
+  too_late = leaving.end + longest_turn
+  var found = List<Change>()
+  for patch, offered in chances {
+    for Chance { earliest, latest, probability } in offered {
+      for (at, gained) in [(earliest, probability), (latest + 1us, -probability)] {
+        if leaving.start < at < too_late { found.push(Change { at, patch, gained }) }
+      }
+    }
+  }
+
+  // A center that comes back into view opens its field again, even if no alert needs it.
+  for first in firsts {
+    for window in sight.windows(first.center) {
+      if first.exposure.start < window.start < too_late {
+        found.push(Change { at: window.start, patch: first.center, gained: 0 })
+      }
+    }
+  }
+
+  found.sort_by(change => (change.at, change.gained))
+  found
 }
 
 fn gain(field: [Patch], chances: [List<Chance>], start: Moment) -> Int {

@@ -99,6 +99,31 @@ test "a telescope fills a long wait with a less likely patch" {
   expect planner().choice([want(0, 1), want(1, 99, due: 35)], visible()) == "[0] at 2"
 }
 
+test "a field waits for a patch that's about to rise, but not if that loses a likelier one" {
+  (sets, expected) = each((40, "wait until 8"), (39, "[0] at 2"))
+  sight = Visibility.new([
+    Window { patches: [0], span: span(0, sets) },
+    Window { patches: [1], span: span(10, 99) },
+  ])
+
+  scope = Telescope { ..telescope("wide", 3.0), turn_per_degree: 0s }
+  wide = Planner.new(small_site([scope]), scope)
+  expect wide.choice([want(0, 50), want(1, 40)], sight) == expected
+}
+
+test "a field is judged again when its center comes back into view" {
+  sight = Visibility.new([
+    Window { patches: [1], span: span(0, 50) },
+    Window { patches: [1], span: span(60, 999) },
+    Window { patches: [0, 2], span: span(0, 999) },
+  ])
+
+  scope = Telescope { ..telescope("wide", 3.0), settle: 20s, turn_per_degree: 0s }
+  wide = Planner.new(small_site([scope]), scope)
+  queue = [want(0, 1), want(0, 40, due: 55), want(2, 40, due: 55)]
+  expect wide.choice(queue, sight) == "wait until 40"
+}
+
 test "an interrupted turn is allowed for from its worst point" {
   var north = planner()
   :point(far) = north.plan([want(5, 1)], visible(), at(0)) else panic("p5 is visible")
