@@ -124,6 +124,21 @@ test "a field is judged again when its center comes back into view" {
   expect wide.choice(queue, sight) == "wait until 40"
 }
 
+test "of equal choices the first center wins, and then the earlier start, at any length of job" {
+  // Half as much again, in half as long again, is the same rate.
+  job = 30s + 20ms * each(1..=50)
+  (patch, percent) = each((0, 10), (1, 30))
+  scope = Telescope { ..telescope("north"), settle: job - 30s, turn_per_degree: 0s }
+  later = Need {
+    ..want(patch, alerts.certain / 100 * percent),
+    due: at(0) + scope.settle + job / 2,
+  }
+
+  plan = Planner.new(small_site([scope]), scope)
+    .plan([want(0, alerts.certain / 5), later], visible(), at(0))
+  expect plan is :point(pointing) and pointing.center == 0
+}
+
 test "an interrupted turn is allowed for from its worst point" {
   var north = planner()
   :point(far) = north.plan([want(5, 1)], visible(), at(0)) else panic("p5 is visible")
