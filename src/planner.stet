@@ -75,8 +75,9 @@ pub fn Pointing.worth(self, alert: Alert, looks: Looks) -> Int {
     .sum(need => need.probability)
 }
 
-// What fields are ranked by: the probability that's covered for each second of a telescope's time.
-pub fn rate(probability: Int, time: Duration) -> F64 { F64(probability) / time.float_seconds() }
+// What fields are ranked by: the probability that's covered for each unit of a telescope's time.
+// Both numbers are whole, so that equal rates round to the same float.
+pub fn rate(probability: Int, time: Duration) -> F64 { F64(probability) / F64(time.micros()) }
 
 pub type Plan = point(Pointing) | wait_until(Moment, limit: Moment) | nothing
 
