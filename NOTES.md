@@ -25,6 +25,7 @@
 - A field is centered on a patch that the telescope can see, and holds the patches that lie wholly inside it. Only those that were assigned count as seen.
 - A patch that several alerts need is worth the sum of their probabilities.
 - A field is judged at its first useful moment, and again whenever one of its patches comes into view or falls due. The wait counts as part of its cost. This goes for redirections too.
+- A wait's limit carries over from one plan to the next, and ends when the telescope is assigned a job.
 - Free telescopes choose in the order that they're listed, and one that misses an exposure goes to the back. Of equal choices, the center that's listed first wins, and then the earlier start.
 - A telescope that misses an exposure rests until it would have ended. Its `retry_seconds` run from then, or from the miss if that's later, to its next assignment of those patches. One that hasn't missed them may take them at once.
 - If another telescope then misses the same patch, the first one's wait starts again, unless it has made a look in between. So a busy telescope gets its chance at the patch, if its jobs are no longer than `retry_seconds`.

@@ -139,6 +139,15 @@ test "of equal choices the first center wins, and then the earlier start, at any
   expect plan is :point(pointing) and pointing.center == 0
 }
 
+test "a wait's limit holds until the telescope is assigned a job, and no longer" {
+  queue = [want(0, 1), want(1, 99, due: 34)]
+  var north = planner()
+  north.begin_wait(at(each(1..=31)))
+  :point(near) = north.plan(queue, visible(), at(0)) else panic("p1 is past the limit")
+  north.begin_turn(near)
+  expect north.choice(queue, visible()) == "wait until 31"
+}
+
 test "an interrupted turn is allowed for from its worst point" {
   var north = planner()
   :point(far) = north.plan([want(5, 1)], visible(), at(0)) else panic("p5 is visible")

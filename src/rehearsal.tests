@@ -186,3 +186,25 @@ test "a field doesn't wait for a second look if there's time for an exposure fir
     04:20 A revision 1: 100.00% covered, 99.00% twice
     """
 }
+
+test "the limit of one wait doesn't cut short a wait after the next job" {
+  script = [
+    alert(0, "A", 0, `"p0":0.01,"p1":0.99`),
+    visibility(0, [("p0", 0, 300), ("p1", 30, 300), ("p2", 160, 300)]),
+    line(100, "retraction", `"id":"A"`),
+    alert(100, "B", 90, `"p0":0.01,"p2":0.99`),
+  ]
+
+  expect rehearse(script) == """
+    00:00 A revision 1: 0.00% covered, 0.00% twice
+    00:20 t #1 takes p1 for A
+    01:40 A retracted: 0.00% covered, 0.00% twice
+    01:40 t #1 gives up p1: no alert needs it now
+    01:40 B revision 1: 0.00% covered, 0.00% twice
+    02:30 t #2 takes p2 for B
+    04:40 t #2 observed p2
+    04:40 B revision 1: 99.00% covered, 0.00% twice
+    04:40 B revision 1: 99.00% covered, 0.00% twice
+    04:40 A retracted: 0.00% covered, 0.00% twice
+    """
+}
