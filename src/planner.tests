@@ -99,16 +99,22 @@ test "a telescope fills a long wait with a less likely patch" {
   expect planner().choice([want(0, 1), want(1, 99, due: 35)], visible()) == "[0] at 2"
 }
 
-test "a field waits for a patch that's about to rise, but not if that loses a likelier one" {
-  (sets, expected) = each((40, "wait until 8"), (39, "[0] at 2"))
+test "a field waits for a patch that's about to rise or fall due, unless that loses another" {
+  (sets, expected) = each((at(40), "wait until 8"), (at(40) - 1us, "[0] at 2"))
+  (rises, due) = each((10, 0), (0, 10))
   sight = Visibility.new([
-    Window { patches: [0], span: span(0, sets) },
-    Window { patches: [1], span: span(10, 99) },
+    Window { patches: [0], span: Span { start: at(0), end: sets } },
+    Window { patches: [1], span: span(rises, 99) },
   ])
 
   scope = Telescope { ..telescope("wide", 3.0), turn_per_degree: 0s }
   wide = Planner.new(small_site([scope]), scope)
-  expect wide.choice([want(0, 50), want(1, 40)], sight) == expected
+  expect wide.choice([want(0, 50), want(1, 40, due)], sight) == expected
+}
+
+test "a field's later start has the same limit as any other wait" {
+  (due, expected) = each((33, "wait until 31"), (34, "[0] at 2"))
+  expect planner().choice([want(0, 1), want(0, 98, due), want(5, 1)], visible()) == expected
 }
 
 test "a field is judged again when its center comes back into view" {

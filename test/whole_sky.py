@@ -46,8 +46,23 @@ def alert(minute, name, revision, event, ra):
     return dict(at=at(minute), type="alert", id=name, revision=revision, event_time=at(event), map=shares)
 
 
-window = {"patches": [p["name"] for p in patches], "start": at(0), "end": at(minutes)}
-script = [dict(at=at(0), type="visibility", telescope=t["name"], windows=[window]) for t in telescopes]
+def visibility(minute, telescope, windows):
+    return dict(at=at(minute), type="visibility", telescope=telescope["name"], windows=windows)
+
+
+# For the widest field, each patch rises at a moment of its own in the first minute, which gives the
+# planner the most starts to judge. Every five minutes, a refresh's windows begin "now".
+names = [p["name"] for p in patches]
+rising = [
+    {"patches": [name], "start": f"2027-03-01T00:00:{60 * i / count:09.6f}Z", "end": at(minutes)}
+    for i, name in enumerate(names)
+]
+script = [
+    visibility(minute, t, [{"patches": names, "start": at(minute), "end": at(minutes)}])
+    for minute in range(0, minutes, 5)
+    for t in telescopes
+]
+script[0] = visibility(0, telescopes[0], rising)
 alerts = [alert(0, "A", 1, 0, 100), alert(3, "B", 1, 2, 120), alert(5, "C", 1, 4, 250), alert(8, "A", 2, 0, 90)]
 script += alerts + [dict(at=at(9), type="retraction", id="C")]
 Path("site.json").write_text(json.dumps(site))
@@ -58,6 +73,7 @@ output = subprocess.check_output([os.environ["PROGRAM"], "rehearse", "site.json"
 events = [json.loads(line) for line in output.splitlines()]
 assigned = sum(event["type"] == "assigned" for event in events)
 print(f"{assigned} assignments in {time.monotonic() - began:.1f} s")
+assert not any(event.get("reason") == "out_of_sight" for event in events)
 
 looks = [event for event in events if event["type"] == "observed"]
 reports = {event["alert"]: event for event in events if event["type"] == "coverage"}
