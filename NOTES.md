@@ -1,15 +1,7 @@
 # Notes
 
 ## Open questions about the spec
-- **How do "likeliest first" and turning costs trade off?** A free telescope takes the field with the most probability per second of turning and exposing. So a near field can go before a likelier one that's far away.
-- **Does a second look wait for every unseen patch?** No, since a large map would put it off for ever. Once it's due, it competes at its patch's probability.
-- **Does a look made for one alert count for another?** Yes, if it began at or after the other's event. An older picture can't show what the event left behind.
-- **When does an alert get too old to follow?** Never. It's followed until every patch has had two looks, or it's retracted.
-- **How are telescopes reached?** The spec doesn't say. Each is an HTTP service, as README.md describes.
-- **Should the search go on while nobody reads the output?** It pauses, retractions included, once the pipe is full, since the output is the only record of the looks. The alternative is to hold the output in memory, where a kill would lose it.
-- **Should a patch wait until its cancellation is confirmed?** It doesn't, so if a DELETE is lost, two real telescopes can expose one patch. It still counts once. Waiting would let a dead telescope hold up the others.
-- **How early may a telescope say "observed"?** By one second, for its clock, and the look then counts at the exposure's end. An earlier answer is a failure. The alternative is to believe it, with no assurance of the gap or of visibility.
-- **Where is a telescope after a restart?** It's taken to be at `parked_at`, so its first turn may get too little time. The alternative is to allow every first turn 180 degrees.
+There are none.
 
 ## Rules that must always hold
 1. A patch counts once toward an alert's coverage, at its probability in that alert's newest map.
@@ -23,6 +15,10 @@
 
 ## Other rules that a user would notice
 - A field is centered on a patch that the telescope can see, and holds the patches that lie wholly inside it. Only those that were assigned count as seen.
+- A free telescope takes the field with the most probability per second of turning and exposing. So a near field can go before a likelier one that's far away.
+- A second look doesn't wait for every unseen patch. Once it's due, it competes at its patch's probability.
+- A look made for one alert counts for another if it began at or after the other's event.
+- An alert never expires. It's followed until every patch has had two looks, or it's retracted.
 - A patch that several alerts need is worth the sum of their probabilities.
 - A field is judged at its first useful moment, and again whenever one of its patches comes into view or falls due. The wait counts as part of its cost. This goes for redirections too.
 - A wait's limit carries over from one plan to the next, and ends when the telescope is assigned a job.
@@ -32,6 +28,8 @@
 - After a canceled or missed exposure, a telescope may be anywhere along its turn, so its next turn is allowed the time for both.
 - A revision cancels a job that no alert needs any more. It also redirects one that no unrevised alert needs, if another field offers more probability per second than finishing does. That field may overlap the job's, or need a wait, but a job is finished if there's time before the turn. A new alert interrupts nothing.
 - In `run`, a visibility notice arrives when its line is read, by the worker's clock and to the microsecond.
+- A canceled job's patches are free at once, without waiting for the telescope to confirm. So if a DELETE is lost, two real telescopes can expose one patch. It still counts once.
+- An "observed" that's up to one second early counts at the exposure's end.
 - If a telescope answers after its exposure's end, the minimum gap runs from the answer. An answer after a timeout or a cancellation isn't counted.
 - A retraction holds even if it arrives before its alert. A retracted alert stays in the reports, where looks made for other alerts still add to its coverage.
 - Nothing is observed for an alert before its `event_time`, even if that's in the future.

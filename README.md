@@ -38,6 +38,15 @@ which cancel the running exposures. Either way, it ends by reporting each alert'
 The exit code is 1 if `run` reported and skipped a bad line, 2 for a bad command line, observatory
 or script, and 3 if output was lost.
 
+## Warnings for an operator
+
+- **Keep reading the output.** While nobody reads it, the search pauses once the pipe is full, and
+  that includes retractions.
+- **Before a restart, park each telescope, or set its `parked_at` to where it points.** The worker
+  takes it to be there, so its first turn could otherwise get too little time.
+- **Have a visibility feed begin its windows a little in the past.** If its clock runs ahead of the
+  worker's, windows that begin "now" leave holes, and each hole cancels the running exposure.
+
 ## The observatory
 
 See [example/observatory.json](example/observatory.json). Angles are in degrees.
@@ -73,8 +82,8 @@ Each is a JSON object on one line, with times in RFC 3339. In a rehearsal's scri
 
 For the time before a `visibility` notice arrives, the windows that were then in force stand. A
 running job goes on if the new ones hold its patches and its center for what remains of its
-exposure. Any hole cancels it at once, even one between the arrival and a window's start. A job
-whose exposure is over is never canceled for visibility.
+exposure. Any hole in that time cancels it at once, even one between the arrival and a window's
+start. A job whose exposure is over is never canceled for visibility.
 
 The worker saves nothing. To carry on after a restart, send it the `observed` lines that it printed
 with `--json`, and then the notices again, with the retractions first.
@@ -111,9 +120,9 @@ use.
    seen it, or needs a second look and had its first at least the minimum gap before the start.
 4. **Retractions.** A retraction leaves a running job as it is if another active alert needs a first
    look, or a second that's due, at one of its patches. It cancels every other job, changes no look
-   and no other alert, and is final. No other notice ends a job that's still needed and in sight,
-   except that a revision gets one chance to redirect a job that no unrevised alert needs. Whenever
-   a job ends, an event with its id says so.
+   and no other alert, and is final. No other notice ends a job that's still needed and stays in
+   sight, except that a revision gets one chance to redirect a job that no unrevised alert needs.
+   Whenever a job ends, an event with its id says so.
 5. **Clouds and timeouts.** A clouded or failed answer ends its job and no other, and a job that's
    late is ended when the dispatcher next assigns work. None of these records a look, and nor does
    an answer to a job that has ended. A telescope's queue has exactly the looks that active alerts
@@ -129,6 +138,7 @@ it tries a DELETE before it sends the next exposure.
 
 - Which field and start are chosen, and when a revision redirects a job. The geometry of fields and turns,
   though a job's patches are proved to come from the list that was worked out for its field.
+- That refreshing visibility leaves nothing behind.
 - That work gets done: queued patches are assigned, and every patch gets both looks in the end.
 - How long a telescope waits for a better field (rule 8), or rests after a miss, and that dead
   telescopes can't keep a patch from a working one.
