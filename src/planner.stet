@@ -301,18 +301,12 @@ fn Planner.best_option(
   for first in firsts { running[first.center] = first }
 
   for change in changes(firsts, chances, sight, leaving) {
-    invariant sight.covers(best.center, best.exposure) and @follows(best, firsts)
     invariant every i, entry in running {
       if entry is some(field) { field.center == i and @follows(field, firsts) }
     }
 
     // Being neighbors is mutual, so these are also the centers of the fields that hold the patch.
     for center in @fields[change.patch] {
-      invariant sight.covers(best.center, best.exposure) and @follows(best, firsts)
-      invariant every i, entry in running {
-        if entry is some(field) { field.center == i and @follows(field, firsts) }
-      }
-
       edit field = running[center] else continue
       if change.at <= field.exposure.start { continue }
       field.probability += change.gained
