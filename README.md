@@ -136,8 +136,8 @@ it tries a DELETE before it sends the next exposure.
 
 ## What's only tested
 
-- Which field and start are chosen, and when a revision redirects a job. The geometry of fields and turns,
-  though a job's patches are proved to come from the list that was worked out for its field.
+- Which field and start are chosen, and when a revision redirects a job. The geometry of fields and
+  turns, though a job's patches are proved to come from the list that was worked out for its field.
 - That refreshing visibility leaves nothing behind.
 - That work gets done: queued patches are assigned, and every patch gets both looks in the end.
 - How long a telescope waits for a better field (rule 8), or rests after a miss, and that dead
