@@ -1,7 +1,7 @@
 # Notes
 
 ## Open questions about the spec
-There are none.
+1. Should one alert be able to have no deadline when `default_terms` gives one? The ticket has no way to write that. For now `null` is refused in every term, as a bad value, and a very long deadline does the job.
 
 ## Rules that must always hold
 1. A patch counts once toward an alert's coverage, at its probability in that alert's newest map.
@@ -12,27 +12,33 @@ There are none.
 6. No telescope has two assignments at once, and no patch is assigned to two telescopes at once.
 7. A slow or dead telescope never holds up the alerts or the other telescopes.
 8. A telescope never waits for so long that it could have finished another exposure.
+9. A patch is only assigned if an unretracted alert needs it, inside its region and beginning by its deadline.
+10. New terms cancel the work that no alert needs any more, and no other work. They never change a coverage figure.
+11. A status's four parts add up to the newest map's total, with each patch counted once.
 
 ## Other rules that a user would notice
 - A field is centered on a patch that the telescope can see, and holds the patches that lie wholly inside it. Only those that were assigned count as seen.
-- A free telescope takes the field with the most probability per second of turning and exposing. So a near field can go before a likelier one that's far away.
-- A second look doesn't wait for every unseen patch. Once it's due, it competes at its patch's probability.
+- A free telescope takes the field with the most weighted probability per second of turning and exposing. So a near field can go before a likelier one that's far away.
+- A second look doesn't wait for every unseen patch. Once it's due, it competes at its patch's weighted probability.
 - A look made for one alert counts for another if it began at or after the other's event.
-- An alert never expires. It's followed until every patch has had two looks, or it's retracted.
-- A patch that several alerts need is worth the sum of their probabilities.
+- An alert is followed until every patch of its region has had two looks, its deadline passes, or it's retracted. A first look is made even if its second can't begin by the deadline, and a patch gets no preference because its deadline is near.
+- A patch that several alerts need is worth the sum of their probabilities, each multiplied by its alert's weight.
 - A field is judged at its first useful moment, and again whenever one of its patches comes into view or falls due. The wait counts as part of its cost. This goes for redirections too.
 - A wait's limit carries over from one plan to the next, and ends when the telescope is assigned a job.
 - Free telescopes choose in the order that they're listed, and one that misses an exposure goes to the back. Of equal choices, the center that's listed first wins, and then the earlier start.
 - A telescope that misses an exposure rests until it would have ended. Its `retry_seconds` run from then, or from the miss if that's later, to its next assignment of those patches. One that hasn't missed them may take them at once.
 - If another telescope then misses the same patch, the first one's wait starts again, unless it has made a look in between. So a busy telescope gets its chance at the patch, if its jobs are no longer than `retry_seconds`.
 - After a canceled or missed exposure, a telescope may be anywhere along its turn, so its next turn is allowed the time for both.
-- A revision cancels a job that no alert needs any more. It also redirects one that no unrevised alert needs, if another field offers more probability per second than finishing does. That field may overlap the job's, or need a wait, but a job is finished if there's time before the turn. A new alert interrupts nothing.
-- In `run`, a visibility notice arrives when its line is read, by the worker's clock and to the microsecond.
+- A revision cancels a job that no alert needs any more. It also redirects one that no unrevised alert needs, if another field offers more weighted probability per second than finishing does. That field may overlap the job's, or need a wait, but a job is finished if there's time before the turn. A new alert interrupts nothing.
+- A job that new terms leave needed at any one of its patches goes on with all of them.
+- In `run`, a visibility or status notice arrives when its line is read, by the worker's clock and to the microsecond.
 - A canceled job's patches are free at once, without waiting for the telescope to confirm. So if a DELETE is lost, two real telescopes can expose one patch. It still counts once.
 - An "observed" that's up to one second early counts at the exposure's end.
 - If a telescope answers after its exposure's end, the minimum gap runs from the answer. An answer after a timeout or a cancellation isn't counted.
 - A retraction holds even if it arrives before its alert. A retracted alert stays in the reports, where looks made for other alerts still add to its coverage.
 - Nothing is observed for an alert before its `event_time`, even if that's in the future.
-- A map may add up to less than 1. One that adds up to at most 1.001 is scaled down to 1, and a larger one is refused. Probabilities are rounded to 12 places.
+- A map may add up to less than 1. One that adds up to at most 1.001 is scaled down to 1, and a larger one is refused. Probabilities are rounded to 12 places. A patch whose probability is then 0 isn't on the map, so a status never names it.
+- A region is measured against the map's own probabilities, so one of 0.9 holds all of a map that adds up to 0.8.
+- Each percentage in a line of text is rounded by itself, so a status's four can miss their total in the last place.
 - A notice that names an unknown patch or telescope is refused whole.
 - `run` sends a job that it has waited for up to 2 s before the turn has to begin, in case it wakes late. A rehearsal sends it on the dot.
