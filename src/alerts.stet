@@ -1,4 +1,5 @@
-// The newest map of each alert, which alerts are retracted, and how much of each is covered.
+// The newest map and terms of each alert, which alerts are retracted, and how much of each is
+// covered.
 import ./looks { Looks }
 import ./sky { Patch }
 
@@ -33,13 +34,26 @@ pub fn Alert.coverage(self, looks: Looks) -> Coverage {
   Coverage { once, twice }
 }
 
+pub type Weight = Int where 1 <= it <= 100, "must be a whole number, from 1 to 100"
+
+// How much an alert counts for, against the others.
+pub data Terms { weight: Weight = 1 }
+
+// An alert that's being followed, and the terms that it's followed on.
+pub type Search { pub readonly alert: Alert, pub readonly terms: Terms }
+
+pub fn Search.new(take alert: Alert, terms: Terms) -> Search { Search { alert, terms } }
+
+fn Search.set_terms(edit self, terms: Terms) { @terms = terms }
+
 // Whether a look at this patch that began at `start` would be the alert's first, or its second.
-pub spec fn Alert.wants(self, looks: Looks, patch: Patch, start: Moment) -> Bool {
-  @map.has(patch)
-    and if looks.has_seen(patch, @event) {
-      looks.leaves_gap(patch, @event, start) and not looks.has_seen_twice(patch, @event)
+pub spec fn Search.wants(self, looks: Looks, patch: Patch, start: Moment) -> Bool {
+  event = @alert.event
+  @alert.map.has(patch)
+    and if looks.has_seen(patch, event) {
+      looks.leaves_gap(patch, event, start) and not looks.has_seen_twice(patch, event)
     } else {
-      @event <= start
+      event <= start
     }
 }
 
@@ -47,7 +61,7 @@ pub spec fn Alert.wants(self, looks: Looks, patch: Patch, start: Moment) -> Bool
 pub data Need {
   patch: Patch,
   event: Moment,
-  probability: Probability,
+  worth: Int,  // the patch's probability, multiplied by the alert's weight
   is_second: Bool,
   due: Moment,
 }
@@ -56,42 +70,54 @@ pub spec fn Need.respects_gap(self, looks: Looks, start: Moment) -> Bool {
   not @is_second or looks.leaves_gap(@patch, @event, start)
 }
 
-pub fn Alert.need(self, looks: Looks, patch: Patch) -> Need? {
+pub fn Search.need(self, looks: Looks, patch: Patch) -> Need? {
   claim if result is some(need) {
     need.patch == patch
-      and need.event == @event
-      and need.probability == @map.get(patch)
-      and need.is_second == looks.has_seen(patch, @event)
+      and need.event == @alert.event
+      and @alert.map.get(patch) is some(probability)
+      and need.worth == probability * @terms.weight
+      and need.is_second == looks.has_seen(patch, @alert.event)
       and need.respects_gap(looks, need.due)
   }
 
   // No patch of the map is given up on before its second look.
-  claim (result is not none) == (@map.has(patch) and not looks.has_seen_twice(patch, @event))
+  claim (result is not none)
+    == (@alert.map.has(patch) and not looks.has_seen_twice(patch, @alert.event))
   claim every start: Moment {
     @wants(looks, patch, start) == (result is some(need) and need.due <= start)
   }
 
-  probability = try @map.get(patch)
-  match looks.progress(patch, @event) {
-    :unseen => Need { patch, event: @event, probability, is_second: false, due: @event }
-    :seen_once(due) => Need { patch, event: @event, probability, is_second: true, due }
+  probability = try @alert.map.get(patch)
+  (event, worth) = (@alert.event, probability * @terms.weight)
+  match looks.progress(patch, event) {
+    :unseen => Need { patch, event, worth, is_second: false, due: event }
+    :seen_once(due) => Need { patch, event, worth, is_second: true, due }
     :seen_twice => none
   }
 }
 
 // `retracted` keeps an alert's last map for the reports. It has none if the retraction came first.
 pub type Alerts {
-  pub readonly active: Map<Text, Alert> = Map(),
+  pub readonly active: Map<Text, Search> = Map(),
   pub readonly retracted: Map<Text, Alert?> = Map(),
+  pub readonly default_terms: Terms,
+  pub readonly given_terms: Map<Text, Terms> = Map(),  // which may come before their alert
 }
   claim every id, _ in @retracted { not @active.has(id) }
+  claim every id, search in @active { search.terms == @terms_of(id) }
 
   // A retraction is final.
   claim every method {
     every id, _ in old @retracted { @retracted.has(id) }
   }
 
-pub fn Alerts.new() -> Alerts { Alerts {} }
+pub fn Alerts.new(default_terms: Terms) -> Alerts { Alerts { default_terms } }
+
+pub spec fn Alerts.terms_of(self, id: Str) -> Terms { @given_terms.get(id) else @default_terms }
+
+pub spec fn Alerts.keeps_terms(self, before: Alerts) -> Bool {
+  @default_terms == before.default_terms and identical(@given_terms, before.given_terms)
+}
 
 pub type Verdict = accepted | outdated | retracted
 
@@ -105,12 +131,15 @@ pub spec fn Alerts.agrees_apart_from(self, before: Alerts, id: Str) -> Bool {
 
 pub spec fn Alerts.is_news(self, id: Str, alert: Alert) -> Bool {
   not @retracted.has(id)
-    and not (@active.get(id) is some(known) and known.revision >= alert.revision)
+    and not (@active.get(id) is some(known) and known.alert.revision >= alert.revision)
 }
 
 pub spec fn Alerts.has_received(self, before: Alerts, id: Str, alert: Alert) -> Bool {
   if before.is_news(id, alert) {
-    @active.get(id) is some(newest) and identical(newest, alert) and @agrees_apart_from(before, id)
+    @active.get(id) is some(newest)
+      and identical(newest.alert, alert)
+      and @agrees_apart_from(before, id)
+      and @keeps_terms(before)
   } else {
     identical(self, before)
   }
@@ -122,27 +151,44 @@ pub fn Alerts.receive(edit self, id: Str, take alert: Alert) -> Verdict {
   claim @has_received(old self, id, old alert)
 
   if @retracted.has(id) { return :retracted }
-  if @active.get(id) is some(known) and known.revision >= alert.revision { return :outdated }
-  @active[id] = alert
+  if @active.get(id) is some(known) and known.alert.revision >= alert.revision { return :outdated }
+  @active[id] = Search.new(alert, @given_terms.get(id) else @default_terms)
   :accepted
 }
 
 pub spec fn Alerts.has_retracted(self, before: Alerts, id: Str) -> Bool {
   @retracted.get(id) is some(last)
-    and identical(last, before.retracted.get(id) else before.active.get(id))
+    and identical(last, before.retracted.get(id) else before.active.get(id)?.alert)
     and @agrees_apart_from(before, id)
+    and @keeps_terms(before)
 }
 
 pub fn Alerts.retract(edit self, id: Str) {
   claim @has_retracted(old self, id)
 
   if @retracted.has(id) { return }
-  last = @active.swap_remove(id)
+  last = @active.swap_remove(id)?.alert
   @retracted[id] = last
 }
 
+// This alert has these terms. Every map, every retraction and all other terms are as they were.
+pub spec fn Alerts.has_taken_terms(self, before: Alerts, id: Str, terms: Terms) -> Bool {
+  @terms_of(id) == terms
+    and identical(@active.get(id)?.alert, before.active.get(id)?.alert)
+    and identical(@retracted, before.retracted)
+    and @agrees_apart_from(before, id)
+    and every other: Text { other == id or @terms_of(other) == before.terms_of(other) }
+}
+
+pub fn Alerts.set_terms(edit self, id: Str, terms: Terms) {
+  claim @has_taken_terms(old self, id, terms)
+
+  @given_terms[id] = terms
+  if edit @active.get(id) is some(search) { search.set_terms(terms) }
+}
+
 pub spec fn Alerts.has_need(self, looks: Looks, need: Need) -> Bool {
-  any _, alert in @active { alert.need(looks, need.patch) == need }
+  any _, search in @active { search.need(looks, need.patch) == need }
 }
 
 // Every look that an active alert is waiting for.
@@ -151,23 +197,23 @@ pub fn Alerts.needs(self, looks: Looks) -> List<Need> {
   claim every need: Need { result.has(need) == @has_need(looks, need) }
 
   var needs = List<Need>()
-  for _, alert in @active {
+  for _, search in @active {
     invariant every need in needs { @has_need(looks, need) }
     invariant every id, done in @active {
-      _rest.has(id) or every patch, _ in done.map {
+      _rest.has(id) or every patch, _ in done.alert.map {
         if done.need(looks, patch) is some(need) { needs.has(need) }
       }
     }
 
     spec earlier = needs
-    for patch, _ in alert.map {
+    for patch, _ in search.alert.map {
       invariant every need in needs { @has_need(looks, need) }
       invariant every need in earlier { needs.has(need) }
-      invariant every done, _ in alert.map {
-        _rest.has(done) or if alert.need(looks, done) is some(need) { needs.has(need) }
+      invariant every done, _ in search.alert.map {
+        _rest.has(done) or if search.need(looks, done) is some(need) { needs.has(need) }
       }
 
-      if alert.need(looks, patch) is some(need) { needs.push(need) }
+      if search.need(looks, patch) is some(need) { needs.push(need) }
     }
   }
 

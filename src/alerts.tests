@@ -14,19 +14,32 @@ test "a patch counts once, at the probability of the map that's asked about" {
 }
 
 test "a repeated or late revision doesn't replace the newest" {
-  var alerts = Alerts.new()
+  var alerts = Alerts.new(Terms {})
   expect alerts.receive("S1", revision(2)) == :accepted
   expect alerts.receive("S1", revision(each(1, 2), [(7, 1)])) == :outdated
-  expect alerts.active["S1"] == revision(2)
+  expect alerts.active["S1"].alert == revision(2)
   expect alerts.receive("S1", revision(3)) == :accepted
 }
 
 test "a retraction is final, even if it overtakes its alert or is repeated" {
-  var alerts = Alerts.new()
+  var alerts = Alerts.new(Terms {})
   is_known = each(true, false)
   if is_known { _ = alerts.receive("S1", revision(1)) }
   alerts.retract("S1")
   alerts.retract("S1")
   expect alerts.receive("S1", revision(2)) == :retracted
   expect alerts.active.is_empty() and (alerts.retracted["S1"] is not none) == is_known
+}
+
+test "terms may come before their alert, last through revisions, and never revive it" {
+  var alerts = Alerts.new(Terms { weight: 2 })
+  alerts.set_terms("S1", Terms { weight: 7 })
+  for number in 1..=2 {
+    for id in ["S1", "S2"] { _ = alerts.receive(id, revision(number)) }
+    expect alerts.needs(Looks.new(100s)).map(need => need.worth) == [7, 2]
+  }
+
+  alerts.retract("S1")
+  alerts.set_terms("S1", Terms { weight: 9 })
+  expect alerts.active.keys() == ["S2"] and alerts.receive("S1", revision(3)) == :retracted
 }

@@ -63,7 +63,7 @@ pub type Dispatcher {
   // A look is only recorded when a telescope or a notice says that it was made.
   claim every pub method except [apply, answer] { identical(@looks, old @looks) }
 
-  // Only a notice changes the maps or the windows.
+  // Only a notice changes the maps, the terms or the windows.
   claim every pub method except [apply] {
     identical(@alerts, old @alerts)
       and @stations.size == (old @stations).size
@@ -97,6 +97,8 @@ spec fn names_patches_of(names: [Text], job: Job, site: Observatory) -> Bool {
 }
 
 pub fn Dispatcher.new(site: Observatory, first_id: Int = 1, lead: Duration = 0s) -> Dispatcher {
+  claim every id: Text { result.alerts.terms_of(id) == site.terms() }
+
   // At first, nothing has been seen and nothing is in sight.
   claim identical(result.site, site) and result.looks.by_patch.is_empty()
   claim every station in result.stations {
@@ -109,7 +111,7 @@ pub fn Dispatcher.new(site: Observatory, first_id: Int = 1, lead: Duration = 0s)
 
   Dispatcher {
     site,
-    alerts: Alerts.new(),
+    alerts: Alerts.new(site.terms()),
     looks: Looks.new(site.minimum_gap),
     stations: site.telescopes.map(telescope => Station.new(Planner.new(site, telescope))),
     order: List.filled_by(site.telescopes.size, i => Size(i)),
@@ -131,12 +133,13 @@ pub fn Dispatcher.take_events(edit self) -> List<Event> {
 
 pub fn Dispatcher.apply(edit self, take notice: Notice) {
   claim if old notice is :retraction(id) { is_retraction(old self, self, id) }
+  claim if old notice is :terms(id, terms) { @alerts.has_taken_terms(old @alerts, id, terms) }
 
   // An alert's map is replaced exactly when a higher revision comes and it isn't retracted.
   claim if old notice is :alert(id, alert) {
     @alerts.has_received(old @alerts, id, alert)
   } else {
-    old notice is :retraction(_) or identical(@alerts, old @alerts)
+    old notice is :retraction(_) | :terms(_, _) or identical(@alerts, old @alerts)
   }
 
   claim if old notice is :observed(patches, look) {
@@ -182,7 +185,7 @@ pub fn Dispatcher.apply(edit self, take notice: Notice) {
     identical(station.job, (old @stations)[i].job)
       or (station.job is none
         and (old @stations)[i].job is some(job)
-        and not any _, alert in @alerts.active { job.pointing.is_wanted_by(alert, @looks) })
+        and not any _, search in @alerts.active { job.pointing.is_wanted_by(search, @looks) })
   }
 
   claim every id in @just_revised {
@@ -196,6 +199,7 @@ pub fn Dispatcher.apply(edit self, take notice: Notice) {
   match take notice {
     :alert(id, alert) => @receive(id, alert)
     :retraction(id) => @retract(id)
+    :terms(id, terms) => @alerts.set_terms(id, terms)
     :visibility(telescope, sight, arrival) => @set_visibility(telescope, sight, arrival)
     :observed(patches, look) => {
       @record(patches, look)
@@ -214,7 +218,7 @@ fn Dispatcher.receive(edit self, id: Str, take alert: Alert) {
     return
   }
 
-  @events.push(@coverage(id, @alerts.active[id]))
+  @events.push(@coverage(id, @alerts.active[id].alert))
   if is_revision { @just_revised.add(id) }
   @cancel_unneeded()
 }
@@ -226,8 +230,8 @@ spec fn is_retraction(before: Dispatcher, after: Dispatcher, id: Str) -> Bool {
     and after.stations.size == before.stations.size
     and every i in 0..before.stations.size {
       // A job goes on, unchanged, if another active alert wants it. Otherwise it's canceled.
-      if before.stations[i].job is some(job) and any other, alert in before.alerts.active {
-        other != id and job.pointing.is_wanted_by(alert, before.looks)
+      if before.stations[i].job is some(job) and any other, search in before.alerts.active {
+        other != id and job.pointing.is_wanted_by(search, before.looks)
       } {
         identical(after.stations[i].job, before.stations[i].job)
       } else {
@@ -239,7 +243,7 @@ spec fn is_retraction(before: Dispatcher, after: Dispatcher, id: Str) -> Bool {
 fn Dispatcher.retract(edit self, id: Str) {
   claim is_retraction(old self, self, id)
 
-  last = copy @alerts.active.get(id)
+  last = copy @alerts.active.get(id)?.alert
   @alerts.retract(id)
   if last is some(alert) { @events.push(@coverage(id, alert)) }
   @cancel_unneeded()
@@ -247,7 +251,7 @@ fn Dispatcher.retract(edit self, id: Str) {
 
 spec fn keeps_only_if_needed(before: Station, after: Station, known: Alerts, made: Looks) -> Bool {
   if before.job is some(job)
-      and any _, alert in known.active { job.pointing.is_wanted_by(alert, made) } {
+      and any _, search in known.active { job.pointing.is_wanted_by(search, made) } {
     identical(after.job, before.job)
   } else {
     after.job is none
@@ -263,7 +267,7 @@ fn Dispatcher.cancel_unneeded(edit self) {
 
   for telescope in 0..@stations.size {
     job = @stations[telescope].job else continue
-    if not @alerts.active.any((_, alert) => job.pointing.serves(alert, @looks)) {
+    if not @alerts.active.any((_, search) => job.pointing.serves(search, @looks)) {
       @cancel(telescope, :unneeded)
     }
   }
@@ -374,8 +378,10 @@ fn Dispatcher.record(edit self, patches: [Patch], look: Span) {
   claim @looks.has_gained(old @looks, patches, look)
 
   for patch in patches { @looks.record(patch, look) }
-  for id, alert in @alerts.active {
-    if patches.any(patch => alert.map.has(patch)) { @events.push(@coverage(id, alert)) }
+  for id, search in @alerts.active {
+    if patches.any(patch => search.alert.map.has(patch)) {
+      @events.push(@coverage(id, search.alert))
+    }
   }
 }
 
@@ -411,8 +417,8 @@ spec fn Dispatcher.is_late(self, job: Job, now: Moment) -> Bool {
 
 // Whether the job is safe from being redirected.
 spec fn Dispatcher.is_settled(self, job: Job) -> Bool {
-  @just_revised.is_empty() or any id, alert in @alerts.active {
-    not @just_revised.has(id) and job.pointing.is_wanted_by(alert, @looks)
+  @just_revised.is_empty() or any id, search in @alerts.active {
+    not @just_revised.has(id) and job.pointing.is_wanted_by(search, @looks)
   }
 }
 
@@ -487,7 +493,7 @@ fn Dispatcher.redirect_all(edit self, now: Moment) {
 }
 
 // Gives up a job that only serves alerts that were just revised, if another field now offers more
-// probability per second than finishing it does.
+// worth per second than finishing it does.
 fn Dispatcher.redirect(edit self, telescope: Size, now: Moment) {
   proved require not @just_revised.is_empty()
   claim keeps_settled_jobs(old self, self)
@@ -498,9 +504,9 @@ fn Dispatcher.redirect(edit self, telescope: Size, now: Moment) {
   if remaining <= 0s { return }
 
   var worth = 0
-  for id, alert in @alerts.active {
-    if current.serves(alert, @looks) and not @just_revised.has(id) { return }
-    worth += current.worth(alert, @looks)
+  for id, search in @alerts.active {
+    if current.serves(search, @looks) and not @just_revised.has(id) { return }
+    worth += current.worth(search, @looks)
   }
 
   :point(other) =
@@ -509,7 +515,7 @@ fn Dispatcher.redirect(edit self, telescope: Size, now: Moment) {
   // There may be time to finish first.
   if station.planner.departure(other) >= current.exposure.end { return }
 
-  other_worth = other.needs.sum(need => need.probability)
+  other_worth = other.needs.sum(need => need.worth)
   if rate(other_worth, other.exposure.end - now) > rate(worth, remaining) {
     @cancel(telescope, :redirected)
     @assign(telescope, other)
@@ -608,7 +614,7 @@ fn Dispatcher.queue(self, telescope: Size) -> List<Need> {
 
 spec fn Dispatcher.is_all_wanted(self, pointing: Pointing) -> Bool {
   every need in pointing.needs {
-    any _, alert in @alerts.active { alert.wants(@looks, need.patch, pointing.exposure.start) }
+    any _, search in @alerts.active { search.wants(@looks, need.patch, pointing.exposure.start) }
   }
 }
 
@@ -646,7 +652,7 @@ pub fn Dispatcher.stop(edit self) {
 // ## Events
 
 fn Dispatcher.report(edit self) {
-  for id in @alerts.active.keys().sorted() { @events.push(@coverage(id, @alerts.active[id])) }
+  for id in @alerts.active.keys().sorted() { @events.push(@coverage(id, @alerts.active[id].alert)) }
   for id, last in @alerts.retracted {
     if last is some(alert) { @events.push(@coverage(id, alert)) }
   }
@@ -654,7 +660,7 @@ fn Dispatcher.report(edit self) {
 
 fn Dispatcher.coverage(self, id: Str, alert: Alert) -> Event {
   // A report is of the alert's newest map.
-  proved require (@alerts.retracted.get(id) else @alerts.active.get(id)) is some(newest)
+  proved require (@alerts.retracted.get(id) else @alerts.active.get(id)?.alert) is some(newest)
     and identical(newest, alert)
   claim result is :coverage(report)
     and report.alert == id

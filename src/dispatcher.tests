@@ -1,3 +1,4 @@
+import ./alerts { Terms }
 import ./fixtures { at, small_site, span, telescope }
 import ./observatory { Telescope }
 import ./sky { Position }
@@ -338,6 +339,29 @@ test "a field that's only as good doesn't redirect a telescope" {
   _ = night.step(0)
   night.alert("A", 2, [(0, 30), (4, percent)])
   expect night.step(2) == expected
+}
+
+test "a redirection weighs both the job and the other field" {
+  (own, other, expected) =
+    each((1, 1, "A 0/0"), (1, 2, "A 0/0; p0 redirected; north takes p4 at 8"), (2, 2, "A 0/0"))
+  var night = clear_night()
+  night.alert("A", 1, [(0, 90)])
+  _ = night.step(0)
+  night.alert("B", 1, [(4, 36)])
+  night.apply(:terms("A", Terms { weight: own }))
+  night.apply(:terms("B", Terms { weight: other }))
+  expect night.step(1) == "B 0/0"
+  night.alert("A", 2, [(0, 30)])
+  expect night.step(2) == expected
+}
+
+test "new terms redirect nothing, however much better they make another field" {
+  var night = clear_night()
+  night.alert("A", 1, [(0, 90)])
+  night.alert("B", 1, [(1, 80)])
+  _ = night.step(0)
+  night.apply(:terms(each("A", "B"), Terms { weight: each(1, 100) }))
+  expect night.step(1) == ""
 }
 
 test "a revision doesn't take away work that another alert needs" {

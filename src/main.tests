@@ -79,6 +79,23 @@ test "bad input stops a rehearsal before it starts" with scenarios {
   })
 }
 
+test "a bad term stops a rehearsal, whether it's in the script or the observatory" with scenarios {
+  with_example(() => {
+    terms = `{"at":"2027-03-01T09:00:00Z","type":"terms","id":"A","weight":101}`
+    write_file("heavy", night_file + terms)
+    expect run_command("rehearse site heavy") == CommandResult {
+      exit_code: 2,
+      stderr: "skysearch: line 7: \"weight\": must be a whole number, from 1 to 100\n",
+    }
+
+    write_file("site", `{"default_terms":{"weight":0},` + site_file[1..])
+    expect run_command("rehearse site night") == CommandResult {
+      exit_code: 2,
+      stderr: "skysearch: \"site\":1: weight: must be a whole number, from 1 to 100\n",
+    }
+  })
+}
+
 // ## The live worker
 
 // Both telescopes on a clear night. Each answers when its exposure ends.

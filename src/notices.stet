@@ -1,15 +1,17 @@
 // Reads the worker's input, which has a JSON object on each line. A line is used whole or not at
 // all.
+import format
 import json { Json }
-import ./alerts { Alert, Probability, certain }
+import ./alerts { Alert, Probability, Terms, certain }
 import ./looks { Span }
-import ./observatory { Name, Observatory }
+import ./observatory { GivenTerms, Name, Observatory }
 import ./sky { Patch }
 import ./visibility { Visibility, Window }
 
 pub type Notice =
   | alert(id: Text, Alert)
   | retraction(id: Text)
+  | terms(id: Text, Terms)
   | visibility(telescope: Size, Visibility, arrival: Moment)
   | observed(patches: List<Patch>, Span)
   | report
@@ -22,6 +24,7 @@ pub fn BadNotice.message(self, line_number: Int) -> Text { "line {line_number}: 
 type Line =
   | alert(AlertLine)
   | retraction(RetractionLine)
+  | terms(TermsLine)
   | visibility(VisibilityLine)
   | observed(PatchesAndTimes)
   | report
@@ -32,16 +35,17 @@ type Fraction = F64 where 0.0 <= it <= 1.0, "must be a probability, from 0 to 1"
 
 data AlertLine { id: Name, revision: Int, event_time: Moment, map: Map<Text, Fraction> }
 data RetractionLine { id: Name }
+data TermsLine { id: Name, terms: format.Flat<GivenTerms> }
 data VisibilityLine { telescope: Text, windows: List<PatchesAndTimes> }
 data PatchesAndTimes { patches: List<Text>, start: Moment, end: Moment }
 
 // A sender that rounds its numbers can overshoot a total of 1 by this much.
 const rounding_allowance = certain / 1000
 
-pub type Parser { patches: Map<Text, Patch>, telescopes: Map<Text, Size> }
+pub type Parser { patches: Map<Text, Patch>, telescopes: Map<Text, Size>, default_terms: Terms }
 
 pub fn Parser.new(site: Observatory) -> Parser {
-  var parser = Parser { patches: Map(), telescopes: Map() }
+  var parser = Parser { patches: Map(), telescopes: Map(), default_terms: site.terms() }
   for index, patch in site.patches { parser.patches[patch.name] = index }
   for index, telescope in site.telescopes { parser.telescopes[telescope.name] = index }
   parser
@@ -58,6 +62,7 @@ pub fn Parser.parse(self, text: [u8], now: Moment) -> Notice {
       :alert(given.id, Alert { revision: given.revision, event: given.event_time, map })
     }
     :retraction(given) => :retraction(given.id)
+    :terms(given) => :terms(given.id, given.terms.value.over(@default_terms))
     :visibility(given) => {
       telescope = @telescopes.get(given.telescope)
         else fail BadNotice { reason: "no telescope is named {given.telescope}" }

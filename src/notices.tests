@@ -57,7 +57,7 @@ test "a map keeps its proportions, and never adds up to more than 1" (
   shares = weights.map(weight => min(F64(Int(weight) + 1) / whole * total, 1.0))
   given = List.filled_by(shares.size, i => "\"p{i}\":{shares[i]}")
   names = List.filled_by(shares.size, i => ("p{i}", Patch(i)))
-  parser = Parser { patches: Map.of_pairs(names), telescopes: Map() }
+  parser = Parser { patches: Map.of_pairs(names), telescopes: Map(), default_terms: Terms {} }
   :alert(_, alert) = parser.parse(alert_line(given.join(",")), at(0)) else panic("that's an alert")
   expect alert.map.values().sum(share => Int(share)) <= certain
   for patch, share in shares {
@@ -75,6 +75,22 @@ test "a notice that makes no sense is refused, with the reason" {
   expect refusal(sight_line.replace("north", "east")) == "no telescope is named east"
   expect refusal(sight_line.replace("00:01:00", "00:00:00")) == "an end has to be after its start"
   expect refusal(look_line.replace("00:01:00", "00:01:01")) == "that look hasn't ended yet"
+}
+
+fn terms_line(fields: Str) -> Text { `{"type":"terms","id":"S1",` + fields + "}" }
+
+test "a term that's left out takes the observatory's default" {
+  site = Observatory { ..small_site([]), default_terms: GivenTerms { weight: 5 } }
+  parser = Parser.new(site)
+  expect parser.parse(`{"type":"terms","id":"S1"}`, at(0)) == :terms("S1", Terms { weight: 5 })
+  expect parser.parse(terms_line(`"weight":100`), at(0)) == :terms("S1", Terms { weight: 100 })
+  expect parse(`{"type":"terms","id":"S1"}`) == :terms("S1", Terms { weight: 1 })
+}
+
+test "a bad term is refused by name" {
+  for value in ["0", "101", "1.5", `"2"`, "null"] {
+    expect refusal(terms_line(`"weight":` + value)).contains("weight")
+  }
 }
 
 test "a damaged line never causes a panic" (position: u8, new_byte: u8?) {

@@ -2,6 +2,7 @@
 import json { Json }
 import system
 import time
+import ./alerts { Terms, Weight }
 import ./sky { Declination, Patch, Position, RightAscension }
 
 // Names are printed as they are, so one mustn't be able to pass for two, or for a line of output.
@@ -35,11 +36,22 @@ pub Telescope is Json {
   settle as "settle_seconds"
 }
 
+// Terms as they're written, here or in a notice.
+pub data GivenTerms { weight: Weight? = none }
+
+// A null could mean either "the default" or "none at all", so it's refused.
+pub GivenTerms is Json { null_is_none = false }
+
+pub fn GivenTerms.over(self, defaults: Terms) -> Terms {
+  Terms { weight: @weight else defaults.weight }
+}
+
 pub data Observatory {
   minimum_gap: Period,     // from the end of a first look to the start of the second
   timeout: Period = 30s,   // how long after an exposure's end its telescope may answer
   retry: Period = 5m,      // how long a telescope leaves alone the patches that it missed
   patch_degrees: Degrees,  // the diameter of a circle that holds any one patch
+  default_terms: GivenTerms = GivenTerms {},
   telescopes: List<Telescope>,
   patches: List<PatchEntry>,
 }
@@ -49,6 +61,9 @@ pub Observatory is Json {
   timeout as "timeout_seconds"
   retry as "retry_seconds"
 }
+
+// The terms of an alert that hasn't been given any.
+pub fn Observatory.terms(self) -> Terms { @default_terms.over(Terms {}) }
 
 pub fn Observatory.names(self, patches: [Patch]) -> List<Text> {
   claim every name in result {

@@ -1,5 +1,5 @@
 // Chooses where one telescope should look next.
-import ./alerts { Alert, Need }
+import ./alerts { Need, Search }
 import ./looks { Looks, Span }
 import ./observatory { Observatory, Telescope }
 import ./sky { Direction, Patch }
@@ -53,31 +53,31 @@ pub fn Pointing.can_finish(self, sight: Visibility, now: Moment) -> Bool {
   rest.end <= rest.start or Pointing { ..self, exposure: rest }.is_visible(sight)
 }
 
-pub spec fn Pointing.is_wanted_by(self, alert: Alert, looks: Looks) -> Bool {
-  any booked in @needs { alert.wants(looks, booked.patch, @exposure.start) }
+pub spec fn Pointing.is_wanted_by(self, search: Search, looks: Looks) -> Bool {
+  any booked in @needs { search.wants(looks, booked.patch, @exposure.start) }
 }
 
 // Whether the exposure would give this alert a look that it needs. The alert may have come, or been
 // revised, since the pointing was chosen.
-pub fn Pointing.serves(self, alert: Alert, looks: Looks) -> Bool {
-  claim result == @is_wanted_by(alert, looks)
+pub fn Pointing.serves(self, search: Search, looks: Looks) -> Bool {
+  claim result == @is_wanted_by(search, looks)
 
   @needs.any(
-    booked => alert.need(looks, booked.patch) is some(need) and need.due <= @exposure.start
+    booked => search.need(looks, booked.patch) is some(need) and need.due <= @exposure.start
   )
 }
 
-// The probability, by this alert's map, of the looks that the exposure would give it.
-pub fn Pointing.worth(self, alert: Alert, looks: Looks) -> Int {
+// The weighted probability, by this alert's map, of the looks that the exposure would give it.
+pub fn Pointing.worth(self, search: Search, looks: Looks) -> Int {
   @patches()
-    .filter_map(patch => alert.need(looks, patch))
+    .filter_map(patch => search.need(looks, patch))
     .filter(need => need.due <= @exposure.start)
-    .sum(need => need.probability)
+    .sum(need => need.worth)
 }
 
-// What fields are ranked by: the probability that's covered for each unit of a telescope's time.
+// What fields are ranked by: the worth that's covered for each unit of a telescope's time.
 // Both numbers are whole, so that equal rates round to the same float.
-pub fn rate(probability: Int, time: Duration) -> F64 { F64(probability) / F64(time.micros()) }
+pub fn rate(worth: Int, time: Duration) -> F64 { F64(worth) / F64(time.micros()) }
 
 pub type Plan = point(Pointing) | wait_until(Moment, limit: Moment) | nothing
 
@@ -198,8 +198,8 @@ fn Planner.turn_time(self, center: Patch) -> Duration {
     + Duration.from_ms(ms.round().to_int() else panic("180 Durations fit in an Int of ms"))
 }
 
-// An exposure that starts from `earliest` to `latest` would cover this much probability.
-data Chance { earliest: Moment, latest: Moment, probability: Int }
+// An exposure that starts from `earliest` to `latest` would be worth this much.
+data Chance { earliest: Moment, latest: Moment, worth: Int }
 
 // Returns the chances that each patch offers.
 fn Planner.chances(self, queue: [Need], sight: Visibility, now: Moment) -> List<List<Chance>> {
@@ -210,7 +210,7 @@ fn Planner.chances(self, queue: [Need], sight: Visibility, now: Moment) -> List<
       earliest = max(window.start, need.due)
       latest = window.end - @telescope.exposure
       if earliest <= latest {
-        chances[need.patch].push(Chance { earliest, latest, probability: need.probability })
+        chances[need.patch].push(Chance { earliest, latest, worth: need.worth })
       }
     }
   }
@@ -219,7 +219,7 @@ fn Planner.chances(self, queue: [Need], sight: Visibility, now: Moment) -> List<
 }
 
 // An exposure of a field, and when to start turning for it.
-data Option { center: Patch, departure: Moment, exposure: Span, probability: Int }
+data Option { center: Patch, departure: Moment, exposure: Span, worth: Int }
 
 fn Planner.delay(self, option: Option, start: Moment) -> Option {
   departure = option.departure + (start - option.exposure.start)
@@ -254,8 +254,8 @@ fn Planner.first_options(
       start = first_start(field, chances, max(window.start, now + turn)) else break
       exposure = Span { start, end: start + @telescope.exposure }
       if exposure.end <= window.end {
-        probability = gain(field, chances, start)
-        options.push(Option { center, departure: start - turn, exposure, probability })
+        worth = gain(field, chances, start)
+        options.push(Option { center, departure: start - turn, exposure, worth })
         break
       }
     }
@@ -277,7 +277,7 @@ fn Planner.time_to_leave(self, options: [Option]) -> Span? {
 // many fields come into view together, the farthest would always win, since its turn has to begin
 // first.
 fn Option.rank(self, leaving: Span) -> (F64, Patch, Moment) {
-  (-rate(@probability, @exposure.end - leaving.start), @center, @exposure.start)
+  (-rate(@worth, @exposure.end - leaving.start), @center, @exposure.start)
 }
 
 // Judges each field at its first option, and again whenever it gains a patch. One pass through the
@@ -296,7 +296,7 @@ fn Planner.best_option(
   var best =
     in_time.min_by(first => first.rank(leaving)) else panic("the first departure is in time")
 
-  // Each field's first option, with the probability that it has as of the latest change.
+  // Each field's first option, with the worth that it has as of the latest change.
   var running = List<Option?>.filled(@centers.size, none)
   for first in firsts { running[first.center] = first }
 
@@ -309,7 +309,7 @@ fn Planner.best_option(
     for center in @fields[change.patch] {
       edit field = running[center] else continue
       if change.at <= field.exposure.start { continue }
-      field.probability += change.gained
+      field.worth += change.gained
       later = @delay(field, change.at)
       if change.gained >= 0
           and later.departure < leaving.end
@@ -323,7 +323,7 @@ fn Planner.best_option(
   best
 }
 
-// An exposure that starts at `at` gets this much more probability from the patch than one just
+// An exposure that starts at `at` gets this much more worth from the patch than one just
 // before it would. A loss is negative.
 data Change { at: Moment, patch: Patch, gained: Int }
 
@@ -339,8 +339,8 @@ fn changes(
   too_late = leaving.end + longest_turn
   var found = List<Change>()
   for patch, offered in chances {
-    for Chance { earliest, latest, probability } in offered {
-      for (at, gained) in [(earliest, probability), (latest + 1us, -probability)] {
+    for Chance { earliest, latest, worth } in offered {
+      for (at, gained) in [(earliest, worth), (latest + 1us, -worth)] {
         if leaving.start < at < too_late { found.push(Change { at, patch, gained }) }
       }
     }
@@ -363,7 +363,7 @@ fn gain(field: [Patch], chances: [List<Chance>], start: Moment) -> Int {
   var total = 0
   for patch in field {
     for chance in chances[patch] {
-      if chance.earliest <= start <= chance.latest { total += chance.probability }
+      if chance.earliest <= start <= chance.latest { total += chance.worth }
     }
   }
 

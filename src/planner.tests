@@ -1,3 +1,4 @@
+import ./alerts { Alert, Terms }
 import ./fixtures { at, small_site, span, telescope }
 import ./visibility { Window }
 
@@ -6,8 +7,8 @@ fn planner(field_degrees: F64 = 1.0) -> Planner {
   Planner.new(small_site([scope]), scope)
 }
 
-fn want(patch: Patch, probability: Int, due: Int = 0) -> Need {
-  Need { patch, event: at(0), probability, is_second: false, due: at(due) }
+fn want(patch: Patch, worth: Int, due: Int = 0) -> Need {
+  Need { patch, event: at(0), worth, is_second: false, due: at(due) }
 }
 
 fn visible(start: Int = 0, end: Int = 9999, patches: [Patch] = [0, 1, 2, 3, 4, 5]) -> Visibility {
@@ -65,8 +66,9 @@ test "an exposure is worth only the looks that are due when it starts" {
     map: Map.of_pairs([(0, 1), (1, 10), (2, 100), (3, 1000)]),
   }
 
-  expect pointing.worth(alert, made) == 101
-  expect pointing.worth(Alert { ..alert, event: at(131) }, made) == 0
+  expect pointing.worth(Search.new(alert, Terms {}), made) == 101
+  expect pointing.worth(Search.new(alert, Terms { weight: 3 }), made) == 303
+  expect pointing.worth(Search.new(Alert { ..alert, event: at(131) }, Terms {}), made) == 0
 }
 
 test "a field is never centered out of sight" {
@@ -202,7 +204,7 @@ fn trials_of(center: Int, turn: Int, queue: [Need], sight: Visibility) -> List<T
         and sight.covers(need.patch, exposure)
     })
 
-    total = met.sum(need => need.probability)
+    total = met.sum(need => need.worth)
     if total > 0 {
       trials.push(Trial { leaves: start - turn, start, patches: patches_of(met), total })
     }

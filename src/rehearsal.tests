@@ -1,6 +1,6 @@
 import ./events { Style }
 import ./fixtures { at, small_site, telescope }
-import ./observatory { Telescope }
+import ./observatory { GivenTerms, PatchEntry, Telescope }
 
 test "each kind of weather gets just its share of the rolls" (clouds: Percent, share: Percent) {
   timeouts = (100 - clouds) * share / 100
@@ -23,11 +23,19 @@ fn rehearse(script: [Text], field_degrees: F64 = 1.0, timeouts: Percent = 0) -> 
   }
 
   site = Observatory { ..small_site([scope]), minimum_gap: 10m, timeout: 30s }
+  play_script(site, script, Weather { clouds: 0, timeouts, seed: 1 })
+}
+
+fn play_script(
+  site: Observatory,
+  script: [Text],
+  weather: Weather = Weather { clouds: 0, timeouts: 0, seed: 1 },
+) -> Text {
   var output = ""
   play(
     site,
     read_script(site, script.join("\n")),
-    Weather { clouds: 0, timeouts, seed: 1 },
+    weather,
     (happened, now) => output.add(Style.text.lines(happened, now)),
   )
 
@@ -207,4 +215,66 @@ test "the limit of one wait doesn't cut short a wait after the next job" {
     04:40 B revision 1: 99.00% covered, 0.00% twice
     04:40 A retracted: 0.00% covered, 0.00% twice
     """
+}
+
+// ## Terms
+
+// Patches a to g are each a field of their own, and every job takes 10 s to settle and 50 to
+// expose.
+fn lettered_site(minimum_gap: Duration = 10m, names: [Str] = ["t"]) -> Observatory {
+  telescopes = names.map(name => Telescope {
+    ..telescope(name),
+    exposure: 50s,
+    turn_per_degree: 0s,
+    settle: 10s,
+  })
+
+  patches =
+    List.filled_by(7, i => PatchEntry { name: "abcdefg"[i..i + 1], ra: F64(5 * i), dec: 0.0 })
+  Observatory { minimum_gap, patch_degrees: 1.0, telescopes, patches }
+}
+
+fn terms(arrival: Int, id: Str, fields: Str) -> Text {
+  line(arrival, "terms", "\"id\":\"{id}\",{fields}")
+}
+
+test "a weight changes the order of the fields, and no reported figure" {
+  script = [
+    visibility(0, [("a b c d", 0, 240)]),
+    terms(0, "B", `"weight":3`),
+    alert(0, "A", 0, `"a":0.7,"b":0.3`),
+    alert(0, "B", 0, `"b":0.2,"c":0.25,"d":0.1`),
+  ]
+
+  expect play_script(lettered_site(), script) == """
+    00:00 A revision 1: 0.00% covered, 0.00% twice
+    00:00 B revision 1: 0.00% covered, 0.00% twice
+    00:00 t #1 takes b for A B
+    01:00 t #1 observed b
+    01:00 A revision 1: 30.00% covered, 0.00% twice
+    01:00 B revision 1: 20.00% covered, 0.00% twice
+    01:00 t #2 takes c for B
+    02:00 t #2 observed c
+    02:00 B revision 1: 45.00% covered, 0.00% twice
+    02:00 t #3 takes a for A
+    03:00 t #3 observed a
+    03:00 A revision 1: 100.00% covered, 0.00% twice
+    03:00 t #4 takes d for B
+    04:00 t #4 observed d
+    04:00 B revision 1: 55.00% covered, 0.00% twice
+    04:00 A revision 1: 100.00% covered, 0.00% twice
+    04:00 B revision 1: 55.00% covered, 0.00% twice
+    """
+}
+
+test "an alert with no terms of its own has the observatory's" {
+  site = Observatory { ..lettered_site(), default_terms: GivenTerms { weight: 3 } }
+  script = [
+    visibility(0, [("a b", 0, 60)]),
+    alert(0, "A", 0, `"a":0.7`),
+    alert(0, "B", 0, `"b":0.3`),
+    terms(0, "A", `"weight":1`),
+  ]
+
+  expect play_script(site, script).contains("t #1 takes b for B")
 }
