@@ -7,6 +7,13 @@ import ./sky { Patch }
 pub const certain = 1_000_000_000_000
 pub type Probability = Int where 1 <= it <= certain
 
+// A probability as it's written.
+pub type Fraction = F64 where 0.0 <= it <= 1.0, "must be a probability, from 0 to 1"
+
+pub fn trillionths(fraction: Fraction) -> Int {
+  (fraction * F64(certain)).round().to_int() else panic("a fraction is from 0 to 1")
+}
+
 // A patch with no probability is left out of `map`.
 pub data Alert { revision: Int, event: Moment, map: Map<Patch, Probability> }
 
@@ -36,20 +43,66 @@ pub fn Alert.coverage(self, looks: Looks) -> Coverage {
 
 pub type Weight = Int where 1 <= it <= 100, "must be a whole number, from 1 to 100"
 
-// How much an alert counts for, against the others.
-pub data Terms { weight: Weight = 1 }
+// How much an alert counts for against the others, and how much of its map is searched.
+pub data Terms {
+  weight: Weight = 1,
+  region: Int = certain,  // in trillionths
+}
+
+// The total of the patches that are strictly likelier than this.
+pub spec fn Alert.likelier_than(self, probability: Int) -> Int {
+  @map.values().sum(other => if other > probability { other } else { 0 })
+}
+
+// The least probability that a patch of the region can have. It's above `certain` for no region.
+fn Alert.region_floor(self, region: Int) -> Int {
+  claim every probability: Probability {
+    (probability >= result) == (@likelier_than(probability) < region)
+  }
+
+  // The total only falls as the probability rises, so the floor can be found by halving.
+  shares = @map.values()
+  var low = 1, high = certain + 1
+  while low < high {
+    middle = (low + high) / 2
+    if shares.sum(other => if other > middle { Int(other) } else { 0 }) < region {
+      high = middle
+    } else {
+      low = middle + 1
+    }
+  }
+
+  low
+}
 
 // An alert that's being followed, and the terms that it's followed on.
-pub type Search { pub readonly alert: Alert, pub readonly terms: Terms }
+pub type Search {
+  pub readonly alert: Alert,
+  pub readonly terms: Terms,
+  floor: Int,  // kept, since it takes many passes through the map to find
+}
+  claim every probability: Probability {
+    (probability >= @floor) == (@alert.likelier_than(probability) < @terms.region)
+  }
 
-pub fn Search.new(take alert: Alert, terms: Terms) -> Search { Search { alert, terms } }
+pub fn Search.new(take alert: Alert, terms: Terms) -> Search {
+  floor = alert.region_floor(terms.region)
+  Search { alert, terms, floor }
+}
 
-fn Search.set_terms(edit self, terms: Terms) { @terms = terms }
+fn Search.set_terms(edit self, terms: Terms) {
+  @floor = @alert.region_floor(terms.region)
+  @terms = terms
+}
+
+pub spec fn Search.has_in_region(self, patch: Patch) -> Bool {
+  @alert.map.get(patch) is some(probability) and @alert.likelier_than(probability) < @terms.region
+}
 
 // Whether a look at this patch that began at `start` would be the alert's first, or its second.
 pub spec fn Search.wants(self, looks: Looks, patch: Patch, start: Moment) -> Bool {
   event = @alert.event
-  @alert.map.has(patch)
+  @has_in_region(patch)
     and if looks.has_seen(patch, event) {
       looks.leaves_gap(patch, event, start) and not looks.has_seen_twice(patch, event)
     } else {
@@ -80,14 +133,15 @@ pub fn Search.need(self, looks: Looks, patch: Patch) -> Need? {
       and need.respects_gap(looks, need.due)
   }
 
-  // No patch of the map is given up on before its second look.
+  // No patch of the region is given up on before its second look.
   claim (result is not none)
-    == (@alert.map.has(patch) and not looks.has_seen_twice(patch, @alert.event))
+    == (@has_in_region(patch) and not looks.has_seen_twice(patch, @alert.event))
   claim every start: Moment {
     @wants(looks, patch, start) == (result is some(need) and need.due <= start)
   }
 
   probability = try @alert.map.get(patch)
+  if probability < @floor { return none }
   (event, worth) = (@alert.event, probability * @terms.weight)
   match looks.progress(patch, event) {
     :unseen => Need { patch, event, worth, is_second: false, due: event }

@@ -43,3 +43,21 @@ test "terms may come before their alert, last through revisions, and never reviv
   alerts.set_terms("S1", Terms { weight: 9 })
   expect alerts.active.keys() == ["S2"] and alerts.receive("S1", revision(3)) == :retracted
 }
+
+fn region_of(map: [(Patch, Probability)], region: Int) -> List<Patch> {
+  search = Search.new(revision(1, map), Terms { region })
+  search.alert.map.keys().filter(patch => search.need(Looks.new(100s), patch) is not none)
+}
+
+test "a region takes equal patches together, and stops once it has enough" {
+  map: List<(Patch, Probability)> = [(0, 10), (1, 20), (2, 50), (3, 20)]
+  expect region_of(map, 0) == [] and region_of([(0, certain)], 0) == []
+  expect region_of(map, each(1, 50)) == [2] and region_of([(0, certain)], 1) == [0]
+  expect region_of(map, each(51, 90)) == [1, 2, 3]
+  expect region_of(map, 91) == [0, 1, 2, 3]
+  expect region_of([], certain) == []
+}
+
+test "the default region holds even the faintest patch" {
+  expect region_of([(0, certain - 1), (1, 1)], Terms {}.region) == [0, 1]
+}

@@ -133,7 +133,15 @@ pub fn Dispatcher.take_events(edit self) -> List<Event> {
 
 pub fn Dispatcher.apply(edit self, take notice: Notice) {
   claim if old notice is :retraction(id) { is_retraction(old self, self, id) }
-  claim if old notice is :terms(id, terms) { @alerts.has_taken_terms(old @alerts, id, terms) }
+
+  // New terms change no map, and cancel just the jobs that no alert wants any more.
+  claim if old notice is :terms(id, terms) {
+    @alerts.has_taken_terms(old @alerts, id, terms)
+      and @stations.size == (old @stations).size
+      and every i in 0..@stations.size {
+        keeps_only_if_needed((old @stations)[i], @stations[i], @alerts, @looks)
+      }
+  }
 
   // An alert's map is replaced exactly when a higher revision comes and it isn't retracted.
   claim if old notice is :alert(id, alert) {
@@ -199,7 +207,10 @@ pub fn Dispatcher.apply(edit self, take notice: Notice) {
   match take notice {
     :alert(id, alert) => @receive(id, alert)
     :retraction(id) => @retract(id)
-    :terms(id, terms) => @alerts.set_terms(id, terms)
+    :terms(id, terms) => {
+      @alerts.set_terms(id, terms)
+      @cancel_unneeded()
+    }
     :visibility(telescope, sight, arrival) => @set_visibility(telescope, sight, arrival)
     :observed(patches, look) => {
       @record(patches, look)

@@ -364,6 +364,17 @@ test "new terms redirect nothing, however much better they make another field" {
   expect night.step(1) == ""
 }
 
+test "a smaller region cancels only the work that no alert needs any more" {
+  var night = clear_night(["north", "south", "west"])
+  night.alert("A", 1, [(0, 50), (1, 30), (2, 20)])
+  _ = night.step(0)
+  night.alert("B", 1, [(2, 10)])
+  night.apply(:terms("A", Terms { region: alerts.certain / 2 }))
+  expect night.step(1) == "B 0/0; p1 unneeded"
+  night.answer(3, :observed, at(34))
+  expect night.step(34) == "saw p2; A 0.2/0; B 0.1/0"
+}
+
 test "a revision doesn't take away work that another alert needs" {
   var night = clear_night()
   night.alert("A", 1, [(0, 90)])

@@ -2,7 +2,7 @@
 // all.
 import format
 import json { Json }
-import ./alerts { Alert, Probability, Terms, certain }
+import ./alerts { Alert, Fraction, Probability, Terms, certain, trillionths }
 import ./looks { Span }
 import ./observatory { GivenTerms, Name, Observatory }
 import ./sky { Patch }
@@ -30,8 +30,6 @@ type Line =
   | report
 
 Line is Json { tag = :member("type") }
-
-type Fraction = F64 where 0.0 <= it <= 1.0, "must be a probability, from 0 to 1"
 
 data AlertLine { id: Name, revision: Int, event_time: Moment, map: Map<Text, Fraction> }
 data RetractionLine { id: Name }
@@ -105,8 +103,4 @@ fn Parser.sky_map(self, given: Map<Text, Fraction>) -> Map<Patch, Probability> {
   }
 
   map
-}
-
-fn trillionths(fraction: Fraction) -> Int {
-  (fraction * F64(certain)).round().to_int() else panic("a fraction is from 0 to 1")
 }

@@ -87,9 +87,19 @@ test "a term that's left out takes the observatory's default" {
   expect parse(`{"type":"terms","id":"S1"}`) == :terms("S1", Terms { weight: 1 })
 }
 
+test "a region is rounded as a probability is" {
+  (given, region) =
+    each(("0", 0), ("4e-13", 0), ("6e-13", 1), ("0.8", certain / 10 * 8), ("1", certain))
+  expect parse(terms_line(`"region":` + given)) == :terms("S1", Terms { region })
+}
+
 test "a bad term is refused by name" {
   for value in ["0", "101", "1.5", `"2"`, "null"] {
     expect refusal(terms_line(`"weight":` + value)).contains("weight")
+  }
+
+  for value in ["-0.1", "1.01", `"1"`, "null"] {
+    expect refusal(terms_line(`"region":` + value)).contains("region")
   }
 }
 

@@ -2,7 +2,7 @@
 import json { Json }
 import system
 import time
-import ./alerts { Terms, Weight }
+import ./alerts { Fraction, Terms, Weight, trillionths }
 import ./sky { Declination, Patch, Position, RightAscension }
 
 // Names are printed as they are, so one mustn't be able to pass for two, or for a line of output.
@@ -37,13 +37,16 @@ pub Telescope is Json {
 }
 
 // Terms as they're written, here or in a notice.
-pub data GivenTerms { weight: Weight? = none }
+pub data GivenTerms { weight: Weight? = none, region: Fraction? = none }
 
 // A null could mean either "the default" or "none at all", so it's refused.
 pub GivenTerms is Json { null_is_none = false }
 
 pub fn GivenTerms.over(self, defaults: Terms) -> Terms {
-  Terms { weight: @weight else defaults.weight }
+  Terms {
+    weight: @weight else defaults.weight,
+    region: @region.map(region => trillionths(region)) else defaults.region,
+  }
 }
 
 pub data Observatory {

@@ -46,8 +46,8 @@ fn line(arrival: Int, kind: Str, fields: Str) -> Text {
   "\{\"at\":\"{at(arrival)}\",\"type\":\"{kind}\",{fields}}"
 }
 
-fn alert(arrival: Int, id: Str, event: Int, map: Str) -> Text {
-  fields = "\"id\":\"{id}\",\"revision\":1,\"event_time\":\"{at(event)}\",\"map\":\{{map}}"
+fn alert(arrival: Int, id: Str, event: Int, map: Str, revision: Int = 1) -> Text {
+  fields = "\"id\":\"{id}\",\"revision\":{revision},\"event_time\":\"{at(event)}\",\"map\":\{{map}}"
   line(arrival, "alert", fields)
 }
 
@@ -277,4 +277,31 @@ test "an alert with no terms of its own has the observatory's" {
   ]
 
   expect play_script(site, script).contains("t #1 takes b for B")
+}
+
+test "a notice keeps the default region, and a revision moves the region" {
+  site = Observatory { ..lettered_site(100s), default_terms: GivenTerms { region: 0.5 } }
+  script = [
+    visibility(0, [("a b c", 0, 3000)]),
+    terms(0, "A", `"weight":2`),
+    alert(0, "A", 0, `"a":0.6,"b":0.3,"c":0.1`),
+    alert(165, "A", 0, `"a":0.2,"b":0.1,"c":0.7`, revision: 2),
+  ]
+
+  expect play_script(site, script) == """
+    00:00 A revision 1: 0.00% covered, 0.00% twice
+    00:00 t #1 takes a for A
+    01:00 t #1 observed a
+    01:00 A revision 1: 60.00% covered, 0.00% twice
+    02:30 t #2 takes a(2nd) for A
+    02:45 A revision 2: 20.00% covered, 0.00% twice
+    02:45 t #2 gives up a: no alert needs it now
+    02:45 t #3 takes c for A
+    03:45 t #3 observed c
+    03:45 A revision 2: 90.00% covered, 0.00% twice
+    05:15 t #4 takes c(2nd) for A
+    06:15 t #4 observed c
+    06:15 A revision 2: 90.00% covered, 70.00% twice
+    06:15 A revision 2: 90.00% covered, 70.00% twice
+    """
 }
