@@ -43,10 +43,12 @@ pub fn Alert.coverage(self, looks: Looks) -> Coverage {
 
 pub type Weight = Int where 1 <= it <= 100, "must be a whole number, from 1 to 100"
 
-// How much an alert counts for against the others, and how much of its map is searched.
+// How much an alert counts for against the others, how much of its map is searched, and for how
+// long.
 pub data Terms {
   weight: Weight = 1,
-  region: Int = certain,  // in trillionths
+  region: Int = certain,       // in trillionths
+  deadline: Duration? = none,  // from the newest revision's event
 }
 
 // The total of the patches that are strictly likelier than this.
@@ -99,10 +101,12 @@ pub spec fn Search.has_in_region(self, patch: Patch) -> Bool {
   @alert.map.get(patch) is some(probability) and @alert.likelier_than(probability) < @terms.region
 }
 
-// Whether a look at this patch that began at `start` would be the alert's first, or its second.
+// Whether a look at this patch that began at `start` would be the alert's first, or its second,
+// and within its terms.
 pub spec fn Search.wants(self, looks: Looks, patch: Patch, start: Moment) -> Bool {
   event = @alert.event
   @has_in_region(patch)
+    and not (@terms.deadline is some(allowed) and start > event + allowed)
     and if looks.has_seen(patch, event) {
       looks.leaves_gap(patch, event, start) and not looks.has_seen_twice(patch, event)
     } else {
@@ -110,13 +114,20 @@ pub spec fn Search.wants(self, looks: Looks, patch: Patch, start: Moment) -> Boo
     }
 }
 
-// A look that an alert is waiting for. It's of no use to the alert if it begins before `due`.
+// A look that an alert is waiting for. It's of no use to the alert if it begins before `due`, or
+// after `deadline`.
 pub data Need {
   patch: Patch,
   event: Moment,
   worth: Int,  // the patch's probability, multiplied by the alert's weight
   is_second: Bool,
   due: Moment,
+  deadline: Moment? = none,
+}
+
+// Whether a look that began at `start` would be of use.
+pub fn Need.is_met_at(self, start: Moment) -> Bool {
+  @due <= start and start <= (@deadline else start)
 }
 
 pub spec fn Need.respects_gap(self, looks: Looks, start: Moment) -> Bool {
@@ -137,15 +148,16 @@ pub fn Search.need(self, looks: Looks, patch: Patch) -> Need? {
   claim (result is not none)
     == (@has_in_region(patch) and not looks.has_seen_twice(patch, @alert.event))
   claim every start: Moment {
-    @wants(looks, patch, start) == (result is some(need) and need.due <= start)
+    @wants(looks, patch, start) == (result is some(need) and need.is_met_at(start))
   }
 
   probability = try @alert.map.get(patch)
   if probability < @floor { return none }
   (event, worth) = (@alert.event, probability * @terms.weight)
+  deadline = @terms.deadline.map(allowed => event + allowed)
   match looks.progress(patch, event) {
-    :unseen => Need { patch, event, worth, is_second: false, due: event }
-    :seen_once(due) => Need { patch, event, worth, is_second: true, due }
+    :unseen => Need { patch, event, worth, is_second: false, due: event, deadline }
+    :seen_once(due) => Need { patch, event, worth, is_second: true, due, deadline }
     :seen_twice => none
   }
 }

@@ -375,6 +375,58 @@ test "a smaller region cancels only the work that no alert needs any more" {
   expect night.step(34) == "saw p2; A 0.2/0; B 0.1/0"
 }
 
+test "a new deadline cancels a job unless its exposure begins by then, to the microsecond" {
+  (deadline, expected) = each((2s, ""), (2s - 1us, "p0 unneeded"))
+  var night = clear_night()
+  night.alert("A", 1, [(0, 90)])
+  expect night.step(0) == "A 0/0; north takes p0 at 2"
+  night.apply(:terms("A", Terms { deadline }))
+  expect night.step(each(1, 20)) == expected
+}
+
+test "a revision's event moves the deadline, either way" {
+  var night = clear_night()
+  night.apply(:terms("A", Terms { deadline: 100s }))
+  night.alert("A", 1, [(0, 90)])
+  expect night.step(99) == "A 0/0" and night.advance(at(99)) is none
+  night.alert("A", 2, [(0, 90)], event: 1)
+  expect night.step(99) == "A 0/0; north takes p0 at 101"
+  night.alert("A", 3, [(0, 90)])
+  expect night.step(100) == "A 0/0; p0 unneeded"
+}
+
+test "an alert that's past its deadline doesn't shield a job from a redirection" {
+  var night = clear_night()
+  night.apply(:terms("B", Terms { weight: 100, deadline: 1s }))
+  night.alert("A", 1, [(0, 90)])
+  night.alert("B", 1, [(0, 90)])
+  _ = night.step(0)
+  night.alert("A", 2, [(0, 10), (4, 90)])
+  expect night.step(5) == "A 0/0; p0 redirected; north takes p4 at 11"
+}
+
+test "a missed patch is only waited for if its look could begin by the deadline" {
+  (rises, deadline, wake): (Int, Duration, Moment?) =
+    each((0, 133s, none), (0, 134s, at(132)), (500, 499s, none), (500, 500s, at(132)))
+  var night = clear_night()
+  night.apply(:terms("A", Terms { deadline }))
+  night.alert("A", 1, [(0, 100)])
+  _ = night.step(0)
+  night.answer(1, :clouded, at(32))
+  night.set_visibility(0, rising([rises]), at(32))
+  expect night.advance(at(32)) == wake
+}
+
+test "a missed patch isn't waited for if its second look falls due after the deadline" {
+  var night = clear_night()
+  night.apply(:terms("A", Terms { deadline: 500s }))
+  night.alert("A", 1, [(0, 100)])
+  _ = night.step(0)
+  night.answer(1, :clouded, at(32))
+  night.apply(:observed([0], span(0, 30)))
+  expect night.advance(at(32)) is none
+}
+
 test "a revision doesn't take away work that another alert needs" {
   var night = clear_night()
   night.alert("A", 1, [(0, 90)])

@@ -341,6 +341,20 @@ test "a signal calls off the exposures, and prints the report" with scenarios {
   })
 }
 
+test "live terms call off an exposure at once, and a deadline lets the worker stop" with scenarios {
+  with_telescopes(() => {
+    process = start_search()
+    process.type_text(
+      `{"type":"terms","id":"S270301a","region":0.5,"deadline_seconds":1200}` + "\n"
+    )
+    wait(100ms)
+    expect Peers.canceled == ["a1"]
+    process.close_input()
+    expect process.wait_for_exit(3m) == 0 and process.stderr() == ""
+    expect process.stdout().ends_with("S270301a revision 1: 60.00% covered, 0.00% twice\n")
+  })
+}
+
 test "losing the output calls off the exposures too" with scenarios {
   with_telescopes(() => {
     process = start_search()

@@ -80,11 +80,18 @@ test "a notice that makes no sense is refused, with the reason" {
 fn terms_line(fields: Str) -> Text { `{"type":"terms","id":"S1",` + fields + "}" }
 
 test "a term that's left out takes the observatory's default" {
-  site = Observatory { ..small_site([]), default_terms: GivenTerms { weight: 5 } }
-  parser = Parser.new(site)
-  expect parser.parse(`{"type":"terms","id":"S1"}`, at(0)) == :terms("S1", Terms { weight: 5 })
-  expect parser.parse(terms_line(`"weight":100`), at(0)) == :terms("S1", Terms { weight: 100 })
-  expect parse(`{"type":"terms","id":"S1"}`) == :terms("S1", Terms { weight: 1 })
+  default_terms = GivenTerms { weight: 5, region: 0.5, deadline: 1h }
+  parser = Parser.new(Observatory { ..small_site([]), default_terms })
+  usual = Terms { weight: 5, region: certain / 2, deadline: 1h }
+  (given, expected) = each(
+    (`"weight":100`, Terms { ..usual, weight: 100 }),
+    (`"region":1`, Terms { ..usual, region: certain }),
+    (`"deadline_seconds":0.001`, Terms { ..usual, deadline: 1ms }),
+  )
+  expect parser.parse(terms_line(given), at(0)) == :terms("S1", expected)
+  expect parser.parse(`{"type":"terms","id":"S1"}`, at(0)) == :terms("S1", usual)
+  expect parse(`{"type":"terms","id":"S1"}`)
+    == :terms("S1", Terms { weight: 1, region: certain, deadline: none })
 }
 
 test "a region is rounded as a probability is" {
@@ -101,10 +108,19 @@ test "a bad term is refused by name" {
   for value in ["-0.1", "1.01", `"1"`, "null"] {
     expect refusal(terms_line(`"region":` + value)).contains("region")
   }
+
+  for value in ["0", "0.0009", "-5", `"1h"`, "null"] {
+    expect refusal(terms_line(`"deadline_seconds":` + value)).contains("deadline_seconds")
+  }
 }
 
 test "a damaged line never causes a panic" (position: u8, new_byte: u8?) {
-  for line in [alert_line(`"p0":0.5,"p1":5e-1`), look_line, sight_line] {
+  for line in [
+    alert_line(`"p0":0.5,"p1":5e-1`),
+    look_line,
+    sight_line,
+    terms_line(`"weight":10,"region":0.9,"deadline_seconds":8e9`),
+  ] {
     var damaged = copy line.bytes
     index = Int(position) % damaged.size
     if new_byte is some(byte) { damaged[index] = byte } else { damaged.truncate(index) }

@@ -37,15 +37,19 @@ pub Telescope is Json {
 }
 
 // Terms as they're written, here or in a notice.
-pub data GivenTerms { weight: Weight? = none, region: Fraction? = none }
+pub data GivenTerms { weight: Weight? = none, region: Fraction? = none, deadline: Period? = none }
 
 // A null could mean either "the default" or "none at all", so it's refused.
-pub GivenTerms is Json { null_is_none = false }
+pub GivenTerms is Json {
+  deadline as "deadline_seconds"
+  null_is_none = false
+}
 
 pub fn GivenTerms.over(self, defaults: Terms) -> Terms {
   Terms {
     weight: @weight else defaults.weight,
     region: @region.map(region => trillionths(region)) else defaults.region,
+    deadline: @deadline else defaults.deadline,
   }
 }
 

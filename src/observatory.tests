@@ -30,6 +30,12 @@ test "times are read as seconds, and have defaults" {
   expect site.telescopes[0].turn_per_degree == 500ms
 }
 
+test "default terms are read, and any of them may be left out" {
+  expect load(describe()).terms() == Terms {}
+  site = load(`{"default_terms":{"region":0.9,"deadline_seconds":86400},` + describe()[1..])
+  expect site.terms() == Terms { weight: 1, region: 900_000_000_000, deadline: 24h }
+}
+
 test "an observatory that can't work is refused" {
   expect problem_in(describe(telescopes: "")) == "there are no telescopes"
   expect problem_in(describe(patches: "")) == "there are no patches"

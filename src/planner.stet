@@ -63,7 +63,7 @@ pub fn Pointing.serves(self, search: Search, looks: Looks) -> Bool {
   claim result == @is_wanted_by(search, looks)
 
   @needs.any(
-    booked => search.need(looks, booked.patch) is some(need) and need.due <= @exposure.start
+    booked => search.need(looks, booked.patch) is some(need) and need.is_met_at(@exposure.start)
   )
 }
 
@@ -71,7 +71,7 @@ pub fn Pointing.serves(self, search: Search, looks: Looks) -> Bool {
 pub fn Pointing.worth(self, search: Search, looks: Looks) -> Int {
   @patches()
     .filter_map(patch => search.need(looks, patch))
-    .filter(need => need.due <= @exposure.start)
+    .filter(need => need.is_met_at(@exposure.start))
     .sum(need => need.worth)
 }
 
@@ -127,7 +127,11 @@ pub fn Planner.next_retry(self, queue: [Need], sight: Visibility, now: Moment) -
   queue
     .filter_map(need => {
       until = try @avoided_until.get(need.patch)
-      has_time = sight.windows(need.patch).any(window => until + @telescope.exposure < window.end)
+      has_time = sight.windows(need.patch).any(window => {
+        soonest = max(until + @telescope.settle, max(window.start, need.due))
+        until + @telescope.exposure < window.end and need.is_met_at(soonest)
+      })
+
       if now < until and has_time { until } else { none }
     })
     .min()
@@ -149,7 +153,7 @@ pub fn Planner.plan(
 ) -> Plan {
   claim if result is :point(pointing) { pointing.is_visible(sight) }
   claim if result is :point(pointing) {
-    every need in pointing.needs { queue.has(need) and need.due <= pointing.exposure.start }
+    every need in pointing.needs { queue.has(need) and need.is_met_at(pointing.exposure.start) }
   }
 
   claim if result is :point(pointing) { @can_make(pointing.center, pointing.exposure, now) }
@@ -174,7 +178,7 @@ pub fn Planner.plan(
   field = Set.of(@fields[center])
   needs = queue.filter(need => {
     field.has(need.patch)
-      and need.due <= exposure.start
+      and need.is_met_at(exposure.start)
       and not @avoids(need.patch, now)
       and sight.covers(need.patch, exposure)
   })
@@ -208,7 +212,8 @@ fn Planner.chances(self, queue: [Need], sight: Visibility, now: Moment) -> List<
     if @avoids(need.patch, now) { continue }
     for window in sight.windows(need.patch) {
       earliest = max(window.start, need.due)
-      latest = window.end - @telescope.exposure
+      last_fit = window.end - @telescope.exposure
+      latest = min(last_fit, need.deadline else last_fit)
       if earliest <= latest {
         chances[need.patch].push(Chance { earliest, latest, worth: need.worth })
       }

@@ -114,6 +114,13 @@ test "a field waits for a patch that's about to rise or fall due, unless that lo
   expect wide.choice([want(0, 50), want(1, 40, due)], sight) == expected
 }
 
+test "a field doesn't wait for one patch at the cost of another's deadline" {
+  (deadline, expected) = each((at(10), "wait until 8"), (at(10) - 1us, "[0] at 2"))
+  scope = Telescope { ..telescope("wide", 3.0), turn_per_degree: 0s }
+  wide = Planner.new(small_site([scope]), scope)
+  expect wide.choice([Need { ..want(0, 50), deadline }, want(1, 40, 10)], visible()) == expected
+}
+
 test "a field's later start has the same limit as any other wait" {
   (due, expected) = each((33, "wait until 31"), (34, "[0] at 2"))
   expect planner().choice([want(0, 1), want(0, 98, due), want(5, 1)], visible()) == expected
@@ -172,12 +179,16 @@ type Soon = Int where 0 <= it <= 60
 type TurnSeconds = Int where 0 <= it <= 12
 
 test "the plan matches a trial of every field at every second" (
-  wanted: List<(Near, Weight, Soon)>,
+  wanted: List<(Near, Weight, Soon, Soon?)>,
   windows: List<(Near, Soon, Soon)>,
   turn: TurnSeconds,
   limit: Soon?,
 ) {
-  queue = wanted.map(((patch, weight, due)) => want(patch, weight, due))
+  queue = wanted.map(((patch, weight, due, last)) => Need {
+    ..want(patch, weight, due),
+    deadline: last.map(second => at(second)),
+  })
+
   sight = Visibility.new(windows.map(((patch, start, extra)) => {
     Window { patches: [patch], span: span(start, start + 28 + extra) }
   }))
@@ -201,6 +212,7 @@ fn trials_of(center: Int, turn: Int, queue: [Need], sight: Visibility) -> List<T
     met = queue.filter(need => {
       (need.patch - center).abs() <= 1
         and need.due <= at(start)
+        and not (need.deadline is some(deadline) and deadline < at(start))
         and sight.covers(need.patch, exposure)
     })
 

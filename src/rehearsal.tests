@@ -56,9 +56,9 @@ fn patches_and_times(patches: Str, start: Int, end: Int) -> Text {
   "\"patches\":{names},\"start\":\"{at(start)}\",\"end\":\"{at(end)}\""
 }
 
-fn visibility(arrival: Int, windows: [(Str, Int, Int)]) -> Text {
+fn visibility(arrival: Int, windows: [(Str, Int, Int)], name: Str = "t") -> Text {
   given = windows.map(((patches, start, end)) => "\{{patches_and_times(patches, start, end)}}")
-  line(arrival, "visibility", "\"telescope\":\"t\",\"windows\":[{given.join(",")}]")
+  line(arrival, "visibility", "\"telescope\":\"{name}\",\"windows\":[{given.join(",")}]")
 }
 
 test "windows that begin now, and are sent every minute, cancel nothing" {
@@ -303,5 +303,67 @@ test "a notice keeps the default region, and a revision moves the region" {
     06:15 t #4 observed c
     06:15 A revision 2: 90.00% covered, 70.00% twice
     06:15 A revision 2: 90.00% covered, 70.00% twice
+    """
+}
+
+test "a retraction spares only the work that's within another alert's terms" {
+  script = [
+    visibility(0, [("a", 0, 70)], "t"),
+    visibility(0, [("b", 0, 70)], "u"),
+    visibility(0, [("c", 0, 70)], "v"),
+    alert(0, "A", 0, `"a":0.5,"b":0.3,"c":0.2`),
+    terms(0, "B", `"region":0.5`),
+    alert(0, "B", 0, `"a":0.6,"b":0.4`),
+    terms(0, "C", `"deadline_seconds":60`),
+    alert(0, "C", -600, `"c":1`),
+    line(20, "retraction", `"id":"A"`),
+    terms(30, "A", `"weight":5`),
+  ]
+
+  expect play_script(lettered_site(names: ["t", "u", "v"]), script) == """
+    00:00 A revision 1: 0.00% covered, 0.00% twice
+    00:00 B revision 1: 0.00% covered, 0.00% twice
+    00:00 C revision 1: 0.00% covered, 0.00% twice
+    00:00 t #1 takes a for A B
+    00:00 u #2 takes b for A
+    00:00 v #3 takes c for A
+    00:20 A retracted: 0.00% covered, 0.00% twice
+    00:20 u #2 gives up b: no alert needs it now
+    00:20 v #3 gives up c: no alert needs it now
+    01:00 t #1 observed a
+    01:00 B revision 1: 60.00% covered, 0.00% twice
+    01:00 B revision 1: 60.00% covered, 0.00% twice
+    01:00 C revision 1: 0.00% covered, 0.00% twice
+    01:00 A retracted: 50.00% covered, 0.00% twice
+    """
+}
+
+test "new terms replace the old, and a look that began by the deadline may finish" {
+  script = [
+    visibility(0, [("a b c", 0, 300)]),
+    alert(0, "A", 0, `"a":0.6,"b":0.4`),
+    alert(0, "B", 0, `"b":0.1,"c":0.2`),
+    terms(20, "A", `"region":0`),
+    terms(30, "A", `"weight":100`),
+    terms(100, "A", `"deadline_seconds":95`),
+  ]
+
+  expect play_script(lettered_site(), script) == """
+    00:00 A revision 1: 0.00% covered, 0.00% twice
+    00:00 B revision 1: 0.00% covered, 0.00% twice
+    00:00 t #1 takes a for A
+    00:20 t #1 gives up a: no alert needs it now
+    00:20 t #2 takes c for B
+    01:20 t #2 observed c
+    01:20 B revision 1: 20.00% covered, 0.00% twice
+    01:20 t #3 takes a for A
+    02:20 t #3 observed a
+    02:20 A revision 1: 60.00% covered, 0.00% twice
+    02:20 t #4 takes b for B
+    03:20 t #4 observed b
+    03:20 A revision 1: 100.00% covered, 0.00% twice
+    03:20 B revision 1: 30.00% covered, 0.00% twice
+    03:20 A revision 1: 100.00% covered, 0.00% twice
+    03:20 B revision 1: 30.00% covered, 0.00% twice
     """
 }
