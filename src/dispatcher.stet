@@ -1,13 +1,16 @@
 // All of the worker's state, and every change to it. Nothing here waits or reads a clock: a caller
 // passes on what has happened, calls `advance`, and acts on the events that result.
 import ./alerts { Alert, Alerts, Need }
-import ./events { Assignment, Event, Ignored, Observation, Reason, Report, Return, standing }
+import ./events {
+  Assignment, Event, Ignored, Observation, Reason, Report, Return, Status, standing,
+}
 import ./looks { Looks, Span }
 import ./notices { Notice }
 import ./observatory { Observatory }
 import ./planner { Planner, Pointing, patches_of, rate, sooner }
 import ./sky { Patch }
 import ./station { Job, Station }
+import ./status
 import ./visibility { Visibility }
 
 pub type Dispatcher {
@@ -143,6 +146,9 @@ pub fn Dispatcher.apply(edit self, take notice: Notice) {
       }
   }
 
+  // Asking for the status only makes events.
+  claim if old notice is :status(_) { identical(self, Dispatcher { ..old self, events: @events }) }
+
   // An alert's map is replaced exactly when a higher revision comes and it isn't retracted.
   claim if old notice is :alert(id, alert) {
     @alerts.has_received(old @alerts, id, alert)
@@ -217,6 +223,7 @@ pub fn Dispatcher.apply(edit self, take notice: Notice) {
       @cancel_unneeded()
     }
     :report => @report()
+    :status(now) => @report_status(now)
   }
 }
 
@@ -684,10 +691,40 @@ fn Dispatcher.coverage(self, id: Str, alert: Alert) -> Event {
     alert: id,
     revision: alert.revision,
     retracted: @alerts.retracted.has(id),
-    covered: F64(covered.once) / F64(alerts.certain),
-    covered_twice: F64(covered.twice) / F64(alerts.certain),
+    covered: fraction(covered.once),
+    covered_twice: fraction(covered.twice),
   })
 }
+
+fn Dispatcher.report_status(edit self, now: Moment) {
+  for id in @alerts.active.keys().sorted() { @events.push(@status_of(id, now)) }
+}
+
+fn Dispatcher.status_of(self, id: Str, now: Moment) -> Event {
+  claim result is :status(printed)
+    and printed.alert == id
+    and @alerts.active.get(id) is some(search)
+    and is_printed(status.tally(search, @looks, @stations, now), printed)
+
+  tally = status.tally(@alerts.active[id], @looks, @stations, now)
+  :status(Status {
+    alert: id,
+    done: fraction(tally.done),
+    to_do: fraction(tally.to_do),
+    out_of_reach: fraction(tally.out_of_reach),
+    outside_region: fraction(tally.outside_region),
+    unreachable_patches: @site.names(tally.unreachable),
+  })
+}
+
+spec fn is_printed(tally: status.Tally, printed: Status) -> Bool {
+  identical(printed.done, F64(tally.done) / F64(alerts.certain))
+    and identical(printed.to_do, F64(tally.to_do) / F64(alerts.certain))
+    and identical(printed.out_of_reach, F64(tally.out_of_reach) / F64(alerts.certain))
+    and identical(printed.outside_region, F64(tally.outside_region) / F64(alerts.certain))
+}
+
+fn fraction(probability: Int) -> F64 { F64(probability) / F64(alerts.certain) }
 
 fn Dispatcher.assigned(self, telescope: Size, id: Int, pointing: Pointing) -> Event {
   claim result is :assigned(sent) and describes(sent, Job { id, pointing }, telescope, @site)

@@ -40,6 +40,7 @@ fn summary(event: Event) -> Text {
     :observed(look) => "saw {look.patches.join(" ")}"
     :returned(job) => "{job.patches.join(" ")} {job.reason.name}"
     :coverage(report) => "{report.alert} {report.covered}/{report.covered_twice}"
+    :status(left) => "{left.alert} {left.to_do} to do, not {left.unreachable_patches.join(" ")}"
     :ignored(notice) => "ignored {notice.alert}"
   }
 }
@@ -558,4 +559,32 @@ test "no telescope is idle for so long that it could have made an exposure" (
   night.set_visibility(0, rising(rises), at(0))
   night.alert("A", 1, map_of(shares))
   expect night.first_start() - 2s < at(max(rises[0], 2) + 30)
+}
+
+test "a status lists alerts by id, and patches in the observatory's order" {
+  var night = night_with([telescope("north"), Telescope { ..telescope("slow"), exposure: 60s }])
+  night.set_visibility(0, Visibility.new([Window { patches: [1], span: span(0, 40) }]), at(0))
+  night.set_visibility(1, Visibility.new([Window { patches: [2], span: span(0, 69) }]), at(0))
+  night.alert("B", 1, [(4, 40), (2, 20), (1, 10), (0, 5)])
+  night.alert("A", 1, [(3, 1)])
+  _ = night.take_events()
+  (now, expected) = each(
+    (9, "B 0.3 to do, not p0 p4"),
+    (10, "B 0.1 to do, not p0 p2 p4"),
+    (11, "B 0 to do, not p0 p1 p2 p4"),
+  )
+  night.apply(:status(at(now)))
+  expect night.take_events().map(event => summary(event)) == ["A 0 to do, not p3", expected]
+}
+
+test "a running job is to do only for the alerts that it will give a look" {
+  var night = clear_night()
+  night.set_visibility(0, all_visible(32), at(0))
+  night.alert("A", 1, [(0, 90)])
+  _ = night.step(0)
+  night.alert("B", 1, [(0, 80)], event: 2)
+  night.alert("C", 1, [(0, 70)], event: 3)
+  _ = night.step(10)
+  night.apply(:status(at(10)))
+  expect night.step(10) == "A 0.9 to do, not ; B 0.8 to do, not ; C 0 to do, not p0"
 }

@@ -7,6 +7,7 @@ pub type Event =
   | observed(Observation)
   | returned(Return)
   | coverage(Report)
+  | status(Status)
   | ignored(Ignored)
 
 pub Event is Json { tag = :member("type") }
@@ -41,6 +42,16 @@ pub table Reason | words: Str {
 
 // `covered` and `covered_twice` are probabilities, from 0 to 1.
 pub data Report { alert: Text, revision: Int, retracted: Bool, covered: F64, covered_twice: F64 }
+
+// The four probabilities add up to the total of the alert's newest map.
+pub data Status {
+  alert: Text,
+  done: F64,
+  to_do: F64,
+  out_of_reach: F64,
+  outside_region: F64,
+  unreachable_patches: List<Text>,
+}
 
 // A revision that's no newer than the one in use, or whose alert is retracted.
 pub data Ignored { alert: Text, revision: Int, retracted: Bool }
@@ -84,6 +95,10 @@ fn Event.sentence(self) -> Text {
       state = if report.retracted { "retracted" } else { "revision {report.revision}" }
       "{report.alert} {state}: {percent(report.covered)} covered, {percent(report.covered_twice)} twice"
     }
+    :status(status) =>
+      "{status.alert} status: {percent(status.done)} done, {percent(status.to_do)} to do, "
+        + "{percent(status.out_of_reach)} out of reach, "
+        + "{percent(status.outside_region)} outside the region"
     :ignored(notice) => {
       why = if notice.retracted { "the alert is retracted" } else { "it isn't newer" }
       "{notice.alert} revision {notice.revision} is ignored: {why}"

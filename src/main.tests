@@ -355,6 +355,27 @@ test "live terms call off an exposure at once, and a deadline lets the worker st
   })
 }
 
+test "a live status is of the moment that it's asked for, and disturbs no exposure" with scenarios {
+  with_telescopes(() => {
+    process = start_command("run site")
+    process.type_text(
+      visibility_line("quick", "a1", "09:00:00", "09:01:30").replace(`"a1"`, `"a1","a2"`)
+        + alert_line(`"a1":0.7,"a2":0.3`)
+    )
+    for _ in 0..2 {
+      wait(20s)
+      process.type_text(`{"type":"status"}` + "\n")
+    }
+
+    process.close_input()
+    expect process.wait_for_exit(1m) == 0 and Peers.canceled.is_empty()
+    expect process.stdout().lines().filter_map(line => line.cut_text("S1 status: ").1) == [
+      "0.00% done, 100.00% to do, 0.00% out of reach, 0.00% outside the region",
+      "0.00% done, 70.00% to do, 30.00% out of reach, 0.00% outside the region",
+    ]
+  })
+}
+
 test "losing the output calls off the exposures too" with scenarios {
   with_telescopes(() => {
     process = start_search()

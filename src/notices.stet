@@ -15,6 +15,7 @@ pub type Notice =
   | visibility(telescope: Size, Visibility, arrival: Moment)
   | observed(patches: List<Patch>, Span)
   | report
+  | status(arrival: Moment)
 
 pub data BadNotice { reason: Text }
 
@@ -28,6 +29,7 @@ type Line =
   | visibility(VisibilityLine)
   | observed(PatchesAndTimes)
   | report
+  | status
 
 Line is Json { tag = :member("type") }
 
@@ -72,6 +74,7 @@ pub fn Parser.parse(self, text: [u8], now: Moment) -> Notice {
       :observed(look.patches, look.span)
     }
     :report => :report
+    :status => :status(now)
   }
 }
 

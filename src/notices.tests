@@ -30,6 +30,7 @@ test "each kind of notice is read" {
     == :visibility(0, Visibility.new([Window { patches: [1], span: span(0, 60) }]), at(60))
   expect parse(look_line) == :observed([1], span(0, 60))
   expect parse(`{"type":"report"}`) == :report
+  expect parse(`{"type":"status"}`) == :status(at(60))
 }
 
 test "every window is read, and times keep their microseconds" {

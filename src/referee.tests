@@ -164,6 +164,7 @@ fn Referee.judge(edit self, event: Event, step: Step) {
       expect report.covered == @covered(report.alert, 1)
       expect report.covered_twice == @covered(report.alert, 2)
     }
+    :status(_) => panic("no status was asked for")
     :ignored(notice) => expect notice.retracted == @retracted.has(notice.alert)
   }
 }

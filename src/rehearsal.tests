@@ -30,13 +30,14 @@ fn play_script(
   site: Observatory,
   script: [Text],
   weather: Weather = Weather { clouds: 0, timeouts: 0, seed: 1 },
+  style: Style = :text,
 ) -> Text {
   var output = ""
   play(
     site,
     read_script(site, script.join("\n")),
     weather,
-    (happened, now) => output.add(Style.text.lines(happened, now)),
+    (happened, now) => output.add(style.lines(happened, now)),
   )
 
   output.replace("1970-01-01T00:", "").replace(".000Z", "").trim_end()
@@ -238,6 +239,8 @@ fn terms(arrival: Int, id: Str, fields: Str) -> Text {
   line(arrival, "terms", "\"id\":\"{id}\",{fields}")
 }
 
+fn status(arrival: Int) -> Text { "\{\"at\":\"{at(arrival)}\",\"type\":\"status\"}" }
+
 test "a weight changes the order of the fields, and no reported figure" {
   script = [
     visibility(0, [("a b c d", 0, 240)]),
@@ -286,6 +289,7 @@ test "a notice keeps the default region, and a revision moves the region" {
     terms(0, "A", `"weight":2`),
     alert(0, "A", 0, `"a":0.6,"b":0.3,"c":0.1`),
     alert(165, "A", 0, `"a":0.2,"b":0.1,"c":0.7`, revision: 2),
+    status(900),
   ]
 
   expect play_script(site, script) == """
@@ -302,7 +306,8 @@ test "a notice keeps the default region, and a revision moves the region" {
     05:15 t #4 takes c(2nd) for A
     06:15 t #4 observed c
     06:15 A revision 2: 90.00% covered, 70.00% twice
-    06:15 A revision 2: 90.00% covered, 70.00% twice
+    15:00 A status: 70.00% done, 0.00% to do, 0.00% out of reach, 30.00% outside the region
+    15:00 A revision 2: 90.00% covered, 70.00% twice
     """
 }
 
@@ -366,4 +371,110 @@ test "new terms replace the old, and a look that began by the deadline may finis
     03:20 A revision 1: 100.00% covered, 0.00% twice
     03:20 B revision 1: 30.00% covered, 0.00% twice
     """
+}
+
+// ## Status
+
+test "a search ends with its region, which equal patches enter together" {
+  script = [
+    visibility(0, [("a b c d e f g", 0, 3000)]),
+    terms(0, "A", `"region":0.6`),
+    alert(0, "A", 0, `"a":0.5,"b":0.2,"c":0.2,"d":0.1`),
+    status(0),
+    terms(900, "B", `"region":0.8`),
+    alert(900, "B", 900, `"e":0.7,"f":0.1,"g":0.05`),
+    status(1800),
+  ]
+
+  expect play_script(lettered_site(1m), script) == """
+    00:00 A revision 1: 0.00% covered, 0.00% twice
+    00:00 A status: 0.00% done, 90.00% to do, 0.00% out of reach, 10.00% outside the region
+    00:00 t #1 takes a for A
+    01:00 t #1 observed a
+    01:00 A revision 1: 50.00% covered, 0.00% twice
+    01:50 t #2 takes a(2nd) for A
+    02:50 t #2 observed a
+    02:50 A revision 1: 50.00% covered, 50.00% twice
+    02:50 t #3 takes b for A
+    03:50 t #3 observed b
+    03:50 A revision 1: 70.00% covered, 50.00% twice
+    03:50 t #4 takes c for A
+    04:50 t #4 observed c
+    04:50 A revision 1: 90.00% covered, 50.00% twice
+    04:50 t #5 takes b(2nd) for A
+    05:50 t #5 observed b
+    05:50 A revision 1: 90.00% covered, 70.00% twice
+    05:50 t #6 takes c(2nd) for A
+    06:50 t #6 observed c
+    06:50 A revision 1: 90.00% covered, 90.00% twice
+    15:00 B revision 1: 0.00% covered, 0.00% twice
+    15:00 t #7 takes e for B
+    16:00 t #7 observed e
+    16:00 B revision 1: 70.00% covered, 0.00% twice
+    16:50 t #8 takes e(2nd) for B
+    17:50 t #8 observed e
+    17:50 B revision 1: 70.00% covered, 70.00% twice
+    17:50 t #9 takes f for B
+    18:50 t #9 observed f
+    18:50 B revision 1: 80.00% covered, 70.00% twice
+    19:40 t #10 takes f(2nd) for B
+    20:40 t #10 observed f
+    20:40 B revision 1: 80.00% covered, 80.00% twice
+    30:00 A status: 90.00% done, 0.00% to do, 0.00% out of reach, 10.00% outside the region
+    30:00 B status: 80.00% done, 0.00% to do, 0.00% out of reach, 5.00% outside the region
+    30:00 A revision 1: 90.00% covered, 90.00% twice
+    30:00 B revision 1: 80.00% covered, 80.00% twice
+    """
+}
+
+test "a deadline puts patches out of reach, and a later one reopens the search" {
+  script = [
+    visibility(0, [("a b c", 0, 3000)]),
+    terms(0, "A", `"deadline_seconds":100`),
+    alert(0, "A", -30, `"a":0.5,"b":0.3,"c":0.2`),
+    status(90),
+    terms(300, "A", `"deadline_seconds":700`),
+    status(300),
+  ]
+
+  expect play_script(lettered_site(), script) == """
+    00:00 A revision 1: 0.00% covered, 0.00% twice
+    00:00 t #1 takes a for A
+    01:00 t #1 observed a
+    01:00 A revision 1: 50.00% covered, 0.00% twice
+    01:00 t #2 takes b for A
+    01:30 A status: 0.00% done, 30.00% to do, 70.00% out of reach, 0.00% outside the region
+    02:00 t #2 observed b
+    02:00 A revision 1: 80.00% covered, 0.00% twice
+    05:00 A status: 0.00% done, 70.00% to do, 30.00% out of reach, 0.00% outside the region
+    05:00 t #3 takes c for A
+    06:00 t #3 observed c
+    06:00 A revision 1: 100.00% covered, 0.00% twice
+    10:50 t #4 takes a(2nd) for A
+    11:50 t #4 observed a
+    11:50 A revision 1: 100.00% covered, 50.00% twice
+    11:50 A revision 1: 100.00% covered, 50.00% twice
+    """
+}
+
+test "a status in JSON names the patches that are out of reach, and skips a retracted alert" {
+  script = [
+    visibility(0, [("b", 0, 49), ("c", 0, 640), ("d", 1000, 1050), ("e", 2000, 3000)]),
+    terms(0, "A", `"region":0.9,"deadline_seconds":2000`),
+    line(0, "observed", patches_and_times("a", -900, -850)),
+    line(0, "observed", patches_and_times("a", -200, -150)),
+    line(0, "observed", patches_and_times("c", -50, 0)),
+    alert(0, "A", -1000, `"a":0.3,"b":0.1,"c":0.25,"d":0.2,"e":0.125,"f":0.025`),
+    status(0),
+    line(1, "retraction", `"id":"A"`),
+    status(2),
+  ]
+
+  expect play_script(lettered_site(), script, style: :json)
+    == [
+      `{"type":"coverage","at":"00:00","alert":"A","revision":1,"retracted":false,"covered":0.55,"covered_twice":0.3}`,
+      `{"type":"status","at":"00:00","alert":"A","done":0.3,"to_do":0.2,"out_of_reach":0.475,"outside_region":0.025,"unreachable_patches":["b","c","e"]}`,
+      `{"type":"coverage","at":"00:01","alert":"A","revision":1,"retracted":true,"covered":0.55,"covered_twice":0.3}`,
+      `{"type":"coverage","at":"00:02","alert":"A","revision":1,"retracted":true,"covered":0.55,"covered_twice":0.3}`,
+    ].join("\n")
 }
