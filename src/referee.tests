@@ -1,8 +1,8 @@
 // Plays generated nights, and checks the spec's rules from the outside. The referee sees only what
 // goes into the dispatcher and the events that come out, and calls none of its logic.
-import ./alerts { Alert, Probability, certain }
+import ./alerts { Alert, Probability, Terms, certain }
 import ./dispatcher { Dispatcher, Outcome }
-import ./events { Assignment, Event }
+import ./events { Assignment, Event, Status }
 import ./fixtures { at, small_site, span, telescope }
 import ./looks { Span }
 import ./sky { Patch }
@@ -17,10 +17,13 @@ type Id = a | b
 type Which = Int where 0 <= it <= 1
 type Small = Int where 0 <= it <= 5
 type Age = Int where -2 <= it <= 5  // an event may be in the future
+type Percent = Int where 0 <= it <= 100
+type HalfMinutes = Int where 1 <= it <= 60
 
 type Step =
   | alert(Id, revision: Small, minutes_ago: Age, map: List<(Small, Small)>)
   | retract(Id)
+  | terms(Id, extra_weight: Small, region: Percent, deadline: HalfMinutes?)
   | set_soon(Which, patch: Small, quarter_minutes: Small)
   | refresh(Which, patch: Small, seconds_ahead: Small)
   | answer(Which, Outcome)
@@ -32,6 +35,8 @@ type Step =
 
 data SkyMap { revision: Int, event: Moment, percents: Map<Text, Int> }
 
+data Limits { region_percent: Int = 100, deadline: Duration? = none }
+
 // A visibility notice, which has one window for each patch.
 data Forecast { telescope: Text, arrival: Moment, windows: List<Span> }
 
@@ -41,6 +46,7 @@ type Referee {
   wake: Moment? = none,
   maps: Map<Text, SkyMap> = Map(),
   retracted: Set<Text> = Set(),
+  limits: Map<Text, Limits> = Map(),
   forecasts: List<Forecast> = [],
   running: Map<Text, Assignment> = Map(),
   ended: List<Int> = [],
@@ -55,6 +61,12 @@ fn Referee.play(edit self, step: Step) {
     :retract(id) => {
       @retracted.add(id.name)
       @night.apply(:retraction(id.name))
+    }
+    :terms(id, extra_weight, region, half_minutes) => {
+      deadline = half_minutes.map(count => 30s * count)
+      @limits[id.name] = Limits { region_percent: region, deadline }
+      terms = Terms { weight: 1 + extra_weight, region: certain / 100 * region, deadline }
+      @night.apply(:terms(id.name, terms))
     }
     :set_soon(which, patch, quarters) =>
       @send_visibility(which, at(0), patch, Span { start: at(0), end: @now + 15s * quarters })
@@ -93,6 +105,10 @@ fn Referee.play(edit self, step: Step) {
   }
 
   for event in reports { @judge(event, step) }
+
+  @night.apply(:status(@now))
+  followed = @maps.keys().filter(id => not @retracted.has(id)).sorted()
+  expect @night.take_events() == followed.map(id => Event.status(@status(id)))
 }
 
 fn Referee.send_answer(edit self, job: Assignment, outcome: Outcome) {
@@ -153,7 +169,10 @@ fn Referee.judge(edit self, event: Event, step: Step) {
       @ended.push(job.id)
       if ended.reason is :timed_out { expect @now >= job.end + timeout }
       if ended.reason is :out_of_sight { expect not @is_in_sight(job) }
-      if ended.reason is :unneeded or step is :retract(_) { expect @needed_by(job).is_empty() }
+      if ended.reason is :unneeded or step is :retract(_) | :terms(_, _, _, _) {
+        expect @needed_by(job).is_empty()
+      }
+
       if ended.reason is :redirected {
         expect step is :alert(id, _, _, _) and @needed_by(job) == [id.name]
       }
@@ -213,8 +232,19 @@ fn Referee.covered(self, id: Str, times: Int) -> F64 {
   F64(total) / 100.0
 }
 
+fn Referee.is_in_region(self, id: Str, patch: Str) -> Bool {
+  own = @maps[id].percents.get(patch) else return false
+  likelier = @maps[id].percents.values().filter(other => other > own)
+  likelier.sum() < (@limits.get(id) else Limits {}).region_percent
+}
+
 fn Referee.needs(self, id: Str, patch: Str, start: Moment) -> Bool {
-  if @retracted.has(id) or not @maps[id].percents.has(patch) { return false }
+  if @retracted.has(id) or not @is_in_region(id, patch) { return false }
+  if (@limits.get(id) else Limits {}).deadline is some(allowed)
+      and start - @maps[id].event > allowed {
+    return false
+  }
+
   match @looks(id, patch) {
     0 => start >= @maps[id].event
     1 => @pictures_for(id, patch).any(first => start - first.end >= gap)
@@ -224,6 +254,64 @@ fn Referee.needs(self, id: Str, patch: Str, start: Moment) -> Bool {
 
 fn Referee.needed_by(self, job: Assignment) -> List<Text> {
   @maps.keys().filter(id => job.patches.any(patch => @needs(id, patch, job.start))).sorted()
+}
+
+// If any exposure fits, so does one that begins now, or at the event, or as a window or a gap
+// allows.
+fn Referee.can_reach(self, id: Str, index: Int) -> Bool {
+  patch = "p{index}"
+  gap_ends = @pictures_for(id, patch).map(first => first.end + gap)
+  telescopes.any(name => {
+    if @running.get(name) is some(job) and job.patches.has(patch) and @needs(id, patch, job.start) {
+      return true
+    }
+
+    newest = @forecasts.last_where(sent => sent.telescope == name)
+      else panic("the night begins with a notice")
+    window = newest.windows[index]
+    (gap_ends + [@now, @maps[id].event, window.start]).any(start => {
+      start >= @now
+        and start >= window.start
+        and start + 30s <= window.end
+        and @needs(id, patch, start)
+    })
+  })
+}
+
+fn Referee.status(self, id: Str) -> Status {
+  var done = 0, outside = 0, to_do = 0, lost = 0, unreachable_patches = List<Text>()
+  for index in 0..6 {
+    patch = "p{index}"
+    percent = @maps[id].percents.get(patch) else continue
+    if @looks(id, patch) == 2 {
+      done += percent
+    } else if not @is_in_region(id, patch) {
+      outside += percent
+    } else if @can_reach(id, index) {
+      to_do += percent
+    } else {
+      lost += percent
+      unreachable_patches.push(patch)
+    }
+  }
+
+  Status {
+    alert: id,
+    done: F64(done) / 100.0,
+    to_do: F64(to_do) / 100.0,
+    out_of_reach: F64(lost) / 100.0,
+    outside_region: F64(outside) / 100.0,
+    unreachable_patches,
+  }
+}
+
+// Every exposure succeeds, until the dispatcher has no more to do.
+fn Referee.finish(edit self) {
+  @play(:wait(0))
+  while @wake is not none {
+    if @running.is_empty() { @play(:wait_to_be_woken) }
+    for which in 0..2 { @play(:answer(which, :observed)) }
+  }
 }
 
 test "the rules hold all night, and once the sky clears every patch gets both looks" (
@@ -237,12 +325,18 @@ test "the rules hold all night, and once the sky clears every patch gets both lo
   for step in steps { referee.play(step) }
 
   for which in 0..2 { referee.send_visibility(which, at(0), 0, span(0, dawn)) }
-  referee.play(:wait(0))
-  while referee.wake is not none {
-    if referee.running.is_empty() { referee.play(:wait_to_be_woken) }
-    for which in 0..2 { referee.play(:answer(which, :observed)) }
+  referee.finish()
+
+  // The work only stopped once there wasn't time for the longest turn before a deadline.
+  for id, map in referee.maps {
+    expect not map.percents.any((patch, _) => referee.needs(id, patch, referee.now + 182s))
   }
 
+  for id in Id.all {
+    if referee.limits.has(id.name) { referee.play(:terms(id, 0, 100, none)) }
+  }
+
+  referee.finish()
   for id, map in referee.maps {
     expect referee.retracted.has(id)
       or map.percents.all((patch, _) => referee.looks(id, patch) == 2)
