@@ -66,7 +66,24 @@ fn Alert.region_floor(self, region: Int) -> Int {
   shares = @map.values()
   var low = 1, high = certain + 1
   while low < high {
+    invariant 1 <= low <= high <= certain + 1
+    invariant every probability: Probability {
+      if probability < low { @likelier_than(probability) >= region }
+    }
+
+    invariant every probability: Probability {
+      if probability >= high { @likelier_than(probability) < region }
+    }
+
     middle = (low + high) / 2
+    prove every probability: Probability {
+      if probability <= middle {
+        @likelier_than(probability) >= @likelier_than(middle)
+      } else {
+        @likelier_than(probability) <= @likelier_than(middle)
+      }
+    }
+
     if shares.sum(other => if other > middle { Int(other) } else { 0 }) < region {
       high = middle
     } else {
@@ -99,6 +116,21 @@ fn Search.set_terms(edit self, terms: Terms) {
 
 pub spec fn Search.has_in_region(self, patch: Patch) -> Bool {
   @alert.map.get(patch) is some(probability) and @alert.likelier_than(probability) < @terms.region
+}
+
+// Terms that were never asked for can't keep a patch from being searched.
+pub proof fn default_region_is_whole(search: Search, patch: Patch) {
+  require search.terms.region == Terms {}.region
+  require search.alert.map.values().sum(probability => probability) <= certain
+  claim search.has_in_region(patch) == search.alert.map.has(patch)
+}
+
+// No patch is searched while one that's at least as likely is left out.
+pub proof fn region_takes_likeliest(search: Search, inside: Patch, other: Patch) {
+  require search.has_in_region(inside)
+  require search.alert.map.get(other) is some(probability)
+    and probability >= search.alert.map[inside]
+  claim search.has_in_region(other)
 }
 
 // Whether a look at this patch that began at `start` would be the alert's first, or its second,

@@ -79,9 +79,18 @@ pub fn tally(search: Search, looks: Looks, stations: [Station], now: Moment) -> 
         and part_of(patch, search, looks, stations, now) is :out_of_reach)
   }
 
+  claim result.unreachable.is_sorted()
+
   promised = under_way(search, looks, stations)
   var found = Tally {}
-  for MapEntry { key: patch, value: probability } in search.alert.map.entry_list() {
+  entries = search.alert.map.entry_list()
+  for at, MapEntry { key: patch, value: probability } in entries {
+    invariant every listed: Patch {
+      found.unreachable.has(listed)
+        == ((any entry in entries[..at] { entry.key == listed })
+          and part_of(listed, search, looks, stations, now) is :out_of_reach)
+    }
+
     match classify(patch, search, looks, stations, promised, now) {
       :done => found.done += probability
       :outside_region => found.outside_region += probability
