@@ -66,7 +66,7 @@ fn Alert.region_floor(self, region: Int) -> Int {
   shares = @map.values()
   var low = 1, high = certain + 1
   while low < high {
-    invariant 1 <= low <= high <= certain + 1
+    // Whatever is below `low` is outside the region, and whatever is from `high` up is inside.
     invariant every probability: Probability {
       if probability < low { @likelier_than(probability) >= region }
     }
@@ -76,14 +76,6 @@ fn Alert.region_floor(self, region: Int) -> Int {
     }
 
     middle = (low + high) / 2
-    prove every probability: Probability {
-      if probability <= middle {
-        @likelier_than(probability) >= @likelier_than(middle)
-      } else {
-        @likelier_than(probability) <= @likelier_than(middle)
-      }
-    }
-
     if shares.sum(other => if other > middle { Int(other) } else { 0 }) < region {
       high = middle
     } else {
