@@ -1,7 +1,7 @@
 # Notes
 
 ## Open questions about the spec
-1. Should one alert be able to have no deadline when `default_terms` gives one? The ticket has no way to write that. For now `null` is refused in every term, as a bad value, and a very long deadline does the job.
+1. Should one alert be able to have no deadline when `default_terms` gives one? The ticket has no way to write that. For now `null` is refused in every term, as a bad value, and a very long deadline does the job. Like any other length of time, it's refused above about 36,000 years.
 
 ## Rules that must always hold
 1. A patch counts once toward an alert's coverage, at its probability in that alert's newest map.

@@ -2,10 +2,12 @@
 
 A worker that turns changing gravitational wave sky maps into telescope assignments. It drives all
 the telescopes at once, sends each to the field with the most probability per second, goes back
-later for a second look, and redirects work when an alert is revised or retracted.
+later for a second look, and redirects work when an alert is revised or retracted. Each alert can
+have a weight, a region and a deadline, and a status says what's left for other observatories.
 
 A telescope may wait a little for a patch that's about to come into view or fall due, if that pays
-for the wait. The planner looks no further ahead, so a patch that's about to set gets no preference.
+for the wait. The planner looks no further ahead, so a patch gets no preference because it's about
+to set, or its deadline is near.
 
 ## Try it
 
@@ -58,6 +60,7 @@ See [example/observatory.json](example/observatory.json). Angles are in degrees.
 | `minimum_gap_seconds` | From the end of a first look to the start of the second |
 | `timeout_seconds` | How long after an exposure's end its answer may come (default 30) |
 | `retry_seconds` | How long a telescope leaves alone the patches that it missed (default 300). Make it longer than any telescope's turn and exposure, so that a busy one can take them |
+| `default_terms` | Optional. An object with any of the three [terms](#terms), to change their defaults |
 | `telescopes` | Each one's `name`, `url`, `parked_at`, `exposure_seconds`, and the three below |
 | `field_degrees` | The diameter of its round field of view |
 | `turn_seconds_per_degree` | Its turning cost |
@@ -65,7 +68,7 @@ See [example/observatory.json](example/observatory.json). Angles are in degrees.
 
 With three alerts that each cover the whole sky, planning takes about 0.03 s an assignment for
 49,152 patches, and about 0.3 s and 900 MB for 196,608. At that size, each idle telescope adds about
-0.1 s to every round of planning.
+0.1 s to every round of planning. Terms don't slow it down.
 
 ## Notices
 
@@ -76,17 +79,74 @@ Each is a JSON object on one line, with times in RFC 3339. In a rehearsal's scri
 |-|-|-|
 | `alert` | `id`, `revision`, `event_time`, `map` of patch names to probabilities | Adds an alert, or replaces its map if the revision is higher |
 | `retraction` | `id` | Ends the alert for good |
+| `terms` | `id`, and any of `weight`, `region` and `deadline_seconds` | Replaces all of that alert's [terms](#terms) |
 | `visibility` | `telescope`, `windows` that each have `patches`, `start` and `end` | Replaces all of that telescope's windows, from the notice's arrival on. It has none at first |
 | `observed` | `patches`, `start`, `end` | Records a look that was made elsewhere, or by an earlier run |
 | `report` | | Prints every alert's coverage |
+| `status` | | Prints [what's left](#status) of each unretracted alert, and changes nothing |
 
 For the time before a `visibility` notice arrives, the windows that were then in force stand. A
 running job goes on if the new ones hold its patches and its center for what remains of its
 exposure. Any hole in that time cancels it at once, even one between the arrival and a window's
 start. A job whose exposure is over is never canceled for visibility.
 
-The worker saves nothing. To carry on after a restart, send it the `observed` lines that it printed
-with `--json`, and then the notices again, with the retractions first.
+### Terms
+
+    {"type":"terms","id":"S1","weight":10,"region":0.9,"deadline_seconds":86400}
+
+| Field | Allowed | Default |
+|-|-|-|
+| `weight` | A whole number, 1 to 100 | 1 |
+| `region` | 0 to 1, rounded as probabilities are | 1 |
+| `deadline_seconds` | At least 0.001 | No deadline |
+
+- **Weight.** Wherever fields are ranked, redirections included, the alert's probabilities are
+  multiplied by its weight. Reported figures are never weighted.
+- **Region.** A patch is in the region if the strictly likelier patches of the newest map, seen or
+  not, add up to less than `region`. So equal patches are in or out together, and 0 pauses the
+  search. The alert needs no look, first or second, outside its region.
+- **Deadline.** It falls that long after the newest revision's `event_time`. The alert needs no look
+  that begins after it, and one that begins by then may finish. The alert stays in the reports, and
+  new terms or a revision can reopen its search.
+
+A field that's left out takes its default, and not its last value. The observatory can change the
+defaults, as in `"default_terms": {"region": 0.9}`. Terms may come before their alert, last through
+revisions, and never revive a retracted alert. The notice prints no line of its own.
+
+New terms cancel at once any job that no alert needs any more, and redirect nothing. Coverage still
+counts every look since the event, even outside the region or after the deadline.
+
+### Status
+
+`{"type":"status"}` prints a line for each unretracted alert, in order of id:
+
+    2027-03-01T09:00:00.000Z S1 status: 30.00% done, 20.00% to do, 47.50% out of reach, 2.50% outside the region
+
+Each patch of the newest map counts in the first of these that fits:
+
+1. **Done:** it counts as covered twice.
+2. **Outside the region.**
+3. **To do:** a running job will give the alert its next look there, or some telescope's windows
+   hold the patch for a whole exposure that begins no sooner than now, no sooner than that look is
+   due, and by the deadline. Turns, rests, retries and other work are ignored, so it's no promise.
+4. **Out of reach:** all the rest. These are the patches to ask other observatories to cover.
+
+With `--json`, it also names those patches, in the observatory's order:
+
+    {"type":"status","at":"2027-03-01T09:00:00.000Z","alert":"S1","done":0.3,"to_do":0.2,"out_of_reach":0.475,"outside_region":0.025,"unreachable_patches":["b","c","e"]}
+
+### After a restart
+
+The worker saves nothing, and doesn't print the terms that it's given, so keep your notices. To carry
+on, send it these, in order:
+
+1. The `observed` lines that it printed with `--json`.
+2. The retractions.
+3. The last `terms` notice for each alert that had one. If the alert comes first, it's searched on
+   the default terms until its own arrive.
+4. The other notices.
+
+A deadline runs from the event, so a restart doesn't move it.
 
 ## Telescopes
 
@@ -119,16 +179,28 @@ use.
 3. **The gap.** A patch is only assigned if an active alert has it on its map, and either hasn't
    seen it, or needs a second look and had its first at least the minimum gap before the start.
 4. **Retractions.** A retraction leaves a running job as it is if another active alert needs a first
-   look, or a second that's due, at one of its patches. It cancels every other job, changes no look
-   and no other alert, and is final. No other notice ends a job that's still needed and stays in
-   sight, except that a revision gets one chance to redirect a job that no unrevised alert needs.
-   Whenever a job ends, an event with its id says so.
+   look, or a second that's due, at one of its patches, within that alert's region and deadline. It
+   cancels every other job, changes no look and no other alert, and is final. No other notice ends a
+   job that's still needed and stays in sight, except that a revision gets one chance to redirect a
+   job that no unrevised alert needs. Whenever a job ends, an event with its id says so.
 5. **Clouds and timeouts.** A clouded or failed answer ends its job and no other, and a job that's
    late is ended when the dispatcher next assigns work. None of these records a look, and nor does
    an answer to a job that has ended. A telescope's queue has exactly the looks that active alerts
-   need at patches that no other telescope has.
+   lack in their regions, at patches that no other telescope has.
 6. **No overlap.** A telescope has one job at most, no patch is in two jobs at once, and no two
    running jobs share an id.
+
+Rules 7 and 8 are only tested.
+
+9. **Region and deadline.** A patch is only assigned if an active alert needs a look there, has it
+   in its region, and has no deadline before the exposure's start. An alert's terms are the last
+   that were given for it, or else the observatory's. A region never leaves out a patch that's as
+   likely as one that it holds, and a region of 1 holds all of any map that adds up to 1 or less.
+10. **New terms.** They cancel exactly the jobs that no active alert needs any more, and give no job
+    a chance to be redirected. They change no map, look or retraction, and so no coverage figure.
+11. **Status.** Each of the four figures is the sum of the patches that belong in that part, by the
+    rules above. Before they're rounded for printing, they add up to the newest map's total. Asking
+    for a status changes nothing.
 
 Two things are also proved of the link to each telescope. It takes an exposure as clouded exactly
 when the reply that it parsed says so, and as observed only if it says that. After any other ending,
@@ -136,15 +208,20 @@ it tries a DELETE before it sends the next exposure.
 
 ## What's only tested
 
-- Which field and start are chosen, and when a revision redirects a job. The geometry of fields and
-  turns, though a job's patches are proved to come from the list that was worked out for its field.
+- Which field and start are chosen, how weights bear on that, and when a revision redirects a job.
+  The geometry of fields and turns, though a job's patches are proved to come from the list that was
+  worked out for its field.
+- Which alerts a status lists, and the names in `unreachable_patches`, though the patches behind
+  them are proved to be just those out of reach. That each telescope is judged by its own exposure.
 - That refreshing visibility leaves nothing behind.
-- That work gets done: queued patches are assigned, and every patch gets both looks in the end.
+- That work gets done: queued patches are assigned, and every patch that's needed gets both looks
+  in the end. That the worker stops when the terms leave it nothing to do.
 - How long a telescope waits for a better field (rule 8), or rests after a miss, and that dead
   telescopes can't keep a patch from a working one.
 - That the link accepts an `observed` that's on time, and holds one that's slightly early.
-- Reading the observatory and the notices, the time at which a notice is taken to arrive, when
-  reports are made, the events' other fields, and writing events as text or JSON.
+- Reading the observatory and the notices, filling in the terms that they leave out, the time at
+  which a notice is taken to arrive, when reports are made, the events' other fields, and writing
+  events as text or JSON.
 - The rest of the live worker, and with it all of rule 7: that assignments, cancellations and
   answers get to where they should, HTTP, signals, and that broken telescopes don't hold up the
   others.

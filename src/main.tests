@@ -419,6 +419,23 @@ test "a new run carries on from the looks that a killed one printed" with scenar
   })
 }
 
+test "a new run keeps to the terms that it's sent again, and to the same deadline" with scenarios {
+  (lifetime, is_finished) = each((1m, false), (10m, true))
+  with_telescopes(() => {
+    terms = `{"type":"terms","id":"S270301a","region":0.5,"deadline_seconds":600}` + "\n"
+    first = start_command("--json run site", piped_input: terms + night_lines(0, 3))
+    wait(lifetime)
+    first.signal(:kill)
+    made = first.stdout().lines().filter(line => line.contains(`"type":"observed"`)).join("\n")
+    before = Peers.jobs.size
+
+    second = start_command("run site", piped_input: "{made}\n{terms}{night_lines(0, 3)}")
+    expect second.wait_for_exit(5m) == 0
+    expect second.stdout().ends_with("S270301a revision 1: 60.00% covered, 0.00% twice\n")
+    expect (Peers.jobs.size == before) == is_finished
+  })
+}
+
 test "every telescope needs an address" with scenarios {
   with_example(() => {
     write_file("site", site_file.replace(`"url": "http://127.0.0.1:8701/quick",`, ""))
