@@ -137,8 +137,8 @@ With `--json`, it also names those patches, in the observatory's order:
 
 ### After a restart
 
-The worker saves nothing, and doesn't print the terms that it's given, so keep your notices. To carry
-on, send it these, in order:
+The worker saves nothing, and doesn't print the terms that it's given, so keep your notices. To
+carry on, send it these, in order:
 
 1. The `observed` lines that it printed with `--json`.
 2. The retractions.
@@ -198,9 +198,9 @@ Rules 7 and 8 are only tested.
    likely as one that it holds, and a region of 1 holds all of any map that adds up to 1 or less.
 10. **New terms.** They cancel exactly the jobs that no active alert needs any more, and give no job
     a chance to be redirected. They change no map, look or retraction, and so no coverage figure.
-11. **Status.** Each of the four figures is the sum of the patches that belong in that part, by the
-    rules above. Before they're rounded for printing, they add up to the newest map's total. Asking
-    for a status changes nothing.
+11. **Status.** Each of the four figures is the sum of the patches that belong in
+    [that part](#status). Before they're rounded for printing, they add up to the newest map's
+    total. Asking for a status changes nothing.
 
 Two things are also proved of the link to each telescope. It takes an exposure as clouded exactly
 when the reply that it parsed says so, and as observed only if it says that. After any other ending,
