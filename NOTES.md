@@ -1,7 +1,7 @@
 # Notes
 
 ## Open questions about the spec
-1. Should one alert be able to have no deadline when `default_terms` gives one? The ticket has no way to write that. For now `null` is refused in every term, as a bad value, and a very long deadline does the job. Like any other length of time, it's refused above about 36,000 years.
+None.
 
 ## Rules that must always hold
 1. A patch counts once toward an alert's coverage, at its probability in that alert's newest map.
@@ -15,6 +15,8 @@
 9. A patch is only assigned if an unretracted alert needs it, inside its region and beginning by its deadline.
 10. New terms cancel the work that no alert needs any more, and no other work. They never change a coverage figure.
 11. A status's four parts add up to the newest map's total, with each patch counted once.
+12. After a rejection, every coverage figure is what it would be if that look had never been recorded.
+13. A rejection loses no other look, at that patch or at any other.
 
 ## Other rules that a user would notice
 - A field is centered on a patch that the telescope can see, and holds the patches that lie wholly inside it. Only those that were assigned count as seen.
@@ -31,6 +33,10 @@
 - After a canceled or missed exposure, a telescope may be anywhere along its turn, so its next turn is allowed the time for both.
 - A revision cancels a job that no alert needs any more. It also redirects one that no unrevised alert needs, if another field offers more weighted probability per second than finishing does. That field may overlap the job's, or need a wait, but a job is finished if there's time before the turn. A new alert interrupts nothing.
 - A job that new terms leave needed at any one of its patches goes on with all of them.
+- If a first look is rejected, the next one at that patch becomes the first, and the minimum gap runs from its end.
+- A running second look whose first is rejected goes on, as a first look. If the patch has another look that's too recent, it's of no use there, and the job is canceled unless an alert needs it at some patch (rule 3). A rejection redirects nothing.
+- A look isn't recorded until its telescope answers, so an exposure that's still running can't be rejected.
+- A rejection's `start` has to match to the microsecond. One that names no patches is accepted, and finds no look.
 - In `run`, a visibility or status notice arrives when its line is read, by the worker's clock and to the microsecond.
 - A canceled job's patches are free at once, without waiting for the telescope to confirm. So if a DELETE is lost, two real telescopes can expose one patch. It still counts once.
 - An "observed" that's up to one second early counts at the exposure's end.
@@ -39,6 +45,7 @@
 - Nothing is observed for an alert before its `event_time`, even if that's in the future.
 - A map may add up to less than 1. One that adds up to at most 1.001 is scaled down to 1, and a larger one is refused. Probabilities are rounded to 12 places. A patch whose probability is then 0 isn't on the map, so a status never names it.
 - A region is measured against the map's own probabilities, so one of 0.9 holds all of a map that adds up to 0.8.
+- `null` is refused in every term. Like any other length of time, a deadline is refused above about 36,000 years.
 - Each percentage in a line of text is rounded by itself, so a status's four can miss their total in the last place.
 - A notice that names an unknown patch or telescope is refused whole.
 - `run` sends a job that it has waited for up to 2 s before the turn has to begin, in case it wakes late. A rehearsal sends it on the dot.
