@@ -1,4 +1,5 @@
-// Every look that has been made at each patch, and how far that gets an alert with the patch.
+// Every look that has been made at each patch and not rejected, and how far that gets an alert with
+// the patch.
 //
 // Looks belong to no alert. An alert's progress is worked out from them whenever it's wanted, so
 // there's no queue or total that a revision could leave out of date.
@@ -32,6 +33,15 @@ pub fn Looks.record(edit self, patch: Patch, look: Span) {
   claim @minimum_gap == old @minimum_gap
 
   @by_patch.get_or_insert(patch, []).push(look)
+}
+
+// Takes away every look at these patches that began at `start`. Returns the patches that lost one,
+// once each and in order.
+pub fn Looks.reject(edit self, patches: [Patch], start: Moment) -> List<Patch> {
+  lost =
+    Set.of(patches.filter(patch => @at(patch).any(look => look.start == start))).keys().sorted()
+  for patch in lost { @by_patch[patch].retain(look => look.start != start) }
+  lost
 }
 
 // A look that began before an event can't be trusted to show what the event left behind.
