@@ -2,7 +2,7 @@
 // passes on what has happened, calls `advance`, and acts on the events that result.
 import ./alerts { Alert, Alerts, Need }
 import ./events {
-  Assignment, Event, Ignored, Observation, Reason, Report, Return, Status, standing,
+  Assignment, Event, Ignored, Observation, Reason, Rejection, Report, Return, Status, standing,
 }
 import ./looks { Looks, Span }
 import ./notices { Notice }
@@ -222,6 +222,7 @@ pub fn Dispatcher.apply(edit self, take notice: Notice) {
       @record(patches, look)
       @cancel_unneeded()
     }
+    :rejected(patches, start) => @reject(patches, start)
     :report => @report()
     :status(now) => @report_status(now)
   }
@@ -264,6 +265,16 @@ fn Dispatcher.retract(edit self, id: Str) {
   last = copy @alerts.active.get(id)?.alert
   @alerts.retract(id)
   if last is some(alert) { @events.push(@coverage(id, alert)) }
+  @cancel_unneeded()
+}
+
+// A running second look can lose its first. It goes on as a first look, unless the patch has
+// another that's too recent.
+fn Dispatcher.reject(edit self, patches: [Patch], start: Moment) {
+  lost = @looks.reject(patches, start)
+  @events.push(:rejected(Rejection { patches: @site.names(lost), start }))
+  if lost.is_empty() { return }
+  @report_changed(lost)
   @cancel_unneeded()
 }
 
@@ -396,11 +407,7 @@ fn Dispatcher.record(edit self, patches: [Patch], look: Span) {
   claim @looks.has_gained(old @looks, patches, look)
 
   for patch in patches { @looks.record(patch, look) }
-  for id, search in @alerts.active {
-    if patches.any(patch => search.alert.map.has(patch)) {
-      @events.push(@coverage(id, search.alert))
-    }
-  }
+  @report_changed(patches)
 }
 
 // A telescope that hasn't missed the patches may have them at once. This one sits out the rest of
@@ -673,6 +680,15 @@ fn Dispatcher.report(edit self) {
   for id in @alerts.active.keys().sorted() { @events.push(@coverage(id, @alerts.active[id].alert)) }
   for id, last in @alerts.retracted {
     if last is some(alert) { @events.push(@coverage(id, alert)) }
+  }
+}
+
+// Reports each active alert whose map has one of these patches.
+fn Dispatcher.report_changed(edit self, patches: [Patch]) {
+  for id, search in @alerts.active {
+    if patches.any(patch => search.alert.map.has(patch)) {
+      @events.push(@coverage(id, search.alert))
+    }
   }
 }
 

@@ -38,6 +38,7 @@ fn summary(event: Event) -> Text {
       "{job.telescope} {verb} {job.patches.join(" ")} at {job.start.seconds()}"
     }
     :observed(look) => "saw {look.patches.join(" ")}"
+    :rejected(look) => "lost {look.patches.join(" ")}"
     :returned(job) => "{job.patches.join(" ")} {job.reason.name}"
     :coverage(report) => "{report.alert} {report.covered}/{report.covered_twice}"
     :status(left) => "{left.alert} {left.to_do} to do, not {left.unreachable_patches.join(" ")}"

@@ -5,6 +5,7 @@ import json { Json }
 pub type Event =
   | assigned(Assignment)
   | observed(Observation)
+  | rejected(Rejection)
   | returned(Return)
   | coverage(Report)
   | status(Status)
@@ -26,6 +27,9 @@ pub data Assignment is Json {
 }
 
 pub data Observation { id: Int, telescope: Text, patches: List<Text>, start: Moment, end: Moment }
+
+// These patches have lost a look that began at `start`. There are none if no look began then.
+pub data Rejection { patches: List<Text>, start: Moment }
 
 // An assignment has ended without a look. Its patches are in the queue again, if they're needed.
 pub data Return { id: Int, telescope: Text, patches: List<Text>, reason: Reason }
@@ -89,6 +93,8 @@ fn Event.sentence(self) -> Text {
       "{job.telescope} #{job.id} takes {patches.join(" ")} for {job.alerts.join(" ")}"
     }
     :observed(look) => "{look.telescope} #{look.id} observed {look.patches.join(" ")}"
+    :rejected(look) if look.patches.is_empty() => "no look to reject from {look.start}"
+    :rejected(look) => "rejected {look.patches.join(" ")} from {look.start}"
     :returned(job) =>
       "{job.telescope} #{job.id} gives up {job.patches.join(" ")}: {job.reason.words}"
     :coverage(report) => {

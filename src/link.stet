@@ -22,7 +22,7 @@ pub fn Board.update(edit self, happened: [Event]) {
       :assigned(job) => @by_telescope[job.telescope] = job
       :observed(look) => _ = @by_telescope.swap_remove(look.telescope)
       :returned(job) => _ = @by_telescope.swap_remove(job.telescope)
-      :coverage(_) | :status(_) | :ignored(_) => {}
+      :rejected(_) | :coverage(_) | :status(_) | :ignored(_) => {}
     }
   }
 

@@ -79,6 +79,15 @@ test "bad input stops a rehearsal before it starts" with scenarios {
   })
 }
 
+test "a rejection of an unknown patch stops a rehearsal" with scenarios {
+  with_example(() => {
+    rejection = `{"at":"2027-03-01T09:05:00Z","type":"rejected","patches":["a1","zz9"],"start":"2027-03-01T09:00:10Z"}`
+    write_file("typo", night_file + rejection)
+    expect run_command("rehearse site typo")
+      == CommandResult { exit_code: 2, stderr: "skysearch: line 7: no patch is named zz9\n" }
+  })
+}
+
 test "a bad term stops a rehearsal, whether it's in the script or the observatory" with scenarios {
   with_example(() => {
     terms = `{"at":"2027-03-01T09:00:00Z","type":"terms","id":"A","weight":101}`

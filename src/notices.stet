@@ -14,6 +14,7 @@ pub type Notice =
   | terms(id: Text, Terms)
   | visibility(telescope: Size, Visibility, arrival: Moment)
   | observed(patches: List<Patch>, Span)
+  | rejected(patches: List<Patch>, start: Moment)
   | report
   | status(arrival: Moment)
 
@@ -28,6 +29,7 @@ type Line =
   | terms(TermsLine)
   | visibility(VisibilityLine)
   | observed(PatchesAndTimes)
+  | rejected(RejectedLine)
   | report
   | status
 
@@ -37,6 +39,7 @@ data AlertLine { id: Name, revision: Int, event_time: Moment, map: Map<Text, Fra
 data RetractionLine { id: Name }
 data TermsLine { id: Name, terms: format.Flat<GivenTerms> }
 data VisibilityLine { telescope: Text, windows: List<PatchesAndTimes> }
+data RejectedLine { patches: List<Text>, start: Moment }
 data PatchesAndTimes { patches: List<Text>, start: Moment, end: Moment }
 
 // A sender that rounds its numbers can overshoot a total of 1 by this much.
@@ -73,6 +76,7 @@ pub fn Parser.parse(self, text: [u8], now: Moment) -> Notice {
       if look.span.end > now { fail BadNotice { reason: "that look hasn't ended yet" } }
       :observed(look.patches, look.span)
     }
+    :rejected(given) => :rejected(given.patches.map(name => @patch(name)), given.start)
     :report => :report
     :status => :status(now)
   }

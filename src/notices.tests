@@ -20,6 +20,7 @@ fn map_of(map: Str) -> List<Int> {
 
 const first_minute = `"patches":["p1"],"start":"1970-01-01T00:00:00Z","end":"1970-01-01T00:01:00Z"`
 const look_line = `{"type":"observed","id":7,` + first_minute + "}"
+const rejection_line = `{"type":"rejected","patches":["p1"],"start":"1970-01-01T00:00:10Z"}`
 const sight_line = `{"type":"visibility","telescope":"north","windows":[{` + first_minute + "}]}"
 
 test "each kind of notice is read" {
@@ -29,6 +30,7 @@ test "each kind of notice is read" {
   expect parse(sight_line)
     == :visibility(0, Visibility.new([Window { patches: [1], span: span(0, 60) }]), at(60))
   expect parse(look_line) == :observed([1], span(0, 60))
+  expect parse(rejection_line) == :rejected([1], at(10))
   expect parse(`{"type":"report"}`) == :report
   expect parse(`{"type":"status"}`) == :status(at(60))
 }
@@ -78,6 +80,15 @@ test "a notice that makes no sense is refused, with the reason" {
   expect refusal(look_line.replace("00:01:00", "00:01:01")) == "that look hasn't ended yet"
 }
 
+test "a rejection needs both its fields, and patches that exist" {
+  expect refusal(rejection_line.replace(`"p1"`, `"p1","p9"`)) == "no patch is named p9"
+  for field in ["patches", "start"] {
+    expect refusal(rejection_line.replace(field, "other")).contains(field)
+  }
+
+  expect parse(rejection_line.replace(`"p1"`, "")) == :rejected([], at(10))
+}
+
 fn terms_line(fields: Str) -> Text { `{"type":"terms","id":"S1",` + fields + "}" }
 
 test "a term that's left out takes the observatory's default" {
@@ -119,6 +130,7 @@ test "a damaged line never causes a panic" (position: u8, new_byte: u8?) {
   for line in [
     alert_line(`"p0":0.5,"p1":5e-1`),
     look_line,
+    rejection_line,
     sight_line,
     terms_line(`"weight":10,"region":0.9,"deadline_seconds":8e9`),
   ] {

@@ -183,6 +183,7 @@ fn Referee.judge(edit self, event: Event, step: Step) {
       expect report.covered == @covered(report.alert, 1)
       expect report.covered_twice == @covered(report.alert, 2)
     }
+    :rejected(_) => panic("no look was rejected")
     :status(_) => panic("no status was asked for")
     :ignored(notice) => expect notice.retracted == @retracted.has(notice.alert)
   }

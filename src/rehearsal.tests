@@ -478,3 +478,190 @@ test "a status in JSON names the patches that are out of reach, and skips a retr
       `{"type":"coverage","at":"00:02","alert":"A","revision":1,"retracted":true,"covered":0.55,"covered_twice":0.3}`,
     ].join("\n")
 }
+
+// ## Rejections
+
+// Patches a to d are a degree apart, and every job takes 10 s to settle and a minute to expose.
+fn bad_seeing_site(field_degrees: F64 = 1.0) -> Observatory {
+  scope = Telescope {
+    ..telescope("t", field_degrees),
+    exposure: 1m,
+    turn_per_degree: 0s,
+    settle: 10s,
+  }
+
+  patches = List.filled_by(4, i => PatchEntry { name: "abcd"[i..i + 1], ra: F64(i), dec: 0.0 })
+  Observatory { minimum_gap: 10m, patch_degrees: 1.0, telescopes: [scope], patches }
+}
+
+fn rejected(arrival: Int, patches: Str, start: Moment) -> Text {
+  names = json.encode(patches.words().map(name => "{name}"))
+  line(arrival, "rejected", "\"patches\":{names},\"start\":\"{start}\"")
+}
+
+test "a rejected first look is made again, and the gap runs from the new one" {
+  script = [
+    visibility(0, [("a b", 0, 3600)]),
+    alert(0, "A", 0, `"a":0.6,"b":0.4`),
+    rejected(300, "a", at(10)),
+  ]
+
+  expect play_script(bad_seeing_site(), script) == """
+    00:00 A revision 1: 0.00% covered, 0.00% twice
+    00:00 t #1 takes a for A
+    01:10 t #1 observed a
+    01:10 A revision 1: 60.00% covered, 0.00% twice
+    01:10 t #2 takes b for A
+    02:20 t #2 observed b
+    02:20 A revision 1: 100.00% covered, 0.00% twice
+    05:00 rejected a from 00:10
+    05:00 A revision 1: 40.00% covered, 0.00% twice
+    05:00 t #3 takes a for A
+    06:10 t #3 observed a
+    06:10 A revision 1: 100.00% covered, 0.00% twice
+    12:10 t #4 takes b(2nd) for A
+    13:20 t #4 observed b
+    13:20 A revision 1: 100.00% covered, 40.00% twice
+    16:00 t #5 takes a(2nd) for A
+    17:10 t #5 observed a
+    17:10 A revision 1: 100.00% covered, 100.00% twice
+    17:10 A revision 1: 100.00% covered, 100.00% twice
+    """
+}
+
+test "a rejection in JSON names the patches that lost a look, once each and in order" {
+  script = [
+    visibility(0, [("a b c", 0, 480)]),
+    alert(0, "A", 0, `"a":0.4,"b":0.3,"c":0.2,"d":0.1`),
+    rejected(180, "c d a c", at(10)),
+    rejected(360, "d", at(10)),
+  ]
+
+  expect play_script(bad_seeing_site(4.0), script, style: :json)
+    == [
+      `{"type":"coverage","at":"00:00","alert":"A","revision":1,"retracted":false,"covered":0,"covered_twice":0}`,
+      `{"type":"assigned","at":"00:00","id":1,"telescope":"t","ra":1,"dec":0,"start":"00:10","end":"01:10","patches":["a","b","c"],"second_looks":[],"alerts":["A"]}`,
+      `{"type":"observed","at":"01:10","id":1,"telescope":"t","patches":["a","b","c"],"start":"00:10","end":"01:10"}`,
+      `{"type":"coverage","at":"01:10","alert":"A","revision":1,"retracted":false,"covered":0.9,"covered_twice":0}`,
+      `{"type":"rejected","at":"03:00","patches":["a","c"],"start":"00:10"}`,
+      `{"type":"coverage","at":"03:00","alert":"A","revision":1,"retracted":false,"covered":0.3,"covered_twice":0}`,
+      `{"type":"assigned","at":"03:00","id":2,"telescope":"t","ra":1,"dec":0,"start":"03:10","end":"04:10","patches":["a","c"],"second_looks":[],"alerts":["A"]}`,
+      `{"type":"observed","at":"04:10","id":2,"telescope":"t","patches":["a","c"],"start":"03:10","end":"04:10"}`,
+      `{"type":"coverage","at":"04:10","alert":"A","revision":1,"retracted":false,"covered":0.9,"covered_twice":0}`,
+      `{"type":"rejected","at":"06:00","patches":[],"start":"00:10"}`,
+      `{"type":"coverage","at":"06:00","alert":"A","revision":1,"retracted":false,"covered":0.9,"covered_twice":0}`,
+    ].join("\n")
+}
+
+test "a rejected second look is made again at once" {
+  script = [
+    visibility(0, [("a", 0, 3600)]),
+    alert(0, "A", 0, `"a":1`),
+    rejected(1200, "a", at(670)),
+  ]
+
+  expect play_script(bad_seeing_site(), script) == """
+    00:00 A revision 1: 0.00% covered, 0.00% twice
+    00:00 t #1 takes a for A
+    01:10 t #1 observed a
+    01:10 A revision 1: 100.00% covered, 0.00% twice
+    11:00 t #2 takes a(2nd) for A
+    12:10 t #2 observed a
+    12:10 A revision 1: 100.00% covered, 100.00% twice
+    20:00 rejected a from 11:10
+    20:00 A revision 1: 100.00% covered, 0.00% twice
+    20:00 t #3 takes a(2nd) for A
+    21:10 t #3 observed a
+    21:10 A revision 1: 100.00% covered, 100.00% twice
+    21:10 A revision 1: 100.00% covered, 100.00% twice
+    """
+}
+
+test "only a recorded look with just that start is rejected, and only once" {
+  script = [
+    visibility(0, [("a", 0, 300)]),
+    alert(0, "A", 0, `"a":1`),
+    rejected(30, "a", at(10)),
+    rejected(120, "a", at(10) + 1ms),
+    rejected(360, "a", at(10)),
+    rejected(420, "a", at(10)),
+  ]
+
+  expect play_script(bad_seeing_site(), script) == """
+    00:00 A revision 1: 0.00% covered, 0.00% twice
+    00:00 t #1 takes a for A
+    00:30 no look to reject from 00:10
+    01:10 t #1 observed a
+    01:10 A revision 1: 100.00% covered, 0.00% twice
+    02:00 no look to reject from 00:10.001Z
+    06:00 rejected a from 00:10
+    06:00 A revision 1: 0.00% covered, 0.00% twice
+    07:00 no look to reject from 00:10
+    07:00 A revision 1: 0.00% covered, 0.00% twice
+    """
+}
+
+test "looks from elsewhere are rejected for every alert, and an observed notice undoes that" {
+  script = [
+    alert(0, "A", -3600, `"a":0.7,"b":0.3`),
+    alert(0, "B", -3600, `"a":0.2`),
+    alert(0, "C", -3600, `"b":1`),
+    alert(0, "D", -3600, `"a":0.5`),
+    line(0, "retraction", `"id":"D"`),
+    line(60, "observed", patches_and_times("a b", -1800, -1740)),
+    line(120, "observed", patches_and_times("a", -1800, -1680)),
+    rejected(180, "a", at(-1800)),
+    `{"at":"1970-01-01T00:04:00Z","type":"report"}`,
+    line(300, "observed", patches_and_times("a", -1800, -1740)),
+  ]
+
+  expect play_script(bad_seeing_site(), script) == """
+    00:00 A revision 1: 0.00% covered, 0.00% twice
+    00:00 B revision 1: 0.00% covered, 0.00% twice
+    00:00 C revision 1: 0.00% covered, 0.00% twice
+    00:00 D revision 1: 0.00% covered, 0.00% twice
+    00:00 D retracted: 0.00% covered, 0.00% twice
+    01:00 A revision 1: 100.00% covered, 0.00% twice
+    01:00 B revision 1: 20.00% covered, 0.00% twice
+    01:00 C revision 1: 100.00% covered, 0.00% twice
+    02:00 A revision 1: 100.00% covered, 0.00% twice
+    02:00 B revision 1: 20.00% covered, 0.00% twice
+    03:00 rejected a from 1969-12-31T23:30:00
+    03:00 A revision 1: 30.00% covered, 0.00% twice
+    03:00 B revision 1: 0.00% covered, 0.00% twice
+    04:00 A revision 1: 30.00% covered, 0.00% twice
+    04:00 B revision 1: 0.00% covered, 0.00% twice
+    04:00 C revision 1: 100.00% covered, 0.00% twice
+    04:00 D retracted: 0.00% covered, 0.00% twice
+    05:00 A revision 1: 100.00% covered, 0.00% twice
+    05:00 B revision 1: 20.00% covered, 0.00% twice
+    05:00 A revision 1: 100.00% covered, 0.00% twice
+    05:00 B revision 1: 20.00% covered, 0.00% twice
+    05:00 C revision 1: 100.00% covered, 0.00% twice
+    05:00 D retracted: 50.00% covered, 0.00% twice
+    """
+}
+
+test "a look that's rejected after the deadline isn't made again" {
+  script = [
+    visibility(0, [("a b", 0, 3600)]),
+    terms(0, "A", `"deadline_seconds":240`),
+    alert(0, "A", 0, `"a":0.6,"b":0.4`),
+    rejected(300, "b", at(80)),
+    status(300),
+  ]
+
+  expect play_script(bad_seeing_site(), script) == """
+    00:00 A revision 1: 0.00% covered, 0.00% twice
+    00:00 t #1 takes a for A
+    01:10 t #1 observed a
+    01:10 A revision 1: 60.00% covered, 0.00% twice
+    01:10 t #2 takes b for A
+    02:20 t #2 observed b
+    02:20 A revision 1: 100.00% covered, 0.00% twice
+    05:00 rejected b from 01:20
+    05:00 A revision 1: 60.00% covered, 0.00% twice
+    05:00 A status: 0.00% done, 0.00% to do, 100.00% out of reach, 0.00% outside the region
+    05:00 A revision 1: 60.00% covered, 0.00% twice
+    """
+}
