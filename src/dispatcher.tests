@@ -535,6 +535,57 @@ test "a look is reported for each alert that has any of its patches" {
   expect night.take_events()[3..].map(event => summary(event)) == ["A 0.9/0", "B 0.1/0"]
 }
 
+// The telescope begins p0's second look at second 1032. Its first began at second 0.
+fn second_look_under_way(map: [(Patch, Int)]) -> Dispatcher {
+  var night = night_with([nimble("wide", 3.0)])
+  night.apply(:observed([0], span(0, 30)))
+  night.alert("A", 1, map)
+  expect night.step(1030).contains("wide retakes p0")
+  night
+}
+
+test "a running second look becomes a first look when its first is rejected" {
+  var night = second_look_under_way([(0, 90)])
+  night.apply(:rejected([0], at(0)))
+  expect night.step(each(1031, 1040)) == "lost p0; A 0/0"
+  night.answer(1, :observed, at(1062))
+  expect night.step(1062) == "saw p0; A 0.9/0" and night.advance(at(1062)) == at(2060)
+}
+
+test "a running second look is canceled if the look that's left is too recent" {
+  (ended, expected, wake) = each(
+    (32, "lost p0; A 0.9/0", 1072),
+    (33, "lost p0; A 0.9/0; p0 unneeded; wide retakes p0 at 1042", 1082),
+  )
+  var night = second_look_under_way([(0, 90)])
+  night.apply(:observed([0], span(1, ended)))
+  expect night.step(1040) == "A 0.9/0"
+  night.apply(:rejected([0], at(0)))
+  expect night.step(1040) == expected and night.advance(at(1040)) == at(wake)
+}
+
+test "a job that's needed elsewhere goes on, but a look that's now too soon isn't a second" {
+  var night = second_look_under_way([(0, 60), (1, 40)])
+  night.apply(:observed([0], span(500, 530)))
+  night.apply(:rejected([0], at(0)))
+  expect night.step(1040) == "A 0.6/0; lost p0; A 0.6/0"
+  night.answer(1, :observed, at(1062))
+  expect night.step(1062) == "saw p0 p1; A 1/0"
+  expect night.step(1528) == "wide retakes p0 at 1530"
+}
+
+test "a rejection redirects nothing, and its telescope neither rests nor waits to retry" {
+  var night = clear_night()
+  night.alert("A", 1, [(0, 99), (1, 1)])
+  _ = night.step(0)
+  night.answer(1, :observed, at(32))
+  expect night.step(32) == "saw p0; A 0.99/0; north takes p1 at 35"
+  night.apply(:rejected([0], at(2)))
+  expect night.step(33) == "lost p0; A 0/0"
+  night.answer(2, :observed, at(65))
+  expect night.step(65) == "saw p1; A 0.01/0; north takes p0 at 68"
+}
+
 test "a telescope takes the field that it waited for, though a better one is then in prospect" {
   var night = night_with([nimble("north")])
   night.set_visibility(0, rising([0, 25, 50, 75, 100]), at(0))

@@ -2,7 +2,7 @@
 // goes into the dispatcher and the events that come out, and calls none of its logic.
 import ./alerts { Alert, Probability, Terms, certain }
 import ./dispatcher { Dispatcher, Outcome }
-import ./events { Assignment, Event, Status }
+import ./events { Assignment, Event, Rejection, Status }
 import ./fixtures { at, small_site, span, telescope }
 import ./looks { Span }
 import ./sky { Patch }
@@ -30,6 +30,7 @@ type Step =
   | answer_early(Which)
   | answer_ended_jobs(Outcome)
   | look_elsewhere(patch: Small, five_minutes_ago: Small)
+  | reject(pictures_back: Small, other_patches: List<Small>)
   | wait(u8)
   | wait_to_be_woken
 
@@ -85,6 +86,11 @@ fn Referee.play(edit self, step: Step) {
       @pictures.push(("p{patch}", Span { start: end - 30s, end }))
       @night.apply(:observed([patch], Span { start: end - 30s, end }))
     }
+    :reject(back, others) => {
+      (patch, look) = @pictures.reversed().get(back) else ("p0", Span { start: @now, end: @now })
+      own = [0, 1, 2, 3, 4, 5].filter(i => "p{i}" == patch)
+      @send_rejection((others.map(i => Int(i)) + own).map(i => Patch(i)), look.start)
+    }
     :wait(seconds) => @now += 1s * Int(seconds)
     :wait_to_be_woken => @now = @wake else @now
   }
@@ -120,6 +126,35 @@ fn Referee.send_answer(edit self, job: Assignment, outcome: Outcome) {
 
   @busy_until[job.telescope] = job.end
   @night.answer(job.id, outcome, @now)
+}
+
+// The referee forgets the pictures, so all that it works out later is as if they were never taken.
+fn Referee.send_rejection(edit self, patches: [Patch], start: Moment) {
+  named = patches.map(patch => "p{patch}")
+  lost = List
+    .filled_by(6, i => "p{i}")
+    .filter(
+      patch => named.has(patch)
+        and @pictures.any(((of, taken)) => of == patch and taken.start == start)
+    )
+  @pictures.retain(((of, taken)) => not (named.has(of) and taken.start == start))
+
+  @night.apply(:rejected(patches, start))
+  events = @night.take_events()
+  expect events[0] == :rejected(Rejection { patches: lost, start })
+  changed = @maps.keys()
+    .filter(id => not @retracted.has(id) and lost.any(patch => @maps[id].percents.has(patch)))
+  reported = events[1..1 + changed.size].filter_map(event => if event is :coverage(report) {
+    "{report.alert}"
+  } else {
+    none
+  })
+
+  expect reported.sorted() == changed.sorted()
+  expect events[1 + changed.size..].all(
+    event => event is :returned(job) and job.reason is :unneeded
+  )
+  for event in events[1..] { @judge(event, :wait(0)) }
 }
 
 fn Referee.send_alert(edit self, id: Str, revision: Int, event: Moment, map: [(Small, Small)]) {
@@ -183,7 +218,7 @@ fn Referee.judge(edit self, event: Event, step: Step) {
       expect report.covered == @covered(report.alert, 1)
       expect report.covered_twice == @covered(report.alert, 2)
     }
-    :rejected(_) => panic("no look was rejected")
+    :rejected(_) => panic("only a rejection's first event says so")
     :status(_) => panic("no status was asked for")
     :ignored(notice) => expect notice.retracted == @retracted.has(notice.alert)
   }
@@ -318,6 +353,7 @@ fn Referee.finish(edit self) {
 test "the rules hold all night, and once the sky clears every patch gets both looks" (
   first_map: List<(Small, Small)>,
   steps: List<Step>,
+  spoiled: [Small; 2],
 ) {
   site = small_site([telescope("narrow"), telescope("wide", 3.0)])
   var referee = Referee { night: Dispatcher.new(site) }
@@ -337,6 +373,10 @@ test "the rules hold all night, and once the sky clears every patch gets both lo
     if referee.limits.has(id.name) { referee.play(:terms(id, 0, 100, none)) }
   }
 
+  referee.finish()
+
+  // Looks are made up even after the search had ended.
+  for back in spoiled { referee.play(:reject(back, [])) }
   referee.finish()
   for id, map in referee.maps {
     expect referee.retracted.has(id)
