@@ -385,6 +385,32 @@ test "a live status is of the moment that it's asked for, and disturbs no exposu
   })
 }
 
+fn rejection_line(job: Assignment) -> Text {
+  "\{\"type\":\"rejected\",\"patches\":{json.encode(job.patches)},\"start\":{json.encode(job.start)}}\n"
+}
+
+test "a live rejection has the look made again at once, while the other telescope works on"
+    with scenarios {
+  with_telescopes(() => simulate(only: [], () => {
+    process = start_command("run site")
+    process.type_text(
+      visibility_line("quick", "a1", "09:10:00.000900", "12:00:00")
+        + visibility_line("wide", "b1", "09:10:00", "12:00:00")
+        + alert_line(`"a1":0.7,"b1":0.3`)
+    )
+    wait(11.5m)
+    blurred = Peers.jobs.first_where(job => job.patches == ["a1"]) else panic("a1 was assigned")
+    process.type_text(rejection_line(blurred))
+    wait(5s)
+    expect process.stdout().contains("rejected a1 from {blurred.start}\n")
+    expect assigned() == ["a1", "a1", "b1"]
+    process.close_input()
+    expect process.wait_for_exit(1h) == 0 and Peers.canceled.is_empty()
+    expect assigned() == ["a1", "a1", "a1", "b1", "b1"]
+    expect process.stdout().ends_with("S1 revision 1: 100.00% covered, 100.00% twice\n")
+  }))
+}
+
 test "losing the output calls off the exposures too" with scenarios {
   with_telescopes(() => {
     process = start_search()
@@ -425,6 +451,32 @@ test "a new run carries on from the looks that a killed one printed" with scenar
     second = start_command("run site", piped_input: "{made}\n{night_lines(0, 3)}")
     expect second.wait_for_exit(1h) == 0 and second.stdout().ends_with(finished)
     expect Peers.jobs[before..].all(job => job.second_looks == job.patches)
+  })
+}
+
+test "a look stays rejected in a new run that's sent the printed lines in order" with scenarios {
+  with_telescopes(() => {
+    alert = alert_line(`"a1":0.7,"b1":0.3`)
+    first = start_command("--json run site")
+    first.type_text(
+      visibility_line("quick", "a1", "09:10:00.000900", "09:11:30")
+        + visibility_line("wide", "b1", "09:10:00", "09:12:30")
+        + alert
+    )
+    wait(11.5m)
+
+    // b1 is still being exposed, so its rejection finds no look, and mustn't find one later.
+    for job in copy Peers.jobs { first.type_text(rejection_line(job)) }
+    wait(5m)
+    first.signal(:kill)
+    history = first.stdout()
+      .lines()
+      .filter(line => line.contains(`"type":"observed"`) or line.contains(`"type":"rejected"`))
+    expect history.size == 4
+
+    second = run_command("run site", input: "{history.join("\n")}\n{alert}")
+    expect second.exit_code == 0
+    expect second.stdout.ends_with("S1 revision 1: 30.00% covered, 0.00% twice\n")
   })
 }
 

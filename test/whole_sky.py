@@ -1,5 +1,6 @@
 #!/usr/bin/env python3
-"""Rehearses three alerts with four telescopes, on a whole sky, without terms and with them.
+"""Rehearses three alerts with four telescopes, on a whole sky, without terms, with them, and with
+rejections.
 
 Usage: whole_sky.py [PATCHES [MINUTES]]
 """
@@ -80,15 +81,19 @@ def rehearse(title, notices):
     print(f"{title}: {assigned} assignments in {time.monotonic() - began:.1f} s")
     assert not any(event.get("reason") == "out_of_sight" for event in events)
 
-    looks = [event for event in events if event["type"] == "observed"]
+    looks = set()
+    for event in events:
+        if event["type"] in ["observed", "rejected"]:
+            named = {(patch, event["start"]) for patch in event["patches"]}
+            looks = looks | named if event["type"] == "observed" else looks - named
     reports = {event["alert"]: event for event in events if event["type"] == "coverage"}
     for name, last in newest.items():
-        seen = {patch for look in looks if look["start"] >= last["event_time"] for patch in look["patches"]}
+        seen = {patch for patch, start in looks if start >= last["event_time"]}
         assert abs(reports[name]["covered"] - sum(last["map"][patch] for patch in seen)) < 1e-7
     return events, reports
 
 
-_, reports = rehearse("without terms", script)
+plain, reports = rehearse("without terms", script)
 assert reports["A"]["covered"] > 0.5 and reports["A"]["covered_twice"] > 0.25, reports
 
 # A searches its likeliest 90%. B searches the whole sky, until a deadline in the middle of the night.
@@ -115,3 +120,12 @@ for status in statuses:
     assert abs(sum(status[part] for part in ["done", "to_do", "out_of_reach", "outside_region"]) - 1) < 1e-6
 assert abs(statuses[0]["outside_region"] - outside) < 1e-6
 assert statuses[-1]["to_do"] == 0 and len(statuses[-1]["unreachable_patches"]) > count / 2
+
+# A survey of the whole sky proves bad, and so does one of our own looks. Each notice names every
+# patch twice, and backwards.
+ours = next(event for event in plain if event["type"] == "observed" and event["start"] > at(2))
+spoiled = [dict(at=at(6), type="observed", patches=names, start=at(5), end=at(6))]
+spoiled += [dict(at=at(7), type="rejected", patches=names[::-1] * 2, start=start) for start in [at(5), ours["start"]]]
+events, _ = rehearse("with rejections", script + spoiled)
+survey, own = [event["patches"] for event in events if event["type"] == "rejected"]
+assert survey == names and own == ours["patches"]
