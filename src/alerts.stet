@@ -1,6 +1,6 @@
 // The newest map and terms of each alert, which alerts are retracted, and how much of each is
 // covered.
-import ./looks { Looks }
+import ./looks { Looks, Span }
 import ./sky { Patch }
 
 // Probabilities are whole numbers of trillionths, so that their sums are exact in any order.
@@ -39,6 +39,33 @@ pub fn Alert.coverage(self, looks: Looks) -> Coverage {
   }
 
   Coverage { once, twice }
+}
+
+// A rejection leaves the coverage that the other looks give by themselves, in whatever order they
+// and the bad one were recorded.
+pub proof fn rejection_undoes_look(
+  alert: Alert,
+  others: Looks,
+  before: Looks,
+  after: Looks,
+  patches: [Patch],
+  bad: Span,
+) {
+  require every patch in patches { not others.has_look_from(patch, bad.start) }
+  require before.has_gained(others, patches, bad), after.has_lost(before, patches, bad.start)
+  claim alert.coverage(after) == alert.coverage(others)
+
+  prove every patch: Patch {
+    every look: Span { after.at(patch).has(look) == others.at(patch).has(look) }
+  }
+
+  prove every patch: Patch {
+    after.has_seen(patch, alert.event) == others.has_seen(patch, alert.event)
+  }
+
+  prove every patch: Patch {
+    after.has_seen_twice(patch, alert.event) == others.has_seen_twice(patch, alert.event)
+  }
 }
 
 pub type Weight = Int where 1 <= it <= 100, "must be a whole number, from 1 to 100"

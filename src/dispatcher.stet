@@ -13,6 +13,9 @@ import ./station { Job, Station }
 import ./status
 import ./visibility { Visibility }
 
+// The looks as they were just before a rejection, which came after the jobs below `next_id`.
+data PastLooks { looks: Looks, next_id: Int }
+
 pub type Dispatcher {
   site: Observatory,
   alerts: Alerts,
@@ -26,17 +29,26 @@ pub type Dispatcher {
   just_revised: Set<Text> = Set(),  // since the last call of `advance`
   events: List<Event> = [],
   taken: ProofOnly<List<Event>> = proof_only([]),  // every event that `take_events` has returned
+  past: ProofOnly<List<PastLooks>> = proof_only([]),
 }
   // The gap, the timeout and the places that the claims mention are the ones that were configured.
   claim @looks.minimum_gap == @site.minimum_gap
   claim every pub method { identical(@site, old @site) }
 
-  // No second look is ever assigned sooner than the minimum gap after a first.
+  // No second look is ever assigned sooner than the minimum gap after a first. That first look
+  // still stands, unless it was rejected while the job was running.
   claim every station in @stations {
     if station.job is some(job) {
-      every need in job.pointing.needs { need.respects_gap(@looks, job.pointing.exposure.start) }
+      every need in job.pointing.needs {
+        need.respects_gap(@looks, job.pointing.exposure.start) or any then in @past {
+          job.id < then.next_id and need.respects_gap(then.looks, job.pointing.exposure.start)
+        }
+      }
     }
   }
+
+  claim every then in @past { then.next_id <= @next_id }
+  claim every pub method except [apply] { identical(@past, old @past) }
 
   // No patch is with two telescopes at once.
   claim every i in 0..@stations.size {
@@ -146,6 +158,12 @@ pub fn Dispatcher.apply(edit self, take notice: Notice) {
       }
   }
 
+  claim if old notice is :rejected(patches, start) {
+    is_rejection(old self, self, patches, start)
+  } else {
+    identical(@past, old @past)
+  }
+
   // Asking for the status only makes events.
   claim if old notice is :status(_) { identical(self, Dispatcher { ..old self, events: @events }) }
 
@@ -159,7 +177,7 @@ pub fn Dispatcher.apply(edit self, take notice: Notice) {
   claim if old notice is :observed(patches, look) {
     @looks.has_gained(old @looks, patches, look)
   } else {
-    identical(@looks, old @looks)
+    old notice is :rejected(_, _) or identical(@looks, old @looks)
   }
 
   // A telescope's windows are the last ones that were sent for it.
@@ -268,12 +286,39 @@ fn Dispatcher.retract(edit self, id: Str) {
   @cancel_unneeded()
 }
 
+spec fn Dispatcher.present(self) -> PastLooks { PastLooks { looks: @looks, next_id: @next_id } }
+
+spec fn is_rejection(
+  before: Dispatcher,
+  after: Dispatcher,
+  patches: [Patch],
+  start: Moment,
+) -> Bool {
+  after.looks.has_lost(before.looks, patches, start)
+    and identical(after.alerts, before.alerts)
+    and identical(after.just_revised, before.just_revised)
+    and after.stations.size == before.stations.size
+    and if any patch in patches { before.looks.has_look_from(patch, start) } {
+      // A job goes on just if an alert still wants it.
+      identical(after.past, before.past + [before.present()])
+        and every i in 0..before.stations.size {
+          keeps_only_if_needed(before.stations[i], after.stations[i], after.alerts, after.looks)
+        }
+    } else {
+      identical(after, Dispatcher { ..before, events: after.events })
+    }
+}
+
 // A running second look can lose its first. It goes on as a first look, unless the patch has
 // another that's too recent.
 fn Dispatcher.reject(edit self, patches: [Patch], start: Moment) {
+  claim is_rejection(old self, self, patches, start)
+
+  spec then = @present()
   lost = @looks.reject(patches, start)
   @events.push(:rejected(Rejection { patches: @site.names(lost), start }))
   if lost.is_empty() { return }
+  @past = proof_only(@past + [then])
   @report_changed(lost)
   @cancel_unneeded()
 }

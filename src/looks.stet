@@ -35,12 +35,39 @@ pub fn Looks.record(edit self, patch: Patch, look: Span) {
   @by_patch.get_or_insert(patch, []).push(look)
 }
 
+// Each of these patches has lost the looks that began at `start`, and nothing else has changed.
+pub spec fn Looks.has_lost(self, before: Looks, patches: [Patch], start: Moment) -> Bool {
+  @minimum_gap == before.minimum_gap and every patch: Patch {
+    every span: Span {
+      @at(patch).has(span)
+        == (before.at(patch).has(span) and not (patches.has(patch) and span.start == start))
+    }
+  }
+}
+
+pub spec fn Looks.has_look_from(self, patch: Patch, start: Moment) -> Bool {
+  any look in @at(patch) { look.start == start }
+}
+
 // Takes away every look at these patches that began at `start`. Returns the patches that lost one,
 // once each and in order.
 pub fn Looks.reject(edit self, patches: [Patch], start: Moment) -> List<Patch> {
+  claim @has_lost(old self, patches, start)
+  claim every patch: Patch {
+    result.has(patch) == (patches.has(patch) and (old self).has_look_from(patch, start))
+  }
+
+  claim if result.is_empty() { identical(self, old self) }
+
   lost =
     Set.of(patches.filter(patch => @at(patch).any(look => look.start == start))).keys().sorted()
-  for patch in lost { @by_patch[patch].retain(look => look.start != start) }
+  for done, patch in lost {
+    invariant @has_lost(old self, lost[..done], start)
+    invariant done > 0 or identical(self, old self)
+
+    @by_patch[patch].retain(look => look.start != start)
+  }
+
   lost
 }
 
