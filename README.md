@@ -3,7 +3,8 @@
 A worker that turns changing gravitational wave sky maps into telescope assignments. It drives all
 the telescopes at once, sends each to the field with the most probability per second, goes back
 later for a second look, and redirects work when an alert is revised or retracted. Each alert can
-have a weight, a region and a deadline, and a status says what's left for other observatories.
+have a weight, a region and a deadline, and a status says what's left for other observatories. A
+look whose picture proves bad can be rejected, and is then made again.
 
 A telescope may wait a little for a patch that's about to come into view or fall due, if that pays
 for the wait. The planner looks no further ahead, so a patch gets no preference because it's about
@@ -82,6 +83,7 @@ Each is a JSON object on one line, with times in RFC 3339. In a rehearsal's scri
 | `terms` | `id`, and any of `weight`, `region` and `deadline_seconds` | Replaces all of that alert's [terms](#terms) |
 | `visibility` | `telescope`, `windows` that each have `patches`, `start` and `end` | Replaces all of that telescope's windows, from the notice's arrival on. It has none at first |
 | `observed` | `patches`, `start`, `end` | Records a look that was made elsewhere, or by an earlier run |
+| `rejected` | `patches`, `start` | [Takes away](#rejecting-a-look) the looks at those patches that began at `start` |
 | `report` | | Prints every alert's coverage |
 | `status` | | Prints [what's left](#status) of each unretracted alert, and changes nothing |
 
@@ -113,6 +115,9 @@ A field that's left out takes its default, and not its last value. The observato
 defaults, as in `"default_terms": {"region": 0.9}`. Terms may come before their alert, last through
 revisions, and never revive a retracted alert. The notice prints no line of its own.
 
+`null` is refused in every term. To free one alert from a default deadline, give it a very long one,
+which overrides the default: `"deadline_seconds":1000000000` is over 31 years.
+
 New terms cancel at once any job that no alert needs any more, and redirect nothing. Coverage still
 counts every look since the event, even outside the region or after the deadline.
 
@@ -135,16 +140,51 @@ With `--json`, it also names those patches, in the observatory's order:
 
     {"type":"status","at":"2027-03-01T09:00:00.000Z","alert":"S1","done":0.3,"to_do":0.2,"out_of_reach":0.475,"outside_region":0.025,"unreachable_patches":["b","c","e"]}
 
+### Rejecting a look
+
+If a picture proves to be blurred, or crossed by a satellite, send:
+
+    {"type":"rejected","patches":["a","c"],"start":"2027-03-01T09:00:10Z"}
+
+At each of those patches, this takes away every recorded look that began exactly at `start`, whether
+our telescopes made it or an `observed` notice gave it. Copy `start`, with any fraction of a second,
+from the telescope's assignment or the `observed` line of `--json`. It prints the patches that lost
+a look, and then the coverage of each unretracted alert whose map has one of them:
+
+    2027-03-01T09:05:00.000Z rejected a c from 2027-03-01T09:00:10.000Z
+    2027-03-01T09:05:00.000Z S1 revision 1: 30.00% covered, 0.00% twice
+
+If none did, nothing changes, and it says so. That's also the answer for an exposure that its
+telescope hasn't yet reported.
+
+    2027-03-01T09:05:00.000Z no look to reject from 2027-03-01T09:00:10.000Z
+
+With `--json`, either line has this form, with `patches` empty for the second:
+
+    {"type":"rejected","at":"2027-03-01T09:05:00.000Z","patches":["a","c"],"start":"2027-03-01T09:00:10.000Z"}
+
+An alert that now lacks a look needs it again, on its usual terms. No telescope rests or waits to
+retry. A running second look that loses its first goes on as a first look, but a job is canceled if
+no alert needs it any more, as when the look that's left is less than the minimum gap before it.
+
+A rejection isn't remembered. A look that's recorded later counts, even with the same start, so an
+`observed` notice undoes a mistake.
+
 ### After a restart
 
 The worker saves nothing, and doesn't print the terms that it's given, so keep your notices. To
 carry on, send it these, in order:
 
-1. The `observed` lines that it printed with `--json`.
+1. The `observed` and `rejected` lines that it printed with `--json`, and the `observed` notices that
+   you sent, all in the order that they happened.
 2. The retractions.
 3. The last `terms` notice for each alert that had one. If the alert comes first, it's searched on
    the default terms until its own arrive.
-4. The other notices.
+4. The other notices, apart from `observed` and `rejected` ones.
+
+A look only stays rejected if its `rejected` line comes after it, and no `observed` line for it
+follows. The new run prints the rejections again as it reads them, so leave those copies out of what
+you keep for the next restart.
 
 A deadline runs from the event, so a restart doesn't move it.
 
@@ -201,6 +241,12 @@ Rules 7 and 8 are only tested.
 11. **Status.** Each of the four figures is the sum of the patches that belong in
     [that part](#status). Before they're rounded for printing, they add up to the newest map's
     total. Asking for a status changes nothing.
+12. **Coverage after a rejection.** An alert's coverage, once and twice, is what the other looks give
+    by themselves, in whatever order they and the rejected one were recorded.
+13. **No other look is lost.** A rejection takes away exactly the looks at its patches that began at
+    its `start`, and nothing else ever takes one away. It changes no alert, cancels exactly the jobs
+    that no active alert then needs, and gives no job a chance to be redirected. If it finds no
+    look, it changes nothing.
 
 Two things are also proved of the link to each telescope. It takes an exposure as clouded exactly
 when the reply that it parsed says so, and as observed only if it says that. After any other ending,
@@ -213,6 +259,8 @@ it tries a DELETE before it sends the next exposure.
   worked out for its field.
 - Which alerts a status lists, and the names in `unreachable_patches`, though the patches behind
   them are proved to be just those out of reach. That each telescope is judged by its own exposure.
+- Which patches and alerts a rejection prints, and in what order. That one which finds a look makes
+  no telescope rest or wait, and that it can be replayed after a restart.
 - That refreshing visibility leaves nothing behind.
 - That work gets done: queued patches are assigned, and every patch that's needed gets both looks
   in the end. That the worker stops when the terms leave it nothing to do.

@@ -99,6 +99,7 @@ test "a term that's left out takes the observatory's default" {
     (`"weight":100`, Terms { ..usual, weight: 100 }),
     (`"region":1`, Terms { ..usual, region: certain }),
     (`"deadline_seconds":0.001`, Terms { ..usual, deadline: 1ms }),
+    (`"deadline_seconds":1000000000`, Terms { ..usual, deadline: 1s * 1_000_000_000 }),
   )
   expect parser.parse(terms_line(given), at(0)) == :terms("S1", expected)
   expect parser.parse(`{"type":"terms","id":"S1"}`, at(0)) == :terms("S1", usual)
