@@ -175,8 +175,8 @@ A rejection isn't remembered. A look that's recorded later counts, even with the
 The worker saves nothing, and doesn't print the terms that it's given, so keep your notices. To
 carry on, send it these, in order:
 
-1. The `observed` and `rejected` lines that it printed with `--json`, and the `observed` notices that
-   you sent, all in the order that they happened.
+1. The `observed` and `rejected` lines that it printed with `--json`, and the `observed` notices
+   that you sent, all in the order that they happened.
 2. The retractions.
 3. The last `terms` notice for each alert that had one. If the alert comes first, it's searched on
    the default terms until its own arrive.
@@ -241,8 +241,8 @@ Rules 7 and 8 are only tested.
 11. **Status.** Each of the four figures is the sum of the patches that belong in
     [that part](#status). Before they're rounded for printing, they add up to the newest map's
     total. Asking for a status changes nothing.
-12. **Coverage after a rejection.** An alert's coverage, once and twice, is what the other looks give
-    by themselves, in whatever order they and the rejected one were recorded.
+12. **Coverage after a rejection.** An alert's coverage, once and twice, is what the other looks
+    give by themselves, in whatever order they and the rejected one were recorded.
 13. **No other look is lost.** A rejection takes away exactly the looks at its patches that began at
     its `start`, and nothing else ever takes one away. It changes no alert, cancels exactly the jobs
     that no active alert then needs, and gives no job a chance to be redirected. If it finds no
