@@ -200,57 +200,61 @@ higher id.
 
 ## What's proved
 
-The numbers are those of the rules in [NOTES.md](NOTES.md). The proofs begin with a notice that has
-been read, or a telescope's answer, and end with the events of the dispatcher, which both commands
-use.
+The numbers are those of the rules in [NOTES.md](NOTES.md). The proofs cover the decisions that both
+commands make. Reading notices, keeping time, printing, and passing messages to and from the
+telescopes are [only tested](#whats-only-tested).
 
-1. **Coverage.** A report's figure is the sum, over the alert's newest map, of the patches seen
-   since its event, each counted once. "Twice" counts those with two looks the minimum gap apart. A
-   map is replaced exactly when a higher revision comes and the alert isn't retracted. A look is
-   recorded only for an `observed` notice, as it's given, or for a running job that's answered as
-   observed once its exposure is over. That look has the job's patches and start, and ends with the
-   answer. The `observed` event has the same patches and times.
-2. **Visibility.** A telescope never holds a job unless its patches and its center are in sight for
-   the whole exposure, by the windows in force at each moment of it. New windows end its job exactly
-   when they leave a hole in what remains of the exposure, and end no other job. So a notice that
-   changes nothing from its arrival on cancels nothing. Joining windows adds no time and loses none,
-   and a seam between two is no hole. The `assigned` event has the job's telescope, times and
-   patches, and its center's `ra` and `dec`.
-3. **The gap.** A patch is only assigned if an active alert has it on its map, and either hasn't
-   seen it, or needs a second look and had its first at least the minimum gap before the start.
-4. **Retractions.** A retraction leaves a running job as it is if another active alert needs a first
-   look, or a second that's due, at one of its patches, within that alert's region and deadline. It
-   cancels every other job, changes no look and no other alert, and is final. No other notice ends a
-   job that's still needed and stays in sight, except that a revision gets one chance to redirect a
-   job that no unrevised alert needs. Whenever a job ends, an event with its id says so.
+A *job* is one exposure that a telescope has been assigned. An alert *needs* a look if it isn't
+retracted, the patch is in its region, and the look would begin by its deadline and be its first
+there, or a second that's due.
+
+1. **Coverage.** An alert's figure is the sum, over its newest map, of the patches seen since its
+   event, each counted once. "Twice" counts those with two looks the minimum gap apart. A map is
+   replaced exactly when a higher revision comes and the alert isn't retracted. A look is recorded
+   only for an `observed` notice, or for a running job that's answered as observed once its exposure
+   is over. A job's look runs from its start to the answer, and is reported as it's recorded.
+2. **Visibility.** A job's patches and center are in sight for the whole exposure, by the windows in
+   force at each moment of it. Windows that touch count as one. New windows end their telescope's
+   job exactly when they leave a hole in what remains of the exposure, and end no other job. An
+   assignment gives its job's telescope, times, patches and center.
+3. **The gap.** When a second look is assigned, its start is at least the minimum gap after the end
+   of that alert's first. A patch can still be exposed sooner, for another alert or after a
+   rejection, but that never counts as this alert's second look.
+4. **Retractions.** A retraction cancels exactly the jobs that no other alert needs. It changes no
+   look and no other alert, and is final. No other notice ends a job that's still needed and stays
+   in sight, except that a revision gets one chance to redirect a job that no unrevised alert needs.
+   Every job that ends is reported, though the reason that's given is only tested.
 5. **Clouds and timeouts.** A clouded or failed answer ends its job and no other, and a job that's
-   late is ended when the dispatcher next assigns work. None of these records a look, and nor does
-   an answer to a job that has ended. A telescope's queue has exactly the looks that active alerts
-   lack in their regions, at patches that no other telescope has.
+   late is ended the next time that work is assigned. None of these records a look, and nor does an
+   answer to a job that has ended. Every look that's needed is in each telescope's queue, unless
+   another telescope has the patch. That it's then assigned is only tested.
 6. **No overlap.** A telescope has one job at most, no patch is in two jobs at once, and no two
    running jobs share an id.
 
-Rules 7 and 8 are only tested.
+Rule 7 (a dead telescope holds nothing up) and rule 8 (the limit on waiting) are only tested.
 
-9. **Region and deadline.** A patch is only assigned if an active alert needs a look there, has it
-   in its region, and has no deadline before the exposure's start. An alert's terms are the last
-   that were given for it, or else the observatory's. A region never leaves out a patch that's as
-   likely as one that it holds, and a region of 1 holds all of any map that adds up to 1 or less.
-10. **New terms.** They cancel exactly the jobs that no active alert needs any more, and give no job
-    a chance to be redirected. They change no map, look or retraction, and so no coverage figure.
+9. **Region and deadline.** A patch is only assigned if an alert needs a look there. An alert's
+   terms are the last that were given for it, or else the observatory's. A region never leaves out a
+   patch that's as likely as one that it holds, and a region of 1 holds all of any map that adds up
+   to 1 or less. This is proved of the map once it's rounded and scaled, which can move a region's
+   edge.
+10. **New terms.** They cancel exactly the jobs that no alert needs any more, and redirect none.
+    They change no map, look or retraction, and so no coverage figure.
 11. **Status.** Each of the four figures is the sum of the patches that belong in
     [that part](#status). Before they're rounded for printing, they add up to the newest map's
     total. Asking for a status changes nothing.
-12. **Coverage after a rejection.** An alert's coverage, once and twice, is what the other looks
-    give by themselves, in whatever order they and the rejected one were recorded.
+12. **Coverage after a rejection.** An alert's coverage, once and twice, is what it would be if the
+    rejected look had never been recorded.
 13. **No other look is lost.** A rejection takes away exactly the looks at its patches that began at
     its `start`, and nothing else ever takes one away. It changes no alert, cancels exactly the jobs
-    that no active alert then needs, and gives no job a chance to be redirected. If it finds no
-    look, it changes nothing.
+    that no alert then needs, and redirects none. If it finds no look, it changes nothing.
 
-Two things are also proved of the link to each telescope. It takes an exposure as clouded exactly
-when the reply that it parsed says so, and as observed only if it says that. After any other ending,
-it tries a DELETE before it sends the next exposure.
+Two parts of calling a telescope are proved too:
+
+- A reply that has been parsed is taken as clouded exactly when it says so, and as observed only if
+  it says that. Passing that answer on unchanged is only tested.
+- After any other ending, a DELETE is tried before the next exposure is sent. That its address names
+  the right exposure is only tested.
 
 ## What's only tested
 
@@ -265,14 +269,15 @@ it tries a DELETE before it sends the next exposure.
 - That work gets done: queued patches are assigned, and every patch that's needed gets both looks
   in the end. That the worker stops when the terms leave it nothing to do.
 - How long a telescope waits for a better field (rule 8), or rests after a miss, and that dead
-  telescopes can't keep a patch from a working one.
-- That the link accepts an `observed` that's on time, and holds one that's slightly early.
-- Reading the observatory and the notices, filling in the terms that they leave out, the time at
-  which a notice is taken to arrive, when reports are made, the events' other fields, and writing
-  events as text or JSON.
-- The rest of the live worker, and with it all of rule 7: that assignments, cancellations and
-  answers get to where they should, HTTP, signals, and that broken telescopes don't hold up the
-  others.
+  telescopes can't keep a patch from a working one for good. They can delay it, and a patch that
+  sets in the meantime is lost.
+- That an `observed` answer is accepted if it's on time, and held if it's slightly early.
+- Reading the observatory and the notices, rounding and scaling a map, filling in the terms that are
+  left out, the time at which a notice is taken to arrive, when reports are made, the events' other
+  fields, and writing events as text or JSON.
+- The rest of the live worker, and with it all of rule 7: that it wakes when a job is due or late,
+  that assignments, cancellations and answers get to where they should, HTTP, signals, and that
+  broken telescopes don't hold up the others.
 - A rehearsal's clock and weather.
 
 An independent referee (src/referee.tests) checks the dispatcher's events on generated nights. Fake
