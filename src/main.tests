@@ -105,6 +105,19 @@ test "a bad term stops a rehearsal, whether it's in the script or the observator
   })
 }
 
+const misspelled_terms =
+  `{"at":"2027-03-01T09:00:05Z","type":"terms","id":"S270301a","deadline":60}`
+
+test "a misspelled term stops a rehearsal" with scenarios {
+  with_example(() => {
+    write_file("typo", night_file + misspelled_terms)
+    expect run_command("rehearse site typo") == CommandResult {
+      exit_code: 2,
+      stderr: "skysearch: line 7: a terms notice has no field named \"deadline\"\n",
+    }
+  })
+}
+
 // ## The live worker
 
 // Both telescopes on a clear night. Each answers when its exposure ends.
@@ -428,6 +441,20 @@ test "a bad line is reported, and the night goes on" with scenarios {
     process.close_input()
     expect process.wait_for_exit(3h) == 1 and process.stdout().ends_with(finished)
     expect process.stderr().starts_with("skysearch: line 5: no patch is named b4\n")
+  })
+}
+
+test "a misspelled term is reported, and the alert keeps its terms" with scenarios {
+  with_telescopes(() => {
+    process = start_command("run site")
+    process.type_text(`{"type":"terms","id":"S270301a","region":0.5}` + "\n" + night_lines(0, 3))
+    wait(5s)
+    process.type_text(misspelled_terms + "\n")
+    process.close_input()
+    expect process.wait_for_exit(3h) == 1 and Peers.canceled.is_empty()
+    expect process.stderr()
+      .starts_with("skysearch: line 5: a terms notice has no field named \"deadline\"\n")
+    expect process.stdout().ends_with("S270301a revision 1: 60.00% covered, 60.00% twice\n")
   })
 }
 

@@ -373,6 +373,22 @@ test "new terms replace the old, and a look that began by the deadline may finis
     """
 }
 
+test "notices other than terms ignore the fields that they don't know" {
+  script = [
+    terms(0, "A", `"region":0.5`),
+    alert(0, "A", 0, `"a":0.6,"b":0.4`).replace(`"map"`, `"source":"survey","map"`),
+    line(100, "observed", `"id":7,"telescope":"t",` + patches_and_times("a", 10, 70)),
+    line(100, "status", `"note":"dusk"`),
+  ]
+
+  expect play_script(lettered_site(), script) == """
+    00:00 A revision 1: 0.00% covered, 0.00% twice
+    01:40 A revision 1: 60.00% covered, 0.00% twice
+    01:40 A status: 0.00% done, 0.00% to do, 60.00% out of reach, 40.00% outside the region
+    01:40 A revision 1: 60.00% covered, 0.00% twice
+    """
+}
+
 // ## Status
 
 test "a search ends with its region, which equal patches enter together" {
