@@ -127,6 +127,56 @@ test "a bad term is refused by name" {
   }
 }
 
+const terms_notice = [
+  `"type":"terms"`,
+  `"at":"1970-01-01T00:01:00Z"`,
+  `"id":"S1"`,
+  `"weight":3.0`,
+  `"region":0.5`,
+  `"deadline_seconds":60`,
+]
+
+// Any name at all, the start of one of a terms notice's own, or one from another kind of notice.
+type Stray = invented(Text) | cut_short(field: u8, letters: u8) | borrowed(u8)
+
+fn Stray.name(self) -> Text {
+  match self {
+    :invented(name) => name
+    :cut_short(field, letters) => {
+      name = terms_notice[Int(field) % terms_notice.size][1..].cut('"').0
+      name.first_bytes(Int(letters) % name.size)
+    }
+    :borrowed(i) => ["revision", "event_time", "map", "patches", "start", "terms"][Int(i) % 6]
+  }
+}
+
+test "every field of a terms notice is either used or refused by name" (stray: Stray, place: u8) {
+  name = json.quote(stray.name())
+  if terms_notice.any(field => field.starts_with(name)) { return }  // It isn't a stray.
+  var fields = terms_notice.map(field => "{field}")
+  expect parse("\{{fields.join(",")}}")
+    == :terms("S1", Terms { weight: 3, region: certain / 2, deadline: 1m })
+  fields.insert(Int(place) % (fields.size + 1), name + ":" + each("60", "null", `{"weight":2}`))
+  expect parse("\{{fields.join(",")}}") fails BadNotice { .. }
+  expect refusal("\{{fields.join(",")}}").contains(name)
+}
+
+test "any other notice ignores a field that it doesn't know" (name: Text) {
+  lines: List<Text> = [
+    alert_line(`"p0":1`),
+    `{"type":"retraction","id":"S1"}`,
+    sight_line,
+    look_line,
+    rejection_line,
+    `{"type":"report"}`,
+    `{"type":"status"}`,
+  ]
+
+  for line in lines {
+    expect parse("\{{json.quote("x{name}")}:60,{line[1..]}") == parse(line)
+  }
+}
+
 test "a damaged line never causes a panic" (position: u8, new_byte: u8?) {
   for line in [
     alert_line(`"p0":0.5,"p1":5e-1`),
