@@ -17,6 +17,7 @@ None.
 11. A status's four parts add up to the newest map's total, with each patch counted once.
 12. After a rejection, every coverage figure is what it would be if that look had never been recorded.
 13. A rejection loses no other look, at that patch or at any other.
+14. A refused notice changes nothing.
 
 ## Other rules that a user would notice
 - A field is centered on a patch that the telescope can see, and holds the patches that lie wholly inside it. Only those that were assigned count as seen.

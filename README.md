@@ -76,6 +76,10 @@ With three alerts that each cover the whole sky, planning takes about 0.03 s an 
 Each is a JSON object on one line, with times in RFC 3339. In a rehearsal's script, each also has
 `at`, the time that it arrives.
 
+A `terms` notice is refused if it has any field but `type`, `at`, `id` and the three terms, and the
+alert keeps the terms that it had. Every other notice ignores the fields that it doesn't know, so
+printed lines can be [sent again](#after-a-restart).
+
 | `type` | Other fields | Effect |
 |-|-|-|
 | `alert` | `id`, `revision`, `event_time`, `map` of patch names to probabilities | Adds an alert, or replaces its map if the revision is higher |

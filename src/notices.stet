@@ -42,6 +42,24 @@ data VisibilityLine { telescope: Text, windows: List<PatchesAndTimes> }
 data RejectedLine { patches: List<Text>, start: Moment }
 data PatchesAndTimes { patches: List<Text>, start: Moment, end: Moment }
 
+const terms_fields = ["type", "at", "id", "weight", "region", "deadline_seconds"]
+
+// Unknown fields are ignored, so that a printed line can be sent back as a notice. But a term
+// that's left out takes its default, so a misspelled one would do harm in silence.
+fn read_line(text: [u8]) -> Line {
+  line = json.decode_strict<Line>(text, ignores_unknown_names: true)
+  if line is :terms(_) {
+    given = json.parse_with(text, json.Options { allow_duplicates: true })
+    for field in given.root().entries() {
+      if not terms_fields.has(field.name) {
+        fail BadNotice { reason: "a terms notice has no field named {json.quote(field.name)}" }
+      }
+    }
+  }
+
+  line
+}
+
 // A sender that rounds its numbers can overshoot a total of 1 by this much.
 const rounding_allowance = certain / 1000
 
@@ -55,10 +73,7 @@ pub fn Parser.new(site: Observatory) -> Parser {
 }
 
 pub fn Parser.parse(self, text: [u8], now: Moment) -> Notice {
-  line = json.decode_strict<Line>(text, ignores_unknown_names: true) catch e {
-    fail BadNotice { reason: "{e}" }
-  }
-
+  line = read_line(text) catch json.Error(e) { fail BadNotice { reason: "{e}" } }
   match line {
     :alert(given) => {
       map = @sky_map(given.map)
