@@ -1,6 +1,7 @@
 import ./events { Style }
 import ./fixtures { at, small_site, telescope }
 import ./observatory { GivenTerms, PatchEntry, Telescope }
+import ./sky { Position }
 
 test "each kind of weather gets just its share of the rolls" (clouds: Percent, share: Percent) {
   timeouts = (100 - clouds) * share / 100
@@ -215,6 +216,74 @@ test "the limit of one wait doesn't cut short a wait after the next job" {
     04:40 B revision 1: 99.00% covered, 0.00% twice
     04:40 B revision 1: 99.00% covered, 0.00% twice
     04:40 A retracted: 0.00% covered, 0.00% twice
+    """
+}
+
+// ## Redirections
+
+// The telescope turns a degree a second and settles in 5 s, to expose a, at ra 90, for a minute.
+// Meanwhile a revision favors b, at ra 92.
+fn revise_after_turn(parked_ra: F64, revised: Int, b_rises: Int) -> Text {
+  scope = Telescope {
+    ..telescope("t"),
+    exposure: 1m,
+    settle: 5s,
+    parked_at: Position { ra: parked_ra, dec: 0.0 },
+  }
+
+  patches = [
+    PatchEntry { name: "a", ra: 90.0, dec: 0.0 },
+    PatchEntry { name: "b", ra: 92.0, dec: 0.0 },
+  ]
+  site = Observatory { minimum_gap: 30m, patch_degrees: 1.0, telescopes: [scope], patches }
+  play_script(site, [
+    visibility(0, [("a", 0, 300), ("b", b_rises, 1000)]),
+    alert(0, "A", 0, `"a":1`),
+    alert(revised, "A", 0, `"a":0.2,"b":0.8`, revision: 2),
+  ])
+}
+
+test "a revision lets an exposure finish, however long the turn to it was" {
+  expect revise_after_turn(parked_ra: 0.0, revised: 100, b_rises: 200) == """
+    00:00 A revision 1: 0.00% covered, 0.00% twice
+    00:00 t #1 takes a for A
+    01:40 A revision 2: 0.00% covered, 0.00% twice
+    02:35 t #1 observed a
+    02:35 A revision 2: 20.00% covered, 0.00% twice
+    03:13 t #2 takes b for A
+    04:20 t #2 observed b
+    04:20 A revision 2: 100.00% covered, 0.00% twice
+    04:20 A revision 2: 100.00% covered, 0.00% twice
+    """
+}
+
+test "an exposure is finished if there's just the time" {
+  expect revise_after_turn(parked_ra: 80.0, revised: 20, b_rises: 82) == """
+    00:00 A revision 1: 0.00% covered, 0.00% twice
+    00:00 t #1 takes a for A
+    00:20 A revision 2: 0.00% covered, 0.00% twice
+    01:15 t #1 observed a
+    01:15 A revision 2: 20.00% covered, 0.00% twice
+    01:15 t #2 takes b for A
+    02:22 t #2 observed b
+    02:22 A revision 2: 100.00% covered, 0.00% twice
+    02:22 A revision 2: 100.00% covered, 0.00% twice
+    """
+}
+
+test "an exposure is given up if finishing it would delay the better field" {
+  expect revise_after_turn(parked_ra: 80.0, revised: 20, b_rises: 81) == """
+    00:00 A revision 1: 0.00% covered, 0.00% twice
+    00:00 t #1 takes a for A
+    00:20 A revision 2: 0.00% covered, 0.00% twice
+    00:20 t #1 gives up a: the new map has a better field
+    00:20 t #2 takes b for A
+    02:21 t #2 observed b
+    02:21 A revision 2: 80.00% covered, 0.00% twice
+    02:21 t #3 takes a for A
+    03:28 t #3 observed a
+    03:28 A revision 2: 100.00% covered, 0.00% twice
+    03:28 A revision 2: 100.00% covered, 0.00% twice
     """
 }
 
