@@ -492,6 +492,16 @@ spec fn Dispatcher.is_settled(self, job: Job) -> Bool {
   }
 }
 
+// Whether the job goes on, or has given way to one that begins too soon for the telescope to have
+// finished the first, turned from its field and settled.
+spec fn is_kept_or_hastened(job: Job, after: Job?, telescope: Size, site: Observatory) -> Bool {
+  after is some(next)
+    and (identical(next, job)
+      or if site.turn_time(telescope, job.pointing.center, next.pointing.center) returns turn {
+        next.pointing.exposure.start < job.pointing.exposure.end + turn
+      })
+}
+
 // Times out late jobs and puts free telescopes to work. Returns when to call it again if nothing
 // else happens first, or none if there's nothing more to do until another notice comes.
 pub fn Dispatcher.advance(edit self, now: Moment) -> Moment? {
@@ -503,6 +513,13 @@ pub fn Dispatcher.advance(edit self, now: Moment) -> Moment? {
       } else if (old self).is_settled(job) {
         identical(@stations[i].job, station.job)
       }
+    }
+  }
+
+  // No exposure is given up that there was time to finish.
+  claim every i, station in old @stations {
+    if station.job is some(job) and not (old self).is_late(job, now) {
+      is_kept_or_hastened(job, @stations[i].job, i, @site)
     }
   }
 

@@ -282,6 +282,40 @@ test "a field that's about to rise redirects a telescope, unless there's time to
   expect night.step(5) == expected
 }
 
+type Near = Int where 0 <= it <= 4
+
+test "a far better field redirects a job just if finishing it would delay that field" (
+  parked_ra: u8,
+  own: Near,
+  apart: Near,
+  seconds_left: UnderWay,
+  rises_after: u8,
+) {
+  (from, to) = (Int(parked_ra) % 90, (own + 1 + apart) % 6)
+  parked_at = Position { ra: F64(from), dec: 0.0 }
+  var night = night_with([Telescope { ..telescope("north"), parked_at }])
+  night.alert("A", 1, [(own, 90)])
+  _ = night.step(0)
+
+  // Patch i is at ra i, apart from p5. A turn takes a second a degree, and 2 s to settle.
+  (first_turn, next_turn) = ((from - own).abs(), ((if to == 5 { 90 } else { to }) - own).abs())
+  end = first_turn + 32
+  now = end - 1 - seconds_left
+  rises = now + Int(rises_after) % 40
+  night.set_visibility(0, rising(List.filled_by(6, i => if i == to { rises } else { 0 })), at(now))
+  map: Map<Patch, alerts.Probability> = Map.of_pairs([(own, 1), (to, alerts.certain / 2)])
+  night.receive("A", Alert { revision: 2, event: at(0), map })
+
+  // After a canceled exposure, the time for both turns is allowed.
+  start = max(now + first_turn + next_turn + 2, rises)
+  expect night.step(now)
+    == if end + next_turn + 2 <= start {
+      "A 0/0"
+    } else {
+      "A 0/0; p{own} redirected; north takes p{to} at {start}"
+    }
+}
+
 test "a redirection waits for a second look that's about to fall due in the same field" {
   var night = night_with([nimble("wide", 5.0)])
   night.set_visibility(0, rising([0, 0]), at(0))

@@ -36,6 +36,12 @@ pub Telescope is Json {
   settle as "settle_seconds"
 }
 
+// Includes settling, and is rounded to a millisecond.
+pub fn Telescope.turn_time(self, degrees: F64) -> Duration {
+  ms = degrees * @turn_per_degree.float_seconds() * 1000.0
+  @settle + Duration.from_ms(ms.round().to_int() else panic("180 Durations fit in an Int of ms"))
+}
+
 // Terms as they're written, here or in a notice.
 pub data GivenTerms { weight: Weight? = none, region: Fraction? = none, deadline: Period? = none }
 
@@ -71,6 +77,12 @@ pub Observatory is Json {
 
 // The terms of an alert that hasn't been given any.
 pub fn Observatory.terms(self) -> Terms { @default_terms.over(Terms {}) }
+
+// How long this telescope takes to turn from one patch to another, and settle.
+pub fn Observatory.turn_time(self, telescope: Size, from: Patch, to: Patch) -> Duration {
+  degrees = @patches[from].position().direction().degrees_to(@patches[to].position().direction())
+  @telescopes[telescope].turn_time(degrees)
+}
 
 pub fn Observatory.names(self, patches: [Patch]) -> List<Text> {
   claim every name in result {

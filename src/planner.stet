@@ -195,11 +195,8 @@ fn Planner.turn_degrees(self, center: Patch) -> F64 {
   min(@aim.degrees_to(@centers[center]) + @doubt_degrees, 180.0)
 }
 
-// Includes settling, and is rounded to a millisecond.
 fn Planner.turn_time(self, center: Patch) -> Duration {
-  ms = @turn_degrees(center) * @telescope.turn_per_degree.float_seconds() * 1000.0
-  @telescope.settle
-    + Duration.from_ms(ms.round().to_int() else panic("180 Durations fit in an Int of ms"))
+  @telescope.turn_time(@turn_degrees(center))
 }
 
 // An exposure that starts from `earliest` to `latest` would be worth this much.

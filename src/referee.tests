@@ -53,6 +53,7 @@ type Referee {
   ended: List<Int> = [],
   busy_until: Map<Text, Moment> = Map(),  // the end of its last job that wasn't canceled
   pictures: List<(Text, Span)> = [],
+  redirected: Map<Text, Assignment> = Map(),  // until the job that replaces it is given
 }
 
 fn Referee.play(edit self, step: Step) {
@@ -98,6 +99,7 @@ fn Referee.play(edit self, step: Step) {
   @wake = @night.advance(@now)
   if @wake is some(wake) { expect wake > @now }
   for event in @night.take_events() { @judge(event, step) }
+  expect @redirected.is_empty()
   for _, job in @running {
     expect not @needed_by(job).is_empty() and @now < job.end + timeout
     expect @is_in_sight(job)
@@ -192,6 +194,11 @@ fn Referee.judge(edit self, event: Event, step: Step) {
         expect (ra_of(patch) - job.ra).abs() <= if job.telescope == "wide" { 1.0 } else { 0.0 }
       }
 
+      // A telescope turns a degree a second, and settles for 2 s.
+      if @redirected.swap_remove(job.telescope) is some(lost) {
+        expect (job.start - lost.end).float_seconds() < (job.ra - lost.ra).abs() + 2.0
+      }
+
       @running[job.telescope] = job
     }
     :observed(look) => {
@@ -210,6 +217,7 @@ fn Referee.judge(edit self, event: Event, step: Step) {
 
       if ended.reason is :redirected {
         expect step is :alert(id, _, _, _) and @needed_by(job) == [id.name]
+        @redirected[job.telescope] = job
       }
     }
     :coverage(report) => {
