@@ -18,6 +18,7 @@ None.
 12. After a rejection, every coverage figure is what it would be if that look had never been recorded.
 13. A rejection loses no other look, at that patch or at any other.
 14. A refused notice changes nothing.
+15. A redirection never gives up an exposure that there was time to finish.
 
 ## Other rules that a user would notice
 - A field is centered on a patch that the telescope can see, and holds the patches that lie wholly inside it. Only those that were assigned count as seen.
@@ -32,7 +33,7 @@ None.
 - A telescope that misses an exposure rests until it would have ended. Its `retry_seconds` run from then, or from the miss if that's later, to its next assignment of those patches. One that hasn't missed them may take them at once.
 - If another telescope then misses the same patch, the first one's wait starts again, unless it has made a look in between. So a busy telescope gets its chance at the patch, if its jobs are no longer than `retry_seconds`.
 - After a canceled or missed exposure, a telescope may be anywhere along its turn, so its next turn is allowed the time for both.
-- A revision cancels a job that no alert needs any more. It also redirects one that no unrevised alert needs, if another field offers more weighted probability per second than finishing does. That field may overlap the job's, or need a wait, but a job is finished if there's time before the turn. A new alert interrupts nothing.
+- A revision cancels a job that no alert needs any more. It also redirects one that no unrevised alert needs, if another field offers more weighted probability per second than finishing does. That field may overlap the job's, or need a wait, but a job is finished if the telescope could then turn from its field, settle, and begin the better one no later than the redirection would. A new alert interrupts nothing.
 - A job that new terms leave needed at any one of its patches goes on with all of them.
 - If a first look is rejected, the next one at that patch becomes the first, and the minimum gap runs from its end.
 - A running second look whose first is rejected goes on, as a first look. If the patch has another look that's too recent, it's of no use there, and the job is canceled unless an alert needs it at some patch (rule 3). A rejection redirects nothing.

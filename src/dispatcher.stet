@@ -599,8 +599,10 @@ fn Dispatcher.redirect(edit self, telescope: Size, now: Moment) {
   :point(other) =
     station.planner.plan(@queue(telescope), station.sight, now, lead: remaining) else return
 
-  // There may be time to finish first.
-  if station.planner.departure(other) >= current.exposure.end { return }
+  // There may be time to finish first. The plan's own turn is no guide to that, since it allows for
+  // a job that's cut short.
+  turn = @site.turn_time(telescope, current.center, other.center)
+  if current.exposure.end + turn <= other.exposure.start { return }
 
   other_worth = other.needs.sum(need => need.worth)
   if rate(other_worth, other.exposure.end - now) > rate(worth, remaining) {

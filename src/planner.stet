@@ -186,11 +186,6 @@ pub fn Planner.plan(
   :point(Pointing { center, turn_degrees: @turn_degrees(center), exposure, needs })
 }
 
-// When the turn for this pointing has to begin.
-pub fn Planner.departure(self, pointing: Pointing) -> Moment {
-  pointing.exposure.start - @turn_time(pointing.center)
-}
-
 fn Planner.turn_degrees(self, center: Patch) -> F64 {
   min(@aim.degrees_to(@centers[center]) + @doubt_degrees, 180.0)
 }
