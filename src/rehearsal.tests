@@ -287,6 +287,56 @@ test "an exposure is given up if finishing it would delay the better field" {
     """
 }
 
+// ## Retries
+
+// Telescopes t and u both see patch a until it sets. The seed decides which exposures they miss.
+fn share_one_patch(sets: Int, seed: u64) -> Text {
+  telescopes = ["t", "u"].map(name => Telescope {
+    ..telescope(name),
+    exposure: 1m,
+    turn_per_degree: 0s,
+    settle: 10s,
+  })
+
+  patches = [PatchEntry { name: "a", ra: 0.0, dec: 0.0 }]
+  script = [
+    visibility(0, [("a", 0, sets)], "t"),
+    visibility(0, [("a", 0, sets)], "u"),
+    alert(0, "A", 0, `"a":1`),
+  ]
+
+  site = Observatory { minimum_gap: 30m, patch_degrees: 1.0, telescopes, patches }
+  play_script(site, script, Weather { clouds: 30, timeouts: 30, seed })
+}
+
+test "a silent telescope doesn't cost a clouded one its retry" {
+  expect share_one_patch(sets: 450, seed: 37) == """
+    00:00 A revision 1: 0.00% covered, 0.00% twice
+    00:00 t #1 takes a for A
+    01:10 t #1 gives up a: clouded out
+    01:10 u #2 takes a for A
+    02:50 u #2 gives up a: no answer in time
+    06:10 t #3 takes a for A
+    07:20 t #3 observed a
+    07:20 A revision 1: 100.00% covered, 0.00% twice
+    07:20 A revision 1: 100.00% covered, 0.00% twice
+    """
+}
+
+test "one silent telescope restarts the wait of another" {
+  expect share_one_patch(sets: 600, seed: 35) == """
+    00:00 A revision 1: 0.00% covered, 0.00% twice
+    00:00 t #1 takes a for A
+    01:40 t #1 gives up a: no answer in time
+    01:40 u #2 takes a for A
+    03:20 u #2 gives up a: no answer in time
+    08:20 t #3 takes a for A
+    09:30 t #3 observed a
+    09:30 A revision 1: 100.00% covered, 0.00% twice
+    09:30 A revision 1: 100.00% covered, 0.00% twice
+    """
+}
+
 // ## Terms
 
 // Patches a to g are each a field of their own, and every job takes 10 s to settle and 50 to
