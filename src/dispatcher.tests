@@ -551,6 +551,85 @@ test "no dead telescope gets a patch twice before a busy one has had it" (
   expect names.last() == "good" and Set.of(names).size == names.size
 }
 
+// How a job ends. A look is rejected at once, so that its patch is still needed.
+type Fate = clouded | failed | silent | observed
+
+// The rules for trying again, in seconds, kept from the outside. Keys are a telescope and a patch.
+type Retries {
+  rests_until: Map<Text, Int> = Map(),
+  waits_until: Map<(Text, Text), Int> = Map(),
+  last_miss: Map<(Text, Text), Fate> = Map(),  // since that telescope's last look
+}
+
+fn Retries.allows(self, name: Text, patch: Text, now: Int) -> Bool {
+  (@rests_until.get(name) else 0) <= now and (@waits_until.get((name, patch)) else 0) <= now
+}
+
+fn Retries.note(edit self, job: Assignment, fate: Fate, now: Int) {
+  if fate is :observed {
+    return @last_miss.retain(((name, _), _) => name != job.telescope)
+  }
+
+  rested = max(job.end.seconds(), now)
+  @rests_until[job.telescope] = rested
+  @last_miss[(job.telescope, job.patches[0])] = fate
+  for (name, patch), last in @last_miss {
+    is_spared = name != job.telescope and last is :clouded and fate is :failed | :silent
+    if job.patches.has(patch) and not is_spared {
+      @waits_until[(name, patch)] = max(rested + 100, @waits_until.get((name, patch)) else 0)
+    }
+  }
+}
+
+test "whatever the telescopes miss, each tries a patch again just when its wait is over" (
+  fates: [Fate; 16],
+  seconds_early: [UnderWay; 16],
+) {
+  names: List<Text> = ["north", "south", "west"]
+  patches: List<Text> = each(["p0"], ["p0", "p1"])
+  var night = night_with(names.map(name => nimble(name)))
+  night.alert("A", 1, map_of(patches.map(_ => Share(10))))
+  var rules = Retries {}, running = List<Assignment>()
+  for now in 0..600 {
+    for job in copy running {
+      (fate, end) = (fates[job.id % 16], job.end.seconds())
+      ends = match fate {
+        :clouded | :failed => end - seconds_early[job.id % 16]
+        :silent => end + 10
+        :observed => end
+      }
+
+      if now != ends { continue }
+      match fate {
+        :clouded => night.answer(job.id, :clouded, at(now))
+        :failed => night.answer(job.id, :failed, at(now))
+        :silent => night.time_out(at(now))
+        :observed => {
+          night.answer(job.id, :observed, at(now))
+          night.apply(:rejected([0, 1], job.start))
+        }
+      }
+
+      rules.note(job, fate, now)
+      running.retain(other => other.id != job.id)
+    }
+
+    _ = night.advance(at(now))
+    for event in night.take_events() {
+      :assigned(job) = event else continue
+      expect rules.allows(job.telescope, job.patches[0], now)
+      running.push(job)
+    }
+
+    // No idle telescope is kept from a free patch for any longer than that.
+    for name in names.filter(name => not running.any(job => job.telescope == name)) {
+      for patch in patches {
+        expect running.any(job => job.patches.has(patch)) or not rules.allows(name, patch, now)
+      }
+    }
+  }
+}
+
 test "a look that was made elsewhere counts, and takes the place of a running one" {
   var night = clear_night()
   night.alert("A", 1, [(0, 90)])
