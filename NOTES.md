@@ -31,7 +31,7 @@ None.
 - A wait's limit carries over from one plan to the next, and ends when the telescope is assigned a job.
 - Free telescopes choose in the order that they're listed, and one that misses an exposure goes to the back. Of equal choices, the center that's listed first wins, and then the earlier start.
 - A telescope that misses an exposure rests until it would have ended. Its `retry_seconds` run from then, or from the miss if that's later, to its next assignment of those patches. One that hasn't missed them may take them at once.
-- If another telescope then misses the same patch, the first one's wait starts again, unless it has made a look in between. So a busy telescope gets its chance at the patch, if its jobs are no longer than `retry_seconds`.
+- If another telescope then misses the same patch, the first one's wait starts again, unless it has made a look in between. But a failure or a timeout never restarts the wait of a telescope whose last miss there was for clouds. So a busy telescope gets its chance at the patch, if its jobs are no longer than `retry_seconds`.
 - After a canceled or missed exposure, a telescope may be anywhere along its turn, so its next turn is allowed the time for both.
 - A revision cancels a job that no alert needs any more. It also redirects one that no unrevised alert needs, if another field offers more weighted probability per second than finishing does. That field may overlap the job's, or need a wait, but a job is finished if the telescope could then turn from its field, settle, and begin the better one no later than the redirection would. A new alert interrupts nothing.
 - A job that new terms leave needed at any one of its patches goes on with all of them.

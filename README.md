@@ -49,6 +49,9 @@ or script, and 3 if output was lost.
   takes it to be there, so its first turn could otherwise get too little time.
 - **Have a visibility feed begin its windows a little in the past.** If its clock runs ahead of the
   worker's, windows that begin "now" leave holes, and each hole cancels the running exposure.
+- **A silent telescope holds its own patches until the timeout.** Its failures and timeouts never
+  put off the retry of a telescope that was clouded out there. But if that retry falls due while the
+  silent one has the patch, it has to wait, and the patch may set.
 
 ## The observatory
 

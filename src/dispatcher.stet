@@ -465,19 +465,25 @@ fn Dispatcher.miss(edit self, telescope: Size, reason: Reason, now: Moment) {
   job = station.end()
   rested = max(job.pointing.exposure.end, now)
   station.rests_until = rested
-  station.missed.extend(job.pointing.patches())
+  for patch in job.pointing.patches() { station.missed[patch] = reason }
   @order = @order.filter(other => other != telescope) + [telescope]
   @events.push(returned(@site, telescope, job, reason))
-  @hold_back(job.pointing.patches(), rested + @site.retry)
+  @hold_back(job.pointing.patches(), reason, rested + @site.retry)
 }
 
-// Every telescope that has missed these patches, and made no look since, starts its wait again.
+// A telescope that has missed these patches, and made no look since, may start its wait again.
 // Otherwise bad ones could take turns, and a busy one would never find the patches free.
-fn Dispatcher.hold_back(edit self, patches: [Patch], until: Moment) {
+fn Dispatcher.hold_back(edit self, patches: [Patch], reason: Reason, until: Moment) {
   for edit station in @stations {
-    station.planner.avoid(patches.filter(patch => station.missed.has(patch)), until)
+    held =
+      patches.filter(patch => station.missed.get(patch) is some(last) and restarts(reason, last))
+    station.planner.avoid(held, until)
   }
 }
+
+// Whether a miss restarts the wait that followed an earlier one. A telescope that was only clouded
+// out is working, so a broken one mustn't cost it its retry.
+fn restarts(miss: Reason, earlier: Reason) -> Bool { miss is :clouded or earlier is not :clouded }
 
 // ## Assigning work
 

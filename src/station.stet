@@ -1,5 +1,6 @@
 // One telescope, what it can see, and the job that it's on.
 import ./alerts { Need }
+import ./events { Reason }
 import ./planner { Planner, Pointing }
 import ./sky { Patch }
 import ./visibility { Visibility, is_within }
@@ -19,7 +20,7 @@ pub type Station {
   pub readonly sight: Visibility,  // the newest windows, since no decision depends on the past
   pub readonly job: Job? = none,
   pub rests_until: Moment? = none,
-  pub missed: Set<Patch> = Set(),  // since it last made a look
+  pub missed: Map<Patch, Reason> = Map(),  // its last miss at each, since it last made a look
   // The windows that its job was assigned by, and all that have come since.
   forecasts: ProofOnly<List<Forecast>> = proof_only([]),
 }
