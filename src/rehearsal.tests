@@ -592,6 +592,33 @@ test "a deadline puts patches out of reach, and a later one reopens the search" 
     """
 }
 
+test "an alert that's past its deadline still counts looks, and can be reopened" {
+  site = Observatory { ..lettered_site(30m), default_terms: GivenTerms { deadline: 24h } }
+  script = [
+    visibility(0, [("a b", 0, 600)]),
+    alert(0, "OLD", -172_800, `"a":0.7,"b":0.3`),
+    alert(0, "NEW", 0, `"a":1`),
+    status(100),
+    terms(200, "OLD", `"deadline_seconds":259200`),
+  ]
+
+  expect play_script(site, script) == """
+    00:00 OLD revision 1: 0.00% covered, 0.00% twice
+    00:00 NEW revision 1: 0.00% covered, 0.00% twice
+    00:00 t #1 takes a for NEW
+    01:00 t #1 observed a
+    01:00 OLD revision 1: 70.00% covered, 0.00% twice
+    01:00 NEW revision 1: 100.00% covered, 0.00% twice
+    01:40 NEW status: 0.00% done, 0.00% to do, 100.00% out of reach, 0.00% outside the region
+    01:40 OLD status: 0.00% done, 0.00% to do, 100.00% out of reach, 0.00% outside the region
+    03:20 t #2 takes b for OLD
+    04:20 t #2 observed b
+    04:20 OLD revision 1: 100.00% covered, 0.00% twice
+    04:20 NEW revision 1: 100.00% covered, 0.00% twice
+    04:20 OLD revision 1: 100.00% covered, 0.00% twice
+    """
+}
+
 test "a status in JSON names the patches that are out of reach, and skips a retracted alert" {
   script = [
     visibility(0, [("b", 0, 49), ("c", 0, 640), ("d", 1000, 1050), ("e", 2000, 3000)]),

@@ -6,55 +6,22 @@ Usage: whole_sky.py [PATCHES [MINUTES]]
 """
 import itertools
 import json
-import math
 import os
 import subprocess
 import sys
 import time
 from pathlib import Path
 
+sys.dont_write_bytecode = True
+from sky import Sky, at, visibility
+
 count = int(sys.argv[1]) if len(sys.argv) > 1 else 49_152
 minutes = int(sys.argv[2]) if len(sys.argv) > 2 else 45
-
-
-def at(minute):
-    return f"2027-03-01T{minute // 60:02}:{minute % 60:02}:00.000Z"
-
-
-# A Fibonacci spiral spreads the patches evenly.
-patches = [
-    {"name": f"p{i}", "ra": i * 137.50776405 % 360, "dec": math.degrees(math.asin((2 * i + 1) / count - 1))}
-    for i in range(count)
-]
-telescopes = [
-    {
-        "name": f"t{field}",
-        "field_degrees": field,
-        "exposure_seconds": 60,
-        "turn_seconds_per_degree": 0.5,
-        "settle_seconds": 5,
-        "parked_at": {"ra": 0, "dec": 0},
-    }
-    for field in [8, 5, 3, 1.5]
-]
-site = {"minimum_gap_seconds": 900, "patch_degrees": 1.2, "telescopes": telescopes, "patches": patches}
-
-
-def alert(minute, name, revision, event, ra):
-    """A blob on a faint background, so that every patch of the sky is in the queue."""
-    weights = [math.exp(-((p["ra"] - ra) / 20) ** 2 - (p["dec"] / 6) ** 2) + 1e-4 for p in patches]
-    total = sum(weights)
-    shares = {p["name"]: weight / total for p, weight in zip(patches, weights)}
-    return dict(at=at(minute), type="alert", id=name, revision=revision, event_time=at(event), map=shares)
-
-
-def visibility(minute, telescope, windows):
-    return dict(at=at(minute), type="visibility", telescope=telescope["name"], windows=windows)
-
+sky = Sky(count)
+site, names, telescopes, alert = sky.site, sky.names, sky.site["telescopes"], sky.alert
 
 # For the widest field, each patch rises at a moment of its own in the first minute, which gives the
 # planner the most starts to judge. Every five minutes, a refresh's windows begin "now".
-names = [p["name"] for p in patches]
 rising = [
     {"patches": [name], "start": f"2027-03-01T00:00:{60 * i / count:09.6f}Z", "end": at(minutes)}
     for i, name in enumerate(names)
