@@ -213,6 +213,11 @@ pub fn Search.need(self, looks: Looks, patch: Patch) -> Need? {
   }
 }
 
+// Whether the terms rule out every look from now on, until they or the map change.
+fn Search.is_idle(self, now: Moment) -> Bool {
+  @terms.region <= 0 or (@terms.deadline is some(allowed) and @alert.event + allowed < now)
+}
+
 // `retracted` keeps an alert's last map for the reports. It has none if the retraction came first.
 pub type Alerts {
   pub readonly active: Map<Text, Search> = Map(),
@@ -304,27 +309,29 @@ pub fn Alerts.set_terms(edit self, id: Str, terms: Terms) {
   if edit @active.get(id) is some(search) { search.set_terms(terms) }
 }
 
-pub spec fn Alerts.has_need(self, looks: Looks, need: Need) -> Bool {
-  any _, search in @active { search.need(looks, need.patch) == need }
+pub spec fn Alerts.has_need(self, looks: Looks, need: Need, now: Moment) -> Bool {
+  now <= (need.deadline else now)
+    and any _, search in @active { search.need(looks, need.patch) == need }
 }
 
-// Every look that an active alert is waiting for.
-pub fn Alerts.needs(self, looks: Looks) -> List<Need> {
+// Every look that an active alert is waiting for, unless its deadline has passed.
+pub fn Alerts.needs(self, looks: Looks, now: Moment) -> List<Need> {
   claim every need in result { need.respects_gap(looks, need.due) }
-  claim every need: Need { result.has(need) == @has_need(looks, need) }
+  claim every need: Need { result.has(need) == @has_need(looks, need, now) }
 
   var needs = List<Need>()
   for _, search in @active {
-    invariant every need in needs { @has_need(looks, need) }
+    invariant every need in needs { @has_need(looks, need, now) }
     invariant every id, done in @active {
-      _rest.has(id) or every patch, _ in done.alert.map {
+      _rest.has(id) or done.is_idle(now) or every patch, _ in done.alert.map {
         if done.need(looks, patch) is some(need) { needs.has(need) }
       }
     }
 
+    if search.is_idle(now) { continue }
     spec earlier = needs
     for patch, _ in search.alert.map {
-      invariant every need in needs { @has_need(looks, need) }
+      invariant every need in needs { @has_need(looks, need, now) }
       invariant every need in earlier { needs.has(need) }
       invariant every done, _ in search.alert.map {
         _rest.has(done) or if search.need(looks, done) is some(need) { needs.has(need) }

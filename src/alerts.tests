@@ -36,12 +36,19 @@ test "terms may come before their alert, last through revisions, and never reviv
   alerts.set_terms("S1", Terms { weight: 7 })
   for number in 1..=2 {
     for id in ["S1", "S2"] { _ = alerts.receive(id, revision(number)) }
-    expect alerts.needs(Looks.new(100s)).map(need => need.worth) == [7, 2]
+    expect alerts.needs(Looks.new(100s), at(0)).map(need => need.worth) == [7, 2]
   }
 
   alerts.retract("S1")
   alerts.set_terms("S1", Terms { weight: 9 })
   expect alerts.active.keys() == ["S2"] and alerts.receive("S1", revision(3)) == :retracted
+}
+
+test "an alert's needs lapse just after its deadline" {
+  var alerts = Alerts.new(Terms { deadline: 10s })
+  _ = alerts.receive("S1", revision(1))
+  expect alerts.needs(Looks.new(100s), at(10)).size == 1
+  expect alerts.needs(Looks.new(100s), at(10) + 1us).is_empty()
 }
 
 fn region_of(map: [(Patch, Probability)], region: Int) -> List<Patch> {

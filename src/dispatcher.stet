@@ -603,7 +603,7 @@ fn Dispatcher.redirect(edit self, telescope: Size, now: Moment) {
   }
 
   :point(other) =
-    station.planner.plan(@queue(telescope), station.sight, now, lead: remaining) else return
+    station.planner.plan(@queue(telescope, now), station.sight, now, lead: remaining) else return
 
   // There may be time to finish first. The plan's own turn is no guide to that, since it allows for
   // a job that's cut short.
@@ -656,7 +656,7 @@ fn Dispatcher.employ(edit self, telescope: Size, now: Moment) -> Moment? {
   station = @stations[telescope]
   if station.job is not none { return @deadline(telescope) }
   if station.rests_until is some(rested) and now < rested { return rested }
-  queue = @queue(telescope)
+  queue = @queue(telescope, now)
   retry = station.planner.next_retry(queue, station.sight, now)
   match station.planner.plan(queue, station.sight, now, @lead) {
     :point(pointing) => @assign(telescope, pointing)
@@ -670,10 +670,10 @@ fn Dispatcher.employ(edit self, telescope: Size, now: Moment) -> Moment? {
   @deadline(telescope)
 }
 
-// Every look that an active alert needs, at a patch that no other telescope has. It's worked out
-// afresh, so a patch is back in the queue as soon as its job ends, however that happened. The
+// Every look that an active alert still needs, at a patch that no other telescope has. It's worked
+// out afresh, so a patch is back in the queue as soon as its job ends, however that happened. The
 // telescope's own patches are in it, since a redirection would free them.
-fn Dispatcher.queue(self, telescope: Size) -> List<Need> {
+fn Dispatcher.queue(self, telescope: Size, now: Moment) -> List<Need> {
   claim every need in result {
     need.respects_gap(@looks, need.due)
       and every i, station in @stations { i == telescope or not station.holds(need.patch) }
@@ -682,7 +682,7 @@ fn Dispatcher.queue(self, telescope: Size) -> List<Need> {
   // Nothing else is in the queue, and nothing is left out of it.
   claim every need: Need {
     result.has(need)
-      == (@alerts.has_need(@looks, need)
+      == (@alerts.has_need(@looks, need, now)
         and every i, station in @stations { i == telescope or not station.holds(need.patch) })
   }
 
@@ -704,7 +704,7 @@ fn Dispatcher.queue(self, telescope: Size) -> List<Need> {
     }
   }
 
-  @alerts.needs(@looks).filter(need => not booked.has(need.patch))
+  @alerts.needs(@looks, now).filter(need => not booked.has(need.patch))
 }
 
 spec fn Dispatcher.is_all_wanted(self, pointing: Pointing) -> Bool {
