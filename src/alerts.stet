@@ -19,14 +19,17 @@ pub data Alert { revision: Int, event: Moment, map: Map<Patch, Probability> }
 
 pub data Coverage { once: Int, twice: Int }
 
-pub fn Alert.coverage(self, looks: Looks) -> Coverage {
-  // Each patch of the map counts once if it has been seen, however many looks it has had.
-  claim result.once == @map.entry_list()
-    .sum(entry => if looks.has_seen(entry.key, @event) { entry.value } else { 0 })
+pub spec fn Alert.has_coverage(self, looks: Looks, covered: Coverage) -> Bool {
+  // Each patch of the map counts once if it has been seen, however many looks it has had. It counts
+  // as covered twice only if two of those looks are the minimum gap apart.
+  covered.once == @map.entry_list()
+      .sum(entry => if looks.has_seen(entry.key, @event) { entry.value } else { 0 })
+    and covered.twice == @map.entry_list()
+      .sum(entry => if looks.has_seen_twice(entry.key, @event) { entry.value } else { 0 })
+}
 
-  // It counts as covered twice only if two of those looks are the minimum gap apart.
-  claim result.twice == @map.entry_list()
-    .sum(entry => if looks.has_seen_twice(entry.key, @event) { entry.value } else { 0 })
+pub fn Alert.coverage(self, looks: Looks) -> Coverage {
+  claim @has_coverage(looks, result)
 
   // A report never promises more than the map holds.
   claim 0 <= result.twice <= result.once <= @map.entry_list().sum(entry => entry.value)
@@ -36,6 +39,20 @@ pub fn Alert.coverage(self, looks: Looks) -> Coverage {
     progress = looks.progress(entry.key, @event)
     if progress is not :unseen { once += entry.value }
     if progress is :seen_twice { twice += entry.value }
+  }
+
+  Coverage { once, twice }
+}
+
+// What these patches add to the coverage.
+pub fn Alert.coverage_at(self, patches: [Patch], looks: Looks) -> Coverage {
+  var once = 0, twice = 0
+  for patch in patches {
+    progress = looks.progress(patch, @event)
+    if progress is :unseen { continue }
+    probability = @map.get(patch) else continue
+    once += probability
+    if progress is :seen_twice { twice += probability }
   }
 
   Coverage { once, twice }

@@ -4,6 +4,7 @@ import ./alerts { Alert, Alerts, Need }
 import ./events {
   Assignment, Event, Ignored, Observation, Reason, Rejection, Report, Return, Status, standing,
 }
+import ./ledger { Ledger }
 import ./looks { Looks, Span }
 import ./notices { Notice }
 import ./observatory { Observatory }
@@ -20,6 +21,7 @@ pub type Dispatcher {
   site: Observatory,
   alerts: Alerts,
   looks: Looks,
+  ledger: Ledger = Ledger.new(),
   stations: List<Station>,
   // The order in which telescopes choose. One that misses goes to the back, or two bad ones could
   // pass a patch back and forth all night while a good one stood idle.
@@ -34,6 +36,9 @@ pub type Dispatcher {
   // The gap, the timeout and the places that the claims mention are the ones that were configured.
   claim @looks.minimum_gap == @site.minimum_gap
   claim every pub method { identical(@site, old @site) }
+
+  // The running totals are never out of date.
+  claim @ledger.is_right(@alerts, @looks)
 
   // No second look is ever assigned sooner than the minimum gap after a first. That first look
   // still stands, unless it was rejected while the job was running.
@@ -255,6 +260,7 @@ fn Dispatcher.receive(edit self, id: Str, take alert: Alert) {
     return
   }
 
+  @ledger.open(id, @alerts.active[id].alert, @looks)
   @events.push(@coverage(id, @alerts.active[id].alert))
   if is_revision { @just_revised.add(id) }
   @cancel_unneeded()
@@ -282,6 +288,7 @@ fn Dispatcher.retract(edit self, id: Str) {
 
   last = copy @alerts.active.get(id)?.alert
   @alerts.retract(id)
+  @ledger.close(id)
   if last is some(alert) { @events.push(@coverage(id, alert)) }
   @cancel_unneeded()
 }
@@ -315,10 +322,12 @@ fn Dispatcher.reject(edit self, patches: [Patch], start: Moment) {
   claim is_rejection(old self, self, patches, start)
 
   spec then = @present()
+  earlier = @looks.only_at(patches)
   lost = @looks.reject(patches, start)
   @events.push(:rejected(Rejection { patches: @site.names(lost), start }))
   if lost.is_empty() { return }
   @past = proof_only(@past + [then])
+  @ledger.update(@alerts, lost, earlier, @looks)
   @report_changed(lost)
   @cancel_unneeded()
 }
@@ -451,7 +460,9 @@ fn Dispatcher.complete(edit self, telescope: Size, now: Moment) {
 fn Dispatcher.record(edit self, patches: [Patch], look: Span) {
   claim @looks.has_gained(old @looks, patches, look)
 
+  earlier = @looks.only_at(patches)
   for patch in patches { @looks.record(patch, look) }
+  @ledger.update(@alerts, patches, earlier, @looks)
   @report_changed(patches)
 }
 
@@ -772,7 +783,7 @@ fn Dispatcher.coverage(self, id: Str, alert: Alert) -> Event {
     and identical(report.covered, F64(alert.coverage(@looks).once) / F64(alerts.certain))
     and identical(report.covered_twice, F64(alert.coverage(@looks).twice) / F64(alerts.certain))
 
-  covered = alert.coverage(@looks)
+  covered = if @alerts.active.has(id) { @ledger.total(id) } else { alert.coverage(@looks) }
   :coverage(Report {
     alert: id,
     revision: alert.revision,

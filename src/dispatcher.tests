@@ -639,6 +639,16 @@ test "a look that was made elsewhere counts, and takes the place of a running on
   expect night.advance(at(55)) == at(1038)
 }
 
+test "a patch that a notice names twice is gained and lost just once" {
+  var night = night_with([])
+  night.alert("A", 1, [(0, 60), (1, 30)])
+  night.apply(:observed([0, 1, 0], span(0, 30)))
+  night.apply(:observed([0, 0], span(1030, 1060)))
+  night.apply(:rejected([0, 0], at(0)))
+  night.apply(:rejected([1, 1], at(0)))
+  expect night.step(1060) == "A 0/0; A 0.9/0; A 0.9/0.6; lost p0; A 0.9/0; lost p1; A 0.6/0"
+}
+
 test "a look is reported for each alert that has any of its patches" {
   var night = clear_night()
   night.alert("A", 1, [(0, 90)])

@@ -2,7 +2,7 @@
 // the patch.
 //
 // Looks belong to no alert. An alert's progress is worked out from them whenever it's wanted, so
-// there's no queue or total that a revision could leave out of date.
+// there's no queue that a revision could leave out of date.
 import ./sky { Patch }
 
 pub data Span { start: Moment, end: Moment }
@@ -17,6 +17,16 @@ pub type Looks {
 pub fn Looks.new(minimum_gap: Duration) -> Looks { Looks { minimum_gap } }
 
 pub fn Looks.at(self, patch: Patch) -> [Span] { @by_patch.get(patch) else return [] }
+
+// A copy that has just the looks at these patches.
+pub fn Looks.only_at(self, patches: [Patch]) -> Looks {
+  var kept = Looks.new(@minimum_gap)
+  for patch in patches {
+    if @by_patch.get(patch) is some(made) { kept.by_patch[patch] = made }
+  }
+
+  kept
+}
 
 // Each of these patches has gained this look, and nothing else has changed.
 pub spec fn Looks.has_gained(self, before: Looks, patches: [Patch], look: Span) -> Bool {
