@@ -169,6 +169,8 @@ pub fn Planner.plan(
       and every need in pointing.needs { field.has(need.patch) }
   }
 
+  // Even with nothing to do, the rest would go through the whole sky.
+  if queue.is_empty() { return :nothing }
   chances = @chances(queue, sight, now)
   firsts = @first_options(chances, sight, now)
   leaving = @time_to_leave(firsts) else return :nothing

@@ -154,6 +154,7 @@ fn has_room(station: Station, need: Need, now: Moment) -> Bool {
     now <= start and need.is_met_at(start) and fits(station, need.patch, start)
   }
 
+  if need.deadline is some(deadline) and deadline < now { return false }
   station.sight.windows(need.patch).any(window => {
     start = max(window.start, max(now, need.due))
     need.is_met_at(start) and start + station.planner.telescope.exposure <= window.end
