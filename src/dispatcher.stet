@@ -385,8 +385,8 @@ fn Dispatcher.set_visibility(edit self, telescope: Size, take sight: Visibility,
 
 pub type Outcome = observed | clouded | failed
 
-spec fn is_made(job: Job, outcome: Outcome, answered: Moment) -> Bool {
-  outcome is :observed and job.pointing.exposure.end <= answered
+spec fn Dispatcher.is_made(self, job: Job, outcome: Outcome, answered: Moment) -> Bool {
+  outcome is :observed and job.pointing.exposure.end <= answered and not @is_late(job, answered)
 }
 
 spec fn look_made(job: Job, answered: Moment) -> Span {
@@ -405,11 +405,11 @@ pub fn Dispatcher.answer(edit self, id: Int, outcome: Outcome, now: Moment) {
     }
   }
 
-  // It ends that job and no other. If it was observed, just that job's patches get the look.
+  // It ends that job and no other. If it was observed on time, just its patches get the look.
   claim every i, station in old @stations {
     if station.job is some(job) and job.id == id {
       @stations[i].job is none
-        and if is_made(job, outcome, now) {
+        and if (old self).is_made(job, outcome, now) {
           @looks.has_gained(old @looks, job.pointing.patches(), look_made(job, now))
         } else {
           identical(@looks, old @looks)
@@ -421,7 +421,7 @@ pub fn Dispatcher.answer(edit self, id: Int, outcome: Outcome, now: Moment) {
 
   // The look that's printed is the one that's counted, since a later run may be fed it.
   claim every station in old @stations {
-    if station.job is some(job) and job.id == id and is_made(job, outcome, now) {
+    if station.job is some(job) and job.id == id and (old self).is_made(job, outcome, now) {
       @events.get((old @events).size) is some(:observed(printed))
         and Span { start: printed.start, end: printed.end } == look_made(job, now)
         and names_patches_of(printed.patches, job, @site)

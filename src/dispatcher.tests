@@ -110,6 +110,15 @@ test "a timeout returns the patch, and an answer after that isn't counted" {
   expect night.step(143) == "A 0/0"
 }
 
+test "an answer is judged by when it arrived, however much later the dispatcher advances" {
+  (arrival, expected) = each((at(42) - 1us, "saw p0; A 1/0"), (at(42), "p0 timed_out"))
+  var night = clear_night()
+  night.alert("A", 1, [(0, 100)])
+  _ = night.step(0)
+  night.answer(1, :observed, arrival)
+  expect night.step(100) == expected
+}
+
 test "a missed patch is only waited for if it will still be in sight" {
   (sets, wake): (Int, Moment?) = each((162, none), (164, at(132)))
   var night = clear_night()
