@@ -19,6 +19,7 @@ None.
 13. A rejection loses no other look, at that patch or at any other.
 14. A refused notice changes nothing.
 15. A redirection never gives up an exposure that there was time to finish.
+16. An "observed" that arrives on time for a running job is counted, however busy the worker is.
 
 ## Other rules that a user would notice
 - A field is centered on a patch that the telescope can see, and holds the patches that lie wholly inside it. Only those that were assigned count as seen.
@@ -40,6 +41,7 @@ None.
 - A look isn't recorded until its telescope answers, so an exposure that's still running can't be rejected.
 - A rejection's `start` has to match to the microsecond. One that names no patches is accepted, and finds no look.
 - In `run`, a visibility or status notice arrives when its line is read, by the worker's clock and to the microsecond.
+- Notices and answers take effect in the order that they arrived. So a notice that was read before an answer came can still cancel its job, and one that was still in the pipe can't. At a signal, all that has arrived is handled before the final report.
 - A canceled job's patches are free at once, without waiting for the telescope to confirm. So if a DELETE is lost, two real telescopes can expose one patch. It still counts once.
 - An "observed" that's up to one second early counts at the exposure's end.
 - If a telescope answers after its exposure's end, the minimum gap runs from the answer. An answer after a timeout or a cancellation isn't counted.

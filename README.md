@@ -44,7 +44,11 @@ or script, and 3 if output was lost.
 ## Warnings for an operator
 
 - **Keep reading the output.** While nobody reads it, the search pauses once the pipe is full, and
-  that includes retractions.
+  that includes retractions. Assignments that were made still go out, and an answer that arrives
+  within the timeout counts as of its arrival, however long the pause and however many notices are
+  waiting.
+- **Don't suspend the worker during an exposure.** It can't know when an answer came while it was
+  suspended, and takes it to arrive as it wakes. If that's after the timeout, the look is lost.
 - **Before a restart, park each telescope, or set its `parked_at` to where it points.** The worker
   takes it to be there, so its first turn could otherwise get too little time.
 - **Have a visibility feed begin its windows a little in the past.** If its clock runs ahead of the

@@ -393,7 +393,8 @@ spec fn look_made(job: Job, answered: Moment) -> Span {
   Span { start: job.pointing.exposure.start, end: answered }
 }
 
-// An answer for a job that has already ended is dropped, since its patches may have moved on.
+// `now` is when the answer arrived. One for a job that has already ended is dropped, since its
+// patches may have moved on.
 pub fn Dispatcher.answer(edit self, id: Int, outcome: Outcome, now: Moment) {
   claim outcome is :observed or identical(@looks, old @looks)
   claim identical(self, old self) or any station in old @stations { station.job?.id == id }
@@ -430,6 +431,10 @@ pub fn Dispatcher.answer(edit self, id: Int, outcome: Outcome, now: Moment) {
 
   telescope = @stations.find_where(station => station.job?.id == id) else return
   is_over = @stations[telescope].job is some(job) and job.pointing.exposure.end <= now
+  if @deadline(telescope) is some(deadline) and deadline <= now {
+    return @miss(telescope, :timed_out, now)
+  }
+
   match outcome {
     :observed if is_over => @complete(telescope, now)
     :clouded => @miss(telescope, :clouded, now)

@@ -8,9 +8,9 @@ import ./events { Assignment, Event }
 
 // What each telescope should be doing now. It isn't a queue, so a link that falls behind skips the
 // assignments that have already been withdrawn.
-pub type Board { by_telescope: Map<Text, Assignment> = Map() }
+pub type Board { by_telescope: Map<Text, Assignment> = Map(), is_open: Bool = true }
 
-pub shared port Orders = Board { update, newer_than, is_standing }
+pub locked port Orders = Board { update, newer_than, is_standing, close, is_closed }
 
 const changed = tasks.Notify.new()
 
@@ -38,6 +38,14 @@ pub fn Board.is_standing(self, telescope: Str, id: Int) -> Bool {
   @by_telescope.get(telescope)?.id == id
 }
 
+// Says that there will be no more assignments.
+pub fn Board.close(edit self) {
+  @is_open = false
+  changed.wake_all()
+}
+
+pub fn Board.is_closed(self) -> Bool { not @is_open }
+
 // The telescope's next assignment waits for a cancellation, so this has to be short.
 const cancel_timeout = 2s
 
@@ -53,8 +61,16 @@ pub fn Link.new(telescope: Str, url: Url) -> Link {
   Link { telescope, api: web.Client { site: web.site(url) } }
 }
 
+// Runs all of the links until the board is closed.
+pub fn serve_all(links: [Link], answer: concurrent fn(Int, Outcome)) {
+  tasks.cancel_when(
+    () => tasks.each_index(links.size, i => links[i].serve(answer)),
+    () => { _ = changed.wait_until(forever, () => Orders.is_closed()) },
+  )
+}
+
 // Runs until its task is canceled, and then calls off any exposure that's under way.
-pub fn Link.serve(self, answer: fn(Int, Outcome)) {
+fn Link.serve(self, answer: fn(Int, Outcome)) {
   claim never uses Link.expose except [Link.carry_out, answer]
 
   var last_id: Int? = none

@@ -1,102 +1,139 @@
-// The live worker. One task owns the dispatcher. The task that reads the notices and each
-// telescope's link send it messages, so it never waits for any one of them.
+// The live worker. One task owns the dispatcher, and hears of notices and answers through its
+// inbox, so it never waits for any one sender. The telescopes' links have a thread of their own, so
+// that nothing the dispatcher computes or prints can delay an assignment or an answer.
+import client
 import clock
+import cores
 import io
-import queue
 import system
 import tasks
-import ./dispatcher { Dispatcher, Outcome }
+import ./dispatcher { Dispatcher }
 import ./events { Style }
+import ./inbox { Inbox, Message, PostedLog, Tray }
 import ./link { Board, Link, Orders }
-import ./notices { Notice, Parser }
+import ./notices { Parser }
 import ./observatory { Observatory }
-
-type Message = notice(Notice) | bad_input(Text) | end_of_input | answer(id: Int, Outcome)
-
-shared port Inbox = queue.Queue<Message> { handle }
-
-fn inbox(take request: queue.Request<Message>) -> queue.Response<Message> { Inbox.handle(request) }
-
-// Waits if the inbox is full. A message is only dropped once the worker is stopping.
-fn send(take message: Message) { _ = queue.put(inbox, message) }
 
 // A timer always fires a little late, so a job left to its last moment might no longer fit.
 const lead = 2s
 
+locked port Threads = cores.Crew<()>
+
 // Runs until the input has ended and no more work can be done, or until it's canceled. Returns
 // whether all of the input was good.
 pub fn run(site: Observatory, links: [Link], style: Style) -> Bool {
-  // Ids start from the clock, so that a telescope doesn't see the same ones after a restart.
-  var worker = Worker { night: Dispatcher.new(site, Clock.now().ms(), lead), style }
-  with Inbox = queue.Queue<Message>.new(64), Orders = Board.new() {
-    tasks.cancel_when(
-      () => worker.dispatch(),
-      () => {
-        _ = tasks.all(
-          () => read_notices(Parser.new(site)),
-          () => tasks.each_index(
-            links.size,
-            i => links[i].serve((id, outcome) => send(:answer(id, outcome))),
-          ),
-        )
-      },
-    )
-  }
+  with Inbox = Tray.new(), Orders = Board.new(), Threads = cores.Crew<()>.new(1) {
+    was_all_good = cores.with_threads(Threads, () => work(site, style), _ => serve(links)) catch e {
+      log_last_words()
+      fail e
+    }
 
+    log_last_words()
+    was_all_good
+  }
+}
+
+fn work(site: Observatory, style: Style) -> Bool {
+  if not Threads.start(()) { panic("there's no thread for the telescopes") }
+
+  // Ids start from the clock, so that a telescope doesn't see the same ones after a restart.
+  night = Dispatcher.new(site, Clock.now().ms(), lead)
+  var worker = Worker { night, parser: Parser.new(site), style }
+  tasks.cancel_when(
+    () => worker.dispatch(),
+    () => {
+      read_notices()
+      _ = tasks.sleep(forever)
+    },
+  )
+
+  Orders.close()
   not worker.had_bad_input
 }
 
-fn read_notices(parser: Parser) {
+fn serve(links: [Link]) {
+  with Log = PostedLog.new() {
+    with Http = client.new_pool() {
+      link.serve_all(links, (id, outcome) => Inbox.post(:answer(id, outcome)))
+    }
+  }
+}
+
+// The links call off their exposures after the dispatcher has stopped.
+fn log_last_words() {
+  while Inbox.next() is :message(message, _) {
+    if message is :log(text) { Log.line(text) }
+  }
+}
+
+fn read_notices() {
   var line_number = 0
   io.each_stdin_line(line => {
     line_number += 1
-    if line.trim().is_empty() { return }
-    send(Message.notice(parser.parse(line, Clock.now())) catch e {
-      :bad_input(e.message(line_number))
-    })
+    if line.trim().is_empty() or tasks.is_canceled() { return }
+    Inbox.post(:line(line_number, line))
+    inbox.wait_for_room()
   }) catch e {
-    send(:bad_input("{e}"))
+    if not tasks.is_canceled() { Inbox.post(:bad_input("{e}")) }
   }
 
-  send(:end_of_input)
+  Inbox.post(:end_of_input)
 }
 
-type Worker { night: Dispatcher, style: Style, has_input: Bool = true, had_bad_input: Bool = false }
+type Worker {
+  night: Dispatcher,
+  parser: Parser,
+  style: Style,
+  has_input: Bool = true,
+  had_bad_input: Bool = false,
+}
 
 // Times are sent to the millisecond, so they're planned that way too.
-fn current_time() -> Moment { Moment.from_ms(Clock.now().ms()) }
+fn to_millisecond(moment: Moment) -> Moment { Moment.from_ms(moment.ms()) }
 
 fn Worker.dispatch(edit self) {
   while not tasks.is_canceled() {
-    for message in queue.drain(inbox) { @handle(message) }
-    now = current_time()
+    now = @catch_up()
     wake = @night.advance(now)
     @publish(now)
     if wake is none and not @has_input { break }
-    _ = tasks.race(
-      () => queue.wait_for_item(inbox),
-      () => if wake is some(moment) {
-        _ = clock.sleep_until(moment)
-      } else {
-        _ = tasks.sleep(forever)
-      },
-    )
+    _ = tasks.race(inbox.wait_for_message, () => if wake is some(moment) {
+      _ = clock.sleep_until(moment)
+    } else {
+      _ = tasks.sleep(forever)
+    })
   }
 
+  now = @catch_up()
   @night.stop()
-  @publish(current_time())
+  @publish(now)
 }
 
-fn Worker.handle(edit self, take message: Message) {
-  match take message {
-    :notice(notice) => @night.apply(notice)
-    :bad_input(problem) => {
-      Log.line("skysearch: {system.unquoted_line(problem)}")
-      @had_bad_input = true
+// Handles all that has come, and returns the time. No more notices are read meanwhile, since this
+// never waits.
+fn Worker.catch_up(edit self) -> Moment {
+  loop {
+    match Inbox.next() {
+      :message(message, arrival) => @handle(message, arrival)
+      :caught_up(now) => return to_millisecond(now)
     }
-    :end_of_input => @has_input = false
-    :answer(id, outcome) => @night.answer(id, outcome, current_time())
   }
+}
+
+fn Worker.handle(edit self, message: Message, arrival: Moment) {
+  match message {
+    :line(number, text) =>
+      @night.apply(@parser.parse(text, arrival) catch e { return @refuse(e.message(number)) })
+    :bad_input(problem) => @refuse(problem)
+    :end_of_input => @has_input = false
+    :answer(id, outcome) => @night.answer(id, outcome, to_millisecond(arrival))
+    :log(text) => Log.line(text)
+  }
+}
+
+fn Worker.refuse(edit self, problem: Str) {
+  Log.line("skysearch: {system.unquoted_line(problem)}")
+  @had_bad_input = true
 }
 
 fn Worker.publish(edit self, now: Moment) {
