@@ -44,20 +44,6 @@ pub fn Alert.coverage(self, looks: Looks) -> Coverage {
   Coverage { once, twice }
 }
 
-// What these patches add to the coverage.
-pub fn Alert.coverage_at(self, patches: [Patch], looks: Looks) -> Coverage {
-  var once = 0, twice = 0
-  for patch in patches {
-    progress = looks.progress(patch, @event)
-    if progress is :unseen { continue }
-    probability = @map.get(patch) else continue
-    once += probability
-    if progress is :seen_twice { twice += probability }
-  }
-
-  Coverage { once, twice }
-}
-
 // A rejection leaves the coverage that the other looks give by themselves, in whatever order they
 // and the bad one were recorded.
 pub proof fn rejection_undoes_look(

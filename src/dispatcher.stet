@@ -1,6 +1,6 @@
 // All of the worker's state, and every change to it. Nothing here waits or reads a clock: a caller
 // passes on what has happened, calls `advance`, and acts on the events that result.
-import ./alerts { Alert, Alerts, Need }
+import ./alerts { Alert, Alerts, Coverage, Need }
 import ./events {
   Assignment, Event, Ignored, Observation, Reason, Rejection, Report, Return, Status, standing,
 }
@@ -327,7 +327,7 @@ fn Dispatcher.reject(edit self, patches: [Patch], start: Moment) {
   @events.push(:rejected(Rejection { patches: @site.names(lost), start }))
   if lost.is_empty() { return }
   @past = proof_only(@past + [then])
-  @ledger.update(@alerts, lost, earlier, @looks)
+  @ledger.update(@alerts, lost, earlier, @looks, proof_only(old @looks))
   @report_changed(lost)
   @cancel_unneeded()
 }
@@ -467,7 +467,7 @@ fn Dispatcher.record(edit self, patches: [Patch], look: Span) {
 
   earlier = @looks.only_at(patches)
   for patch in patches { @looks.record(patch, look) }
-  @ledger.update(@alerts, patches, earlier, @looks)
+  @ledger.update(@alerts, patches, earlier, @looks, proof_only(old @looks))
   @report_changed(patches)
 }
 
@@ -593,9 +593,19 @@ spec fn keeps_settled_jobs(before: Dispatcher, after: Dispatcher) -> Bool {
 fn Dispatcher.redirect_all(edit self, now: Moment) {
   proved require not @just_revised.is_empty()
   claim keeps_settled_jobs(old self, self)
+  claim every i, station in old @stations {
+    if station.job is some(job) { is_kept_or_hastened(job, @stations[i].job, i, @site) }
+  }
 
   for telescope in 0..@stations.size {
     invariant keeps_settled_jobs(old self, self)
+    invariant every i, station in old @stations {
+      if i >= telescope {
+        identical(@stations[i].job, station.job)
+      } else if station.job is some(job) {
+        is_kept_or_hastened(job, @stations[i].job, i, @site)
+      }
+    }
 
     @redirect(telescope, now)
   }
@@ -606,6 +616,13 @@ fn Dispatcher.redirect_all(edit self, now: Moment) {
 fn Dispatcher.redirect(edit self, telescope: Size, now: Moment) {
   proved require not @just_revised.is_empty()
   claim keeps_settled_jobs(old self, self)
+  claim every i, station in old @stations {
+    if i != telescope {
+      identical(@stations[i].job, station.job)
+    } else if station.job is some(job) {
+      is_kept_or_hastened(job, @stations[i].job, i, @site)
+    }
+  }
 
   station = @stations[telescope]
   current = (station.job else return).pointing
@@ -785,10 +802,13 @@ fn Dispatcher.coverage(self, id: Str, alert: Alert) -> Event {
   claim result is :coverage(report)
     and report.alert == id
     and report.revision == alert.revision
-    and identical(report.covered, F64(alert.coverage(@looks).once) / F64(alerts.certain))
-    and identical(report.covered_twice, F64(alert.coverage(@looks).twice) / F64(alerts.certain))
+    and any counted: Coverage {
+      alert.has_coverage(@looks, counted)
+        and identical(report.covered, F64(counted.once) / F64(alerts.certain))
+        and identical(report.covered_twice, F64(counted.twice) / F64(alerts.certain))
+    }
 
-  covered = if @alerts.active.has(id) { @ledger.total(id) } else { alert.coverage(@looks) }
+  covered = if @alerts.active.has(id) { @ledger.totals[id] } else { alert.coverage(@looks) }
   :coverage(Report {
     alert: id,
     revision: alert.revision,

@@ -20,12 +20,24 @@ pub fn Looks.at(self, patch: Patch) -> [Span] { @by_patch.get(patch) else return
 
 // A copy that has just the looks at these patches.
 pub fn Looks.only_at(self, patches: [Patch]) -> Looks {
+  claim result.minimum_gap == @minimum_gap
+  claim every patch in patches { result.at(patch) == @at(patch) }
+
   var kept = Looks.new(@minimum_gap)
-  for patch in patches {
+  for done, patch in patches {
+    invariant every other: Patch {
+      kept.at(other) == if patches[..done].has(other) { @at(other) } else { [] }
+    }
+
     if @by_patch.get(patch) is some(made) { kept.by_patch[patch] = made }
   }
 
   kept
+}
+
+pub spec fn Looks.agrees_at(self, other: Looks, patch: Patch) -> Bool {
+  @minimum_gap == other.minimum_gap
+    and every span: Span { @at(patch).has(span) == other.at(patch).has(span) }
 }
 
 // Each of these patches has gained this look, and nothing else has changed.
