@@ -59,10 +59,6 @@ pub proof fn rejection_undoes_look(
   claim alert.coverage(after) == alert.coverage(others)
 
   prove every patch: Patch {
-    every look: Span { after.at(patch).has(look) == others.at(patch).has(look) }
-  }
-
-  prove every patch: Patch {
     after.has_seen(patch, alert.event) == others.has_seen(patch, alert.event)
   }
 

@@ -138,25 +138,6 @@ proof fn shares_add_up(alert: Alert, patches: [Patch], made: Looks, twice: Bool)
   others = patches[..patches.size - 1]
   shares_add_up(alert, others, made, twice)
   prove not others.has(last)
-  entries = alert.map.entry_list()
-  if entries.find_where(entry => entry.key == last) is some(at) {
-    sum_differs_at(
-      entries,
-      at,
-      entry => if not others.has(entry.key) and counts(alert, entry.key, made, twice) {
-        entry.value
-      } else {
-        0
-      },
-      entry => if not patches.has(entry.key) and counts(alert, entry.key, made, twice) {
-        entry.value
-      } else {
-        0
-      },
-    )
-  } else {
-    prove share_outside(alert, patches, made, twice) == share_outside(alert, others, made, twice)
-  }
 }
 
 proof fn change_is_local(
@@ -184,7 +165,6 @@ proof fn change_is_local(
   }
 
   prove share_outside(alert, patches, before, twice) == share_outside(alert, patches, after, twice)
-  prove share_of(alert, patches, before, twice) == share_of(alert, patches, earlier, twice)
 }
 
 proof fn coverage_is_share(alert: Alert, made: Looks) {
