@@ -78,6 +78,10 @@ With three alerts that each cover the whole sky, planning takes about 0.03 s an 
 49,152 patches, and about 0.3 s and 900 MB for 196,608. At that size, each idle telescope adds about
 0.1 s to every round of planning. Terms don't slow it down.
 
+An alert that's past its deadline, or has a region of 0, adds nothing to planning, and next to
+nothing to a look. On 196,608 patches, it takes 0.1 s to read, as a retracted one does. It also adds
+about 0.02 s to a status, or to a notice of a look at the whole sky, since those go through its map.
+
 ## Notices
 
 Each is a JSON object on one line, with times in RFC 3339. In a rehearsal's script, each also has
@@ -223,7 +227,8 @@ there, or a second that's due.
    event, each counted once. "Twice" counts those with two looks the minimum gap apart. A map is
    replaced exactly when a higher revision comes and the alert isn't retracted. A look is recorded
    only for an `observed` notice, or for a running job that's answered as observed once its exposure
-   is over. A job's look runs from its start to the answer, and is reported as it's recorded.
+   is over, and before its timeout. A job's look runs from its start to the answer, and is reported
+   as it's recorded. The running totals behind the reports always equal those sums.
 2. **Visibility.** A job's patches and center are in sight for the whole exposure, by the windows in
    force at each moment of it. Windows that touch count as one. New windows end their telescope's
    job exactly when they leave a hole in what remains of the exposure, and end no other job. An
@@ -238,7 +243,8 @@ there, or a second that's due.
 5. **Clouds and timeouts.** A clouded or failed answer ends its job and no other, and a job that's
    late is ended the next time that work is assigned. None of these records a look, and nor does an
    answer to a job that has ended. Every look that's needed is in each telescope's queue, unless
-   another telescope has the patch. That it's then assigned is only tested.
+   another telescope has the patch or its deadline has passed. That it's then assigned is only
+   tested.
 6. **No overlap.** A telescope has one job at most, no patch is in two jobs at once, and no two
    running jobs share an id.
 
@@ -260,6 +266,14 @@ Rule 7 (a dead telescope holds nothing up) and rule 8 (the limit on waiting) are
     its `start`, and nothing else ever takes one away. It changes no alert, cancels exactly the jobs
     that no alert then needs, and redirects none. If it finds no look, it changes nothing.
 
+Rule 14 (a refused notice changes nothing) is only tested.
+
+15. **Redirections.** A job is only redirected to one that begins too soon for the telescope to have
+    finished it, turned from its field and settled. Working out that turn's time is only tested.
+16. **Answers on time.** A running job gets its look exactly when an "observed" is timed from the
+    end of its exposure to just before its timeout. That a busy worker times each answer as it
+    arrives, and handles it before any later notice or timeout, is only tested.
+
 Two parts of calling a telescope are proved too:
 
 - A reply that has been parsed is taken as clouded exactly when it says so, and as observed only if
@@ -276,16 +290,17 @@ Two parts of calling a telescope are proved too:
   them are proved to be just those out of reach. That each telescope is judged by its own exposure.
 - Which patches and alerts a rejection prints, and in what order. That one which finds a look makes
   no telescope rest or wait, and that it can be replayed after a restart.
-- That refreshing visibility leaves nothing behind.
+- That refreshing visibility leaves nothing behind, and that alerts which are past their deadline or
+  have a region of 0 cost little time.
 - That work gets done: queued patches are assigned, and every patch that's needed gets both looks
   in the end. That the worker stops when the terms leave it nothing to do.
-- How long a telescope waits for a better field (rule 8), or rests after a miss, and that dead
-  telescopes can't keep a patch from a working one for good. They can delay it, and a patch that
-  sets in the meantime is lost.
-- That an `observed` answer is accepted if it's on time, and held if it's slightly early.
-- Reading the observatory and the notices, rounding and scaling a map, filling in the terms that are
-  left out, the time at which a notice is taken to arrive, when reports are made, the events' other
-  fields, and writing events as text or JSON.
+- How long a telescope waits for a better field (rule 8), or rests after a miss, which misses
+  restart its wait at a patch, and that dead telescopes can't keep a patch from a working one for
+  good. They can delay it, and a patch that sets in the meantime is lost.
+- That an `observed` answer is held if it's slightly early.
+- Reading the observatory and the notices, which fields are refused, rounding and scaling a map,
+  filling in the terms that are left out, the time at which a notice is taken to arrive, when
+  reports are made, the events' other fields, and writing events as text or JSON.
 - The rest of the live worker, and with it all of rule 7: that it wakes when a job is due or late,
   that assignments, cancellations and answers get to where they should, HTTP, signals, and that
   broken telescopes don't hold up the others.
@@ -293,7 +308,7 @@ Two parts of calling a telescope are proved too:
 
 An independent referee (src/referee.tests) checks the dispatcher's events on generated nights. Fake
 telescopes (src/domes.tests) cloud over, fail and answer late, and audit what the live worker sent
-them and printed.
+them and printed. test/busy.py stalls the built worker in several ways while a telescope answers it.
 
 Nothing here can check what a real telescope does. One that says "observed" is believed, and one
 that never gets its cancellation may go on exposing patches that another has been given.

@@ -43,7 +43,7 @@ fn work(site: Observatory, style: Style) -> Bool {
     () => worker.dispatch(),
     () => {
       read_notices()
-      _ = tasks.sleep(forever)
+      _ = tasks.sleep(forever)  // The search outlasts its input.
     },
   )
 
@@ -51,6 +51,7 @@ fn work(site: Observatory, style: Style) -> Bool {
   not worker.had_bad_input
 }
 
+// A pool of connections belongs to one thread, so the links need their own.
 fn serve(links: [Link]) {
   with Log = PostedLog.new() {
     with Http = client.new_pool() {
