@@ -178,9 +178,13 @@ With `--json`, either line has this form, with `patches` empty for the second:
 
     {"type":"rejected","at":"2027-03-01T09:05:00.000Z","patches":["a","c"],"start":"2027-03-01T09:00:10.000Z"}
 
-An alert that now lacks a look needs it again, on its usual terms. No telescope rests or waits to
-retry. A running second look that loses its first goes on as a first look, but a job is canceled if
-no alert needs it any more, as when the look that's left is less than the minimum gap before it.
+An alert that now lacks a look needs it again, on its usual terms. If it lost a first look, the next
+one at that patch becomes the first, and the minimum gap runs from its end. No telescope rests or
+waits to retry.
+
+A running second look that loses its first goes on as a first look. If the patch has another look
+that's less than the minimum gap before it, it's of no use there, and the job is canceled unless an
+alert needs it at some patch.
 
 A rejection isn't remembered. A look that's recorded later counts, even with the same start, so an
 `observed` notice undoes a mistake.
@@ -236,10 +240,12 @@ there, or a second that's due.
 3. **The gap.** When a second look is assigned, its start is at least the minimum gap after the end
    of that alert's first. A patch can still be exposed sooner, for another alert or after a
    rejection, but that never counts as this alert's second look.
-4. **Retractions.** A retraction cancels exactly the jobs that no other alert needs. It changes no
+4. **Retractions and new terms.** A retraction cancels exactly the jobs that no other alert needs. It changes no
    look and no other alert, and is final. No other notice ends a job that's still needed and stays
    in sight, except that a revision gets one chance to redirect a job that no unrevised alert needs.
-   Every job that ends is reported, though the reason that's given is only tested.
+   Every job that ends is reported, though the reason that's given is only tested. New terms cancel
+   exactly the jobs that no alert needs any more, and redirect none. They change no map, look or
+   retraction, and so no coverage figure.
 5. **Clouds and timeouts.** A clouded or failed answer ends its job and no other, and a job that's
    late is ended the next time that work is assigned. None of these records a look, and nor does an
    answer to a job that has ended. Every look that's needed is in each telescope's queue, unless
@@ -255,22 +261,19 @@ Rule 7 (a dead telescope holds nothing up) and rule 8 (the limit on waiting) are
    patch that's as likely as one that it holds, and a region of 1 holds all of any map that adds up
    to 1 or less. This is proved of the map once it's rounded and scaled, which can move a region's
    edge.
-10. **New terms.** They cancel exactly the jobs that no alert needs any more, and redirect none.
-    They change no map, look or retraction, and so no coverage figure.
-11. **Status.** Each of the four figures is the sum of the patches that belong in
+10. **Status.** Each of the four figures is the sum of the patches that belong in
     [that part](#status). Before they're rounded for printing, they add up to the newest map's
     total. Asking for a status changes nothing.
-12. **Coverage after a rejection.** An alert's coverage, once and twice, is what it would be if the
-    rejected look had never been recorded.
-13. **No other look is lost.** A rejection takes away exactly the looks at its patches that began at
+11. **Rejections.** An alert's coverage, once and twice, is what it would be if the rejected look
+    had never been recorded. A rejection takes away exactly the looks at its patches that began at
     its `start`, and nothing else ever takes one away. It changes no alert, cancels exactly the jobs
     that no alert then needs, and redirects none. If it finds no look, it changes nothing.
 
-Rule 14 (a refused notice changes nothing) is only tested.
+Rule 12 (a refused notice changes nothing) is only tested.
 
-15. **Redirections.** A job is only redirected to one that begins too soon for the telescope to have
+13. **Redirections.** A job is only redirected to one that begins too soon for the telescope to have
     finished it, turned from its field and settled. Working out that turn's time is only tested.
-16. **Answers on time.** A running job gets its look exactly when an "observed" is timed from the
+14. **Answers on time.** A running job gets its look exactly when an "observed" is timed from the
     end of its exposure to just before its timeout. That a busy worker times each answer as it
     arrives, and handles it before any later notice or timeout, is only tested.
 
