@@ -1,3 +1,4 @@
+import ./feed
 import ./fixtures { at, small_site, span, telescope }
 
 fn parse(line: [u8]) -> Notice {
@@ -9,19 +10,16 @@ fn refusal(line: Str) -> Text {
   "accepted"
 }
 
-fn alert_line(map: Str) -> Text {
-  `{"type":"alert","id":"S1","revision":2,"event_time":"1970-01-01T00:00:05Z","map":{` + map + "}}"
-}
+fn alert_line(map: Str) -> Text { feed.alert("S1", at(5), map, revision: 2) }
 
 fn map_of(map: Str) -> List<Int> {
   :alert(_, alert) = parse(alert_line(map)) else panic("that's an alert")
   alert.map.map((_, probability) => Int(probability))
 }
 
-const first_minute = `"patches":["p1"],"start":"1970-01-01T00:00:00Z","end":"1970-01-01T00:01:00Z"`
-const look_line = `{"type":"observed","id":7,` + first_minute + "}"
-const rejection_line = `{"type":"rejected","patches":["p1"],"start":"1970-01-01T00:00:10Z"}`
-const sight_line = `{"type":"visibility","telescope":"north","windows":[{` + first_minute + "}]}"
+const look_line = feed.adding(`"id":7`, feed.observed("p1", span(0, 60)))
+const rejection_line = feed.rejected("p1", at(10))
+const sight_line = feed.visibility("north", [("p1", span(0, 60))])
 
 test "each kind of notice is read" {
   expect parse(alert_line(`"p3":0.25,"p4":0`))
@@ -31,18 +29,17 @@ test "each kind of notice is read" {
     == :visibility(0, Visibility.new([Window { patches: [1], span: span(0, 60) }]), at(60))
   expect parse(look_line) == :observed([1], span(0, 60))
   expect parse(rejection_line) == :rejected([1], at(10))
-  expect parse(`{"type":"report"}`) == :report
-  expect parse(`{"type":"status"}`) == :status(at(60))
+  expect parse(feed.report()) == :report
+  expect parse(feed.status()) == :status(at(60))
 }
 
 test "every window is read, and times keep their microseconds" {
-  later = `{"patches":["p1","p2"],"start":"1970-01-01T00:01:00.000001Z","end":"1970-01-01T01:02:00+01:00"}`
-  :visibility(_, sight, _) =
-    parse(sight_line.replace(`}]`, `},` + later + "]")) else panic("that's visibility")
   second = Span { start: at(60) + 1us, end: at(120) }
+  line = feed.visibility("north", [("p1", span(0, 60)), ("p1 p2", second)])
+    .replace("{second.end}", "1970-01-01T01:02:00+01:00")
+  :visibility(_, sight, _) = parse(line) else panic("that's visibility")
   expect sight.windows(1) == [span(0, 60), second] and sight.windows(2) == [second]
-  expect parse(alert_line("").replace("05Z", "05.000001Z")) is :alert(_, alert)
-    and alert.event == at(5) + 1us
+  expect parse(feed.alert("S1", at(5) + 1us, "")) is :alert(_, alert) and alert.event == at(5) + 1us
 }
 
 test "a map may be partial or empty, and one that's just over 1 is scaled down" {
@@ -76,20 +73,19 @@ test "a notice that makes no sense is refused, with the reason" {
     .contains("must be a probability")
   expect refusal(alert_line(`"p0":0.1,"p0":0.2`)).contains("twice")
   expect refusal(sight_line.replace("north", "east")) == "no telescope is named east"
-  expect refusal(sight_line.replace("00:01:00", "00:00:00")) == "an end has to be after its start"
-  expect refusal(look_line.replace("00:01:00", "00:01:01")) == "that look hasn't ended yet"
+  expect refusal(feed.visibility("north", [("p1", span(0, 0))]))
+    == "an end has to be after its start"
+  expect refusal(feed.observed("p1", span(0, 61))) == "that look hasn't ended yet"
 }
 
 test "a rejection needs both its fields, and patches that exist" {
-  expect refusal(rejection_line.replace(`"p1"`, `"p1","p9"`)) == "no patch is named p9"
+  expect refusal(feed.rejected("p1 p9", at(10))) == "no patch is named p9"
   for field in ["patches", "start"] {
     expect refusal(rejection_line.replace(field, "other")).contains(field)
   }
 
-  expect parse(rejection_line.replace(`"p1"`, "")) == :rejected([], at(10))
+  expect parse(feed.rejected("", at(10))) == :rejected([], at(10))
 }
-
-fn terms_line(fields: Str) -> Text { `{"type":"terms","id":"S1",` + fields + "}" }
 
 test "a term that's left out takes the observatory's default" {
   default_terms = GivenTerms { weight: 5, region: 0.5, deadline: 1h }
@@ -101,7 +97,7 @@ test "a term that's left out takes the observatory's default" {
     (`"deadline_seconds":0.001`, Terms { ..usual, deadline: 1ms }),
     (`"deadline_seconds":1000000000`, Terms { ..usual, deadline: 1s * 1_000_000_000 }),
   )
-  expect parser.parse(terms_line(given), at(0)) == :terms("S1", expected)
+  expect parser.parse(feed.terms("S1", given), at(0)) == :terms("S1", expected)
   expect parser.parse(`{"type":"terms","id":"S1"}`, at(0)) == :terms("S1", usual)
   expect parse(`{"type":"terms","id":"S1"}`)
     == :terms("S1", Terms { weight: 1, region: certain, deadline: none })
@@ -110,20 +106,20 @@ test "a term that's left out takes the observatory's default" {
 test "a region is rounded as a probability is" {
   (given, region) =
     each(("0", 0), ("4e-13", 0), ("6e-13", 1), ("0.8", certain / 10 * 8), ("1", certain))
-  expect parse(terms_line(`"region":` + given)) == :terms("S1", Terms { region })
+  expect parse(feed.terms("S1", `"region":` + given)) == :terms("S1", Terms { region })
 }
 
 test "a bad term is refused by name" {
   for value in ["0", "101", "1.5", `"2"`, "null"] {
-    expect refusal(terms_line(`"weight":` + value)).contains("weight")
+    expect refusal(feed.terms("S1", `"weight":` + value)).contains("weight")
   }
 
   for value in ["-0.1", "1.01", `"1"`, "null"] {
-    expect refusal(terms_line(`"region":` + value)).contains("region")
+    expect refusal(feed.terms("S1", `"region":` + value)).contains("region")
   }
 
   for value in ["0", "0.0009", "-5", `"1h"`, "null"] {
-    expect refusal(terms_line(`"deadline_seconds":` + value)).contains("deadline_seconds")
+    expect refusal(feed.terms("S1", `"deadline_seconds":` + value)).contains("deadline_seconds")
   }
 }
 
@@ -164,16 +160,16 @@ test "every field of a terms notice is either used or refused by name" (stray: S
 test "any other notice ignores a field that it doesn't know" (name: Text) {
   lines: List<Text> = [
     alert_line(`"p0":1`),
-    `{"type":"retraction","id":"S1"}`,
+    feed.retraction("S1"),
     sight_line,
     look_line,
     rejection_line,
-    `{"type":"report"}`,
-    `{"type":"status"}`,
+    feed.report(),
+    feed.status(),
   ]
 
   for line in lines {
-    expect parse("\{{json.quote("x{name}")}:60,{line[1..]}") == parse(line)
+    expect parse(feed.adding(json.quote("x{name}") + ":60", line)) == parse(line)
   }
 }
 
@@ -183,7 +179,7 @@ test "a damaged line never causes a panic" (position: u8, new_byte: u8?) {
     look_line,
     rejection_line,
     sight_line,
-    terms_line(`"weight":10,"region":0.9,"deadline_seconds":8e9`),
+    feed.terms("S1", `"weight":10,"region":0.9,"deadline_seconds":8e9`),
   ] {
     var damaged = copy line.bytes
     index = Int(position) % damaged.size

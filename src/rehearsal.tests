@@ -1,5 +1,6 @@
 import ./events { Style }
-import ./fixtures { at, small_site, telescope }
+import ./feed { alert, observed, rejected, report, retraction, status, terms, visibility }
+import ./fixtures { at, small_site, span, telescope }
 import ./observatory { GivenTerms, PatchEntry, Telescope }
 import ./sky { Position }
 
@@ -15,7 +16,7 @@ test "each kind of weather gets just its share of the rolls" (clouds: Percent, s
 
 // Plays a script for one telescope, whose jobs take 10 s to settle and 2 minutes to expose. Each
 // line of the result begins with its minute and second.
-fn rehearse(script: [Text], field_degrees: F64 = 1.0, timeouts: Percent = 0) -> Text {
+fn rehearse(script: [(Int, Text)], field_degrees: F64 = 1.0, timeouts: Percent = 0) -> Text {
   scope = Telescope {
     ..telescope("t", field_degrees),
     exposure: 2m,
@@ -29,14 +30,15 @@ fn rehearse(script: [Text], field_degrees: F64 = 1.0, timeouts: Percent = 0) -> 
 
 fn play_script(
   site: Observatory,
-  script: [Text],
+  script: [(Int, Text)],
   weather: Weather = Weather { clouds: 0, timeouts: 0, seed: 1 },
   style: Style = :text,
 ) -> Text {
+  lines = script.map(((second, line)) => feed.arriving(at(second), line))
   var output = ""
   play(
     site,
-    read_script(site, script.join("\n")),
+    read_script(site, lines.join("\n")),
     weather,
     (happened, now) => output.add(style.lines(happened, now)),
   )
@@ -44,28 +46,10 @@ fn play_script(
   output.replace("1970-01-01T00:", "").replace(".000Z", "").trim_end()
 }
 
-fn line(arrival: Int, kind: Str, fields: Str) -> Text {
-  "\{\"at\":\"{at(arrival)}\",\"type\":\"{kind}\",{fields}}"
-}
-
-fn alert(arrival: Int, id: Str, event: Int, map: Str, revision: Int = 1) -> Text {
-  fields = "\"id\":\"{id}\",\"revision\":{revision},\"event_time\":\"{at(event)}\",\"map\":\{{map}}"
-  line(arrival, "alert", fields)
-}
-
-fn patches_and_times(patches: Str, start: Int, end: Int) -> Text {
-  names = json.encode(patches.words().map(name => "{name}"))
-  "\"patches\":{names},\"start\":\"{at(start)}\",\"end\":\"{at(end)}\""
-}
-
-fn visibility(arrival: Int, windows: [(Str, Int, Int)], name: Str = "t") -> Text {
-  given = windows.map(((patches, start, end)) => "\{{patches_and_times(patches, start, end)}}")
-  line(arrival, "visibility", "\"telescope\":\"{name}\",\"windows\":[{given.join(",")}]")
-}
-
 test "windows that begin now, and are sent every minute, cancel nothing" {
-  refreshes = List.filled_by(5, minute => visibility(60 * minute, [("p0 p1", 60 * minute, 300)]))
-  expect rehearse([alert(0, "A", 0, `"p0":0.7,"p1":0.3`)] + refreshes) == """
+  refreshes =
+    List.filled_by(5, minute => (60 * minute, visibility("t", [("p0 p1", span(60 * minute, 300))])))
+  expect rehearse([(0, alert("A", at(0), `"p0":0.7,"p1":0.3`))] + refreshes) == """
     00:00 A revision 1: 0.00% covered, 0.00% twice
     00:00 t #1 takes p0 for A
     02:10 t #1 observed p0
@@ -79,10 +63,10 @@ test "windows that begin now, and are sent every minute, cancel nothing" {
 
 test "a window may end with the exposure, but may not begin after its notice arrives" {
   script = [
-    alert(0, "A", 0, `"p0":0.7,"p1":0.3`),
-    visibility(0, [("p0 p1", 0, 360)]),
-    visibility(60, [("p0", 60, 130), ("p1", 60, 360)]),
-    visibility(180, [("p1", 181, 360)]),
+    (0, alert("A", at(0), `"p0":0.7,"p1":0.3`)),
+    (0, visibility("t", [("p0 p1", span(0, 360))])),
+    (60, visibility("t", [("p0", span(60, 130)), ("p1", span(60, 360))])),
+    (180, visibility("t", [("p1", span(181, 360))])),
   ]
 
   expect rehearse(script) == """
@@ -101,11 +85,11 @@ test "a window may end with the exposure, but may not begin after its notice arr
 
 test "a hole during the turn is harmless, but the center has to stay in sight to the end" {
   script = [
-    alert(0, "A", 0, `"p0":0.6,"p2":0.4`),
-    visibility(0, [("p0 p1 p2", 0, 240)]),
-    visibility(5, [("p0 p1 p2", 10, 240)]),
-    visibility(30, [("p0 p1 p2", 30, 240)]),
-    visibility(60, [("p0 p2", 60, 240), ("p1", 60, 129)]),
+    (0, alert("A", at(0), `"p0":0.6,"p2":0.4`)),
+    (0, visibility("t", [("p0 p1 p2", span(0, 240))])),
+    (5, visibility("t", [("p0 p1 p2", span(10, 240))])),
+    (30, visibility("t", [("p0 p1 p2", span(30, 240))])),
+    (60, visibility("t", [("p0 p2", span(60, 240)), ("p1", span(60, 129))])),
   ]
 
   expect rehearse(script, 3.2) == """
@@ -121,9 +105,9 @@ test "a hole during the turn is harmless, but the center has to stay in sight to
 
 test "a job whose exposure is over isn't canceled for visibility" {
   script = [
-    alert(0, "A", 0, `"p0":1`),
-    visibility(0, [("p0", 0, 3600)]),
-    visibility(each(130, 140), []),
+    (0, alert("A", at(0), `"p0":1`)),
+    (0, visibility("t", [("p0", span(0, 3600))])),
+    (each(130, 140), visibility("t", [])),
   ]
   expect rehearse(script, timeouts: 100) == """
     00:00 A revision 1: 0.00% covered, 0.00% twice
@@ -134,15 +118,13 @@ test "a job whose exposure is over isn't canceled for visibility" {
 }
 
 // A two-minute look that was made elsewhere, and whose second look falls due at this second.
-fn first_look(patch: Str, due: Int) -> Text {
-  line(0, "observed", patches_and_times(patch, due - 720, due - 600))
-}
+fn first_look(patch: Str, due: Int) -> Text { observed(patch, span(due - 720, due - 600)) }
 
 test "a faint patch waits a moment for its likely neighbor's second look" {
   script = [
-    alert(0, "A", -3600, `"p0":0.99,"p1":0.01`),
-    first_look("p0", 12),
-    visibility(0, [("p0 p1", 0, 200)]),
+    (0, alert("A", at(-3600), `"p0":0.99,"p1":0.01`)),
+    (0, first_look("p0", 12)),
+    (0, visibility("t", [("p0 p1", span(0, 200))])),
   ]
 
   expect rehearse(script, 4.0) == """
@@ -157,10 +139,10 @@ test "a faint patch waits a moment for its likely neighbor's second look" {
 
 test "a field waits for the second looks that pay for the wait, and no others" {
   script = [
-    alert(0, "A", -3600, `"p0":0.6,"p1":0.3,"p2":0.1`),
-    first_look("p0", 30),
-    first_look("p2", 70),
-    visibility(0, [("p0 p1 p2", 0, 300)]),
+    (0, alert("A", at(-3600), `"p0":0.6,"p1":0.3,"p2":0.1`)),
+    (0, first_look("p0", 30)),
+    (0, first_look("p2", 70)),
+    (0, visibility("t", [("p0 p1 p2", span(0, 300))])),
   ]
 
   expect rehearse(script, 6.0) == """
@@ -179,9 +161,9 @@ test "a field waits for the second looks that pay for the wait, and no others" {
 
 test "a field doesn't wait for a second look if there's time for an exposure first" {
   script = [
-    alert(0, "A", -3600, `"p0":0.99,"p1":0.01`),
-    first_look("p0", 140),
-    visibility(0, [("p0 p1", 0, 300)]),
+    (0, alert("A", at(-3600), `"p0":0.99,"p1":0.01`)),
+    (0, first_look("p0", 140)),
+    (0, visibility("t", [("p0 p1", span(0, 300))])),
   ]
 
   expect rehearse(script, 4.0) == """
@@ -199,10 +181,10 @@ test "a field doesn't wait for a second look if there's time for an exposure fir
 
 test "the limit of one wait doesn't cut short a wait after the next job" {
   script = [
-    alert(0, "A", 0, `"p0":0.01,"p1":0.99`),
-    visibility(0, [("p0", 0, 300), ("p1", 30, 300), ("p2", 160, 300)]),
-    line(100, "retraction", `"id":"A"`),
-    alert(100, "B", 90, `"p0":0.01,"p2":0.99`),
+    (0, alert("A", at(0), `"p0":0.01,"p1":0.99`)),
+    (0, visibility("t", [("p0", span(0, 300)), ("p1", span(30, 300)), ("p2", span(160, 300))])),
+    (100, retraction("A")),
+    (100, alert("B", at(90), `"p0":0.01,"p2":0.99`)),
   ]
 
   expect rehearse(script) == """
@@ -237,9 +219,9 @@ fn revise_after_turn(parked_ra: F64, revised: Int, b_rises: Int) -> Text {
   ]
   site = Observatory { minimum_gap: 30m, patch_degrees: 1.0, telescopes: [scope], patches }
   play_script(site, [
-    visibility(0, [("a", 0, 300), ("b", b_rises, 1000)]),
-    alert(0, "A", 0, `"a":1`),
-    alert(revised, "A", 0, `"a":0.2,"b":0.8`, revision: 2),
+    (0, visibility("t", [("a", span(0, 300)), ("b", span(b_rises, 1000))])),
+    (0, alert("A", at(0), `"a":1`)),
+    (revised, alert("A", at(0), `"a":0.2,"b":0.8`, revision: 2)),
   ])
 }
 
@@ -300,9 +282,9 @@ fn share_one_patch(sets: Int, seed: u64) -> Text {
 
   patches = [PatchEntry { name: "a", ra: 0.0, dec: 0.0 }]
   script = [
-    visibility(0, [("a", 0, sets)], "t"),
-    visibility(0, [("a", 0, sets)], "u"),
-    alert(0, "A", 0, `"a":1`),
+    (0, visibility("t", [("a", span(0, sets))])),
+    (0, visibility("u", [("a", span(0, sets))])),
+    (0, alert("A", at(0), `"a":1`)),
   ]
 
   site = Observatory { minimum_gap: 30m, patch_degrees: 1.0, telescopes, patches }
@@ -354,18 +336,12 @@ fn lettered_site(minimum_gap: Duration = 10m, names: [Str] = ["t"]) -> Observato
   Observatory { minimum_gap, patch_degrees: 1.0, telescopes, patches }
 }
 
-fn terms(arrival: Int, id: Str, fields: Str) -> Text {
-  line(arrival, "terms", "\"id\":\"{id}\",{fields}")
-}
-
-fn status(arrival: Int) -> Text { "\{\"at\":\"{at(arrival)}\",\"type\":\"status\"}" }
-
 test "a weight changes the order of the fields, and no reported figure" {
   script = [
-    visibility(0, [("a b c d", 0, 240)]),
-    terms(0, "B", `"weight":3`),
-    alert(0, "A", 0, `"a":0.7,"b":0.3`),
-    alert(0, "B", 0, `"b":0.2,"c":0.25,"d":0.1`),
+    (0, visibility("t", [("a b c d", span(0, 240))])),
+    (0, terms("B", `"weight":3`)),
+    (0, alert("A", at(0), `"a":0.7,"b":0.3`)),
+    (0, alert("B", at(0), `"b":0.2,"c":0.25,"d":0.1`)),
   ]
 
   expect play_script(lettered_site(), script) == """
@@ -392,10 +368,10 @@ test "a weight changes the order of the fields, and no reported figure" {
 test "an alert with no terms of its own has the observatory's" {
   site = Observatory { ..lettered_site(), default_terms: GivenTerms { weight: 3 } }
   script = [
-    visibility(0, [("a b", 0, 60)]),
-    alert(0, "A", 0, `"a":0.7`),
-    alert(0, "B", 0, `"b":0.3`),
-    terms(0, "A", `"weight":1`),
+    (0, visibility("t", [("a b", span(0, 60))])),
+    (0, alert("A", at(0), `"a":0.7`)),
+    (0, alert("B", at(0), `"b":0.3`)),
+    (0, terms("A", `"weight":1`)),
   ]
 
   expect play_script(site, script).contains("t #1 takes b for B")
@@ -404,11 +380,11 @@ test "an alert with no terms of its own has the observatory's" {
 test "a notice keeps the default region, and a revision moves the region" {
   site = Observatory { ..lettered_site(100s), default_terms: GivenTerms { region: 0.5 } }
   script = [
-    visibility(0, [("a b c", 0, 3000)]),
-    terms(0, "A", `"weight":2`),
-    alert(0, "A", 0, `"a":0.6,"b":0.3,"c":0.1`),
-    alert(165, "A", 0, `"a":0.2,"b":0.1,"c":0.7`, revision: 2),
-    status(900),
+    (0, visibility("t", [("a b c", span(0, 3000))])),
+    (0, terms("A", `"weight":2`)),
+    (0, alert("A", at(0), `"a":0.6,"b":0.3,"c":0.1`)),
+    (165, alert("A", at(0), `"a":0.2,"b":0.1,"c":0.7`, revision: 2)),
+    (900, status()),
   ]
 
   expect play_script(site, script) == """
@@ -432,16 +408,16 @@ test "a notice keeps the default region, and a revision moves the region" {
 
 test "a retraction spares only the work that's within another alert's terms" {
   script = [
-    visibility(0, [("a", 0, 70)], "t"),
-    visibility(0, [("b", 0, 70)], "u"),
-    visibility(0, [("c", 0, 70)], "v"),
-    alert(0, "A", 0, `"a":0.5,"b":0.3,"c":0.2`),
-    terms(0, "B", `"region":0.5`),
-    alert(0, "B", 0, `"a":0.6,"b":0.4`),
-    terms(0, "C", `"deadline_seconds":60`),
-    alert(0, "C", -600, `"c":1`),
-    line(20, "retraction", `"id":"A"`),
-    terms(30, "A", `"weight":5`),
+    (0, visibility("t", [("a", span(0, 70))])),
+    (0, visibility("u", [("b", span(0, 70))])),
+    (0, visibility("v", [("c", span(0, 70))])),
+    (0, alert("A", at(0), `"a":0.5,"b":0.3,"c":0.2`)),
+    (0, terms("B", `"region":0.5`)),
+    (0, alert("B", at(0), `"a":0.6,"b":0.4`)),
+    (0, terms("C", `"deadline_seconds":60`)),
+    (0, alert("C", at(-600), `"c":1`)),
+    (20, retraction("A")),
+    (30, terms("A", `"weight":5`)),
   ]
 
   expect play_script(lettered_site(names: ["t", "u", "v"]), script) == """
@@ -464,12 +440,12 @@ test "a retraction spares only the work that's within another alert's terms" {
 
 test "new terms replace the old, and a look that began by the deadline may finish" {
   script = [
-    visibility(0, [("a b c", 0, 300)]),
-    alert(0, "A", 0, `"a":0.6,"b":0.4`),
-    alert(0, "B", 0, `"b":0.1,"c":0.2`),
-    terms(20, "A", `"region":0`),
-    terms(30, "A", `"weight":100`),
-    terms(100, "A", `"deadline_seconds":95`),
+    (0, visibility("t", [("a b c", span(0, 300))])),
+    (0, alert("A", at(0), `"a":0.6,"b":0.4`)),
+    (0, alert("B", at(0), `"b":0.1,"c":0.2`)),
+    (20, terms("A", `"region":0`)),
+    (30, terms("A", `"weight":100`)),
+    (100, terms("A", `"deadline_seconds":95`)),
   ]
 
   expect play_script(lettered_site(), script) == """
@@ -494,10 +470,10 @@ test "new terms replace the old, and a look that began by the deadline may finis
 
 test "notices other than terms ignore the fields that they don't know" {
   script = [
-    terms(0, "A", `"region":0.5`),
-    alert(0, "A", 0, `"a":0.6,"b":0.4`).replace(`"map"`, `"source":"survey","map"`),
-    line(100, "observed", `"id":7,"telescope":"t",` + patches_and_times("a", 10, 70)),
-    line(100, "status", `"note":"dusk"`),
+    (0, terms("A", `"region":0.5`)),
+    (0, feed.adding(`"source":"survey"`, alert("A", at(0), `"a":0.6,"b":0.4`))),
+    (100, feed.adding(`"id":7,"telescope":"t"`, observed("a", span(10, 70)))),
+    (100, feed.adding(`"note":"dusk"`, status())),
   ]
 
   expect play_script(lettered_site(), script) == """
@@ -512,13 +488,13 @@ test "notices other than terms ignore the fields that they don't know" {
 
 test "a search ends with its region, which equal patches enter together" {
   script = [
-    visibility(0, [("a b c d e f g", 0, 3000)]),
-    terms(0, "A", `"region":0.6`),
-    alert(0, "A", 0, `"a":0.5,"b":0.2,"c":0.2,"d":0.1`),
-    status(0),
-    terms(900, "B", `"region":0.8`),
-    alert(900, "B", 900, `"e":0.7,"f":0.1,"g":0.05`),
-    status(1800),
+    (0, visibility("t", [("a b c d e f g", span(0, 3000))])),
+    (0, terms("A", `"region":0.6`)),
+    (0, alert("A", at(0), `"a":0.5,"b":0.2,"c":0.2,"d":0.1`)),
+    (0, status()),
+    (900, terms("B", `"region":0.8`)),
+    (900, alert("B", at(900), `"e":0.7,"f":0.1,"g":0.05`)),
+    (1800, status()),
   ]
 
   expect play_script(lettered_site(1m), script) == """
@@ -564,12 +540,12 @@ test "a search ends with its region, which equal patches enter together" {
 
 test "a deadline puts patches out of reach, and a later one reopens the search" {
   script = [
-    visibility(0, [("a b c", 0, 3000)]),
-    terms(0, "A", `"deadline_seconds":100`),
-    alert(0, "A", -30, `"a":0.5,"b":0.3,"c":0.2`),
-    status(90),
-    terms(300, "A", `"deadline_seconds":700`),
-    status(300),
+    (0, visibility("t", [("a b c", span(0, 3000))])),
+    (0, terms("A", `"deadline_seconds":100`)),
+    (0, alert("A", at(-30), `"a":0.5,"b":0.3,"c":0.2`)),
+    (90, status()),
+    (300, terms("A", `"deadline_seconds":700`)),
+    (300, status()),
   ]
 
   expect play_script(lettered_site(), script) == """
@@ -595,11 +571,11 @@ test "a deadline puts patches out of reach, and a later one reopens the search" 
 test "an alert that's past its deadline still counts looks, and can be reopened" {
   site = Observatory { ..lettered_site(30m), default_terms: GivenTerms { deadline: 24h } }
   script = [
-    visibility(0, [("a b", 0, 600)]),
-    alert(0, "OLD", -172_800, `"a":0.7,"b":0.3`),
-    alert(0, "NEW", 0, `"a":1`),
-    status(100),
-    terms(200, "OLD", `"deadline_seconds":259200`),
+    (0, visibility("t", [("a b", span(0, 600))])),
+    (0, alert("OLD", at(-172_800), `"a":0.7,"b":0.3`)),
+    (0, alert("NEW", at(0), `"a":1`)),
+    (100, status()),
+    (200, terms("OLD", `"deadline_seconds":259200`)),
   ]
 
   expect play_script(site, script) == """
@@ -621,15 +597,23 @@ test "an alert that's past its deadline still counts looks, and can be reopened"
 
 test "a status in JSON names the patches that are out of reach, and skips a retracted alert" {
   script = [
-    visibility(0, [("b", 0, 49), ("c", 0, 640), ("d", 1000, 1050), ("e", 2000, 3000)]),
-    terms(0, "A", `"region":0.9,"deadline_seconds":2000`),
-    line(0, "observed", patches_and_times("a", -900, -850)),
-    line(0, "observed", patches_and_times("a", -200, -150)),
-    line(0, "observed", patches_and_times("c", -50, 0)),
-    alert(0, "A", -1000, `"a":0.3,"b":0.1,"c":0.25,"d":0.2,"e":0.125,"f":0.025`),
-    status(0),
-    line(1, "retraction", `"id":"A"`),
-    status(2),
+    (
+      0,
+      visibility("t", [
+        ("b", span(0, 49)),
+        ("c", span(0, 640)),
+        ("d", span(1000, 1050)),
+        ("e", span(2000, 3000)),
+      ]),
+    ),
+    (0, terms("A", `"region":0.9,"deadline_seconds":2000`)),
+    (0, observed("a", span(-900, -850))),
+    (0, observed("a", span(-200, -150))),
+    (0, observed("c", span(-50, 0))),
+    (0, alert("A", at(-1000), `"a":0.3,"b":0.1,"c":0.25,"d":0.2,"e":0.125,"f":0.025`)),
+    (0, status()),
+    (1, retraction("A")),
+    (2, status()),
   ]
 
   expect play_script(lettered_site(), script, style: :json)
@@ -656,16 +640,11 @@ fn bad_seeing_site(field_degrees: F64 = 1.0) -> Observatory {
   Observatory { minimum_gap: 10m, patch_degrees: 1.0, telescopes: [scope], patches }
 }
 
-fn rejected(arrival: Int, patches: Str, start: Moment) -> Text {
-  names = json.encode(patches.words().map(name => "{name}"))
-  line(arrival, "rejected", "\"patches\":{names},\"start\":\"{start}\"")
-}
-
 test "a rejected first look is made again, and the gap runs from the new one" {
   script = [
-    visibility(0, [("a b", 0, 3600)]),
-    alert(0, "A", 0, `"a":0.6,"b":0.4`),
-    rejected(300, "a", at(10)),
+    (0, visibility("t", [("a b", span(0, 3600))])),
+    (0, alert("A", at(0), `"a":0.6,"b":0.4`)),
+    (300, rejected("a", at(10))),
   ]
 
   expect play_script(bad_seeing_site(), script) == """
@@ -693,10 +672,10 @@ test "a rejected first look is made again, and the gap runs from the new one" {
 
 test "a rejection in JSON names the patches that lost a look, once each and in order" {
   script = [
-    visibility(0, [("a b c", 0, 480)]),
-    alert(0, "A", 0, `"a":0.4,"b":0.3,"c":0.2,"d":0.1`),
-    rejected(180, "c d a c", at(10)),
-    rejected(360, "d", at(10)),
+    (0, visibility("t", [("a b c", span(0, 480))])),
+    (0, alert("A", at(0), `"a":0.4,"b":0.3,"c":0.2,"d":0.1`)),
+    (180, rejected("c d a c", at(10))),
+    (360, rejected("d", at(10))),
   ]
 
   expect play_script(bad_seeing_site(4.0), script, style: :json)
@@ -717,9 +696,9 @@ test "a rejection in JSON names the patches that lost a look, once each and in o
 
 test "a rejected second look is made again at once" {
   script = [
-    visibility(0, [("a", 0, 3600)]),
-    alert(0, "A", 0, `"a":1`),
-    rejected(1200, "a", at(670)),
+    (0, visibility("t", [("a", span(0, 3600))])),
+    (0, alert("A", at(0), `"a":1`)),
+    (1200, rejected("a", at(670))),
   ]
 
   expect play_script(bad_seeing_site(), script) == """
@@ -741,12 +720,12 @@ test "a rejected second look is made again at once" {
 
 test "only a recorded look with just that start is rejected, and only once" {
   script = [
-    visibility(0, [("a", 0, 300)]),
-    alert(0, "A", 0, `"a":1`),
-    rejected(30, "a", at(10)),
-    rejected(120, "a", at(10) + 1ms),
-    rejected(360, "a", at(10)),
-    rejected(420, "a", at(10)),
+    (0, visibility("t", [("a", span(0, 300))])),
+    (0, alert("A", at(0), `"a":1`)),
+    (30, rejected("a", at(10))),
+    (120, rejected("a", at(10) + 1ms)),
+    (360, rejected("a", at(10))),
+    (420, rejected("a", at(10))),
   ]
 
   expect play_script(bad_seeing_site(), script) == """
@@ -765,16 +744,16 @@ test "only a recorded look with just that start is rejected, and only once" {
 
 test "looks from elsewhere are rejected for every alert, and an observed notice undoes that" {
   script = [
-    alert(0, "A", -3600, `"a":0.7,"b":0.3`),
-    alert(0, "B", -3600, `"a":0.2`),
-    alert(0, "C", -3600, `"b":1`),
-    alert(0, "D", -3600, `"a":0.5`),
-    line(0, "retraction", `"id":"D"`),
-    line(60, "observed", patches_and_times("a b", -1800, -1740)),
-    line(120, "observed", patches_and_times("a", -1800, -1680)),
-    rejected(180, "a", at(-1800)),
-    `{"at":"1970-01-01T00:04:00Z","type":"report"}`,
-    line(300, "observed", patches_and_times("a", -1800, -1740)),
+    (0, alert("A", at(-3600), `"a":0.7,"b":0.3`)),
+    (0, alert("B", at(-3600), `"a":0.2`)),
+    (0, alert("C", at(-3600), `"b":1`)),
+    (0, alert("D", at(-3600), `"a":0.5`)),
+    (0, retraction("D")),
+    (60, observed("a b", span(-1800, -1740))),
+    (120, observed("a", span(-1800, -1680))),
+    (180, rejected("a", at(-1800))),
+    (240, report()),
+    (300, observed("a", span(-1800, -1740))),
   ]
 
   expect play_script(bad_seeing_site(), script) == """
@@ -806,11 +785,11 @@ test "looks from elsewhere are rejected for every alert, and an observed notice 
 
 test "a look that's rejected after the deadline isn't made again" {
   script = [
-    visibility(0, [("a b", 0, 3600)]),
-    terms(0, "A", `"deadline_seconds":240`),
-    alert(0, "A", 0, `"a":0.6,"b":0.4`),
-    rejected(300, "b", at(80)),
-    status(300),
+    (0, visibility("t", [("a b", span(0, 3600))])),
+    (0, terms("A", `"deadline_seconds":240`)),
+    (0, alert("A", at(0), `"a":0.6,"b":0.4`)),
+    (300, rejected("b", at(80))),
+    (300, status()),
   ]
 
   expect play_script(bad_seeing_site(), script) == """
