@@ -4,14 +4,37 @@ import server/scenarios {
   CommandResult, FakeResponse, HostProcess, PeerRequest, Peers, peer_address, run_command, set_peer,
   start_command, wait, write_file,
 }
-import time
 import unix
 import ./domes { Conduct, Domes }
 import ./events { Assignment }
+import ./feed
+import ./looks { Span }
 
 const site_file: Str = embed "../example/observatory.json"
 const night_file: Str = embed "../example/night.jsonl"
 const night_output: Str = embed "../example/night.txt"
+
+// The example night, and the simulated machine's clock, begin at 2027-03-01T09:00:00Z.
+const dusk = Moment.from_seconds(1_803_891_600)
+
+fn after_dusk(start: Duration, end: Duration) -> Span {
+  Span { start: dusk + start, end: dusk + end }
+}
+
+fn example_notices(words: Str) -> List<Text> {
+  night_file.lines().filter(line => line.contains(words)).map(line => "{line}")
+}
+
+const windows = example_notices(`"type":"visibility"`)
+const first_map = example_notices(`"id":"S270301a","revision":1`)[0]
+const revised_map = example_notices(`"id":"S270301a","revision":2`)[0]
+const false_alarm = example_notices(`"id":"S270301b","revision":1`)[0]
+const retraction = example_notices(`"type":"retraction"`)[0]
+
+// All that the search needs to begin.
+const opening = windows + [first_map]
+
+fn as_input(notices: [Text]) -> Text { notices.map(line => "{line}\n").join("") }
 
 fn with_example(scene: fn()) {
   scenarios.run(main, autostart: false, files: [("site", site_file), ("night", night_file)], scene)
@@ -51,12 +74,14 @@ test "each kind of weather follows its own option, and the seed" with scenarios 
 
 test "a script plays in the order of its times, and stale notices change nothing" with scenarios {
   with_example(() => {
-    write_file("jumbled", night_lines(5, 6) + night_lines(3, 5) + "\n" + night_lines(0, 3))
+    write_file("jumbled", as_input([retraction, revised_map, false_alarm, ""] + opening))
     expect run_command("rehearse site jumbled").stdout == night_output
 
-    repeats = night_lines(2, 3).replace("09:00:00Z", "09:03:30Z")
-      + night_lines(4, 5).replace("09:02:00Z", "09:03:30Z")
-    write_file("repeats", night_lines(0, 6) + repeats)
+    repeats = [
+      first_map.replace("09:00:00Z", "09:03:30Z"),
+      false_alarm.replace("09:02:00Z", "09:03:30Z"),
+    ]
+    write_file("repeats", night_file + as_input(repeats))
     ignored = "2027-03-01T09:03:30.000Z S270301a revision 1 is ignored: it isn't newer\n"
       + "2027-03-01T09:03:30.000Z S270301b revision 1 is ignored: the alert is retracted\n"
     output = run_command("rehearse site repeats").stdout
@@ -81,7 +106,7 @@ test "bad input stops a rehearsal before it starts" with scenarios {
 
 test "a rejection of an unknown patch stops a rehearsal" with scenarios {
   with_example(() => {
-    rejection = `{"at":"2027-03-01T09:05:00Z","type":"rejected","patches":["a1","zz9"],"start":"2027-03-01T09:00:10Z"}`
+    rejection = feed.arriving(dusk + 5m, feed.rejected("a1 zz9", dusk + 10s))
     write_file("typo", night_file + rejection)
     expect run_command("rehearse site typo")
       == CommandResult { exit_code: 2, stderr: "skysearch: line 7: no patch is named zz9\n" }
@@ -90,7 +115,7 @@ test "a rejection of an unknown patch stops a rehearsal" with scenarios {
 
 test "a bad term stops a rehearsal, whether it's in the script or the observatory" with scenarios {
   with_example(() => {
-    terms = `{"at":"2027-03-01T09:00:00Z","type":"terms","id":"A","weight":101}`
+    terms = feed.arriving(dusk, feed.terms("A", `"weight":101`))
     write_file("heavy", night_file + terms)
     expect run_command("rehearse site heavy") == CommandResult {
       exit_code: 2,
@@ -105,8 +130,7 @@ test "a bad term stops a rehearsal, whether it's in the script or the observator
   })
 }
 
-const misspelled_terms =
-  `{"at":"2027-03-01T09:00:05Z","type":"terms","id":"S270301a","deadline":60}`
+const misspelled_terms = feed.arriving(dusk + 5s, feed.terms("S270301a", `"deadline":60`))
 
 test "a misspelled term stops a rehearsal" with scenarios {
   with_example(() => {
@@ -163,12 +187,11 @@ fn with_telescopes(scene: fn()) {
   scenarios.run(main, autostart: false, files: [("site", site)], scene)
 }
 
-// Lines 0 and 1 of the example are visibility, 2 and 3 an alert's maps, and 4 and 5 a false alarm.
-fn night_lines(from: Size, to: Size) -> Text { night_file.lines()[from..to].join("\n") + "\n" }
+fn send(process: HostProcess, notices: [Text]) { process.type_text(as_input(notices)) }
 
 fn start_search() -> HostProcess {
   process = start_command("run site")
-  process.type_text(night_lines(0, 3))
+  send(process, opening)
   wait(1s)
   process
 }
@@ -182,12 +205,12 @@ test "both telescopes work at once, and notices reach them in mid-exposure" with
     process = start_search()
     expect assigned() == ["a1", "a2 a3 a4"]
     wait(79s)
-    process.type_text(night_lines(3, 4))
+    send(process, [revised_map])
     wait(40s)
     expect Peers.canceled == ["a2 a3 a4"] and assigned().has("b1 b2 b3")
-    process.type_text(night_lines(4, 5))
+    send(process, [false_alarm])
     wait(60s)
-    process.type_text(night_lines(5, 6))
+    send(process, [retraction])
     process.close_input()
     expect process.wait_for_exit(1h) == 0 and process.stderr() == ""
     expect Peers.canceled == ["a2 a3 a4", "c1"]
@@ -216,10 +239,10 @@ test "a silent telescope delays neither the notices nor the other one" with scen
     wait(79s)
 
     // The revision cancels both jobs, and quick never confirms that.
-    process.type_text(night_lines(3, 4))
+    send(process, [revised_map])
     wait(100ms)
     expect Peers.canceled == ["a2 a3 a4"] and assigned() == ["a2 a3 a4", "b1 b2 b3"]
-    process.type_text(night_lines(4, 5))
+    send(process, [false_alarm])
     wait(100ms)
     expect process.stdout().contains("S270301b revision 1")
   })
@@ -260,37 +283,26 @@ fn crowded_site(crowd: Size) -> Text {
 
 fn crowded_notices(crowd: Size) -> Text {
   sights = List.filled_by(crowd + 1, i => {
-    visibility_line(if i < crowd { "t{i}" } else { "wide" }, "p{i}", "09:00:00", "12:00:00")
+    feed.visibility(if i < crowd { "t{i}" } else { "wide" }, [("p{i}", after_dusk(0s, 3h))])
   })
 
   map = List.filled_by(crowd + 1, i => "\"p{i}\":0.001").join(",")
-  sights.join("") + alert_line(map)
-}
-
-fn visibility_line(telescope: Str, patch: Str, start: Str, end: Str) -> Text {
-  window =
-    "\"patches\":[\"{patch}\"],\"start\":\"2027-03-01T{start}Z\",\"end\":\"2027-03-01T{end}Z\""
-  `{"type":"visibility","telescope":"` + telescope + `","windows":[{` + window + "}]}\n"
-}
-
-fn alert_line(map: Str) -> Text {
-  `{"type":"alert","id":"S1","revision":1,"event_time":"2027-03-01T09:00:00Z","map":{`
-    + map
-    + "}}\n"
+  as_input(sights + [feed.alert("S1", dusk, map)])
 }
 
 test "an exposure waits for its window to the microsecond, and is called off if that shrinks"
     with scenarios {
   with_telescopes(() => {
     process = start_command("run site")
-    process.type_text(
-      visibility_line("quick", "a1", "09:10:00.000900", "12:00:00") + alert_line(`"a1":1`)
-    )
+    opens = 10m + 900us
+    send(process, [
+      feed.visibility("quick", [("a1", after_dusk(opens, 3h))]),
+      feed.alert("S1", dusk, `"a1":1`),
+    ])
     wait(10m)
     [job] = Peers.jobs else panic("a1 is assigned once")
-    opens = time.parse("2027-03-01T09:10:00.000900Z") else panic("that's a time")
-    expect opens <= job.start < opens + 100ms
-    process.type_text(visibility_line("quick", "a1", "09:10:00", "09:11:00.000899"))
+    expect opens <= job.start - dusk < opens + 100ms
+    send(process, [feed.visibility("quick", [("a1", after_dusk(10m, opens + 1m - 1us))])])
     process.close_input()
     expect process.wait_for_exit(1s) == 0 and Peers.canceled == ["a1"]
   })
@@ -298,19 +310,18 @@ test "an exposure waits for its window to the microsecond, and is called off if 
 
 // A window for a1 that begins this long after its notice is sent.
 fn refresh_line(ahead: Duration) -> Text {
-  start = "{Clock.now() + ahead}".trim_prefix("2027-03-01T").trim_suffix("Z")
-  visibility_line("quick", "a1", start, "12:00:00")
+  feed.visibility("quick", [("a1", Span { start: Clock.now() + ahead, end: dusk + 3h })])
 }
 
 test "a live feed may begin its windows now, to the microsecond, but no later" with scenarios {
   (ahead, canceled): (Duration, List<Text>) = each((0s, []), (100ms, ["a1"]))
   with_telescopes(() => {
     process = start_command("run site")
-    process.type_text(refresh_line(0s) + alert_line(`"a1":1`))
+    send(process, [refresh_line(0s), feed.alert("S1", dusk, `"a1":1`)])
     wait(1s)
     [job] = Peers.jobs else panic("a1 is assigned once")
     wait(job.start - Clock.now() + 30.0005s)
-    process.type_text(refresh_line(ahead))
+    send(process, [refresh_line(ahead)])
     wait(31s)
     expect Peers.canceled == canceled
     expect process.stdout().contains("100.00% covered") == canceled.is_empty()
@@ -319,8 +330,11 @@ test "a live feed may begin its windows now, to the microsecond, but no later" w
 
 test "a window that only just fits is caught, though timers fire late" with scenarios {
   with_telescopes(() => {
-    sight = visibility_line("quick", "a1", "09:10:00.000500", "09:11:00.000500")
-    process = start_command("run site", piped_input: sight + alert_line(`"a1":1`))
+    input = as_input([
+      feed.visibility("quick", [("a1", after_dusk(10m + 500us, 11m + 500us))]),
+      feed.alert("S1", dusk, `"a1":1`),
+    ])
+    process = start_command("run site", piped_input: input)
     expect process.wait_for_exit(1h) == 0
     expect process.stdout().ends_with("S1 revision 1: 100.00% covered, 0.00% twice\n")
   })
@@ -330,10 +344,12 @@ type Micros = Int where 0 <= it < 500_000
 
 test "a live run uses every window that has room for an exposure" (opens: Micros, spare: Micros)
     with scenarios {
-  (start, end) = ("09:10:00.{opens.zero_pad(6)}", "{(opens + spare).zero_pad(6)}")
-  input = visibility_line("quick", "a1", start, "09:11:00.{end}")
-    + visibility_line("wide", "b1", start, "09:12:00.{end}")
-    + alert_line(`"a1":0.5,"b1":0.5`)
+  start = 10m + 1us * opens
+  input = as_input([
+    feed.visibility("quick", [("a1", after_dusk(start, start + 1m + 1us * spare))]),
+    feed.visibility("wide", [("b1", after_dusk(start, start + 2m + 1us * spare))]),
+    feed.alert("S1", dusk, `"a1":0.5,"b1":0.5`),
+  ])
   with_telescopes(() => simulate(only: [], () => {
     process = start_command("run site", piped_input: input)
     expect process.wait_for_exit(1h) == 0
@@ -366,9 +382,7 @@ test "a signal calls off the exposures, and prints the report" with scenarios {
 test "live terms call off an exposure at once, and a deadline lets the worker stop" with scenarios {
   with_telescopes(() => {
     process = start_search()
-    process.type_text(
-      `{"type":"terms","id":"S270301a","region":0.5,"deadline_seconds":1200}` + "\n"
-    )
+    send(process, [feed.terms("S270301a", `"region":0.5,"deadline_seconds":1200`)])
     wait(100ms)
     expect Peers.canceled == ["a1"]
     process.close_input()
@@ -380,13 +394,13 @@ test "live terms call off an exposure at once, and a deadline lets the worker st
 test "a live status is of the moment that it's asked for, and disturbs no exposure" with scenarios {
   with_telescopes(() => {
     process = start_command("run site")
-    process.type_text(
-      visibility_line("quick", "a1", "09:00:00", "09:01:30").replace(`"a1"`, `"a1","a2"`)
-        + alert_line(`"a1":0.7,"a2":0.3`)
-    )
+    send(process, [
+      feed.visibility("quick", [("a1 a2", after_dusk(0s, 90s))]),
+      feed.alert("S1", dusk, `"a1":0.7,"a2":0.3`),
+    ])
     for _ in 0..2 {
       wait(20s)
-      process.type_text(`{"type":"status"}` + "\n")
+      send(process, [feed.status()])
     }
 
     process.close_input()
@@ -398,22 +412,20 @@ test "a live status is of the moment that it's asked for, and disturbs no exposu
   })
 }
 
-fn rejection_line(job: Assignment) -> Text {
-  "\{\"type\":\"rejected\",\"patches\":{json.encode(job.patches)},\"start\":{json.encode(job.start)}}\n"
-}
+fn rejection_of(job: Assignment) -> Text { feed.rejected(job.patches.join(" "), job.start) }
 
 test "a live rejection has the look made again at once, while the other telescope works on"
     with scenarios {
   with_telescopes(() => simulate(only: [], () => {
     process = start_command("run site")
-    process.type_text(
-      visibility_line("quick", "a1", "09:10:00.000900", "12:00:00")
-        + visibility_line("wide", "b1", "09:10:00", "12:00:00")
-        + alert_line(`"a1":0.7,"b1":0.3`)
-    )
+    send(process, [
+      feed.visibility("quick", [("a1", after_dusk(10m + 900us, 3h))]),
+      feed.visibility("wide", [("b1", after_dusk(10m, 3h))]),
+      feed.alert("S1", dusk, `"a1":0.7,"b1":0.3`),
+    ])
     wait(11.5m)
     blurred = Peers.jobs.first_where(job => job.patches == ["a1"]) else panic("a1 was assigned")
-    process.type_text(rejection_line(blurred))
+    send(process, [rejection_of(blurred)])
     wait(5s)
     expect process.stdout().contains("rejected a1 from {blurred.start}\n")
     expect assigned() == ["a1", "a1", "b1"]
@@ -428,7 +440,7 @@ test "losing the output calls off the exposures too" with scenarios {
   with_telescopes(() => {
     process = start_search()
     process.close_output()
-    process.type_text(`{"type":"report"}` + "\n")
+    send(process, [feed.report()])
     expect process.wait_for_exit(5s) == 3
     expect Peers.canceled.sorted() == ["a1", "a2 a3 a4"]
   })
@@ -437,7 +449,7 @@ test "losing the output calls off the exposures too" with scenarios {
 test "a bad line is reported, and the night goes on" with scenarios {
   with_telescopes(() => {
     process = start_search()
-    process.type_text("\n" + night_lines(3, 4).replace("b3", "b4"))
+    send(process, ["", revised_map.replace("b3", "b4")])
     process.close_input()
     expect process.wait_for_exit(3h) == 1 and process.stdout().ends_with(finished)
     expect process.stderr().starts_with("skysearch: line 5: no patch is named b4\n")
@@ -447,9 +459,9 @@ test "a bad line is reported, and the night goes on" with scenarios {
 test "a misspelled term is reported, and the alert keeps its terms" with scenarios {
   with_telescopes(() => {
     process = start_command("run site")
-    process.type_text(`{"type":"terms","id":"S270301a","region":0.5}` + "\n" + night_lines(0, 3))
+    send(process, [feed.terms("S270301a", `"region":0.5`)] + opening)
     wait(5s)
-    process.type_text(misspelled_terms + "\n")
+    send(process, [misspelled_terms])
     process.close_input()
     expect process.wait_for_exit(3h) == 1 and Peers.canceled.is_empty()
     expect process.stderr()
@@ -460,22 +472,29 @@ test "a misspelled term is reported, and the alert keeps its terms" with scenari
 
 test "a look that hasn't ended yet isn't counted" with scenarios {
   with_telescopes(() => {
-    look = `{"type":"observed","patches":["a1"],"start":"2027-03-01T09:00:00Z","end":"2027-03-01T09:00:01Z"}`
-    result = run_command("run site", input: alert_line(`"a1":1`) + look)
+    input = as_input([feed.alert("S1", dusk, `"a1":1`), feed.observed("a1", after_dusk(0s, 1s))])
+    result = run_command("run site", input: input.trim_end())  // The last line needs no break.
     expect result.exit_code == 1 and result.stderr.contains("line 2: that look hasn't ended yet")
     expect result.stdout.ends_with("S1 revision 1: 0.00% covered, 0.00% twice\n")
   })
 }
 
+// The lines of a run's JSON output that a new run has to be sent.
+fn history(process: HostProcess) -> List<Text> {
+  process.stdout()
+    .lines()
+    .filter(line => line.contains(`"type":"observed"`) or line.contains(`"type":"rejected"`))
+    .map(line => "{line}")
+}
+
 test "a new run carries on from the looks that a killed one printed" with scenarios {
   with_telescopes(() => {
-    first = start_command("--json run site", piped_input: night_lines(0, 3))
+    first = start_command("--json run site", piped_input: as_input(opening))
     wait(15m)
     first.signal(:kill)
-    made = first.stdout().lines().filter(line => line.contains(`"type":"observed"`)).join("\n")
     before = Peers.jobs.size
 
-    second = start_command("run site", piped_input: "{made}\n{night_lines(0, 3)}")
+    second = start_command("run site", piped_input: as_input(history(first) + opening))
     expect second.wait_for_exit(1h) == 0 and second.stdout().ends_with(finished)
     expect Peers.jobs[before..].all(job => job.second_looks == job.patches)
   })
@@ -483,25 +502,22 @@ test "a new run carries on from the looks that a killed one printed" with scenar
 
 test "a look stays rejected in a new run that's sent the printed lines in order" with scenarios {
   with_telescopes(() => {
-    alert = alert_line(`"a1":0.7,"b1":0.3`)
+    alert = feed.alert("S1", dusk, `"a1":0.7,"b1":0.3`)
     first = start_command("--json run site")
-    first.type_text(
-      visibility_line("quick", "a1", "09:10:00.000900", "09:11:30")
-        + visibility_line("wide", "b1", "09:10:00", "09:12:30")
-        + alert
-    )
+    send(first, [
+      feed.visibility("quick", [("a1", after_dusk(10m + 900us, 11.5m))]),
+      feed.visibility("wide", [("b1", after_dusk(10m, 12.5m))]),
+      alert,
+    ])
     wait(11.5m)
 
     // b1 is still being exposed, so its rejection finds no look, and mustn't find one later.
-    for job in copy Peers.jobs { first.type_text(rejection_line(job)) }
+    send(first, Peers.jobs.map(job => rejection_of(job)))
     wait(5m)
     first.signal(:kill)
-    history = first.stdout()
-      .lines()
-      .filter(line => line.contains(`"type":"observed"`) or line.contains(`"type":"rejected"`))
-    expect history.size == 4
+    expect history(first).size == 4
 
-    second = run_command("run site", input: "{history.join("\n")}\n{alert}")
+    second = run_command("run site", input: as_input(history(first) + [alert]))
     expect second.exit_code == 0
     expect second.stdout.ends_with("S1 revision 1: 30.00% covered, 0.00% twice\n")
   })
@@ -510,14 +526,13 @@ test "a look stays rejected in a new run that's sent the printed lines in order"
 test "a new run keeps to the terms that it's sent again, and to the same deadline" with scenarios {
   (lifetime, is_finished) = each((1m, false), (10m, true))
   with_telescopes(() => {
-    terms = `{"type":"terms","id":"S270301a","region":0.5,"deadline_seconds":600}` + "\n"
-    first = start_command("--json run site", piped_input: terms + night_lines(0, 3))
+    notices = [feed.terms("S270301a", `"region":0.5,"deadline_seconds":600`)] + opening
+    first = start_command("--json run site", piped_input: as_input(notices))
     wait(lifetime)
     first.signal(:kill)
-    made = first.stdout().lines().filter(line => line.contains(`"type":"observed"`)).join("\n")
     before = Peers.jobs.size
 
-    second = start_command("run site", piped_input: "{made}\n{terms}{night_lines(0, 3)}")
+    second = start_command("run site", piped_input: as_input(history(first) + notices))
     expect second.wait_for_exit(5m) == 0
     expect second.stdout().ends_with("S270301a revision 1: 60.00% covered, 0.00% twice\n")
     expect (Peers.jobs.size == before) == is_finished
@@ -537,9 +552,10 @@ test "every telescope needs an address" with scenarios {
 // Sends the example night as it's timed, with a revision, a false alarm and its retraction.
 fn play_live() -> Text {
   process = start_command("--json run site")
-  for (from, to, pause) in [(0, 3, 80s), (3, 4, 40s), (4, 5, 60s), (5, 6, 0s)] {
-    process.type_text(night_lines(from, to))
+  send(process, opening)
+  for (pause, notice) in [(80s, revised_map), (40s, false_alarm), (60s, retraction)] {
     wait(pause)
+    send(process, [notice])
   }
 
   process.close_input()
