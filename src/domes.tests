@@ -1,5 +1,6 @@
 // Fake telescopes for the example observatory, which misbehave as they're told to, and keep their
-// own log of what they did. `audit` compares that log with the rules and with the worker's output.
+// own log of what they did. They check each assignment against the rules that hold even if calls
+// are lost or the worker is killed. `audit` checks the rest, for a night with neither.
 import json
 import server/scenarios { FakeResponse, PeerRequest, Peers }
 import ./events { Assignment, Reason }
@@ -19,38 +20,51 @@ pub type Conduct =
   | answers_too_early
   | answers_too_late
 
-data Exposure { job: Assignment, conduct: Conduct, answers_at: Moment, called_off: Moment? = none }
+data Exposure {
+  job: Assignment,
+  arrived: Moment,
+  found_idle: Bool,  // whether its telescope had ended every earlier exposure by then
+  conduct: Conduct,
+  answers_at: Moment,
+  called_off: Moment? = none,
+}
 
 // The assignments get the conducts in `script`, in order, and after that the sky is clear.
 pub shared type Domes {
   pub script: List<Conduct> = [],
   pub confirms_cancellations: Bool = true,
+  pub readonly canceled: List<Text> = [],  // the patches of each job that was called off, in order
   log: List<Exposure> = [],
 }
 
 pub fn Domes.new() -> Domes { Domes {} }
+
+pub fn Domes.jobs(self) -> List<Assignment> { @log.map(exposure => exposure.job) }
 
 pub Domes is Peers {
   fn respond(edit self, request: PeerRequest) -> FakeResponse {
     match request.route {
       ["POST", name, "exposures"] => {
         job = json.try_decode<Assignment>(request.body) else panic("that isn't an assignment")
-        expect job.telescope == name and request.at <= job.start
-        expect @log.all(other => other.job.telescope != name or other.is_over(request.at))
-        check_pointing(job)
+        expect job.telescope == name and name == request.peer
+        check_assignment(job, @jobs())
 
+        found_idle = @log.all(other => other.job.telescope != name or other.is_over(request.at))
         conduct = @script.get(@log.size) else :observes
-        answers_at = conduct.answer_time(job, request.at)
-        @log.push(Exposure { job, conduct, answers_at })
-        FakeResponse {
-          ..conduct.reply(),
-          delay_ms: (answers_at - request.at).micros().ceil_div(1000),
-        }
+        answers_at = max(conduct.answer_time(job, request.at), request.at)
+        @log.push(Exposure { job, arrived: request.at, found_idle, conduct, answers_at })
+
+        // A delay is in whole milliseconds. A plain answer's is rounded down, so that the worker
+        // has to hold it until an exposure's end that falls between two of them.
+        delay = answers_at - request.at
+        delay_ms = if conduct is :observes { delay.ms() } else { delay.micros().ceil_div(1000) }
+        FakeResponse { ..conduct.reply(), delay_ms }
       }
       ["DELETE", name, "exposures", id] => {
         for edit exposure in @log {
           if exposure.job.telescope == name and "{exposure.job.id}" == id {
             exposure.called_off = request.at
+            @canceled.push(exposure.job.patches.join(" "))
           }
         }
 
@@ -58,6 +72,15 @@ pub Domes is Peers {
       }
       else => panic("a telescope has no such route")
     }
+  }
+}
+
+// In the example, only wide can see the patches b1 to b3, and the minimum gap is half an hour.
+fn check_assignment(job: Assignment, earlier: [Assignment]) {
+  expect not earlier.any(other => other.id == job.id)
+  expect job.telescope == "wide" or not job.patches.any(patch => patch.starts_with("b"))
+  for patch in job.second_looks {
+    expect earlier.any(first => first.patches.has(patch) and job.start - first.end >= 30m)
   }
 }
 
@@ -137,6 +160,11 @@ fn Line.is_withdrawal(self) -> Bool { @reason is some(:unneeded | :redirected) }
 
 // Checks a finished run of the example night, given what it printed with --json.
 pub fn Domes.audit(self, output: Str) {
+  for exposure in @log {
+    expect exposure.arrived <= exposure.job.start and exposure.found_idle
+    check_pointing(exposure.job)
+  }
+
   lines = lines_of(output)
   var arrived = 0
   for given in lines.filter(line => line.type == "assigned") {

@@ -1,5 +1,4 @@
 // These tests run the real main on a simulated machine.
-import json
 import server/scenarios {
   CommandResult, FakeResponse, HostProcess, PeerRequest, Peers, peer_address, run_command, set_peer,
   start_command, wait, write_file,
@@ -144,39 +143,7 @@ test "a misspelled term stops a rehearsal" with scenarios {
 
 // ## The live worker
 
-// Both telescopes on a clear night. Each answers when its exposure ends.
-shared type Telescopes { jobs: List<Assignment> = [], canceled: List<Text> = [] }
-
-Telescopes is Peers {
-  fn respond(edit self, request: PeerRequest) -> FakeResponse {
-    match request.route {
-      ["POST", _, "exposures"] => {
-        job = json.try_decode<Assignment>(request.body) else panic("that isn't an assignment")
-        expect job.telescope == request.peer and not @jobs.any(other => other.id == job.id)
-        expect job.telescope == "wide" or not job.patches.any(patch => patch.starts_with("b"))
-        for patch in job.second_looks {
-          expect @jobs.any(first => first.patches.has(patch) and job.start - first.end >= 30m)
-        }
-
-        @jobs.push(job)
-        FakeResponse {
-          body: `{"outcome":"observed"}`,
-          delay_ms: max((job.end - request.at).ms(), 0),
-        }
-      }
-      ["DELETE", _, "exposures", id] => {
-        if @jobs.first_where(job => "{job.id}" == id) is some(known) {
-          @canceled.push(known.patches.join(" "))
-        }
-
-        FakeResponse { status: 204 }
-      }
-      else => FakeResponse { status: 404 }
-    }
-  }
-}
-
-with Peers = Telescopes {}
+with Peers = Domes.new()
 
 fn with_telescopes(scene: fn()) {
   var site: Text = site_file
@@ -196,7 +163,7 @@ fn start_search() -> HostProcess {
   process
 }
 
-fn assigned() -> List<Text> { Peers.jobs.map(job => job.patches.join(" ")).sorted() }
+fn assigned() -> List<Text> { Peers.jobs().map(job => job.patches.join(" ")).sorted() }
 
 const finished = "S270301a revision 1: 100.00% covered, 100.00% twice\n"
 
@@ -255,7 +222,7 @@ test "a crowd of broken telescopes doesn't hold up the one that's listed last" w
     write_file("site", crowded_site(crowd))
     process = start_command("run site", piped_input: crowded_notices(crowd))
     wait(1s)
-    expect Peers.jobs.size == 1 and process.stdout().count(" takes ") == crowd + 1
+    expect Peers.jobs().size == 1 and process.stdout().count(" takes ") == crowd + 1
     wait(61s)
     expect process.stdout().count(" observed ") == 1
   })
@@ -300,7 +267,7 @@ test "an exposure waits for its window to the microsecond, and is called off if 
       feed.alert("S1", dusk, `"a1":1`),
     ])
     wait(10m)
-    [job] = Peers.jobs else panic("a1 is assigned once")
+    [job] = Peers.jobs() else panic("a1 is assigned once")
     expect opens <= job.start - dusk < opens + 100ms
     send(process, [feed.visibility("quick", [("a1", after_dusk(10m, opens + 1m - 1us))])])
     process.close_input()
@@ -319,7 +286,7 @@ test "a live feed may begin its windows now, to the microsecond, but no later" w
     process = start_command("run site")
     send(process, [refresh_line(0s), feed.alert("S1", dusk, `"a1":1`)])
     wait(1s)
-    [job] = Peers.jobs else panic("a1 is assigned once")
+    [job] = Peers.jobs() else panic("a1 is assigned once")
     wait(job.start - Clock.now() + 30.0005s)
     send(process, [refresh_line(ahead)])
     wait(31s)
@@ -424,7 +391,7 @@ test "a live rejection has the look made again at once, while the other telescop
       feed.alert("S1", dusk, `"a1":0.7,"b1":0.3`),
     ])
     wait(11.5m)
-    blurred = Peers.jobs.first_where(job => job.patches == ["a1"]) else panic("a1 was assigned")
+    blurred = Peers.jobs().first_where(job => job.patches == ["a1"]) else panic("a1 was assigned")
     send(process, [rejection_of(blurred)])
     wait(5s)
     expect process.stdout().contains("rejected a1 from {blurred.start}\n")
@@ -492,11 +459,11 @@ test "a new run carries on from the looks that a killed one printed" with scenar
     first = start_command("--json run site", piped_input: as_input(opening))
     wait(15m)
     first.signal(:kill)
-    before = Peers.jobs.size
+    before = Peers.jobs().size
 
     second = start_command("run site", piped_input: as_input(history(first) + opening))
     expect second.wait_for_exit(1h) == 0 and second.stdout().ends_with(finished)
-    expect Peers.jobs[before..].all(job => job.second_looks == job.patches)
+    expect Peers.jobs()[before..].all(job => job.second_looks == job.patches)
   })
 }
 
@@ -512,7 +479,7 @@ test "a look stays rejected in a new run that's sent the printed lines in order"
     wait(11.5m)
 
     // b1 is still being exposed, so its rejection finds no look, and mustn't find one later.
-    send(first, Peers.jobs.map(job => rejection_of(job)))
+    send(first, Peers.jobs().map(job => rejection_of(job)))
     wait(5m)
     first.signal(:kill)
     expect history(first).size == 4
@@ -530,12 +497,12 @@ test "a new run keeps to the terms that it's sent again, and to the same deadlin
     first = start_command("--json run site", piped_input: as_input(notices))
     wait(lifetime)
     first.signal(:kill)
-    before = Peers.jobs.size
+    before = Peers.jobs().size
 
     second = start_command("run site", piped_input: as_input(history(first) + notices))
     expect second.wait_for_exit(5m) == 0
     expect second.stdout().ends_with("S270301a revision 1: 60.00% covered, 0.00% twice\n")
-    expect (Peers.jobs.size == before) == is_finished
+    expect (Peers.jobs().size == before) == is_finished
   })
 }
 
@@ -563,7 +530,7 @@ fn play_live() -> Text {
   process.stdout()
 }
 
-test "each kind of answer ends a job as it should" with Peers = Domes.new(), scenarios {
+test "each kind of answer ends a job as it should" with scenarios {
   conduct = each(Conduct.all)
   Peers.script = List.filled(6, conduct)
   Peers.confirms_cancellations = each(true, false)
@@ -575,7 +542,7 @@ type Script = List<Conduct> where it.size <= 12
 test "whatever the telescopes do, the rules hold and the search finishes" (
   script: Script,
   confirms: Bool,
-) with Peers = Domes.new(), scenarios {
+) with scenarios {
   Peers.script = script
   Peers.confirms_cancellations = confirms
   with_telescopes(() => simulate(only: [], () => Peers.audit(play_live())))
