@@ -1,6 +1,6 @@
 import ./events { Style }
 import ./feed { alert, observed, rejected, report, retraction, status, terms, visibility }
-import ./fixtures { at, small_site, span, telescope }
+import ./fixtures { at, span }
 import ./observatory { GivenTerms, PatchEntry, Telescope }
 import ./sky { Position }
 
@@ -12,50 +12,73 @@ test "each kind of weather gets just its share of the rolls" (clouds: Percent, s
   expect outcomes.count(outcome => outcome is none) == timeouts
 }
 
-// ## Short nights
+// ## Playing a script
 
-// Plays a script for one telescope, whose jobs take 10 s to settle and 2 minutes to expose. Each
-// line of the result begins with its minute and second.
-fn rehearse(script: [(Int, Text)], field_degrees: F64 = 1.0, timeouts: Percent = 0) -> Text {
-  scope = Telescope {
-    ..telescope("t", field_degrees),
-    exposure: 2m,
-    turn_per_degree: 0s,
-    settle: 10s,
-  }
-
-  site = Observatory { ..small_site([scope]), minimum_gap: 10m, timeout: 30s }
-  play_script(site, script, Weather { clouds: 0, timeouts, seed: 1 })
+// An observatory and its weather. Unless a test says otherwise, each patch is a field of its own,
+// turns are free, and a job takes 10 s to settle and a minute to expose.
+data Stage {
+  ras: List<F64> = [0.0, 1.0, 2.0, 3.0, 4.0, 5.0, 6.0],  // of patches a, b, c…, on the equator
+  telescopes: List<Text> = ["t"],                        // which are all alike
+  field_degrees: F64 = 1.0,
+  exposure: Duration = 1m,
+  turn_per_degree: Duration = 0s,
+  settle: Duration = 10s,
+  parked_ra: F64 = 0.0,
+  minimum_gap: Duration = 10m,
+  default_terms: GivenTerms = GivenTerms {},
+  clouds: Percent = 0,
+  timeouts: Percent = 0,
+  seed: u64 = 1,
 }
 
-fn play_script(
-  site: Observatory,
-  script: [(Int, Text)],
-  weather: Weather = Weather { clouds: 0, timeouts: 0, seed: 1 },
-  style: Style = :text,
-) -> Text {
-  lines = script.map(((second, line)) => feed.arriving(at(second), line))
-  var output = ""
-  play(
-    site,
-    read_script(site, lines.join("\n")),
-    weather,
-    (happened, now) => output.add(style.lines(happened, now)),
-  )
+fn Stage.site(self) -> Observatory {
+  telescopes = @telescopes.map(name => Telescope {
+    name,
+    field_degrees: @field_degrees,
+    exposure: @exposure,
+    turn_per_degree: @turn_per_degree,
+    settle: @settle,
+    parked_at: Position { ra: @parked_ra, dec: 0.0 },
+  })
 
+  Observatory {
+    minimum_gap: @minimum_gap,
+    patch_degrees: 1.0,
+    default_terms: @default_terms,
+    telescopes,
+    patches: List.filled_by(@ras.size, i => PatchEntry {
+      name: "abcdefg"[i..i + 1],
+      ra: @ras[i],
+      dec: 0.0,
+    }),
+  }
+}
+
+// The script gives the second at which each notice arrives. Times in the result are cut down to
+// their minute and second.
+fn rehearse(script: [(Int, Text)], stage: Stage = Stage {}, style: Style = :text) -> Text {
+  site = stage.site()
+  lines = script.map(((second, line)) => feed.arriving(at(second), line))
+  cues = read_script(site, lines.join("\n"))
+  weather = Weather { clouds: stage.clouds, timeouts: stage.timeouts, seed: stage.seed }
+  var output = ""
+  play(site, cues, weather, (happened, now) => output.add(style.lines(happened, now)))
   output.replace("1970-01-01T00:", "").replace(".000Z", "").trim_end()
 }
 
+// ## Windows
+
 test "windows that begin now, and are sent every minute, cancel nothing" {
   refreshes =
-    List.filled_by(5, minute => (60 * minute, visibility("t", [("p0 p1", span(60 * minute, 300))])))
-  expect rehearse([(0, alert("A", at(0), `"p0":0.7,"p1":0.3`))] + refreshes) == """
+    List.filled_by(5, minute => (60 * minute, visibility("t", [("a b", span(60 * minute, 300))])))
+  script = [(0, alert("A", at(0), `"a":0.7,"b":0.3`))] + refreshes
+  expect rehearse(script, Stage { exposure: 2m }) == """
     00:00 A revision 1: 0.00% covered, 0.00% twice
-    00:00 t #1 takes p0 for A
-    02:10 t #1 observed p0
+    00:00 t #1 takes a for A
+    02:10 t #1 observed a
     02:10 A revision 1: 70.00% covered, 0.00% twice
-    02:10 t #2 takes p1 for A
-    04:20 t #2 observed p1
+    02:10 t #2 takes b for A
+    04:20 t #2 observed b
     04:20 A revision 1: 100.00% covered, 0.00% twice
     04:20 A revision 1: 100.00% covered, 0.00% twice
     """
@@ -63,21 +86,21 @@ test "windows that begin now, and are sent every minute, cancel nothing" {
 
 test "a window may end with the exposure, but may not begin after its notice arrives" {
   script = [
-    (0, alert("A", at(0), `"p0":0.7,"p1":0.3`)),
-    (0, visibility("t", [("p0 p1", span(0, 360))])),
-    (60, visibility("t", [("p0", span(60, 130)), ("p1", span(60, 360))])),
-    (180, visibility("t", [("p1", span(181, 360))])),
+    (0, alert("A", at(0), `"a":0.7,"b":0.3`)),
+    (0, visibility("t", [("a b", span(0, 360))])),
+    (60, visibility("t", [("a", span(60, 130)), ("b", span(60, 360))])),
+    (180, visibility("t", [("b", span(181, 360))])),
   ]
 
-  expect rehearse(script) == """
+  expect rehearse(script, Stage { exposure: 2m }) == """
     00:00 A revision 1: 0.00% covered, 0.00% twice
-    00:00 t #1 takes p0 for A
-    02:10 t #1 observed p0
+    00:00 t #1 takes a for A
+    02:10 t #1 observed a
     02:10 A revision 1: 70.00% covered, 0.00% twice
-    02:10 t #2 takes p1 for A
-    03:00 t #2 gives up p1: no longer visible
-    03:00 t #3 takes p1 for A
-    05:10 t #3 observed p1
+    02:10 t #2 takes b for A
+    03:00 t #2 gives up b: no longer visible
+    03:00 t #3 takes b for A
+    05:10 t #3 observed b
     05:10 A revision 1: 100.00% covered, 0.00% twice
     05:10 A revision 1: 100.00% covered, 0.00% twice
     """
@@ -85,19 +108,19 @@ test "a window may end with the exposure, but may not begin after its notice arr
 
 test "a hole during the turn is harmless, but the center has to stay in sight to the end" {
   script = [
-    (0, alert("A", at(0), `"p0":0.6,"p2":0.4`)),
-    (0, visibility("t", [("p0 p1 p2", span(0, 240))])),
-    (5, visibility("t", [("p0 p1 p2", span(10, 240))])),
-    (30, visibility("t", [("p0 p1 p2", span(30, 240))])),
-    (60, visibility("t", [("p0 p2", span(60, 240)), ("p1", span(60, 129))])),
+    (0, alert("A", at(0), `"a":0.6,"c":0.4`)),
+    (0, visibility("t", [("a b c", span(0, 240))])),
+    (5, visibility("t", [("a b c", span(10, 240))])),
+    (30, visibility("t", [("a b c", span(30, 240))])),
+    (60, visibility("t", [("a c", span(60, 240)), ("b", span(60, 129))])),
   ]
 
-  expect rehearse(script, 3.2) == """
+  expect rehearse(script, Stage { exposure: 2m, field_degrees: 3.2 }) == """
     00:00 A revision 1: 0.00% covered, 0.00% twice
-    00:00 t #1 takes p0 p2 for A
-    01:00 t #1 gives up p0 p2: no longer visible
-    01:00 t #2 takes p0 for A
-    03:10 t #2 observed p0
+    00:00 t #1 takes a c for A
+    01:00 t #1 gives up a c: no longer visible
+    01:00 t #2 takes a for A
+    03:10 t #2 observed a
     03:10 A revision 1: 60.00% covered, 0.00% twice
     03:10 A revision 1: 60.00% covered, 0.00% twice
     """
@@ -105,33 +128,35 @@ test "a hole during the turn is harmless, but the center has to stay in sight to
 
 test "a job whose exposure is over isn't canceled for visibility" {
   script = [
-    (0, alert("A", at(0), `"p0":1`)),
-    (0, visibility("t", [("p0", span(0, 3600))])),
+    (0, alert("A", at(0), `"a":1`)),
+    (0, visibility("t", [("a", span(0, 3600))])),
     (each(130, 140), visibility("t", [])),
   ]
-  expect rehearse(script, timeouts: 100) == """
+  expect rehearse(script, Stage { exposure: 2m, timeouts: 100 }) == """
     00:00 A revision 1: 0.00% covered, 0.00% twice
-    00:00 t #1 takes p0 for A
-    02:40 t #1 gives up p0: no answer in time
+    00:00 t #1 takes a for A
+    02:40 t #1 gives up a: no answer in time
     02:40 A revision 1: 0.00% covered, 0.00% twice
     """
 }
+
+// ## Waiting for a better field
 
 // A two-minute look that was made elsewhere, and whose second look falls due at this second.
 fn first_look(patch: Str, due: Int) -> Text { observed(patch, span(due - 720, due - 600)) }
 
 test "a faint patch waits a moment for its likely neighbor's second look" {
   script = [
-    (0, alert("A", at(-3600), `"p0":0.99,"p1":0.01`)),
-    (0, first_look("p0", 12)),
-    (0, visibility("t", [("p0 p1", span(0, 200))])),
+    (0, alert("A", at(-3600), `"a":0.99,"b":0.01`)),
+    (0, first_look("a", 12)),
+    (0, visibility("t", [("a b", span(0, 200))])),
   ]
 
-  expect rehearse(script, 4.0) == """
+  expect rehearse(script, Stage { exposure: 2m, field_degrees: 4.0 }) == """
     00:00 A revision 1: 0.00% covered, 0.00% twice
     00:00 A revision 1: 99.00% covered, 0.00% twice
-    00:02 t #1 takes p0(2nd) p1 for A
-    02:12 t #1 observed p0 p1
+    00:02 t #1 takes a(2nd) b for A
+    02:12 t #1 observed a b
     02:12 A revision 1: 100.00% covered, 99.00% twice
     02:12 A revision 1: 100.00% covered, 99.00% twice
     """
@@ -139,21 +164,21 @@ test "a faint patch waits a moment for its likely neighbor's second look" {
 
 test "a field waits for the second looks that pay for the wait, and no others" {
   script = [
-    (0, alert("A", at(-3600), `"p0":0.6,"p1":0.3,"p2":0.1`)),
-    (0, first_look("p0", 30)),
-    (0, first_look("p2", 70)),
-    (0, visibility("t", [("p0 p1 p2", span(0, 300))])),
+    (0, alert("A", at(-3600), `"a":0.6,"b":0.3,"c":0.1`)),
+    (0, first_look("a", 30)),
+    (0, first_look("c", 70)),
+    (0, visibility("t", [("a b c", span(0, 300))])),
   ]
 
-  expect rehearse(script, 6.0) == """
+  expect rehearse(script, Stage { exposure: 2m, field_degrees: 6.0 }) == """
     00:00 A revision 1: 0.00% covered, 0.00% twice
     00:00 A revision 1: 60.00% covered, 0.00% twice
     00:00 A revision 1: 70.00% covered, 0.00% twice
-    00:20 t #1 takes p0(2nd) p1 for A
-    02:30 t #1 observed p0 p1
+    00:20 t #1 takes a(2nd) b for A
+    02:30 t #1 observed a b
     02:30 A revision 1: 100.00% covered, 60.00% twice
-    02:30 t #2 takes p2(2nd) for A
-    04:40 t #2 observed p2
+    02:30 t #2 takes c(2nd) for A
+    04:40 t #2 observed c
     04:40 A revision 1: 100.00% covered, 70.00% twice
     04:40 A revision 1: 100.00% covered, 70.00% twice
     """
@@ -161,19 +186,19 @@ test "a field waits for the second looks that pay for the wait, and no others" {
 
 test "a field doesn't wait for a second look if there's time for an exposure first" {
   script = [
-    (0, alert("A", at(-3600), `"p0":0.99,"p1":0.01`)),
-    (0, first_look("p0", 140)),
-    (0, visibility("t", [("p0 p1", span(0, 300))])),
+    (0, alert("A", at(-3600), `"a":0.99,"b":0.01`)),
+    (0, first_look("a", 140)),
+    (0, visibility("t", [("a b", span(0, 300))])),
   ]
 
-  expect rehearse(script, 4.0) == """
+  expect rehearse(script, Stage { exposure: 2m, field_degrees: 4.0 }) == """
     00:00 A revision 1: 0.00% covered, 0.00% twice
     00:00 A revision 1: 99.00% covered, 0.00% twice
-    00:00 t #1 takes p1 for A
-    02:10 t #1 observed p1
+    00:00 t #1 takes b for A
+    02:10 t #1 observed b
     02:10 A revision 1: 100.00% covered, 0.00% twice
-    02:10 t #2 takes p0(2nd) for A
-    04:20 t #2 observed p0
+    02:10 t #2 takes a(2nd) for A
+    04:20 t #2 observed a
     04:20 A revision 1: 100.00% covered, 99.00% twice
     04:20 A revision 1: 100.00% covered, 99.00% twice
     """
@@ -181,20 +206,20 @@ test "a field doesn't wait for a second look if there's time for an exposure fir
 
 test "the limit of one wait doesn't cut short a wait after the next job" {
   script = [
-    (0, alert("A", at(0), `"p0":0.01,"p1":0.99`)),
-    (0, visibility("t", [("p0", span(0, 300)), ("p1", span(30, 300)), ("p2", span(160, 300))])),
+    (0, alert("A", at(0), `"a":0.01,"b":0.99`)),
+    (0, visibility("t", [("a", span(0, 300)), ("b", span(30, 300)), ("c", span(160, 300))])),
     (100, retraction("A")),
-    (100, alert("B", at(90), `"p0":0.01,"p2":0.99`)),
+    (100, alert("B", at(90), `"a":0.01,"c":0.99`)),
   ]
 
-  expect rehearse(script) == """
+  expect rehearse(script, Stage { exposure: 2m }) == """
     00:00 A revision 1: 0.00% covered, 0.00% twice
-    00:20 t #1 takes p1 for A
+    00:20 t #1 takes b for A
     01:40 A retracted: 0.00% covered, 0.00% twice
-    01:40 t #1 gives up p1: no alert needs it now
+    01:40 t #1 gives up b: no alert needs it now
     01:40 B revision 1: 0.00% covered, 0.00% twice
-    02:30 t #2 takes p2 for B
-    04:40 t #2 observed p2
+    02:30 t #2 takes c for B
+    04:40 t #2 observed c
     04:40 B revision 1: 99.00% covered, 0.00% twice
     04:40 B revision 1: 99.00% covered, 0.00% twice
     04:40 A retracted: 0.00% covered, 0.00% twice
@@ -206,23 +231,19 @@ test "the limit of one wait doesn't cut short a wait after the next job" {
 // The telescope turns a degree a second and settles in 5 s, to expose a, at ra 90, for a minute.
 // Meanwhile a revision favors b, at ra 92.
 fn revise_after_turn(parked_ra: F64, revised: Int, b_rises: Int) -> Text {
-  scope = Telescope {
-    ..telescope("t"),
-    exposure: 1m,
-    settle: 5s,
-    parked_at: Position { ra: parked_ra, dec: 0.0 },
-  }
-
-  patches = [
-    PatchEntry { name: "a", ra: 90.0, dec: 0.0 },
-    PatchEntry { name: "b", ra: 92.0, dec: 0.0 },
-  ]
-  site = Observatory { minimum_gap: 30m, patch_degrees: 1.0, telescopes: [scope], patches }
-  play_script(site, [
+  script = [
     (0, visibility("t", [("a", span(0, 300)), ("b", span(b_rises, 1000))])),
     (0, alert("A", at(0), `"a":1`)),
     (revised, alert("A", at(0), `"a":0.2,"b":0.8`, revision: 2)),
-  ])
+  ]
+
+  rehearse(script, Stage {
+    ras: [90.0, 92.0],
+    turn_per_degree: 1s,
+    settle: 5s,
+    parked_ra,
+    minimum_gap: 30m,
+  })
 }
 
 test "a revision lets an exposure finish, however long the turn to it was" {
@@ -273,22 +294,19 @@ test "an exposure is given up if finishing it would delay the better field" {
 
 // Telescopes t and u both see patch a until it sets. The seed decides which exposures they miss.
 fn share_one_patch(sets: Int, seed: u64) -> Text {
-  telescopes = ["t", "u"].map(name => Telescope {
-    ..telescope(name),
-    exposure: 1m,
-    turn_per_degree: 0s,
-    settle: 10s,
-  })
-
-  patches = [PatchEntry { name: "a", ra: 0.0, dec: 0.0 }]
   script = [
     (0, visibility("t", [("a", span(0, sets))])),
     (0, visibility("u", [("a", span(0, sets))])),
     (0, alert("A", at(0), `"a":1`)),
   ]
 
-  site = Observatory { minimum_gap: 30m, patch_degrees: 1.0, telescopes, patches }
-  play_script(site, script, Weather { clouds: 30, timeouts: 30, seed })
+  rehearse(script, Stage {
+    telescopes: ["t", "u"],
+    minimum_gap: 30m,
+    clouds: 30,
+    timeouts: 30,
+    seed,
+  })
 }
 
 test "a silent telescope doesn't cost a clouded one its retry" {
@@ -321,20 +339,8 @@ test "one silent telescope restarts the wait of another" {
 
 // ## Terms
 
-// Patches a to g are each a field of their own, and every job takes 10 s to settle and 50 to
-// expose.
-fn lettered_site(minimum_gap: Duration = 10m, names: [Str] = ["t"]) -> Observatory {
-  telescopes = names.map(name => Telescope {
-    ..telescope(name),
-    exposure: 50s,
-    turn_per_degree: 0s,
-    settle: 10s,
-  })
-
-  patches =
-    List.filled_by(7, i => PatchEntry { name: "abcdefg"[i..i + 1], ra: F64(5 * i), dec: 0.0 })
-  Observatory { minimum_gap, patch_degrees: 1.0, telescopes, patches }
-}
+// Each job takes a minute in all.
+const brisk = Stage { exposure: 50s }
 
 test "a weight changes the order of the fields, and no reported figure" {
   script = [
@@ -344,7 +350,7 @@ test "a weight changes the order of the fields, and no reported figure" {
     (0, alert("B", at(0), `"b":0.2,"c":0.25,"d":0.1`)),
   ]
 
-  expect play_script(lettered_site(), script) == """
+  expect rehearse(script, brisk) == """
     00:00 A revision 1: 0.00% covered, 0.00% twice
     00:00 B revision 1: 0.00% covered, 0.00% twice
     00:00 t #1 takes b for A B
@@ -366,7 +372,7 @@ test "a weight changes the order of the fields, and no reported figure" {
 }
 
 test "an alert with no terms of its own has the observatory's" {
-  site = Observatory { ..lettered_site(), default_terms: GivenTerms { weight: 3 } }
+  stage = Stage { ..brisk, default_terms: GivenTerms { weight: 3 } }
   script = [
     (0, visibility("t", [("a b", span(0, 60))])),
     (0, alert("A", at(0), `"a":0.7`)),
@@ -374,11 +380,11 @@ test "an alert with no terms of its own has the observatory's" {
     (0, terms("A", `"weight":1`)),
   ]
 
-  expect play_script(site, script).contains("t #1 takes b for B")
+  expect rehearse(script, stage).contains("t #1 takes b for B")
 }
 
 test "a notice keeps the default region, and a revision moves the region" {
-  site = Observatory { ..lettered_site(100s), default_terms: GivenTerms { region: 0.5 } }
+  stage = Stage { ..brisk, minimum_gap: 100s, default_terms: GivenTerms { region: 0.5 } }
   script = [
     (0, visibility("t", [("a b c", span(0, 3000))])),
     (0, terms("A", `"weight":2`)),
@@ -387,7 +393,7 @@ test "a notice keeps the default region, and a revision moves the region" {
     (900, status()),
   ]
 
-  expect play_script(site, script) == """
+  expect rehearse(script, stage) == """
     00:00 A revision 1: 0.00% covered, 0.00% twice
     00:00 t #1 takes a for A
     01:00 t #1 observed a
@@ -420,7 +426,7 @@ test "a retraction spares only the work that's within another alert's terms" {
     (30, terms("A", `"weight":5`)),
   ]
 
-  expect play_script(lettered_site(names: ["t", "u", "v"]), script) == """
+  expect rehearse(script, Stage { ..brisk, telescopes: ["t", "u", "v"] }) == """
     00:00 A revision 1: 0.00% covered, 0.00% twice
     00:00 B revision 1: 0.00% covered, 0.00% twice
     00:00 C revision 1: 0.00% covered, 0.00% twice
@@ -448,7 +454,7 @@ test "new terms replace the old, and a look that began by the deadline may finis
     (100, terms("A", `"deadline_seconds":95`)),
   ]
 
-  expect play_script(lettered_site(), script) == """
+  expect rehearse(script, brisk) == """
     00:00 A revision 1: 0.00% covered, 0.00% twice
     00:00 B revision 1: 0.00% covered, 0.00% twice
     00:00 t #1 takes a for A
@@ -476,7 +482,7 @@ test "notices other than terms ignore the fields that they don't know" {
     (100, feed.adding(`"note":"dusk"`, status())),
   ]
 
-  expect play_script(lettered_site(), script) == """
+  expect rehearse(script, brisk) == """
     00:00 A revision 1: 0.00% covered, 0.00% twice
     01:40 A revision 1: 60.00% covered, 0.00% twice
     01:40 A status: 0.00% done, 0.00% to do, 60.00% out of reach, 40.00% outside the region
@@ -497,7 +503,7 @@ test "a search ends with its region, which equal patches enter together" {
     (1800, status()),
   ]
 
-  expect play_script(lettered_site(1m), script) == """
+  expect rehearse(script, Stage { ..brisk, minimum_gap: 1m }) == """
     00:00 A revision 1: 0.00% covered, 0.00% twice
     00:00 A status: 0.00% done, 90.00% to do, 0.00% out of reach, 10.00% outside the region
     00:00 t #1 takes a for A
@@ -548,7 +554,7 @@ test "a deadline puts patches out of reach, and a later one reopens the search" 
     (300, status()),
   ]
 
-  expect play_script(lettered_site(), script) == """
+  expect rehearse(script, brisk) == """
     00:00 A revision 1: 0.00% covered, 0.00% twice
     00:00 t #1 takes a for A
     01:00 t #1 observed a
@@ -569,7 +575,7 @@ test "a deadline puts patches out of reach, and a later one reopens the search" 
 }
 
 test "an alert that's past its deadline still counts looks, and can be reopened" {
-  site = Observatory { ..lettered_site(30m), default_terms: GivenTerms { deadline: 24h } }
+  stage = Stage { ..brisk, minimum_gap: 30m, default_terms: GivenTerms { deadline: 24h } }
   script = [
     (0, visibility("t", [("a b", span(0, 600))])),
     (0, alert("OLD", at(-172_800), `"a":0.7,"b":0.3`)),
@@ -578,7 +584,7 @@ test "an alert that's past its deadline still counts looks, and can be reopened"
     (200, terms("OLD", `"deadline_seconds":259200`)),
   ]
 
-  expect play_script(site, script) == """
+  expect rehearse(script, stage) == """
     00:00 OLD revision 1: 0.00% covered, 0.00% twice
     00:00 NEW revision 1: 0.00% covered, 0.00% twice
     00:00 t #1 takes a for NEW
@@ -616,7 +622,7 @@ test "a status in JSON names the patches that are out of reach, and skips a retr
     (2, status()),
   ]
 
-  expect play_script(lettered_site(), script, style: :json)
+  expect rehearse(script, brisk, style: :json)
     == [
       `{"type":"coverage","at":"00:00","alert":"A","revision":1,"retracted":false,"covered":0.55,"covered_twice":0.3}`,
       `{"type":"status","at":"00:00","alert":"A","done":0.3,"to_do":0.2,"out_of_reach":0.475,"outside_region":0.025,"unreachable_patches":["b","c","e"]}`,
@@ -627,19 +633,6 @@ test "a status in JSON names the patches that are out of reach, and skips a retr
 
 // ## Rejections
 
-// Patches a to d are a degree apart, and every job takes 10 s to settle and a minute to expose.
-fn bad_seeing_site(field_degrees: F64 = 1.0) -> Observatory {
-  scope = Telescope {
-    ..telescope("t", field_degrees),
-    exposure: 1m,
-    turn_per_degree: 0s,
-    settle: 10s,
-  }
-
-  patches = List.filled_by(4, i => PatchEntry { name: "abcd"[i..i + 1], ra: F64(i), dec: 0.0 })
-  Observatory { minimum_gap: 10m, patch_degrees: 1.0, telescopes: [scope], patches }
-}
-
 test "a rejected first look is made again, and the gap runs from the new one" {
   script = [
     (0, visibility("t", [("a b", span(0, 3600))])),
@@ -647,7 +640,7 @@ test "a rejected first look is made again, and the gap runs from the new one" {
     (300, rejected("a", at(10))),
   ]
 
-  expect play_script(bad_seeing_site(), script) == """
+  expect rehearse(script) == """
     00:00 A revision 1: 0.00% covered, 0.00% twice
     00:00 t #1 takes a for A
     01:10 t #1 observed a
@@ -678,7 +671,7 @@ test "a rejection in JSON names the patches that lost a look, once each and in o
     (360, rejected("d", at(10))),
   ]
 
-  expect play_script(bad_seeing_site(4.0), script, style: :json)
+  expect rehearse(script, Stage { field_degrees: 4.0 }, style: :json)
     == [
       `{"type":"coverage","at":"00:00","alert":"A","revision":1,"retracted":false,"covered":0,"covered_twice":0}`,
       `{"type":"assigned","at":"00:00","id":1,"telescope":"t","ra":1,"dec":0,"start":"00:10","end":"01:10","patches":["a","b","c"],"second_looks":[],"alerts":["A"]}`,
@@ -701,7 +694,7 @@ test "a rejected second look is made again at once" {
     (1200, rejected("a", at(670))),
   ]
 
-  expect play_script(bad_seeing_site(), script) == """
+  expect rehearse(script) == """
     00:00 A revision 1: 0.00% covered, 0.00% twice
     00:00 t #1 takes a for A
     01:10 t #1 observed a
@@ -728,7 +721,7 @@ test "only a recorded look with just that start is rejected, and only once" {
     (420, rejected("a", at(10))),
   ]
 
-  expect play_script(bad_seeing_site(), script) == """
+  expect rehearse(script) == """
     00:00 A revision 1: 0.00% covered, 0.00% twice
     00:00 t #1 takes a for A
     00:30 no look to reject from 00:10
@@ -756,7 +749,7 @@ test "looks from elsewhere are rejected for every alert, and an observed notice 
     (300, observed("a", span(-1800, -1740))),
   ]
 
-  expect play_script(bad_seeing_site(), script) == """
+  expect rehearse(script) == """
     00:00 A revision 1: 0.00% covered, 0.00% twice
     00:00 B revision 1: 0.00% covered, 0.00% twice
     00:00 C revision 1: 0.00% covered, 0.00% twice
@@ -792,7 +785,7 @@ test "a look that's rejected after the deadline isn't made again" {
     (300, status()),
   ]
 
-  expect play_script(bad_seeing_site(), script) == """
+  expect rehearse(script) == """
     00:00 A revision 1: 0.00% covered, 0.00% twice
     00:00 t #1 takes a for A
     01:10 t #1 observed a
