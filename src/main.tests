@@ -112,6 +112,17 @@ test "a rejection of an unknown patch stops a rehearsal" with scenarios {
   })
 }
 
+test "a look that ends just after its notice arrives stops a rehearsal" with scenarios {
+  with_example(() => {
+    write_file("early", as_input([
+      feed.arriving(dusk, feed.alert("A", dusk, `"a1":1`)),
+      feed.arriving(dusk + 1m, feed.observed("a1", after_dusk(0s, 1m + each(1us, 500ms)))),
+    ]))
+    expect run_command("rehearse site early")
+      == CommandResult { exit_code: 2, stderr: "skysearch: line 2: that look hasn't ended yet\n" }
+  })
+}
+
 test "a bad term stops a rehearsal, whether it's in the script or the observatory" with scenarios {
   with_example(() => {
     terms = feed.arriving(dusk, feed.terms("A", `"weight":101`))
@@ -503,6 +514,29 @@ test "a new run keeps to the terms that it's sent again, and to the same deadlin
     expect second.wait_for_exit(5m) == 0
     expect second.stdout().ends_with("S270301a revision 1: 60.00% covered, 0.00% twice\n")
     expect (Peers.jobs().size == before) == is_finished
+  })
+}
+
+test "a new run that's sent visibility last reports a retracted alert, and does no work for it"
+    with scenarios {
+  with_telescopes(() => {
+    first = start_command("--json run site", piped_input: as_input(opening + [false_alarm]))
+    wait(15m)
+    first.signal(:kill)
+
+    second = start_command("run site")
+    for notice in history(first) + [first_map, false_alarm, retraction] + windows {
+      send(second, [notice])
+      wait(1s)
+    }
+
+    second.close_input()
+    expect second.wait_for_exit(1h) == 0
+    expect not second.stdout()
+      .lines()
+      .any(line => line.contains("takes") and line.contains("S270301b"))
+    expect second.stdout().contains(finished)
+    expect second.stdout().ends_with("S270301b retracted: 100.00% covered, 40.00% twice\n")
   })
 }
 

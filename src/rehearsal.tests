@@ -226,6 +226,88 @@ test "the limit of one wait doesn't cut short a wait after the next job" {
     """
 }
 
+// ## Revisions and retractions
+
+test "a revision's event decides which looks count, and none is made before it" {
+  script = [
+    (0, visibility("t", [("a b c", span(0, 500))])),
+    (0, alert("A", at(300), `"a":0.5005,"b":0.5005`)),
+    (290, observed("b", span(200, 260))),
+    (500, alert("A", at(100), `"a":0.25,"c":0.5`, revision: 2)),
+    (500, alert("A", at(365), `"a":0.25,"b":0.125,"c":0.5`, revision: 3)),
+  ]
+
+  stage = Stage { minimum_gap: 30m }
+  expect rehearse(script, stage) == """
+    00:00 A revision 1: 0.00% covered, 0.00% twice
+    04:50 A revision 1: 0.00% covered, 0.00% twice
+    04:50 t #1 takes a for A
+    06:00 t #1 observed a
+    06:00 A revision 1: 50.00% covered, 0.00% twice
+    06:00 t #2 takes b for A
+    07:10 t #2 observed b
+    07:10 A revision 1: 100.00% covered, 0.00% twice
+    08:20 A revision 2: 25.00% covered, 0.00% twice
+    08:20 A revision 3: 12.50% covered, 0.00% twice
+    08:20 A revision 3: 12.50% covered, 0.00% twice
+    """
+}
+
+test "stale revisions are ignored in JSON too, and each job that's given up has its reason" {
+  script = [
+    (0, visibility("t", [("a b c", span(0, 400))])),
+    (0, retraction("B")),
+    (0, alert("B", at(0), `"c":1`)),
+    (0, alert("A", at(0), `"a":0.6,"b":0.4`, revision: 2)),
+    (20, alert("A", at(0), `"c":1`, revision: 2)),
+    (180, terms("A", `"region":0`)),
+  ]
+
+  stage = Stage { ras: [0.0, 20.0, 40.0], minimum_gap: 30m, timeouts: 100 }
+  expect rehearse(script, stage, :json)
+    == [
+      `{"type":"ignored","at":"00:00","alert":"B","revision":1,"retracted":true}`,
+      `{"type":"coverage","at":"00:00","alert":"A","revision":2,"retracted":false,"covered":0,"covered_twice":0}`,
+      `{"type":"assigned","at":"00:00","id":1,"telescope":"t","ra":0,"dec":0,"start":"00:10","end":"01:10","patches":["a"],"second_looks":[],"alerts":["A"]}`,
+      `{"type":"ignored","at":"00:20","alert":"A","revision":2,"retracted":false}`,
+      `{"type":"returned","at":"01:40","id":1,"telescope":"t","patches":["a"],"reason":"timed_out"}`,
+      `{"type":"assigned","at":"01:40","id":2,"telescope":"t","ra":20,"dec":0,"start":"01:50","end":"02:50","patches":["b"],"second_looks":[],"alerts":["A"]}`,
+      `{"type":"returned","at":"03:00","id":2,"telescope":"t","patches":["b"],"reason":"unneeded"}`,
+      `{"type":"coverage","at":"03:00","alert":"A","revision":2,"retracted":false,"covered":0,"covered_twice":0}`,
+    ].join("\n")
+}
+
+test "after a retraction in mid-turn, the next turn is allowed the time for both" {
+  script = [
+    (0, visibility("t", [("a b c d", span(0, 600))])),
+    (0, alert("A", at(0), `"d":1`)),
+    (20, retraction("A")),
+    (20, alert("B", at(0), `"a":0.3,"b":0.3,"c":0.4`)),
+  ]
+
+  stage = Stage {
+    ras: [359.0, 0.0, 1.0, 60.0],
+    field_degrees: 3.0,
+    turn_per_degree: 1s,
+    settle: 5s,
+    parked_ra: 30.0,
+    minimum_gap: 30m,
+  }
+
+  expect rehearse(script, stage) == """
+    00:00 A revision 1: 0.00% covered, 0.00% twice
+    00:00 t #1 takes d for A
+    00:20 A retracted: 0.00% covered, 0.00% twice
+    00:20 t #1 gives up d: no alert needs it now
+    00:20 B revision 1: 0.00% covered, 0.00% twice
+    00:20 t #2 takes a b c for B
+    02:55 t #2 observed a b c
+    02:55 B revision 1: 100.00% covered, 0.00% twice
+    02:55 B revision 1: 100.00% covered, 0.00% twice
+    02:55 A retracted: 0.00% covered, 0.00% twice
+    """
+}
+
 // ## Redirections
 
 // The telescope turns a degree a second and settles in 5 s, to expose a, at ra 90, for a minute.
@@ -290,6 +372,34 @@ test "an exposure is given up if finishing it would delay the better field" {
     """
 }
 
+test "a revision redirects only the telescope whose job no other alert needs" {
+  script = [
+    (0, visibility("t", [("a b c d", span(0, 100))])),
+    (0, visibility("u", [("a b c d", span(0, 100))])),
+    (0, alert("A", at(0), `"a":0.6,"b":0.4`)),
+    (0, alert("B", at(0), `"a":0.01`)),
+    (20, alert("A", at(0), `"a":0.05,"b":0.05,"c":0.5,"d":0.4`, revision: 2)),
+  ]
+
+  stage = Stage { telescopes: ["t", "u"], minimum_gap: 30m }
+  expect rehearse(script, stage) == """
+    00:00 A revision 1: 0.00% covered, 0.00% twice
+    00:00 B revision 1: 0.00% covered, 0.00% twice
+    00:00 t #1 takes a for A B
+    00:00 u #2 takes b for A
+    00:20 A revision 2: 0.00% covered, 0.00% twice
+    00:20 u #2 gives up b: the new map has a better field
+    00:20 u #3 takes c for A
+    01:10 t #1 observed a
+    01:10 A revision 2: 5.00% covered, 0.00% twice
+    01:10 B revision 1: 1.00% covered, 0.00% twice
+    01:30 u #3 observed c
+    01:30 A revision 2: 55.00% covered, 0.00% twice
+    01:30 A revision 2: 55.00% covered, 0.00% twice
+    01:30 B revision 1: 1.00% covered, 0.00% twice
+    """
+}
+
 // ## Retries
 
 // Telescopes t and u both see patch a until it sets. The seed decides which exposures they miss.
@@ -334,6 +444,26 @@ test "one silent telescope restarts the wait of another" {
     09:30 t #3 observed a
     09:30 A revision 1: 100.00% covered, 0.00% twice
     09:30 A revision 1: 100.00% covered, 0.00% twice
+    """
+}
+
+test "one clouded telescope restarts the wait of another" {
+  script = [
+    (0, visibility("t", [("a", span(0, 560))])),
+    (0, visibility("u", [("a", span(0, 560))])),
+    (0, alert("A", at(0), `"a":1`)),
+  ]
+
+  stage = Stage { telescopes: ["t", "u"], minimum_gap: 30m, clouds: 100 }
+  expect rehearse(script, stage) == """
+    00:00 A revision 1: 0.00% covered, 0.00% twice
+    00:00 t #1 takes a for A
+    01:10 t #1 gives up a: clouded out
+    01:10 u #2 takes a for A
+    02:20 u #2 gives up a: clouded out
+    07:20 t #3 takes a for A
+    08:30 t #3 gives up a: clouded out
+    08:30 A revision 1: 0.00% covered, 0.00% twice
     """
 }
 
@@ -797,5 +927,63 @@ test "a look that's rejected after the deadline isn't made again" {
     05:00 A revision 1: 60.00% covered, 0.00% twice
     05:00 A status: 0.00% done, 0.00% to do, 100.00% out of reach, 0.00% outside the region
     05:00 A revision 1: 60.00% covered, 0.00% twice
+    """
+}
+
+test "a job that loses its first looks goes on, and is no second look where it's too soon" {
+  script = [
+    (0, visibility("t", [("a b", span(0, 1500))])),
+    (0, alert("A", at(0), `"a":0.6,"b":0.4`)),
+    (400, observed("a", span(280, 340))),
+    (700, rejected("a b", at(10))),
+  ]
+
+  stage = Stage { field_degrees: 4.0 }
+  expect rehearse(script, stage) == """
+    00:00 A revision 1: 0.00% covered, 0.00% twice
+    00:00 t #1 takes a b for A
+    01:10 t #1 observed a b
+    01:10 A revision 1: 100.00% covered, 0.00% twice
+    06:40 A revision 1: 100.00% covered, 0.00% twice
+    11:00 t #2 takes a(2nd) b(2nd) for A
+    11:40 rejected a b from 00:10
+    11:40 A revision 1: 60.00% covered, 0.00% twice
+    12:10 t #2 observed a b
+    12:10 A revision 1: 100.00% covered, 0.00% twice
+    15:30 t #3 takes a(2nd) for A
+    16:40 t #3 observed a
+    16:40 A revision 1: 100.00% covered, 60.00% twice
+    22:00 t #4 takes b(2nd) for A
+    23:10 t #4 observed b
+    23:10 A revision 1: 100.00% covered, 100.00% twice
+    23:10 A revision 1: 100.00% covered, 100.00% twice
+    """
+}
+
+// ## Restarts
+
+test "with visibility last, a restart keeps retracted alerts and starts no wrong job" {
+  script = [
+    (600, observed("a", span(10, 70))),
+    (601, observed("c", span(80, 140))),
+    (602, rejected("c", at(80))),
+    (603, alert("A", at(0), `"a":0.6,"b":0.4`)),
+    (604, alert("B", at(0), `"b":0.1,"c":0.9`)),
+    (605, terms("B", `"region":0.5`)),
+    (606, retraction("A")),
+    (607, visibility("t", [("a b c", span(0, 900))])),
+  ]
+
+  stage = Stage { minimum_gap: 30m }
+  expect rehearse(script, stage) == """
+    10:02 rejected c from 01:20
+    10:03 A revision 1: 60.00% covered, 0.00% twice
+    10:04 B revision 1: 0.00% covered, 0.00% twice
+    10:06 A retracted: 60.00% covered, 0.00% twice
+    10:07 t #1 takes c for B
+    11:17 t #1 observed c
+    11:17 B revision 1: 90.00% covered, 0.00% twice
+    11:17 B revision 1: 90.00% covered, 0.00% twice
+    11:17 A retracted: 60.00% covered, 0.00% twice
     """
 }
