@@ -14,7 +14,7 @@ fn clear_night(telescopes: [Str] = ["north"]) -> Dispatcher {
 
 fn night_with(telescopes: [Telescope]) -> Dispatcher {
   var night = Dispatcher.new(small_site(telescopes))
-  for i in 0..telescopes.size { night.set_visibility(i, all_visible(9999), at(0)) }
+  for i in 0..telescopes.size { night.apply(:visibility(i, all_visible(9999), at(0))) }
   night
 }
 
@@ -22,7 +22,7 @@ fn night_with(telescopes: [Telescope]) -> Dispatcher {
 fn Dispatcher.alert(edit self, id: Str, revision: Int, map: [(Patch, Int)], event: Int = 0) {
   scaled =
     Map.of(map, ((patch, percent)) => (patch, alerts.Probability(alerts.certain / 100 * percent)))
-  @receive(id, Alert { revision, event: at(event), map: scaled })
+  @apply(:alert(id, Alert { revision, event: at(event), map: scaled }))
 }
 
 // Advances to this second, and sums up the events since the last time.
@@ -106,7 +106,7 @@ test "a timeout returns the patch, and an answer after that isn't counted" {
   expect night.step(41) == "" and night.step(42) == "p0 timed_out"
   expect night.step(141) == "" and night.step(142) == "north takes p0 at 144"
   night.answer(1, :observed, at(143))
-  night.report()
+  night.apply(:report)
   expect night.step(143) == "A 0/0"
 }
 
@@ -122,7 +122,7 @@ test "an answer is judged by when it arrived, however much later the dispatcher 
 test "a missed patch is only waited for if it will still be in sight" {
   (sets, wake): (Int, Moment?) = each((162, none), (164, at(132)))
   var night = clear_night()
-  night.set_visibility(0, all_visible(sets), at(0))
+  night.apply(:visibility(0, all_visible(sets), at(0)))
   night.alert("A", 1, [(0, 100)])
   _ = night.step(0)
   night.answer(1, :clouded, at(32))
@@ -155,9 +155,9 @@ test "new visibility times end a job only if it no longer fits" {
   var night = clear_night()
   night.alert("A", 1, [(0, 100)])
   _ = night.step(0)
-  night.set_visibility(0, all_visible(32), at(1))
+  night.apply(:visibility(0, all_visible(32), at(1)))
   expect night.step(1) == ""
-  night.set_visibility(0, all_visible(31), at(1))
+  night.apply(:visibility(0, all_visible(31), at(1)))
   expect night.step(1) == "p0 out_of_sight"
 }
 
@@ -168,7 +168,7 @@ test "a refresh leaves nothing behind of the windows before it" {
   for tenths in 1..=300 {
     now = at(0) + 100ms * tenths
     sight = Visibility.new([Window { patches: [0, 1], span: Span { start: now, end: now + 1m } }])
-    night.set_visibility(0, sight, now)
+    night.apply(:visibility(0, sight, now))
     expect night.stations[0].sight == sight and night.events.is_empty()
   }
 }
@@ -178,7 +178,7 @@ test "a retraction cancels only the work that no other alert needs" {
   night.alert("A", 1, [(0, 60), (1, 40)])
   expect night.step(0) == "A 0/0; north takes p0 at 2; south takes p1 at 3"
   night.alert("B", 1, [(1, 10)])
-  night.retract("A")
+  night.apply(:retraction("A"))
   expect night.step(10) == "B 0/0; A 0/0; p0 unneeded"
   night.answer(2, :observed, at(33))
   expect night.step(33) == "saw p1; B 0.1/0"
@@ -199,10 +199,10 @@ test "a retraction drops its second looks, and keeps those that another alert sh
   night.alert("B", 1, [(1, 10)])
   _ = night.step(0)
   for id in [1, 2] { night.answer(id, :observed, at(33)) }
-  night.retract("A")
+  night.apply(:retraction("A"))
   _ = night.step(33)
   expect night.step(2000) == "north retakes p1 at 2003"
-  night.report()
+  night.apply(:report)
   expect night.step(2000) == "B 0.1/0; A 1/0"
 }
 
@@ -284,7 +284,7 @@ fn rising(seconds: [Int]) -> Visibility {
 test "a field that's about to rise redirects a telescope, unless there's time to finish first" {
   (rises, expected) = each((37, "A 0/0; p0 redirected; north takes p4 at 37"), (38, "A 0/0"))
   var night = clear_night()
-  night.set_visibility(0, rising([0, 0, 0, 0, rises]), at(0))
+  night.apply(:visibility(0, rising([0, 0, 0, 0, rises]), at(0)))
   night.alert("A", 1, [(0, 90)])
   _ = night.step(0)
   night.alert("A", 2, [(0, 1), (3, 9), (4, 90)])
@@ -311,9 +311,11 @@ test "a far better field redirects a job just if finishing it would delay that f
   end = first_turn + 32
   now = end - 1 - seconds_left
   rises = now + Int(rises_after) % 40
-  night.set_visibility(0, rising(List.filled_by(6, i => if i == to { rises } else { 0 })), at(now))
+  night.apply(
+    :visibility(0, rising(List.filled_by(6, i => if i == to { rises } else { 0 })), at(now))
+  )
   map: Map<Patch, alerts.Probability> = Map.of_pairs([(own, 1), (to, alerts.certain / 2)])
-  night.receive("A", Alert { revision: 2, event: at(0), map })
+  night.apply(:alert("A", Alert { revision: 2, event: at(0), map }))
 
   // After a canceled exposure, the time for both turns is allowed.
   start = max(now + first_turn + next_turn + 2, rises)
@@ -327,7 +329,7 @@ test "a far better field redirects a job just if finishing it would delay that f
 
 test "a redirection waits for a second look that's about to fall due in the same field" {
   var night = night_with([nimble("wide", 5.0)])
-  night.set_visibility(0, rising([0, 0]), at(0))
+  night.apply(:visibility(0, rising([0, 0]), at(0)))
   night.apply(:observed([0], span(-1020, -990)))
   night.alert("A", 1, [(1, 90)], event: -2000)
   expect night.step(0) == "A 0/0; wide takes p1 at 2"
@@ -341,7 +343,7 @@ test "after a revision, a telescope is on the best of the patches that rise duri
   now: UnderWay,
 ) {
   var night = night_with([nimble("north")])
-  night.set_visibility(0, rising([0, rises[1], rises[2], rises[3], rises[4]]), at(0))
+  night.apply(:visibility(0, rising([0, rises[1], rises[2], rises[3], rises[4]]), at(0)))
   night.alert("A", 1, [(0, 90)])
   _ = night.step(0)
   var best = night.pace(revised, now)
@@ -458,7 +460,7 @@ test "a missed patch is only waited for if its look could begin by the deadline"
   night.alert("A", 1, [(0, 100)])
   _ = night.step(0)
   night.answer(1, :clouded, at(32))
-  night.set_visibility(0, rising([rises]), at(32))
+  night.apply(:visibility(0, rising([rises]), at(32)))
   expect night.advance(at(32)) == wake
 }
 
@@ -502,8 +504,8 @@ test "two dead telescopes can't keep a patch from a working one" {
 fn takers(dead: [Telescope], retry: Duration) -> List<Text> {
   site = small_site(dead + [telescope("good")])
   var night = Dispatcher.new(Observatory { ..site, retry })
-  for i in 0..dead.size { night.set_visibility(i, rising([0]), at(0)) }
-  night.set_visibility(dead.size, all_visible(9999), at(0))
+  for i in 0..dead.size { night.apply(:visibility(i, rising([0]), at(0))) }
+  night.apply(:visibility(dead.size, all_visible(9999), at(0)))
   night.alert("A", 1, [(0, 90)])
 
   var now = at(0), names = List<Text>()
@@ -720,7 +722,7 @@ test "a rejection redirects nothing, and its telescope neither rests nor waits t
 
 test "a telescope takes the field that it waited for, though a better one is then in prospect" {
   var night = night_with([nimble("north")])
-  night.set_visibility(0, rising([0, 25, 50, 75, 100]), at(0))
+  night.apply(:visibility(0, rising([0, 25, 50, 75, 100]), at(0)))
   night.alert("A", 1, [(0, 3), (1, 6), (2, 12), (3, 24), (4, 48)])
   expect night.first_start() == at(25)
 }
@@ -740,15 +742,15 @@ test "no telescope is idle for so long that it could have made an exposure" (
 ) {
   rises = List.filled_by(5, i => intervals[..i + 1].sum(it => Int(it)))
   var night = night_with([nimble("north", each(1.0, 3.0, 9.0))])
-  night.set_visibility(0, rising(rises), at(0))
+  night.apply(:visibility(0, rising(rises), at(0)))
   night.alert("A", 1, map_of(shares))
   expect night.first_start() - 2s < at(max(rises[0], 2) + 30)
 }
 
 test "a status lists alerts by id, and patches in the observatory's order" {
   var night = night_with([telescope("north"), Telescope { ..telescope("slow"), exposure: 60s }])
-  night.set_visibility(0, Visibility.new([Window { patches: [1], span: span(0, 40) }]), at(0))
-  night.set_visibility(1, Visibility.new([Window { patches: [2], span: span(0, 69) }]), at(0))
+  night.apply(:visibility(0, Visibility.new([Window { patches: [1], span: span(0, 40) }]), at(0)))
+  night.apply(:visibility(1, Visibility.new([Window { patches: [2], span: span(0, 69) }]), at(0)))
   night.alert("B", 1, [(4, 40), (2, 20), (1, 10), (0, 5)])
   night.alert("A", 1, [(3, 1)])
   _ = night.take_events()
@@ -763,7 +765,7 @@ test "a status lists alerts by id, and patches in the observatory's order" {
 
 test "a running job is to do only for the alerts that it will give a look" {
   var night = clear_night()
-  night.set_visibility(0, all_visible(32), at(0))
+  night.apply(:visibility(0, all_visible(32), at(0)))
   night.alert("A", 1, [(0, 90)])
   _ = night.step(0)
   night.alert("B", 1, [(0, 80)], event: 2)
