@@ -8,6 +8,14 @@ fn all_visible(until: Int) -> Visibility {
   Visibility.new([Window { patches: [0, 1, 2, 3, 4, 5], span: span(0, until) }])
 }
 
+// Each patch comes into view at its own second.
+fn rising(seconds: [Int]) -> Visibility {
+  Visibility.new(List.filled_by(seconds.size, i => Window {
+    patches: [i],
+    span: span(seconds[i], 9999),
+  }))
+}
+
 fn clear_night(telescopes: [Str] = ["north"]) -> Dispatcher {
   night_with(telescopes.map(name => telescope(name)))
 }
@@ -46,6 +54,20 @@ fn summary(event: Event) -> Text {
   }
 }
 
+type Share = Int where 1 <= it <= 20
+type UnderWay = Int where 0 <= it <= 31
+
+// Its turns are free, so each job takes 32 s.
+fn nimble(name: Str, field_degrees: F64 = 1.0) -> Telescope {
+  Telescope { ..telescope(name, field_degrees), turn_per_degree: 0s }
+}
+
+fn map_of(shares: [Share]) -> List<(Patch, Int)> {
+  List.filled_by(shares.size, i => (Patch(i), Int(shares[i])))
+}
+
+// ## First and second looks
+
 test "patches are seen likeliest first, and again after the gap" {
   var night = clear_night()
   night.alert("A", 1, [(0, 30), (1, 70)])
@@ -71,6 +93,18 @@ test "the gap runs from the answer, which may be after the exposure's end" {
   night.answer(1, :observed, at(answered))
   expect night.advance(at(40)) == at(due - 2)
 }
+
+test "one look serves every alert whose event came before it" {
+  var night = clear_night()
+  night.alert("A", 1, [(0, 60)])
+  _ = night.step(0)
+  night.answer(1, :observed, at(32))
+  night.alert("B", 1, [(0, 40)])
+  night.alert("C", 1, [(0, 20)], event: 10)
+  expect night.step(32) == "saw p0; A 0.6/0; B 0.4/0; C 0/0; north takes p0 at 34"
+}
+
+// ## Misses
 
 test "a clouded patch goes to another telescope, while the first rests and then looks elsewhere" {
   var night = clear_night(["north", "south"])
@@ -119,6 +153,8 @@ test "an answer is judged by when it arrived, however much later the dispatcher 
   expect night.step(100) == expected
 }
 
+// ## Retries
+
 test "a missed patch is only waited for if it will still be in sight" {
   (sets, wake): (Int, Moment?) = each((162, none), (164, at(132)))
   var night = clear_night()
@@ -127,329 +163,6 @@ test "a missed patch is only waited for if it will still be in sight" {
   _ = night.step(0)
   night.answer(1, :clouded, at(32))
   expect night.advance(at(32)) == wake
-}
-
-test "a telescope that has made a look since its miss isn't held back by another's" {
-  var night = clear_night(["north", "south"])
-  night.alert("A", 1, [(0, 100)])
-  _ = night.step(0)
-  night.answer(1, :clouded, at(32))
-  night.alert("B", 1, [(1, 10)])
-  expect night.step(32) == "p0 clouded; B 0/0; south takes p0 at 34; north takes p1 at 35"
-  night.answer(3, :observed, at(65))
-  _ = night.step(74)
-  expect night.step(132) == "north takes p0 at 135"
-}
-
-test "one look serves every alert whose event came before it" {
-  var night = clear_night()
-  night.alert("A", 1, [(0, 60)])
-  _ = night.step(0)
-  night.answer(1, :observed, at(32))
-  night.alert("B", 1, [(0, 40)])
-  night.alert("C", 1, [(0, 20)], event: 10)
-  expect night.step(32) == "saw p0; A 0.6/0; B 0.4/0; C 0/0; north takes p0 at 34"
-}
-
-test "new visibility times end a job only if it no longer fits" {
-  var night = clear_night()
-  night.alert("A", 1, [(0, 100)])
-  _ = night.step(0)
-  night.apply(:visibility(0, all_visible(32), at(1)))
-  expect night.step(1) == ""
-  night.apply(:visibility(0, all_visible(31), at(1)))
-  expect night.step(1) == "p0 out_of_sight"
-}
-
-test "a refresh leaves nothing behind of the windows before it" {
-  var night = clear_night()
-  night.alert("A", 1, [(0, 100)])
-  _ = night.step(0)
-  for tenths in 1..=300 {
-    now = at(0) + 100ms * tenths
-    sight = Visibility.new([Window { patches: [0, 1], span: Span { start: now, end: now + 1m } }])
-    night.apply(:visibility(0, sight, now))
-    expect night.stations[0].sight == sight and night.events.is_empty()
-  }
-}
-
-test "a retraction cancels only the work that no other alert needs" {
-  var night = clear_night(["north", "south"])
-  night.alert("A", 1, [(0, 60), (1, 40)])
-  expect night.step(0) == "A 0/0; north takes p0 at 2; south takes p1 at 3"
-  night.alert("B", 1, [(1, 10)])
-  night.apply(:retraction("A"))
-  expect night.step(10) == "B 0/0; A 0/0; p0 unneeded"
-  night.answer(2, :observed, at(33))
-  expect night.step(33) == "saw p1; B 0.1/0"
-}
-
-test "a job that a new alert needs outlives a retraction, though that alert has better fields" {
-  var night = clear_night()
-  night.alert("A", 1, [(0, 90)])
-  _ = night.step(0)
-  night.alert("B", 1, [(0, 1), (4, 99)])
-  night.apply(:retraction("A"))
-  expect night.step(1) == "B 0/0; A 0/0"
-}
-
-test "a retraction drops its second looks, and keeps those that another alert shares" {
-  var night = clear_night(["north", "south"])
-  night.alert("A", 1, [(0, 60), (1, 40)])
-  night.alert("B", 1, [(1, 10)])
-  _ = night.step(0)
-  for id in [1, 2] { night.answer(id, :observed, at(33)) }
-  night.apply(:retraction("A"))
-  _ = night.step(33)
-  expect night.step(2000) == "north retakes p1 at 2003"
-  night.apply(:report)
-  expect night.step(2000) == "B 0.1/0; A 1/0"
-}
-
-test "a revision recounts what was seen, and cancels work that's off the map" {
-  var night = clear_night()
-  night.alert("A", 1, [(0, 60), (1, 40)])
-  _ = night.step(0)
-  night.answer(1, :observed, at(32))
-  expect night.step(32) == "saw p0; A 0.6/0; north takes p1 at 35"
-  night.alert("A", 2, [(0, 90), (2, 10)])
-  night.alert("A", 1, [(0, 60), (1, 40)])
-  expect night.step(40) == "A 0.9/0; p1 unneeded; ignored A; north takes p2 at 44"
-}
-
-test "a revision redirects a telescope, unless its exposure is nearly done" {
-  (now, expected) =
-    each((5, "A 0/0; p0 redirected; north takes p4 at 11"), (30, "A 0/0"), (35, "A 0/0"))
-  var night = clear_night()
-  night.alert("A", 1, [(0, 90), (4, 10)])
-  _ = night.step(0)
-  night.alert("A", 2, [(0, 10), (4, 90)])
-  expect night.step(now) == expected
-}
-
-test "a revision that shifts a field keeps the patches that are in both" {
-  edge = each(30, 45)
-  var night = night_with([telescope("wide", 3.0)])
-  night.alert("A", 1, [(0, 30), (1, 30), (2, 30)])
-  expect night.step(0) == "A 0/0; wide takes p0 p1 p2 at 3"
-  night.alert("A", 2, [(1, 20), (2, 20), (3, edge)])
-  expect night.step(1) == "A 0/0; p0 p1 p2 redirected; wide takes p1 p2 p3 at 5"
-}
-
-type Share = Int where 1 <= it <= 20
-type UnderWay = Int where 0 <= it <= 31
-
-// Its turns are free, so each job takes 32 s.
-fn nimble(name: Str, field_degrees: F64 = 1.0) -> Telescope {
-  Telescope { ..telescope(name, field_degrees), turn_per_degree: 0s }
-}
-
-fn map_of(shares: [Share]) -> List<(Patch, Int)> {
-  List.filled_by(shares.size, i => (Patch(i), Int(shares[i])))
-}
-
-// The percent for each second that the first telescope will cover, from now to its job's end.
-fn Dispatcher.pace(self, shares: [Share], now: Int) -> F64 {
-  pointing = (@stations[0].job else panic("it has work to do")).pointing
-  F64(pointing.patches().sum(patch => Int(shares[patch])))
-    / F64(pointing.exposure.end.seconds() - now)
-}
-
-test "after a revision, a telescope is on the best of all the fields" (
-  first: [Share; 5],
-  revised: [Share; 5],
-  now: UnderWay,
-) {
-  var night = night_with([nimble("wide", 3.0)])
-  night.alert("A", 1, map_of(first))
-  _ = night.step(0)
-  var best = night.pace(revised, now)
-  for left in 0..3 {
-    best = max(best, F64(revised[left..left + 3].sum(it => Int(it))) / 32.0)
-  }
-
-  night.alert("A", 2, map_of(revised))
-  _ = night.step(now)
-  expect night.pace(revised, now) == best
-}
-
-// Each patch comes into view at its own second.
-fn rising(seconds: [Int]) -> Visibility {
-  Visibility.new(List.filled_by(seconds.size, i => Window {
-    patches: [i],
-    span: span(seconds[i], 9999),
-  }))
-}
-
-test "a field that's about to rise redirects a telescope, unless there's time to finish first" {
-  (rises, expected) = each((37, "A 0/0; p0 redirected; north takes p4 at 37"), (38, "A 0/0"))
-  var night = clear_night()
-  night.apply(:visibility(0, rising([0, 0, 0, 0, rises]), at(0)))
-  night.alert("A", 1, [(0, 90)])
-  _ = night.step(0)
-  night.alert("A", 2, [(0, 1), (3, 9), (4, 90)])
-  expect night.step(5) == expected
-}
-
-type Near = Int where 0 <= it <= 4
-
-test "a far better field redirects a job just if finishing it would delay that field" (
-  parked_ra: u8,
-  own: Near,
-  apart: Near,
-  seconds_left: UnderWay,
-  rises_after: u8,
-) {
-  (from, to) = (Int(parked_ra) % 90, (own + 1 + apart) % 6)
-  parked_at = Position { ra: F64(from), dec: 0.0 }
-  var night = night_with([Telescope { ..telescope("north"), parked_at }])
-  night.alert("A", 1, [(own, 90)])
-  _ = night.step(0)
-
-  // Patch i is at ra i, apart from p5. A turn takes a second a degree, and 2 s to settle.
-  (first_turn, next_turn) = ((from - own).abs(), ((if to == 5 { 90 } else { to }) - own).abs())
-  end = first_turn + 32
-  now = end - 1 - seconds_left
-  rises = now + Int(rises_after) % 40
-  night.apply(
-    :visibility(0, rising(List.filled_by(6, i => if i == to { rises } else { 0 })), at(now))
-  )
-  map: Map<Patch, alerts.Probability> = Map.of_pairs([(own, 1), (to, alerts.certain / 2)])
-  night.apply(:alert("A", Alert { revision: 2, event: at(0), map }))
-
-  // After a canceled exposure, the time for both turns is allowed.
-  start = max(now + first_turn + next_turn + 2, rises)
-  expect night.step(now)
-    == if end + next_turn + 2 <= start {
-      "A 0/0"
-    } else {
-      "A 0/0; p{own} redirected; north takes p{to} at {start}"
-    }
-}
-
-test "a redirection waits for a second look that's about to fall due in the same field" {
-  var night = night_with([nimble("wide", 5.0)])
-  night.apply(:visibility(0, rising([0, 0]), at(0)))
-  night.apply(:observed([0], span(-1020, -990)))
-  night.alert("A", 1, [(1, 90)], event: -2000)
-  expect night.step(0) == "A 0/0; wide takes p1 at 2"
-  night.alert("A", 2, [(0, 99), (1, 1)], event: -2000)
-  expect night.step(5) == "A 0.99/0; p1 redirected; wide retakes p0 p1 at 10"
-}
-
-test "after a revision, a telescope is on the best of the patches that rise during its job" (
-  revised: [Share; 5],
-  rises: [UnderWay; 5],
-  now: UnderWay,
-) {
-  var night = night_with([nimble("north")])
-  night.apply(:visibility(0, rising([0, rises[1], rises[2], rises[3], rises[4]]), at(0)))
-  night.alert("A", 1, [(0, 90)])
-  _ = night.step(0)
-  var best = night.pace(revised, now)
-  for patch in 1..5 {
-    best = max(best, F64(revised[patch]) / F64(max(rises[patch] - now, 2) + 30))
-  }
-
-  night.alert("A", 2, map_of(revised))
-  _ = night.step(now)
-  expect night.pace(revised, now) == best
-}
-
-test "after a revision, a telescope is on the best start of a field whose looks fall due" (
-  revised: [Share; 5],
-  dues: [UnderWay; 5],
-  now: UnderWay,
-) {
-  var night = night_with([nimble("wide", 9.0)])
-  for patch in 1..5 {
-    night.apply(:observed([patch], span(-1030, dues[patch] - 1000)))
-  }
-
-  night.alert("A", 1, [(0, 90)], event: -2000)
-  _ = night.step(0)
-  var best = night.pace(revised, now)
-  for start in now + 2..34 {
-    due = [0, 1, 2, 3, 4].filter(patch => patch == 0 or dues[patch] <= start)
-    best = max(best, F64(due.sum(patch => Int(revised[patch]))) / F64(start + 30 - now))
-  }
-
-  night.alert("A", 2, map_of(revised), event: -2000)
-  _ = night.step(now)
-  expect night.pace(revised, now) == best
-}
-
-test "a field that's only as good doesn't redirect a telescope" {
-  (percent, expected) = each((36, "A 0/0"), (37, "A 0/0; p0 redirected; north takes p4 at 8"))
-  var night = clear_night()
-  night.alert("A", 1, [(0, 90)])
-  _ = night.step(0)
-  night.alert("A", 2, [(0, 30), (4, percent)])
-  expect night.step(2) == expected
-}
-
-test "a redirection weighs both the job and the other field" {
-  (own, other, expected) =
-    each((1, 1, "A 0/0"), (1, 2, "A 0/0; p0 redirected; north takes p4 at 8"), (2, 2, "A 0/0"))
-  var night = clear_night()
-  night.alert("A", 1, [(0, 90)])
-  _ = night.step(0)
-  night.alert("B", 1, [(4, 36)])
-  night.apply(:terms("A", Terms { weight: own }))
-  night.apply(:terms("B", Terms { weight: other }))
-  expect night.step(1) == "B 0/0"
-  night.alert("A", 2, [(0, 30)])
-  expect night.step(2) == expected
-}
-
-test "new terms redirect nothing, however much better they make another field" {
-  var night = clear_night()
-  night.alert("A", 1, [(0, 90)])
-  night.alert("B", 1, [(1, 80)])
-  _ = night.step(0)
-  night.apply(:terms(each("A", "B"), Terms { weight: each(1, 100) }))
-  expect night.step(1) == ""
-}
-
-test "a smaller region cancels only the work that no alert needs any more" {
-  var night = clear_night(["north", "south", "west"])
-  night.alert("A", 1, [(0, 50), (1, 30), (2, 20)])
-  _ = night.step(0)
-  night.alert("B", 1, [(2, 10)])
-  night.apply(:terms("A", Terms { region: alerts.certain / 2 }))
-  expect night.step(1) == "B 0/0; p1 unneeded"
-  night.answer(3, :observed, at(34))
-  expect night.step(34) == "saw p2; A 0.2/0; B 0.1/0"
-}
-
-test "a new deadline cancels a job unless its exposure begins by then, to the microsecond" {
-  (deadline, expected) = each((2s, ""), (2s - 1us, "p0 unneeded"))
-  var night = clear_night()
-  night.alert("A", 1, [(0, 90)])
-  expect night.step(0) == "A 0/0; north takes p0 at 2"
-  night.apply(:terms("A", Terms { deadline }))
-  expect night.step(each(1, 20)) == expected
-}
-
-test "a revision's event moves the deadline, either way" {
-  var night = clear_night()
-  night.apply(:terms("A", Terms { deadline: 100s }))
-  night.alert("A", 1, [(0, 90)])
-  expect night.step(99) == "A 0/0" and night.advance(at(99)) is none
-  night.alert("A", 2, [(0, 90)], event: 1)
-  expect night.step(99) == "A 0/0; north takes p0 at 101"
-  night.alert("A", 3, [(0, 90)])
-  expect night.step(100) == "A 0/0; p0 unneeded"
-}
-
-test "an alert that's past its deadline doesn't shield a job from a redirection" {
-  var night = clear_night()
-  night.apply(:terms("B", Terms { weight: 100, deadline: 1s }))
-  night.alert("A", 1, [(0, 90)])
-  night.alert("B", 1, [(0, 90)])
-  _ = night.step(0)
-  night.alert("A", 2, [(0, 10), (4, 90)])
-  expect night.step(5) == "A 0/0; p0 redirected; north takes p4 at 11"
 }
 
 test "a missed patch is only waited for if its look could begin by the deadline" {
@@ -474,21 +187,16 @@ test "a missed patch isn't waited for if its second look falls due after the dea
   expect night.advance(at(32)) is none
 }
 
-test "a revision doesn't take away work that another alert needs" {
-  var night = clear_night()
-  night.alert("A", 1, [(0, 90)])
-  night.alert("B", 1, [(0, 1)])
-  _ = night.step(0)
-  night.alert("A", 2, [(4, 90)])
-  expect night.step(5) == "A 0/0"
-}
-
-test "a free telescope takes a revision's new field before a busy one is redirected" {
+test "a telescope that has made a look since its miss isn't held back by another's" {
   var night = clear_night(["north", "south"])
-  night.alert("A", 1, [(0, 90)])
+  night.alert("A", 1, [(0, 100)])
   _ = night.step(0)
-  night.alert("A", 2, [(0, 10), (4, 90)])
-  expect night.step(5) == "A 0/0; south takes p4 at 11"
+  night.answer(1, :clouded, at(32))
+  night.alert("B", 1, [(1, 10)])
+  expect night.step(32) == "p0 clouded; B 0/0; south takes p0 at 34; north takes p1 at 35"
+  night.answer(3, :observed, at(65))
+  _ = night.step(74)
+  expect night.step(132) == "north takes p0 at 135"
 }
 
 test "two dead telescopes can't keep a patch from a working one" {
@@ -641,6 +349,314 @@ test "whatever the telescopes miss, each tries a patch again just when its wait 
   }
 }
 
+// ## Windows
+
+test "new visibility times end a job only if it no longer fits" {
+  var night = clear_night()
+  night.alert("A", 1, [(0, 100)])
+  _ = night.step(0)
+  night.apply(:visibility(0, all_visible(32), at(1)))
+  expect night.step(1) == ""
+  night.apply(:visibility(0, all_visible(31), at(1)))
+  expect night.step(1) == "p0 out_of_sight"
+}
+
+test "a refresh leaves nothing behind of the windows before it" {
+  var night = clear_night()
+  night.alert("A", 1, [(0, 100)])
+  _ = night.step(0)
+  for tenths in 1..=300 {
+    now = at(0) + 100ms * tenths
+    sight = Visibility.new([Window { patches: [0, 1], span: Span { start: now, end: now + 1m } }])
+    night.apply(:visibility(0, sight, now))
+    expect night.stations[0].sight == sight and night.events.is_empty()
+  }
+}
+
+// ## Retractions
+
+test "a retraction cancels only the work that no other alert needs" {
+  var night = clear_night(["north", "south"])
+  night.alert("A", 1, [(0, 60), (1, 40)])
+  expect night.step(0) == "A 0/0; north takes p0 at 2; south takes p1 at 3"
+  night.alert("B", 1, [(1, 10)])
+  night.apply(:retraction("A"))
+  expect night.step(10) == "B 0/0; A 0/0; p0 unneeded"
+  night.answer(2, :observed, at(33))
+  expect night.step(33) == "saw p1; B 0.1/0"
+}
+
+test "a job that a new alert needs outlives a retraction, though that alert has better fields" {
+  var night = clear_night()
+  night.alert("A", 1, [(0, 90)])
+  _ = night.step(0)
+  night.alert("B", 1, [(0, 1), (4, 99)])
+  night.apply(:retraction("A"))
+  expect night.step(1) == "B 0/0; A 0/0"
+}
+
+test "a retraction drops its second looks, and keeps those that another alert shares" {
+  var night = clear_night(["north", "south"])
+  night.alert("A", 1, [(0, 60), (1, 40)])
+  night.alert("B", 1, [(1, 10)])
+  _ = night.step(0)
+  for id in [1, 2] { night.answer(id, :observed, at(33)) }
+  night.apply(:retraction("A"))
+  _ = night.step(33)
+  expect night.step(2000) == "north retakes p1 at 2003"
+  night.apply(:report)
+  expect night.step(2000) == "B 0.1/0; A 1/0"
+}
+
+// ## Revisions and redirections
+
+test "a revision recounts what was seen, and cancels work that's off the map" {
+  var night = clear_night()
+  night.alert("A", 1, [(0, 60), (1, 40)])
+  _ = night.step(0)
+  night.answer(1, :observed, at(32))
+  expect night.step(32) == "saw p0; A 0.6/0; north takes p1 at 35"
+  night.alert("A", 2, [(0, 90), (2, 10)])
+  night.alert("A", 1, [(0, 60), (1, 40)])
+  expect night.step(40) == "A 0.9/0; p1 unneeded; ignored A; north takes p2 at 44"
+}
+
+test "a revision redirects a telescope, unless its exposure is nearly done" {
+  (now, expected) =
+    each((5, "A 0/0; p0 redirected; north takes p4 at 11"), (30, "A 0/0"), (35, "A 0/0"))
+  var night = clear_night()
+  night.alert("A", 1, [(0, 90), (4, 10)])
+  _ = night.step(0)
+  night.alert("A", 2, [(0, 10), (4, 90)])
+  expect night.step(now) == expected
+}
+
+test "a revision that shifts a field keeps the patches that are in both" {
+  edge = each(30, 45)
+  var night = night_with([telescope("wide", 3.0)])
+  night.alert("A", 1, [(0, 30), (1, 30), (2, 30)])
+  expect night.step(0) == "A 0/0; wide takes p0 p1 p2 at 3"
+  night.alert("A", 2, [(1, 20), (2, 20), (3, edge)])
+  expect night.step(1) == "A 0/0; p0 p1 p2 redirected; wide takes p1 p2 p3 at 5"
+}
+
+// The percent for each second that the first telescope will cover, from now to its job's end.
+fn Dispatcher.pace(self, shares: [Share], now: Int) -> F64 {
+  pointing = (@stations[0].job else panic("it has work to do")).pointing
+  F64(pointing.patches().sum(patch => Int(shares[patch])))
+    / F64(pointing.exposure.end.seconds() - now)
+}
+
+test "after a revision, a telescope is on the best of all the fields" (
+  first: [Share; 5],
+  revised: [Share; 5],
+  now: UnderWay,
+) {
+  var night = night_with([nimble("wide", 3.0)])
+  night.alert("A", 1, map_of(first))
+  _ = night.step(0)
+  var best = night.pace(revised, now)
+  for left in 0..3 {
+    best = max(best, F64(revised[left..left + 3].sum(it => Int(it))) / 32.0)
+  }
+
+  night.alert("A", 2, map_of(revised))
+  _ = night.step(now)
+  expect night.pace(revised, now) == best
+}
+
+test "a field that's about to rise redirects a telescope, unless there's time to finish first" {
+  (rises, expected) = each((37, "A 0/0; p0 redirected; north takes p4 at 37"), (38, "A 0/0"))
+  var night = clear_night()
+  night.apply(:visibility(0, rising([0, 0, 0, 0, rises]), at(0)))
+  night.alert("A", 1, [(0, 90)])
+  _ = night.step(0)
+  night.alert("A", 2, [(0, 1), (3, 9), (4, 90)])
+  expect night.step(5) == expected
+}
+
+type Near = Int where 0 <= it <= 4
+
+test "a far better field redirects a job just if finishing it would delay that field" (
+  parked_ra: u8,
+  own: Near,
+  apart: Near,
+  seconds_left: UnderWay,
+  rises_after: u8,
+) {
+  (from, to) = (Int(parked_ra) % 90, (own + 1 + apart) % 6)
+  parked_at = Position { ra: F64(from), dec: 0.0 }
+  var night = night_with([Telescope { ..telescope("north"), parked_at }])
+  night.alert("A", 1, [(own, 90)])
+  _ = night.step(0)
+
+  // Patch i is at ra i, apart from p5. A turn takes a second a degree, and 2 s to settle.
+  (first_turn, next_turn) = ((from - own).abs(), ((if to == 5 { 90 } else { to }) - own).abs())
+  end = first_turn + 32
+  now = end - 1 - seconds_left
+  rises = now + Int(rises_after) % 40
+  night.apply(
+    :visibility(0, rising(List.filled_by(6, i => if i == to { rises } else { 0 })), at(now))
+  )
+  map: Map<Patch, alerts.Probability> = Map.of_pairs([(own, 1), (to, alerts.certain / 2)])
+  night.apply(:alert("A", Alert { revision: 2, event: at(0), map }))
+
+  // After a canceled exposure, the time for both turns is allowed.
+  start = max(now + first_turn + next_turn + 2, rises)
+  expect night.step(now)
+    == if end + next_turn + 2 <= start {
+      "A 0/0"
+    } else {
+      "A 0/0; p{own} redirected; north takes p{to} at {start}"
+    }
+}
+
+test "a redirection waits for a second look that's about to fall due in the same field" {
+  var night = night_with([nimble("wide", 5.0)])
+  night.apply(:visibility(0, rising([0, 0]), at(0)))
+  night.apply(:observed([0], span(-1020, -990)))
+  night.alert("A", 1, [(1, 90)], event: -2000)
+  expect night.step(0) == "A 0/0; wide takes p1 at 2"
+  night.alert("A", 2, [(0, 99), (1, 1)], event: -2000)
+  expect night.step(5) == "A 0.99/0; p1 redirected; wide retakes p0 p1 at 10"
+}
+
+test "after a revision, a telescope is on the best of the patches that rise during its job" (
+  revised: [Share; 5],
+  rises: [UnderWay; 5],
+  now: UnderWay,
+) {
+  var night = night_with([nimble("north")])
+  night.apply(:visibility(0, rising([0, rises[1], rises[2], rises[3], rises[4]]), at(0)))
+  night.alert("A", 1, [(0, 90)])
+  _ = night.step(0)
+  var best = night.pace(revised, now)
+  for patch in 1..5 {
+    best = max(best, F64(revised[patch]) / F64(max(rises[patch] - now, 2) + 30))
+  }
+
+  night.alert("A", 2, map_of(revised))
+  _ = night.step(now)
+  expect night.pace(revised, now) == best
+}
+
+test "after a revision, a telescope is on the best start of a field whose looks fall due" (
+  revised: [Share; 5],
+  dues: [UnderWay; 5],
+  now: UnderWay,
+) {
+  var night = night_with([nimble("wide", 9.0)])
+  for patch in 1..5 {
+    night.apply(:observed([patch], span(-1030, dues[patch] - 1000)))
+  }
+
+  night.alert("A", 1, [(0, 90)], event: -2000)
+  _ = night.step(0)
+  var best = night.pace(revised, now)
+  for start in now + 2..34 {
+    due = [0, 1, 2, 3, 4].filter(patch => patch == 0 or dues[patch] <= start)
+    best = max(best, F64(due.sum(patch => Int(revised[patch]))) / F64(start + 30 - now))
+  }
+
+  night.alert("A", 2, map_of(revised), event: -2000)
+  _ = night.step(now)
+  expect night.pace(revised, now) == best
+}
+
+test "a field that's only as good doesn't redirect a telescope" {
+  (percent, expected) = each((36, "A 0/0"), (37, "A 0/0; p0 redirected; north takes p4 at 8"))
+  var night = clear_night()
+  night.alert("A", 1, [(0, 90)])
+  _ = night.step(0)
+  night.alert("A", 2, [(0, 30), (4, percent)])
+  expect night.step(2) == expected
+}
+
+test "a redirection weighs both the job and the other field" {
+  (own, other, expected) =
+    each((1, 1, "A 0/0"), (1, 2, "A 0/0; p0 redirected; north takes p4 at 8"), (2, 2, "A 0/0"))
+  var night = clear_night()
+  night.alert("A", 1, [(0, 90)])
+  _ = night.step(0)
+  night.alert("B", 1, [(4, 36)])
+  night.apply(:terms("A", Terms { weight: own }))
+  night.apply(:terms("B", Terms { weight: other }))
+  expect night.step(1) == "B 0/0"
+  night.alert("A", 2, [(0, 30)])
+  expect night.step(2) == expected
+}
+
+test "a revision doesn't take away work that another alert needs" {
+  var night = clear_night()
+  night.alert("A", 1, [(0, 90)])
+  night.alert("B", 1, [(0, 1)])
+  _ = night.step(0)
+  night.alert("A", 2, [(4, 90)])
+  expect night.step(5) == "A 0/0"
+}
+
+test "a free telescope takes a revision's new field before a busy one is redirected" {
+  var night = clear_night(["north", "south"])
+  night.alert("A", 1, [(0, 90)])
+  _ = night.step(0)
+  night.alert("A", 2, [(0, 10), (4, 90)])
+  expect night.step(5) == "A 0/0; south takes p4 at 11"
+}
+
+// ## Terms
+
+test "new terms redirect nothing, however much better they make another field" {
+  var night = clear_night()
+  night.alert("A", 1, [(0, 90)])
+  night.alert("B", 1, [(1, 80)])
+  _ = night.step(0)
+  night.apply(:terms(each("A", "B"), Terms { weight: each(1, 100) }))
+  expect night.step(1) == ""
+}
+
+test "a smaller region cancels only the work that no alert needs any more" {
+  var night = clear_night(["north", "south", "west"])
+  night.alert("A", 1, [(0, 50), (1, 30), (2, 20)])
+  _ = night.step(0)
+  night.alert("B", 1, [(2, 10)])
+  night.apply(:terms("A", Terms { region: alerts.certain / 2 }))
+  expect night.step(1) == "B 0/0; p1 unneeded"
+  night.answer(3, :observed, at(34))
+  expect night.step(34) == "saw p2; A 0.2/0; B 0.1/0"
+}
+
+test "a new deadline cancels a job unless its exposure begins by then, to the microsecond" {
+  (deadline, expected) = each((2s, ""), (2s - 1us, "p0 unneeded"))
+  var night = clear_night()
+  night.alert("A", 1, [(0, 90)])
+  expect night.step(0) == "A 0/0; north takes p0 at 2"
+  night.apply(:terms("A", Terms { deadline }))
+  expect night.step(each(1, 20)) == expected
+}
+
+test "a revision's event moves the deadline, either way" {
+  var night = clear_night()
+  night.apply(:terms("A", Terms { deadline: 100s }))
+  night.alert("A", 1, [(0, 90)])
+  expect night.step(99) == "A 0/0" and night.advance(at(99)) is none
+  night.alert("A", 2, [(0, 90)], event: 1)
+  expect night.step(99) == "A 0/0; north takes p0 at 101"
+  night.alert("A", 3, [(0, 90)])
+  expect night.step(100) == "A 0/0; p0 unneeded"
+}
+
+test "an alert that's past its deadline doesn't shield a job from a redirection" {
+  var night = clear_night()
+  night.apply(:terms("B", Terms { weight: 100, deadline: 1s }))
+  night.alert("A", 1, [(0, 90)])
+  night.alert("B", 1, [(0, 90)])
+  _ = night.step(0)
+  night.alert("A", 2, [(0, 10), (4, 90)])
+  expect night.step(5) == "A 0/0; p0 redirected; north takes p4 at 11"
+}
+
+// ## Looks that were made elsewhere
+
 test "a look that was made elsewhere counts, and takes the place of a running one" {
   var night = clear_night()
   night.alert("A", 1, [(0, 90)])
@@ -668,6 +684,8 @@ test "a look is reported for each alert that has any of its patches" {
   night.apply(:observed([0, 1], span(0, 30)))
   expect night.take_events()[3..].map(event => summary(event)) == ["A 0.9/0", "B 0.1/0"]
 }
+
+// ## Rejections
 
 // The telescope begins p0's second look at second 1032. Its first began at second 0.
 fn second_look_under_way(map: [(Patch, Int)]) -> Dispatcher {
@@ -720,6 +738,8 @@ test "a rejection redirects nothing, and its telescope neither rests nor waits t
   expect night.step(65) == "saw p1; A 0.01/0; north takes p0 at 68"
 }
 
+// ## Waiting for a better field
+
 test "a telescope takes the field that it waited for, though a better one is then in prospect" {
   var night = night_with([nimble("north")])
   night.apply(:visibility(0, rising([0, 25, 50, 75, 100]), at(0)))
@@ -746,6 +766,8 @@ test "no telescope is idle for so long that it could have made an exposure" (
   night.alert("A", 1, map_of(shares))
   expect night.first_start() - 2s < at(max(rises[0], 2) + 30)
 }
+
+// ## Status
 
 test "a status lists alerts by id, and patches in the observatory's order" {
   var night = night_with([telescope("north"), Telescope { ..telescope("slow"), exposure: 60s }])
