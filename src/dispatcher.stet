@@ -6,9 +6,10 @@ import ./events {
 }
 import ./ledger { Ledger }
 import ./looks { Looks, Span }
+import ./moments { sooner }
 import ./notices { Notice }
 import ./observatory { Observatory }
-import ./planner { Planner, Pointing, patches_of, rate, sooner }
+import ./planner { Planner, Pointing, patches_of, rate }
 import ./sky { Patch }
 import ./station { Job, Station }
 import ./status

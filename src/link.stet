@@ -5,6 +5,7 @@ import tasks
 import web
 import ./dispatcher { Outcome }
 import ./events { Assignment, Event }
+import ./moments { round_up_to_ms }
 
 // What each telescope should be doing now. It isn't a queue, so a link that falls behind skips the
 // assignments that have already been withdrawn.
@@ -110,9 +111,8 @@ fn Link.see_through(self, job: Assignment) -> Outcome? {
     return :failed
   }
 
-  // The worker reads its clock in whole milliseconds.
-  over = Moment.from_ms(job.end.micros().ceil_div(1000))
-  if clock.sleep_until(over) is :woke { :observed } else { none }
+  // The dispatcher takes an answer as a failure unless its own clock shows that the end has come.
+  if clock.sleep_until(round_up_to_ms(job.end)) is :woke { :observed } else { none }
 }
 
 // Returns none if it's interrupted. It has no time limit, because the dispatcher withdraws a job

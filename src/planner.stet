@@ -1,6 +1,7 @@
 // Chooses where one telescope should look next.
 import ./alerts { Need, Search }
 import ./looks { Looks, Span }
+import ./moments { sooner }
 import ./observatory { Observatory, Telescope }
 import ./sky { Direction, Patch }
 import ./visibility { Visibility, is_within }
@@ -383,6 +384,3 @@ fn first_start(field: [Patch], chances: [List<Chance>], ready: Moment) -> Moment
 
   first
 }
-
-// Here none stands for never.
-pub fn sooner(a: Moment?, b: Moment?) -> Moment? { min(a else return b, b else return a) }

@@ -3,9 +3,9 @@ import json { Json }
 import random
 import ./dispatcher { Dispatcher, Outcome }
 import ./events { Event }
+import ./moments { sooner }
 import ./notices { BadNotice, Notice, Parser }
 import ./observatory { Observatory }
-import ./planner { sooner }
 
 pub data Cue { at: Moment, notice: Notice }
 pub data BadScript { message: Text }

@@ -11,6 +11,7 @@ import ./dispatcher { Dispatcher }
 import ./events { Style }
 import ./inbox { Inbox, Message, PostedLog, Tray }
 import ./link { Board, Link, Orders }
+import ./moments { round_down_to_ms }
 import ./notices { Parser }
 import ./observatory { Observatory }
 
@@ -89,9 +90,6 @@ type Worker {
   had_bad_input: Bool = false,
 }
 
-// Times are sent to the millisecond, so they're planned that way too.
-fn to_millisecond(moment: Moment) -> Moment { Moment.from_ms(moment.ms()) }
-
 fn Worker.dispatch(edit self) {
   while not tasks.is_canceled() {
     now = @catch_up()
@@ -116,7 +114,7 @@ fn Worker.catch_up(edit self) -> Moment {
   loop {
     match Inbox.next() {
       :message(message, arrival) => @handle(message, arrival)
-      :caught_up(now) => return to_millisecond(now)
+      :caught_up(now) => return round_down_to_ms(now)
     }
   }
 }
@@ -127,7 +125,7 @@ fn Worker.handle(edit self, message: Message, arrival: Moment) {
       @night.apply(@parser.parse(text, arrival) catch e { return @refuse(e.message(number)) })
     :bad_input(problem) => @refuse(problem)
     :end_of_input => @has_input = false
-    :answer(id, outcome) => @night.answer(id, outcome, to_millisecond(arrival))
+    :answer(id, outcome) => @night.answer(id, outcome, round_down_to_ms(arrival))
     :log(text) => Log.line(text)
   }
 }
