@@ -39,8 +39,14 @@ pub fn Tray.size(self) -> Size { @waiting.size }
 
 pub fn wait_for_message() { _ = changed.wait_until(forever, () => Inbox.size() > 0) }
 
-// Keeps a flood of notices in its pipe, and out of memory.
-pub fn wait_for_room() { _ = changed.wait_until(forever, () => Inbox.size() < 64) }
+// The dispatcher handles all that's waiting before it plans again. So this is enough for a burst of
+// notices to share a round of planning, and few enough that a flood stays in its pipe and out of
+// memory. Only the reader of notices keeps to it, and an answer is never held back.
+const max_waiting = 64
+
+pub fn wait_for_room() {
+  _ = changed.wait_until(forever, () => Inbox.size() < max_waiting)
+}
 
 // A log for code that mustn't be held up while nobody reads standard error.
 pub shared type PostedLog {}

@@ -424,6 +424,23 @@ test "losing the output calls off the exposures too" with scenarios {
   })
 }
 
+test "a cancellation that isn't confirmed is logged, however the worker stops" with scenarios {
+  (loses_output, exit_code) = each((false, 143), (true, 3))
+  Peers.confirms_cancellations = false
+  with_telescopes(() => {
+    process = start_search()
+    if loses_output {
+      process.close_output()
+      send(process, [feed.report()])
+    } else {
+      process.signal(:term)
+    }
+
+    expect process.wait_for_exit(5s) == exit_code
+    expect process.stderr().count("didn't confirm") == 2
+  })
+}
+
 test "a bad line is reported, and the night goes on" with scenarios {
   with_telescopes(() => {
     process = start_search()

@@ -24,13 +24,8 @@ locked port Threads = cores.Crew<()>
 // whether all of the input was good.
 pub fn run(site: Observatory, links: [Link], style: Style) -> Bool {
   with Inbox = Tray.new(), Orders = Board.new(), Threads = cores.Crew<()>.new(1) {
-    was_all_good = cores.with_threads(Threads, () => work(site, style), _ => serve(links)) catch e {
-      log_last_words()
-      fail e
-    }
-
-    log_last_words()
-    was_all_good
+    _last_words = LastWords {}
+    cores.with_threads(Threads, () => work(site, style), _ => serve(links))
   }
 }
 
@@ -61,7 +56,10 @@ fn serve(links: [Link]) {
   }
 }
 
-// The links call off their exposures after the dispatcher has stopped.
+// The links call off their exposures after the dispatcher has stopped reading its inbox. What they
+// log meanwhile is printed once their thread has ended, even if the run has failed.
+unique type LastWords {} cleanup log_last_words()
+
 fn log_last_words() {
   while Inbox.next() is :message(message, _) {
     if message is :log(text) { Log.line(text) }
