@@ -42,22 +42,36 @@ data VisibilityLine { telescope: Text, windows: List<PatchesAndTimes> }
 data RejectedLine { patches: List<Text>, start: Moment }
 data PatchesAndTimes { patches: List<Text>, start: Moment, end: Moment }
 
-const terms_fields = ["type", "at", "id", "weight", "region", "deadline_seconds"]
+fn PatchesAndTimes.span(self) -> Span {
+  if @end <= @start {
+    fail BadNotice { reason: "an end has to be after its start" }
+  }
+
+  Span { start: @start, end: @end }
+}
+
+// A rehearsal's lines have "at" too.
+const terms_fields: List<Text> =
+  ["type", "at"] + format.names_of<TermsLine, json.Format>().map(name => "{name}")
 
 // Unknown fields are ignored, so that a printed line can be sent back as a notice. But a term
 // that's left out takes its default, so a misspelled one would do harm in silence.
 fn read_line(text: [u8]) -> Line {
   line = json.decode_strict<Line>(text, ignores_unknown_names: true)
-  if line is :terms(_) {
-    given = json.parse_with(text, json.Options { allow_duplicates: true })
-    for field in given.root().entries() {
-      if not terms_fields.has(field.name) {
-        fail BadNotice { reason: "a terms notice has no field named {json.quote(field.name)}" }
-      }
+  if line is :terms(_) { check_terms_fields(text) }
+  line
+}
+
+// This parses the line a second time, just for its names. Having the decoder refuse unknown names
+// would make it stricter about numbers too, and it would refuse a weight of 3.0. Repeated names are
+// left for the decoder to judge.
+fn check_terms_fields(text: [u8]) {
+  given = json.parse_with(text, json.Options { allow_duplicates: true })
+  for field in given.root().entries() {
+    if not terms_fields.has(field.name) {
+      fail BadNotice { reason: "a terms notice has no field named {json.quote(field.name)}" }
     }
   }
-
-  line
 }
 
 // A sender that rounds its numbers can overshoot a total of 1 by this much.
@@ -84,14 +98,20 @@ pub fn Parser.parse(self, text: [u8], now: Moment) -> Notice {
     :visibility(given) => {
       telescope = @telescopes.get(given.telescope)
         else fail BadNotice { reason: "no telescope is named {given.telescope}" }
-      :visibility(telescope, Visibility.new(given.windows.map(window => @window(window))), now)
+      windows = given.windows.map(window => {
+        span = window.span()
+        Window { patches: @look_up(window.patches), span }
+      })
+
+      :visibility(telescope, Visibility.new(windows), now)
     }
     :observed(given) => {
-      look = @window(given)
-      if look.span.end > now { fail BadNotice { reason: "that look hasn't ended yet" } }
-      :observed(look.patches, look.span)
+      look = given.span()
+      patches = @look_up(given.patches)
+      if look.end > now { fail BadNotice { reason: "that look hasn't ended yet" } }
+      :observed(patches, look)
     }
-    :rejected(given) => :rejected(given.patches.map(name => @patch(name)), given.start)
+    :rejected(given) => :rejected(@look_up(given.patches), given.start)
     :report => :report
     :status => :status(now)
   }
@@ -101,14 +121,7 @@ fn Parser.patch(self, name: Str) -> Patch {
   @patches.get(name) else fail BadNotice { reason: "no patch is named {name}" }
 }
 
-fn Parser.window(self, given: PatchesAndTimes) -> Window {
-  if given.end <= given.start {
-    fail BadNotice { reason: "an end has to be after its start" }
-  }
-
-  patches = given.patches.map(name => @patch(name))
-  Window { patches, span: Span { start: given.start, end: given.end } }
-}
+fn Parser.look_up(self, names: [Text]) -> List<Patch> { names.map(name => @patch(name)) }
 
 // A map that overshoots by rounding is scaled down, so that no report shows more than certainty.
 fn Parser.sky_map(self, given: Map<Text, Fraction>) -> Map<Patch, Probability> {
