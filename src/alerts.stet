@@ -175,14 +175,19 @@ pub data Need {
   deadline: Moment? = none,
 }
 
+// Whether it's too late for a look to begin. One may still begin at the deadline itself.
+pub fn has_passed(deadline: Moment?, now: Moment) -> Bool { deadline is some(last) and last < now }
+
 // Whether a look that began at `start` would be of use.
 pub fn Need.is_met_at(self, start: Moment) -> Bool {
-  @due <= start and start <= (@deadline else start)
+  @due <= start and not has_passed(@deadline, start)
 }
 
 pub spec fn Need.respects_gap(self, looks: Looks, start: Moment) -> Bool {
   not @is_second or looks.leaves_gap(@patch, @event, start)
 }
+
+fn Search.deadline(self) -> Moment? { @terms.deadline.map(allowed => @alert.event + allowed) }
 
 pub fn Search.need(self, looks: Looks, patch: Patch) -> Need? {
   claim if result is some(need) {
@@ -203,8 +208,7 @@ pub fn Search.need(self, looks: Looks, patch: Patch) -> Need? {
 
   probability = try @alert.map.get(patch)
   if probability < @floor { return none }
-  (event, worth) = (@alert.event, probability * @terms.weight)
-  deadline = @terms.deadline.map(allowed => event + allowed)
+  (event, worth, deadline) = (@alert.event, probability * @terms.weight, @deadline())
   match looks.progress(patch, event) {
     :unseen => Need { patch, event, worth, is_second: false, due: event, deadline }
     :seen_once(due) => Need { patch, event, worth, is_second: true, due, deadline }
@@ -212,10 +216,17 @@ pub fn Search.need(self, looks: Looks, patch: Patch) -> Need? {
   }
 }
 
-// Whether the terms rule out every look from now on, until they or the map change.
-fn Search.is_idle(self, now: Moment) -> Bool {
-  @terms.region <= 0 or (@terms.deadline is some(allowed) and @alert.event + allowed < now)
+// The need that a look at this patch would meet if it began at `start`, or none if it would be of
+// no use to the alert.
+pub fn Search.need_met_at(self, looks: Looks, patch: Patch, start: Moment) -> Need? {
+  claim (result is not none) == @wants(looks, patch, start)
+
+  need = try @need(looks, patch)
+  if need.is_met_at(start) { need } else { none }
 }
+
+// Whether the terms rule out every look from now on, until they or the map change.
+fn Search.is_idle(self, now: Moment) -> Bool { @terms.region <= 0 or has_passed(@deadline(), now) }
 
 // `retracted` keeps an alert's last map for the reports. It has none if the retraction came first.
 pub type Alerts {

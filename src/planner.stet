@@ -63,16 +63,13 @@ pub spec fn Pointing.is_wanted_by(self, search: Search, looks: Looks) -> Bool {
 pub fn Pointing.serves(self, search: Search, looks: Looks) -> Bool {
   claim result == @is_wanted_by(search, looks)
 
-  @needs.any(
-    booked => search.need(looks, booked.patch) is some(need) and need.is_met_at(@exposure.start)
-  )
+  @needs.any(booked => search.need_met_at(looks, booked.patch, @exposure.start) is not none)
 }
 
 // The weighted probability, by this alert's map, of the looks that the exposure would give it.
 pub fn Pointing.worth(self, search: Search, looks: Looks) -> Int {
   @patches()
-    .filter_map(patch => search.need(looks, patch))
-    .filter(need => need.is_met_at(@exposure.start))
+    .filter_map(patch => search.need_met_at(looks, patch, @exposure.start))
     .sum(need => need.worth)
 }
 

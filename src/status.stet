@@ -1,5 +1,5 @@
 // How much of an alert's map is done, and how much of the rest these telescopes can still reach.
-import ./alerts { Need, Search }
+import ./alerts { Need, Search, has_passed }
 import ./looks { Looks }
 import ./sky { Patch }
 import ./station { Station }
@@ -114,12 +114,10 @@ fn under_way(search: Search, looks: Looks, stations: [Station]) -> Set<Patch> {
 
   var patches = Set<Patch>()
   for station in stations {
-    job = station.job else continue
+    pointing = (station.job else continue).pointing
+    start = pointing.exposure.start
     patches.extend(
-      job.pointing.patches().filter(
-        patch => search.need(looks, patch) is some(need)
-          and need.is_met_at(job.pointing.exposure.start)
-      )
+      pointing.patches().filter(patch => search.need_met_at(looks, patch, start) is not none)
     )
   }
 
@@ -154,7 +152,8 @@ fn has_room(station: Station, need: Need, now: Moment) -> Bool {
     now <= start and need.is_met_at(start) and fits(station, need.patch, start)
   }
 
-  if need.deadline is some(deadline) and deadline < now { return false }
+  // This is only for speed. It saves looking up the windows for every patch of an old alert's map.
+  if has_passed(need.deadline, now) { return false }
   station.sight.windows(need.patch).any(window => {
     start = max(window.start, max(now, need.due))
     need.is_met_at(start) and start + station.planner.telescope.exposure <= window.end
