@@ -6,6 +6,7 @@ import ./events {
 }
 import ./ledger { Ledger }
 import ./looks { Looks, Span }
+import ./misses { Miss, Misses }
 import ./moments { sooner }
 import ./notices { Notice }
 import ./observatory { Observatory }
@@ -24,9 +25,7 @@ pub type Dispatcher {
   looks: Looks,
   ledger: Ledger = Ledger.new(),
   stations: List<Station>,
-  // The order in which telescopes choose. One that misses goes to the back, or two bad ones could
-  // pass a patch back and forth all night while a good one stood idle.
-  order: List<Size>,
+  misses: Misses,
   next_id: Int,
   lead: Duration,                   // how long before a turn has to begin its job may be assigned
   just_revised: Set<Text> = Set(),  // since the last call of `advance`
@@ -135,7 +134,7 @@ pub fn Dispatcher.new(site: Observatory, first_id: Int = 1, lead: Duration = 0s)
     alerts: Alerts.new(site.terms()),
     looks: Looks.new(site.minimum_gap),
     stations: site.telescopes.map(telescope => Station.new(Planner.new(site, telescope))),
-    order: List.filled_by(site.telescopes.size, i => Size(i)),
+    misses: Misses.new(site),
     next_id: first_id,
     lead,
   }
@@ -444,10 +443,8 @@ pub fn Dispatcher.answer(edit self, id: Int, outcome: Outcome, now: Moment) {
 }
 
 fn Dispatcher.complete(edit self, telescope: Size, now: Moment) {
-  edit station = @stations[telescope]
-  job = station.end()
-  station.planner.finish_turn()
-  station.missed.clear()
+  job = @stations[telescope].finish()
+  @misses.note_look(telescope)
 
   // A telescope that answers late may have exposed late, so the gap runs from its answer.
   look = Span { start: job.pointing.exposure.start, end: now }
@@ -472,35 +469,13 @@ fn Dispatcher.record(edit self, patches: [Patch], look: Span) {
   @report_changed(patches)
 }
 
-// A telescope that hasn't missed the patches may have them at once. This one sits out the rest of
-// its exposure, so that a dead one isn't asked in a tight loop, and then tries elsewhere, so that
-// one cloud doesn't keep it from the rest of the sky.
-fn Dispatcher.miss(edit self, telescope: Size, reason: Reason, now: Moment) {
+fn Dispatcher.miss(edit self, telescope: Size, miss: Miss, now: Moment) {
   claim changes_only_job(old self, self, telescope) and @stations[telescope].job is none
 
-  edit station = @stations[telescope]
-  job = station.end()
-  rested = max(job.pointing.exposure.end, now)
-  station.rests_until = rested
-  for patch in job.pointing.patches() { station.missed[patch] = reason }
-  @order = @order.filter(other => other != telescope) + [telescope]
-  @events.push(returned(@site, telescope, job, reason))
-  @hold_back(job.pointing.patches(), reason, rested + @site.retry)
+  job = @stations[telescope].end()
+  @misses.note_miss(telescope, miss, job.pointing.patches(), job.pointing.exposure.end, now)
+  @events.push(returned(@site, telescope, job, miss.reason))
 }
-
-// A telescope that has missed these patches, and made no look since, may start its wait again.
-// Otherwise bad ones could take turns, and a busy one would never find the patches free.
-fn Dispatcher.hold_back(edit self, patches: [Patch], reason: Reason, until: Moment) {
-  for edit station in @stations {
-    held =
-      patches.filter(patch => station.missed.get(patch) is some(last) and restarts(reason, last))
-    station.planner.avoid(held, until)
-  }
-}
-
-// Whether a miss restarts the wait that followed an earlier one. A telescope that was only clouded
-// out is working, so a broken one mustn't cost it its retry.
-fn restarts(miss: Reason, earlier: Reason) -> Bool { miss is :clouded or earlier is not :clouded }
 
 // ## Assigning work
 
@@ -636,8 +611,10 @@ fn Dispatcher.redirect(edit self, telescope: Size, now: Moment) {
     worth += current.worth(search, @looks)
   }
 
+  queue = @queue(telescope, now)
+  waits = @misses.waits(telescope)
   :point(other) =
-    station.planner.plan(@queue(telescope, now), station.sight, now, lead: remaining) else return
+    station.planner.plan(queue, station.sight, waits, now, lead: remaining) else return
 
   // There may be time to finish first. The plan's own turn is no guide to that, since it allows for
   // a job that's cut short.
@@ -679,7 +656,7 @@ fn Dispatcher.employ_all(edit self, now: Moment) -> Moment? {
   claim only_fills_vacancies(old self, self)
 
   var wake: Moment? = none
-  for telescope in copy @order { wake = sooner(wake, @employ(telescope, now)) }
+  for telescope in copy @misses.order { wake = sooner(wake, @employ(telescope, now)) }
   wake
 }
 
@@ -689,13 +666,14 @@ fn Dispatcher.employ(edit self, telescope: Size, now: Moment) -> Moment? {
 
   station = @stations[telescope]
   if station.job is not none { return @deadline(telescope) }
-  if station.rests_until is some(rested) and now < rested { return rested }
+  if @misses.end_of_rest(telescope, now) is some(rested) { return rested }
   queue = @queue(telescope, now)
-  retry = station.planner.next_retry(queue, station.sight, now)
-  match station.planner.plan(queue, station.sight, now, @lead) {
+  waits = @misses.waits(telescope)
+  retry = waits.next_retry(station.planner.telescope, queue, station.sight, now)
+  match station.planner.plan(queue, station.sight, waits, now, @lead) {
     :point(pointing) => @assign(telescope, pointing)
     :wait_until(moment, limit) => {
-      @stations[telescope].planner.begin_wait(limit)
+      @stations[telescope].begin_wait(limit)
       return sooner(moment, retry)
     }
     :nothing => return retry

@@ -1,6 +1,7 @@
 // Chooses where one telescope should look next.
 import ./alerts { Need, Search }
 import ./looks { Looks, Span }
+import ./misses { Waits }
 import ./moments { sooner }
 import ./observatory { Observatory, Telescope }
 import ./sky { Direction, Patch }
@@ -87,7 +88,6 @@ pub type Planner {
   // The telescope points no more than `doubt_degrees` away from `aim`.
   aim: Direction,
   doubt_degrees: F64 = 0.0,
-  avoided_until: Map<Patch, Moment> = Map(),
   // While it waits, this is when it could have finished an exposure. Without it, each new plan
   // could begin a new wait.
   wait_limit: Moment? = none,
@@ -110,31 +110,6 @@ pub fn Planner.finish_turn(edit self) { @doubt_degrees = 0.0 }
 
 pub fn Planner.begin_wait(edit self, limit: Moment) { @wait_limit = limit }
 
-pub fn Planner.avoid(edit self, patches: [Patch], until: Moment) {
-  for patch in patches {
-    @avoided_until[patch] = max(until, @avoided_until.get(patch) else until)
-  }
-}
-
-fn Planner.avoids(self, patch: Patch, now: Moment) -> Bool {
-  @avoided_until.get(patch) is some(until) and now < until
-}
-
-// When it next stops avoiding a patch that it may still have time to expose.
-pub fn Planner.next_retry(self, queue: [Need], sight: Visibility, now: Moment) -> Moment? {
-  queue
-    .filter_map(need => {
-      until = try @avoided_until.get(need.patch)
-      has_time = sight.windows(need.patch).any(window => {
-        soonest = max(until + @telescope.settle, max(window.start, need.due))
-        until + @telescope.exposure < window.end and need.is_met_at(soonest)
-      })
-
-      if now < until and has_time { until } else { none }
-    })
-    .min()
-}
-
 // Whether the exposure is of the telescope's own length, and leaves it the time to turn.
 spec fn Planner.can_make(self, center: Patch, exposure: Span, now: Moment) -> Bool {
   now + @turn_time(center) <= exposure.start
@@ -146,6 +121,7 @@ pub fn Planner.plan(
   self,
   queue: [Need],
   sight: Visibility,
+  waits: Waits,
   now: Moment,
   lead: Duration = 0s,
 ) -> Plan {
@@ -158,7 +134,7 @@ pub fn Planner.plan(
 
   // A patch that it's leaving alone stays free for the others, however long the turn would take.
   claim if result is :point(pointing) {
-    every need in pointing.needs { (@avoided_until.get(need.patch) else now) <= now }
+    every need in pointing.needs { (waits.until.get(need.patch) else now) <= now }
   }
 
   // Every patch is in the field that's pointed at.
@@ -169,7 +145,7 @@ pub fn Planner.plan(
 
   // Even with nothing to do, the rest would go through the whole sky.
   if queue.is_empty() { return :nothing }
-  chances = @chances(queue, sight, now)
+  chances = @chances(queue, sight, waits, now)
   firsts = @first_options(chances, sight, now)
   leaving = @time_to_leave(firsts) else return :nothing
   Option { center, departure, exposure, .. } = @best_option(firsts, chances, sight, leaving)
@@ -179,7 +155,7 @@ pub fn Planner.plan(
   needs = queue.filter(need => {
     field.has(need.patch)
       and need.is_met_at(exposure.start)
-      and not @avoids(need.patch, now)
+      and not waits.holds_back(need.patch, now)
       and sight.covers(need.patch, exposure)
   })
 
@@ -198,10 +174,16 @@ fn Planner.turn_time(self, center: Patch) -> Duration {
 data Chance { earliest: Moment, latest: Moment, worth: Int }
 
 // Returns the chances that each patch offers.
-fn Planner.chances(self, queue: [Need], sight: Visibility, now: Moment) -> List<List<Chance>> {
+fn Planner.chances(
+  self,
+  queue: [Need],
+  sight: Visibility,
+  waits: Waits,
+  now: Moment,
+) -> List<List<Chance>> {
   var chances = List.filled(@centers.size, List<Chance>())
   for need in queue {
-    if @avoids(need.patch, now) { continue }
+    if waits.holds_back(need.patch, now) { continue }
     for window in sight.windows(need.patch) {
       earliest = max(window.start, need.due)
       last_fit = window.end - @telescope.exposure

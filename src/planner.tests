@@ -15,8 +15,14 @@ fn visible(start: Int = 0, end: Int = 9999, patches: [Patch] = [0, 1, 2, 3, 4, 5
   Visibility.new([Window { patches, span: span(start, end) }])
 }
 
-fn Planner.choice(self, queue: [Need], sight: Visibility, now: Int = 0) -> Text {
-  match @plan(queue, sight, at(now)) {
+fn Planner.choice(
+  self,
+  queue: [Need],
+  sight: Visibility,
+  now: Int = 0,
+  waits: Waits = Waits.new(),
+) -> Text {
+  match @plan(queue, sight, waits, at(now)) {
     :point(pointing) => "{pointing.patches()} at {pointing.exposure.start.seconds()}"
     :wait_until(moment, _) => "wait until {moment.seconds()}"
     :nothing => "nothing"
@@ -44,9 +50,9 @@ test "a patch has to lie wholly inside the field" {
 
 test "a missed patch is left out of its neighbor's field until it may be tried again" {
   (until, expected) = each((1, "[1] at 2"), (0, "[0, 1] at 2"))
-  var wide = planner(3.0)
-  wide.avoid([0], at(until))
-  expect wide.choice([want(0, 1), want(1, 99)], visible()) == expected
+  var waits = Waits.new()
+  waits.extend(0, at(until))
+  expect planner(3.0).choice([want(0, 1), want(1, 99)], visible(), waits: waits) == expected
 }
 
 test "an exposure is worth only the looks that are due when it starts" {
@@ -150,7 +156,7 @@ test "of equal choices the first center wins, and then the earlier start, at any
   }
 
   plan = Planner.new(small_site([scope]), scope)
-    .plan([want(0, alerts.certain / 5), later], visible(), at(0))
+    .plan([want(0, alerts.certain / 5), later], visible(), Waits.new(), at(0))
   expect plan is :point(pointing) and pointing.center == 0
 }
 
@@ -158,14 +164,14 @@ test "a wait's limit holds until the telescope is assigned a job, and no longer"
   queue = [want(0, 1), want(1, 99, due: 34)]
   var north = planner()
   north.begin_wait(at(each(1..=31)))
-  :point(near) = north.plan(queue, visible(), at(0)) else panic("p1 is past the limit")
+  :point(near) = north.plan(queue, visible(), Waits.new(), at(0)) else panic("p1 is past the limit")
   north.begin_turn(near)
   expect north.choice(queue, visible()) == "wait until 31"
 }
 
 test "an interrupted turn is allowed for from its worst point" {
   var north = planner()
-  :point(far) = north.plan([want(5, 1)], visible(), at(0)) else panic("p5 is visible")
+  :point(far) = north.plan([want(5, 1)], visible(), Waits.new(), at(0)) else panic("p5 is visible")
   north.begin_turn(far)
   expect north.choice([want(5, 1)], visible()) == "[5] at 92"
   north.finish_turn()

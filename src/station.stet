@@ -1,6 +1,5 @@
 // One telescope, what it can see, and the job that it's on.
 import ./alerts { Need }
-import ./events { Reason }
 import ./planner { Planner, Pointing }
 import ./sky { Patch }
 import ./visibility { Visibility, is_within }
@@ -16,11 +15,9 @@ spec fn in_force(forecasts: [Forecast], moment: Moment) -> Visibility? {
 }
 
 pub type Station {
-  pub planner: Planner,
+  pub readonly planner: Planner,
   pub readonly sight: Visibility,  // the newest windows, since no decision depends on the past
   pub readonly job: Job? = none,
-  pub rests_until: Moment? = none,
-  pub missed: Map<Patch, Reason> = Map(),  // its last miss at each, since it last made a look
   // The windows that its job was assigned by, and all that have come since.
   forecasts: ProofOnly<List<Forecast>> = proof_only([]),
 }
@@ -49,6 +46,8 @@ pub spec fn Station.holds(self, patch: Patch) -> Bool {
   any need in @booked() { need.patch == patch }
 }
 
+pub fn Station.begin_wait(edit self, limit: Moment) { @planner.begin_wait(limit) }
+
 pub fn Station.begin(edit self, take job: Job) {
   proved require @job is none, job.pointing.is_visible(@sight)
 
@@ -58,6 +57,12 @@ pub fn Station.begin(edit self, take job: Job) {
 }
 
 pub fn Station.end(edit self) -> Job { @job.take() else panic("only a running job is ended") }
+
+// Ends a job that was carried out, so the telescope is known to have finished its turn.
+pub fn Station.finish(edit self) -> Job {
+  @planner.finish_turn()
+  @end()
+}
 
 // Whether these windows agree with the ones in force, at every moment from their arrival on.
 pub spec fn Station.already_has(self, sight: Visibility, arrival: Moment) -> Bool {
