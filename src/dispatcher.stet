@@ -393,6 +393,15 @@ spec fn look_made(job: Job, answered: Moment) -> Span {
   Span { start: job.pointing.exposure.start, end: answered }
 }
 
+// When the telescope's job times out, if it has one.
+fn Dispatcher.timeout_at(self, telescope: Size) -> Moment? {
+  (try @stations[telescope].job).pointing.exposure.end + @site.timeout
+}
+
+fn Dispatcher.has_timed_out(self, telescope: Size, now: Moment) -> Bool {
+  @timeout_at(telescope) is some(limit) and limit <= now
+}
+
 // `now` is when the answer arrived. One for a job that has already ended is dropped, since its
 // patches may have moved on.
 pub fn Dispatcher.answer(edit self, id: Int, outcome: Outcome, now: Moment) {
@@ -430,11 +439,9 @@ pub fn Dispatcher.answer(edit self, id: Int, outcome: Outcome, now: Moment) {
   }
 
   telescope = @stations.find_where(station => station.job?.id == id) else return
-  is_over = @stations[telescope].job is some(job) and job.pointing.exposure.end <= now
-  if @deadline(telescope) is some(deadline) and deadline <= now {
-    return @miss(telescope, :timed_out, now)
-  }
+  if @has_timed_out(telescope, now) { return @miss(telescope, :timed_out, now) }
 
+  is_over = @stations[telescope].job is some(job) and job.pointing.exposure.end <= now
   match outcome {
     :observed if is_over => @complete(telescope, now)
     :clouded => @miss(telescope, :clouded, now)
@@ -549,9 +556,7 @@ fn Dispatcher.time_out(edit self, now: Moment) {
   }
 
   for telescope in 0..@stations.size {
-    if @deadline(telescope) is some(deadline) and deadline <= now {
-      @miss(telescope, :timed_out, now)
-    }
+    if @has_timed_out(telescope, now) { @miss(telescope, :timed_out, now) }
   }
 }
 
@@ -628,10 +633,6 @@ fn Dispatcher.redirect(edit self, telescope: Size, now: Moment) {
   }
 }
 
-fn Dispatcher.deadline(self, telescope: Size) -> Moment? {
-  (try @stations[telescope].job).pointing.exposure.end + @site.timeout
-}
-
 // Whether the telescope's job is the one it had, or else a new one that's wanted, or none.
 spec fn is_same_or_new(before: Dispatcher, after: Dispatcher, telescope: Size) -> Bool {
   telescope < min(before.stations.size, after.stations.size)
@@ -665,7 +666,7 @@ fn Dispatcher.employ(edit self, telescope: Size, now: Moment) -> Moment? {
   claim only_fills_vacancies(old self, self)
 
   station = @stations[telescope]
-  if station.job is not none { return @deadline(telescope) }
+  if station.job is not none { return @timeout_at(telescope) }
   if @misses.end_of_rest(telescope, now) is some(rested) { return rested }
   queue = @queue(telescope, now)
   waits = @misses.waits(telescope)
@@ -679,7 +680,7 @@ fn Dispatcher.employ(edit self, telescope: Size, now: Moment) -> Moment? {
     :nothing => return retry
   }
 
-  @deadline(telescope)
+  @timeout_at(telescope)
 }
 
 // Every look that an active alert still needs, at a patch that no other telescope has. It's worked
