@@ -34,8 +34,18 @@ pub fn Alert.coverage(self, looks: Looks) -> Coverage {
   // A report never promises more than the map holds.
   claim 0 <= result.twice <= result.once <= @map.entry_list().sum(entry => entry.value)
 
+  @coverage_of(@map.entry_list(), looks)
+}
+
+// What these entries of its map add to the alert's coverage.
+pub fn Alert.coverage_of(self, entries: [MapEntry<Patch, Probability>], looks: Looks) -> Coverage {
+  claim result.once
+    == entries.sum(entry => if looks.has_seen(entry.key, @event) { entry.value } else { 0 })
+  claim result.twice
+    == entries.sum(entry => if looks.has_seen_twice(entry.key, @event) { entry.value } else { 0 })
+
   var once = 0, twice = 0
-  for entry in @map.entry_list() {
+  for entry in entries {
     progress = looks.progress(entry.key, @event)
     if progress is not :unseen { once += entry.value }
     if progress is :seen_twice { twice += entry.value }

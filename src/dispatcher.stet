@@ -322,12 +322,10 @@ fn Dispatcher.reject(edit self, patches: [Patch], start: Moment) {
   claim is_rejection(old self, self, patches, start)
 
   spec then = @present()
-  earlier = @looks.only_at(patches)
-  lost = @looks.reject(patches, start)
+  lost = @ledger.amend(edit @looks, @alerts, patches, :reject(start))
   @events.push(:rejected(Rejection { patches: @site.names(lost), start }))
   if lost.is_empty() { return }
   @past = proof_only(@past + [then])
-  @ledger.update(@alerts, lost, earlier, @looks, proof_only(old @looks))
   @report_changed(lost)
   @cancel_unneeded()
 }
@@ -470,9 +468,7 @@ fn Dispatcher.complete(edit self, telescope: Size, now: Moment) {
 fn Dispatcher.record(edit self, patches: [Patch], look: Span) {
   claim @looks.has_gained(old @looks, patches, look)
 
-  earlier = @looks.only_at(patches)
-  for patch in patches { @looks.record(patch, look) }
-  @ledger.update(@alerts, patches, earlier, @looks, proof_only(old @looks))
+  _ = @ledger.amend(edit @looks, @alerts, patches, :record(look))
   @report_changed(patches)
 }
 
@@ -788,7 +784,7 @@ fn Dispatcher.coverage(self, id: Str, alert: Alert) -> Event {
         and identical(report.covered_twice, F64(counted.twice) / F64(alerts.certain))
     }
 
-  covered = if @alerts.active.has(id) { @ledger.totals[id] } else { alert.coverage(@looks) }
+  covered = @ledger.coverage(@alerts, id, alert, @looks)
   :coverage(Report {
     alert: id,
     revision: alert.revision,

@@ -1,10 +1,10 @@
 // Each active alert's coverage, kept as a running total. Every look is reported for every alert
 // that has its patches, however old, so adding up their maps each time would be too slow.
-import ./alerts { Alert, Alerts, Coverage }
-import ./looks { Looks }
+import ./alerts { Alert, Alerts, Coverage, Probability }
+import ./looks { Looks, Span }
 import ./sky { Patch }
 
-pub type Ledger { pub readonly totals: Map<Text, Coverage> = Map() }
+pub type Ledger { totals: Map<Text, Coverage> = Map() }
 
 pub fn Ledger.new() -> Ledger { Ledger {} }
 
@@ -21,21 +21,76 @@ pub fn Ledger.open(edit self, id: Str, alert: Alert, made: Looks) {
 
 pub fn Ledger.close(edit self, id: Str) { _ = @totals.swap_remove(id) }
 
-// Allows for a change to the looks at these patches. `earlier` has the looks that they had, and
-// `before` is all of the looks as they were.
-pub fn Ledger.update(
+// A retracted alert has no running total. Looks aren't reported for it, so it's cheaper to count
+// its map when it's asked for than to keep it up to date at every look.
+pub fn Ledger.coverage(self, known: Alerts, id: Str, alert: Alert, made: Looks) -> Coverage {
+  if known.active.has(id) { @totals[id] } else { alert.coverage(made) }
+}
+
+pub type Amendment = record(Span) | reject(start: Moment)
+
+// Changes the looks at these patches, and the totals with them. Returns the patches that gained or
+// lost a look.
+pub fn Ledger.amend(
+  edit self,
+  edit made: Looks,
+  known: Alerts,
+  patches: [Patch],
+  amendment: Amendment,
+) -> List<Patch> {
+  proved require @is_right(known, made)
+  claim @is_right(known, made)
+  claim match amendment {
+    :record(look) => made.has_gained(old made, patches, look)
+    :reject(start) => made.has_lost(old made, patches, start)
+  }
+
+  claim every patch: Patch {
+    result.has(patch)
+      == (patches.has(patch)
+        and if amendment is :reject(start) { (old made).has_look_from(patch, start) })
+  }
+
+  claim if result.is_empty() { identical(self, old self) and identical(made, old made) }
+
+  // Only these patches' looks are copied, since the whole sky's would take too long.
+  excerpt = made.only_at(patches)
+  changed = match amendment {
+    :record(look) => {
+      for patch in patches { made.record(patch, look) }
+      copy patches
+    }
+    :reject(start) => made.reject(patches, start)
+  }
+
+  if not changed.is_empty() { @update(known, changed, excerpt, made, proof_only(old made)) }
+  changed
+}
+
+// The looks have gone from `before` to `after`, by a change at just these patches. `excerpt` is a
+// copy of `before` at those patches.
+spec fn is_change_at(patches: [Patch], excerpt: Looks, after: Looks, before: Looks) -> Bool {
+  every patch: Patch {
+    if patches.has(patch) {
+      excerpt.agrees_at(before, patch)
+    } else {
+      after.agrees_at(before, patch)
+    }
+  }
+}
+
+fn Ledger.update(
   edit self,
   known: Alerts,
   patches: [Patch],
-  earlier: Looks,
+  excerpt: Looks,
   after: Looks,
   before: ProofOnly<Looks>,
 ) {
-  proved require @is_right(known, before)
-  proved require is_change_at(patches, before, earlier, after)
+  proved require @is_right(known, before), is_change_at(patches, excerpt, after, before)
   claim @is_right(known, after)
 
-  changed = Set.of(patches).keys()
+  distinct = Set.of(patches).keys()
   for id, search in known.active {
     invariant every other, followed in known.active {
       @totals.get(other) is some(total)
@@ -46,77 +101,76 @@ pub fn Ledger.update(
         }
     }
 
-    @totals[id] = recount(search.alert, @totals[id], changed, earlier, after, before)
+    @totals[id] = adjusted(search.alert, @totals[id], distinct, excerpt, after, before)
   }
 }
 
-fn recount(
+// Takes away what the patches added to the total, and puts back what they add now.
+fn adjusted(
   alert: Alert,
   total: Coverage,
   patches: [Patch],
-  earlier: Looks,
+  excerpt: Looks,
   after: Looks,
   before: ProofOnly<Looks>,
 ) -> Coverage {
-  proved require are_distinct(patches), is_change_at(patches, before, earlier, after)
+  proved require are_distinct(patches), is_change_at(patches, excerpt, after, before)
   proved require alert.has_coverage(before, total)
   claim alert.has_coverage(after, result)
 
-  proof change_is_local(alert, patches, before, earlier, after, false)
-  proof change_is_local(alert, patches, before, earlier, after, true)
-  proof coverage_is_share(alert, before)
-  proof coverage_is_share(alert, after)
-  (lost, gained) = (coverage_at(alert, patches, earlier), coverage_at(alert, patches, after))
+  proof change_is_local(alert, patches, excerpt, after, before, :once)
+  proof change_is_local(alert, patches, excerpt, after, before, :twice)
+  proof coverage_is_whole_share(alert, before)
+  proof coverage_is_whole_share(alert, after)
+  entries = entries_at(alert, patches)
+  (lost, gained) = (alert.coverage_of(entries, excerpt), alert.coverage_of(entries, after))
   Coverage {
     once: total.once - lost.once + gained.once,
     twice: total.twice - lost.twice + gained.twice,
   }
 }
 
-// What these patches add to the alert's coverage.
-fn coverage_at(alert: Alert, patches: [Patch], made: Looks) -> Coverage {
-  claim result.once == share_of(alert, patches, made, false)
-  claim result.twice == share_of(alert, patches, made, true)
-
-  var once = 0, twice = 0
-  for patch in patches {
-    progress = made.progress(patch, alert.event)
-    if progress is :unseen { continue }
-    probability = alert.map.get(patch) else continue
-    once += probability
-    if progress is :seen_twice { twice += probability }
+fn entries_at(alert: Alert, patches: [Patch]) -> List<MapEntry<Patch, Probability>> {
+  claim every made: Looks {
+    result.sum(entry => if made.has_seen(entry.key, alert.event) { entry.value } else { 0 })
+      == share_of(alert, patches, made, :once)
   }
 
-  Coverage { once, twice }
+  claim every made: Looks {
+    result.sum(entry => if made.has_seen_twice(entry.key, alert.event) { entry.value } else { 0 })
+      == share_of(alert, patches, made, :twice)
+  }
+
+  patches.filter_map(patch => MapEntry { key: patch, value: try alert.map.get(patch) })
 }
 
 // ## Why only the changed patches need counting
 
-spec fn is_change_at(patches: [Patch], before: Looks, earlier: Looks, after: Looks) -> Bool {
-  every patch: Patch {
-    if patches.has(patch) {
-      earlier.agrees_at(before, patch)
-    } else {
-      after.agrees_at(before, patch)
-    }
+type Times = once | twice
+
+spec fn counts(alert: Alert, patch: Patch, made: Looks, times: Times) -> Bool {
+  match times {
+    :once => made.has_seen(patch, alert.event)
+    :twice => made.has_seen_twice(patch, alert.event)
   }
 }
 
-spec fn counts(alert: Alert, patch: Patch, made: Looks, twice: Bool) -> Bool {
-  if twice { made.has_seen_twice(patch, alert.event) } else { made.has_seen(patch, alert.event) }
+spec fn whole_share(alert: Alert, made: Looks, times: Times) -> Int {
+  alert.map.entry_list()
+    .sum(entry => if counts(alert, entry.key, made, times) { entry.value } else { 0 })
 }
 
-spec fn share_of(alert: Alert, patches: [Patch], made: Looks, twice: Bool) -> Int {
-  patches.sum(patch => if counts(alert, patch, made, twice) {
+spec fn share_of(alert: Alert, patches: [Patch], made: Looks, times: Times) -> Int {
+  patches.sum(patch => if counts(alert, patch, made, times) {
     alert.map.get(patch) else 0
   } else {
     0
   })
 }
 
-spec fn share_outside(alert: Alert, patches: [Patch], made: Looks, twice: Bool) -> Int {
+spec fn share_outside(alert: Alert, patches: [Patch], made: Looks, times: Times) -> Int {
   alert.map.entry_list()
-    .sum(entry => if not patches.has(entry.key) and counts(alert, entry.key, made, twice) {
+    .sum(entry => if not patches.has(entry.key) and counts(alert, entry.key, made, times) {
       entry.value
     } else {
       0
@@ -129,48 +183,47 @@ spec fn are_distinct(patches: [Patch]) -> Bool {
   }
 }
 
-proof fn shares_add_up(alert: Alert, patches: [Patch], made: Looks, twice: Bool) {
+proof fn shares_add_up(alert: Alert, patches: [Patch], made: Looks, times: Times) {
   require are_distinct(patches)
-  claim share_outside(alert, [], made, twice)
-    == share_outside(alert, patches, made, twice) + share_of(alert, patches, made, twice)
+  claim whole_share(alert, made, times)
+    == share_outside(alert, patches, made, times) + share_of(alert, patches, made, times)
 
   last = patches.last() else return
   others = patches[..patches.size - 1]
-  shares_add_up(alert, others, made, twice)
+  shares_add_up(alert, others, made, times)
   prove not others.has(last)
 }
 
 proof fn change_is_local(
   alert: Alert,
   patches: [Patch],
-  before: Looks,
-  earlier: Looks,
+  excerpt: Looks,
   after: Looks,
-  twice: Bool,
+  before: Looks,
+  times: Times,
 ) {
-  require are_distinct(patches)
-  require is_change_at(patches, before, earlier, after)
-  claim share_outside(alert, [], after, twice) - share_outside(alert, [], before, twice)
-    == share_of(alert, patches, after, twice) - share_of(alert, patches, earlier, twice)
+  require are_distinct(patches), is_change_at(patches, excerpt, after, before)
+  claim whole_share(alert, after, times) - whole_share(alert, before, times)
+    == share_of(alert, patches, after, times) - share_of(alert, patches, excerpt, times)
 
-  shares_add_up(alert, patches, before, twice)
-  shares_add_up(alert, patches, after, twice)
+  shares_add_up(alert, patches, before, times)
+  shares_add_up(alert, patches, after, times)
   prove every patch: Patch {
-    counts(alert, patch, before, twice)
+    counts(alert, patch, before, times)
       == if patches.has(patch) {
-        counts(alert, patch, earlier, twice)
+        counts(alert, patch, excerpt, times)
       } else {
-        counts(alert, patch, after, twice)
+        counts(alert, patch, after, times)
       }
   }
 
-  prove share_outside(alert, patches, before, twice) == share_outside(alert, patches, after, twice)
+  prove share_outside(alert, patches, before, times) == share_outside(alert, patches, after, times)
 }
 
-proof fn coverage_is_share(alert: Alert, made: Looks) {
+proof fn coverage_is_whole_share(alert: Alert, made: Looks) {
   claim every covered: Coverage {
     alert.has_coverage(made, covered)
-      == (covered.once == share_outside(alert, [], made, false)
-        and covered.twice == share_outside(alert, [], made, true))
+      == (covered.once == whole_share(alert, made, :once)
+        and covered.twice == whole_share(alert, made, :twice))
   }
 }
