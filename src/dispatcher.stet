@@ -1,6 +1,6 @@
 // All of the worker's state, and every change to it. Nothing here waits or reads a clock: a caller
 // passes on what has happened, calls `advance`, and acts on the events that result.
-import ./alerts { Alert, Alerts, Coverage, Need }
+import ./alerts { Alert, Alerts, Coverage, Need, Terms }
 import ./events {
   Assignment, Event, Ignored, Observation, Reason, Rejection, Report, Return, Status, standing,
 }
@@ -85,9 +85,7 @@ pub type Dispatcher {
 
   // Only a notice changes the maps, the terms or the windows.
   claim every pub method except [apply] {
-    identical(@alerts, old @alerts)
-      and @stations.size == (old @stations).size
-      and every i, station in @stations { identical(station.sight, (old @stations)[i].sight) }
+    identical(@alerts, old @alerts) and keeps_windows(old self, self)
   }
 
   // Only a revision can have a job redirected, and only at the next call of `advance`.
@@ -152,106 +150,88 @@ pub fn Dispatcher.take_events(edit self) -> List<Event> {
 // ## Notices
 
 pub fn Dispatcher.apply(edit self, take notice: Notice) {
-  claim if old notice is :retraction(id) { is_retraction(old self, self, id) }
-
-  // New terms change no map, and cancel just the jobs that no alert wants any more.
-  claim if old notice is :terms(id, terms) {
-    @alerts.has_taken_terms(old @alerts, id, terms)
-      and @stations.size == (old @stations).size
-      and every i in 0..@stations.size {
-        keeps_only_if_needed((old @stations)[i], @stations[i], @alerts, @looks)
-      }
+  // What each kind of notice does. Each rule stands above the function that carries it out.
+  claim match old notice {
+    :alert(id, alert) => is_receipt(old self, self, id, alert)
+    :retraction(id) => is_retraction(old self, self, id)
+    :terms(id, terms) => is_change_of_terms(old self, self, id, terms)
+    :visibility(telescope, sight, arrival) =>
+      is_change_of_sight(old self, self, telescope, sight, arrival)
+    :observed(patches, look) => is_outside_look(old self, self, patches, look)
+    :rejected(patches, start) => is_rejection(old self, self, patches, start)
+    :report | :status(_) => only_makes_events(old self, self)
   }
 
-  claim if old notice is :rejected(patches, start) {
-    is_rejection(old self, self, patches, start)
-  } else {
-    identical(@past, old @past)
-  }
-
-  // Asking for the status only makes events.
-  claim if old notice is :status(_) { identical(self, Dispatcher { ..old self, events: @events }) }
-
-  // An alert's map is replaced exactly when a higher revision comes and it isn't retracted.
-  claim if old notice is :alert(id, alert) {
-    @alerts.has_received(old @alerts, id, alert)
-  } else {
-    old notice is :retraction(_) | :terms(_, _) or identical(@alerts, old @alerts)
-  }
-
-  claim if old notice is :observed(patches, look) {
-    @looks.has_gained(old @looks, patches, look)
-  } else {
-    old notice is :rejected(_, _) or identical(@looks, old @looks)
-  }
-
-  // A telescope's windows are the last ones that were sent for it.
-  claim @stations.size == (old @stations).size
-  claim every i in 0..@stations.size {
-    if old notice is :visibility(telescope, sight, _) and telescope == i {
-      identical(@stations[i].sight, sight)
-    } else {
-      identical(@stations[i].sight, (old @stations)[i].sight)
-    }
-  }
-
-  // New windows end their telescope's job just when they leave a hole in what remains of it.
-  claim if old notice is :visibility(telescope, sight, arrival) {
-    every i, station in old @stations {
-      if station.job is some(job)
-          and i == telescope
-          and not job.pointing.stays_in_sight(sight, arrival) {
-        @stations[i].job is none
-      } else {
-        identical(@stations[i].job, station.job)
-      }
-    }
-  }
-
-  // Windows that change nothing from their arrival on cancel nothing.
-  claim if old notice is :visibility(telescope, sight, arrival) {
-    every i, station in old @stations {
-      if i != telescope or station.already_has(sight, arrival) {
-        identical(@stations[i].job, station.job)
-      }
-    }
-  }
-
-  // No other notice starts a job, or ends one that's still wanted.
-  claim old notice is :visibility(_, _, _) or every i, station in @stations {
-    identical(station.job, (old @stations)[i].job)
-      or (station.job is none
-        and (old @stations)[i].job is some(job)
-        and not any _, search in @alerts.active { job.pointing.is_wanted_by(search, @looks) })
-  }
-
-  claim every id in @just_revised {
-    (old @just_revised).has(id)
-      or (old notice is :alert(revised, alert)
-        and revised == id
-        and (old @alerts).active.has(id)
-        and (old @alerts).is_news(id, alert))
-  }
+  // What the other kinds leave alone.
+  claim old notice is :alert(_, _) | :retraction(_) | :terms(_, _)
+    or identical(@alerts, old @alerts)
+  claim old notice is :alert(_, _) or identical(@just_revised, old @just_revised)
+  claim old notice is :observed(_, _) | :rejected(_, _) or identical(@looks, old @looks)
+  claim old notice is :rejected(_, _) or identical(@past, old @past)
+  claim old notice is :visibility(_, _, _) or keeps_windows(old self, self)
 
   match take notice {
     :alert(id, alert) => @receive(id, alert)
     :retraction(id) => @retract(id)
-    :terms(id, terms) => {
-      @alerts.set_terms(id, terms)
-      @cancel_unneeded()
-    }
+    :terms(id, terms) => @set_terms(id, terms)
     :visibility(telescope, sight, arrival) => @set_visibility(telescope, sight, arrival)
-    :observed(patches, look) => {
-      @record(patches, look)
-      @cancel_unneeded()
-    }
+    :observed(patches, look) => @take_outside_look(patches, look)
     :rejected(patches, start) => @reject(patches, start)
     :report => @report()
     :status(now) => @report_status(now)
   }
 }
 
+spec fn only_makes_events(before: Dispatcher, after: Dispatcher) -> Bool {
+  identical(after, Dispatcher { ..before, events: after.events })
+}
+
+spec fn keeps_windows(before: Dispatcher, after: Dispatcher) -> Bool {
+  after.stations.size == before.stations.size
+    and every i, station in before.stations { identical(after.stations[i].sight, station.sight) }
+}
+
+// A job goes on, unchanged, if an active alert now wants it. Otherwise it's canceled.
+spec fn keeps_only_needed_jobs(before: Dispatcher, after: Dispatcher) -> Bool {
+  after.stations.size == before.stations.size and every i, station in before.stations {
+    if station.job is some(job) and any _, search in after.alerts.active {
+      job.pointing.is_wanted_by(search, after.looks)
+    } {
+      identical(after.stations[i].job, station.job)
+    } else {
+      after.stations[i].job is none
+    }
+  }
+}
+
+fn Dispatcher.cancel_unneeded(edit self) {
+  claim identical(@alerts, old @alerts) and identical(@looks, old @looks)
+  claim keeps_only_needed_jobs(old self, self)
+
+  for telescope in 0..@stations.size {
+    job = @stations[telescope].job else continue
+    if not @alerts.active.any((_, search) => job.pointing.serves(search, @looks)) {
+      @cancel(telescope, :unneeded)
+    }
+  }
+}
+
+// An alert's map is replaced exactly when a higher revision comes and it isn't retracted. Only an
+// alert that already had a map counts as revised.
+spec fn is_receipt(before: Dispatcher, after: Dispatcher, id: Str, alert: Alert) -> Bool {
+  after.alerts.has_received(before.alerts, id, alert)
+    and if before.alerts.is_news(id, alert) {
+      keeps_only_needed_jobs(before, after) and every revised in after.just_revised {
+        before.just_revised.has(revised) or (revised == id and before.alerts.active.has(id))
+      }
+    } else {
+      only_makes_events(before, after)
+    }
+}
+
 fn Dispatcher.receive(edit self, id: Str, take alert: Alert) {
+  claim is_receipt(old self, self, id, old alert)
+
   revision = alert.revision
   is_revision = @alerts.active.has(id)
   verdict = @alerts.receive(id, alert)
@@ -267,20 +247,7 @@ fn Dispatcher.receive(edit self, id: Str, take alert: Alert) {
 }
 
 spec fn is_retraction(before: Dispatcher, after: Dispatcher, id: Str) -> Bool {
-  after.alerts.has_retracted(before.alerts, id)
-    and identical(after.looks, before.looks)
-    and identical(after.just_revised, before.just_revised)
-    and after.stations.size == before.stations.size
-    and every i in 0..before.stations.size {
-      // A job goes on, unchanged, if another active alert wants it. Otherwise it's canceled.
-      if before.stations[i].job is some(job) and any other, search in before.alerts.active {
-        other != id and job.pointing.is_wanted_by(search, before.looks)
-      } {
-        identical(after.stations[i].job, before.stations[i].job)
-      } else {
-        after.stations[i].job is none
-      }
-    }
+  after.alerts.has_retracted(before.alerts, id) and keeps_only_needed_jobs(before, after)
 }
 
 fn Dispatcher.retract(edit self, id: Str) {
@@ -293,6 +260,62 @@ fn Dispatcher.retract(edit self, id: Str) {
   @cancel_unneeded()
 }
 
+spec fn is_change_of_terms(before: Dispatcher, after: Dispatcher, id: Str, terms: Terms) -> Bool {
+  after.alerts.has_taken_terms(before.alerts, id, terms) and keeps_only_needed_jobs(before, after)
+}
+
+fn Dispatcher.set_terms(edit self, id: Str, terms: Terms) {
+  claim is_change_of_terms(old self, self, id, terms)
+
+  @alerts.set_terms(id, terms)
+  @cancel_unneeded()
+}
+
+// Only this telescope gets the windows. They end its job just when they leave a hole in what
+// remains of it, and never if they change nothing from their arrival on.
+spec fn is_change_of_sight(
+  before: Dispatcher,
+  after: Dispatcher,
+  telescope: Size,
+  sight: Visibility,
+  arrival: Moment,
+) -> Bool {
+  after.stations.size == before.stations.size and every i, station in before.stations {
+    if i == telescope {
+      has_hole = station.job is some(job) and not job.pointing.stays_in_sight(sight, arrival)
+      identical(after.stations[i].sight, sight)
+        and not (has_hole and station.already_has(sight, arrival))
+        and identical(after.stations[i].job, if has_hole { none } else { station.job })
+    } else {
+      identical(after.stations[i], station)
+    }
+  }
+}
+
+fn Dispatcher.set_visibility(edit self, telescope: Size, take sight: Visibility, arrival: Moment) {
+  claim is_change_of_sight(old self, self, telescope, old sight, arrival)
+
+  if @stations[telescope].set_sight(sight, arrival) is some(job) {
+    @events.push(returned(@site, telescope, job, :out_of_sight))
+  }
+}
+
+spec fn is_outside_look(
+  before: Dispatcher,
+  after: Dispatcher,
+  patches: [Patch],
+  look: Span,
+) -> Bool {
+  after.looks.has_gained(before.looks, patches, look) and keeps_only_needed_jobs(before, after)
+}
+
+fn Dispatcher.take_outside_look(edit self, patches: [Patch], look: Span) {
+  claim is_outside_look(old self, self, patches, look)
+
+  @record(patches, look)
+  @cancel_unneeded()
+}
+
 spec fn Dispatcher.present(self) -> PastLooks { PastLooks { looks: @looks, next_id: @next_id } }
 
 spec fn is_rejection(
@@ -302,17 +325,11 @@ spec fn is_rejection(
   start: Moment,
 ) -> Bool {
   after.looks.has_lost(before.looks, patches, start)
-    and identical(after.alerts, before.alerts)
-    and identical(after.just_revised, before.just_revised)
-    and after.stations.size == before.stations.size
     and if any patch in patches { before.looks.has_look_from(patch, start) } {
-      // A job goes on just if an alert still wants it.
       identical(after.past, before.past + [before.present()])
-        and every i in 0..before.stations.size {
-          keeps_only_if_needed(before.stations[i], after.stations[i], after.alerts, after.looks)
-        }
+        and keeps_only_needed_jobs(before, after)
     } else {
-      identical(after, Dispatcher { ..before, events: after.events })
+      only_makes_events(before, after)
     }
 }
 
@@ -328,30 +345,6 @@ fn Dispatcher.reject(edit self, patches: [Patch], start: Moment) {
   @past = proof_only(@past + [then])
   @report_changed(lost)
   @cancel_unneeded()
-}
-
-spec fn keeps_only_if_needed(before: Station, after: Station, known: Alerts, made: Looks) -> Bool {
-  if before.job is some(job)
-      and any _, search in known.active { job.pointing.is_wanted_by(search, made) } {
-    identical(after.job, before.job)
-  } else {
-    after.job is none
-  }
-}
-
-fn Dispatcher.cancel_unneeded(edit self) {
-  claim identical(@alerts, old @alerts) and identical(@looks, old @looks)
-  claim @stations.size == (old @stations).size
-  claim every i in 0..@stations.size {
-    keeps_only_if_needed((old @stations)[i], @stations[i], @alerts, @looks)
-  }
-
-  for telescope in 0..@stations.size {
-    job = @stations[telescope].job else continue
-    if not @alerts.active.any((_, search) => job.pointing.serves(search, @looks)) {
-      @cancel(telescope, :unneeded)
-    }
-  }
 }
 
 spec fn changes_only_job(before: Dispatcher, after: Dispatcher, telescope: Size) -> Bool {
@@ -371,12 +364,6 @@ fn Dispatcher.cancel(edit self, telescope: Size, reason: Reason) {
 
   job = @stations[telescope].end()
   @events.push(returned(@site, telescope, job, reason))
-}
-
-fn Dispatcher.set_visibility(edit self, telescope: Size, take sight: Visibility, arrival: Moment) {
-  if @stations[telescope].set_sight(sight, arrival) is some(job) {
-    @events.push(returned(@site, telescope, job, :out_of_sight))
-  }
 }
 
 // ## Answers from the telescopes
@@ -403,15 +390,7 @@ fn Dispatcher.has_timed_out(self, telescope: Size, now: Moment) -> Bool {
 // `now` is when the answer arrived. One for a job that has already ended is dropped, since its
 // patches may have moved on.
 pub fn Dispatcher.answer(edit self, id: Int, outcome: Outcome, now: Moment) {
-  claim outcome is :observed or identical(@looks, old @looks)
   claim identical(self, old self) or any station in old @stations { station.job?.id == id }
-
-  // Nothing counts as seen before its exposure is over.
-  claim every patch: Patch {
-    every look: Span {
-      if @looks.at(patch).has(look) { (old @looks).at(patch).has(look) or look.end <= now }
-    }
-  }
 
   // It ends that job and no other. If it was observed on time, just its patches get the look.
   claim every i, station in old @stations {
