@@ -56,16 +56,8 @@ fn Dispatcher.complete(edit self, telescope: Size, now: Moment) {
 
   // A telescope that answers late may have exposed late, so the gap runs from its answer.
   look = Span { start: job.pointing.exposure.start, end: now }
-  patches = job.pointing.patches()
-  @events.push(:observed(Observation {
-    id: job.id,
-    telescope: @site.telescopes[telescope].name,
-    patches: @site.names(patches),
-    start: look.start,
-    end: look.end,
-  }))
-
-  @record(patches, look)
+  @events.push(observed(@site, telescope, job, look))
+  @record(job.pointing.patches(), look)
 }
 
 fn Dispatcher.miss(edit self, telescope: Size, miss: Miss, now: Moment) {

@@ -2,7 +2,7 @@
 part of dispatcher
 
 pub fn Dispatcher.apply(edit self, take notice: Notice) {
-  // What each kind of notice does. Each rule stands above the function that carries it out.
+  // Each kind has a rule, which stands above the function that carries it out.
   claim match old notice {
     :alert(id, alert) => is_receipt(old self, self, id, alert)
     :retraction(id) => is_retraction(old self, self, id)

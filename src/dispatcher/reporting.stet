@@ -118,6 +118,16 @@ fn Dispatcher.assigned(self, telescope: Size, id: Int, pointing: Pointing) -> Ev
   })
 }
 
+fn observed(site: Observatory, telescope: Size, job: Job, look: Span) -> Event {
+  :observed(Observation {
+    id: job.id,
+    telescope: site.telescopes[telescope].name,
+    patches: site.names(job.pointing.patches()),
+    start: look.start,
+    end: look.end,
+  })
+}
+
 fn returned(site: Observatory, telescope: Size, job: Job, reason: Reason) -> Event {
   name = site.telescopes[telescope].name
   :returned(Return {
