@@ -76,17 +76,16 @@ fn Dispatcher.employ(edit self, telescope: Size, now: Moment) -> Moment? {
   if @misses.end_of_rest(telescope, now) is some(rested) { return rested }
   queue = @queue(telescope, now)
   waits = @misses.waits(telescope)
-  retry = waits.next_retry(station.planner.telescope, queue, station.sight, now)
-  match station.planner.plan(queue, station.sight, waits, now, @lead) {
-    :point(pointing) => @assign(telescope, pointing)
-    :wait_until(moment, limit) => {
-      @stations[telescope].begin_wait(limit)
-      return sooner(moment, retry)
-    }
-    :nothing => return retry
+  plan = station.planner.plan(queue, station.sight, waits, now, @lead)
+  if plan is :point(pointing) {
+    @assign(telescope, pointing)
+    return @timeout_at(telescope)
   }
 
-  @timeout_at(telescope)
+  retry = waits.next_retry(station.planner.telescope, queue, station.sight, now)
+  :wait_until(moment, limit) = plan else return retry
+  @stations[telescope].begin_wait(limit)
+  sooner(moment, retry)
 }
 
 // Every look that an active alert still needs, at a patch that no other telescope has. It's worked
