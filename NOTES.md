@@ -31,7 +31,7 @@ None.
 - `run` sends a job that it has waited for up to 2 s before the turn has to begin, in case it wakes late. A rehearsal sends it on the dot.
 
 ### Canceling and redirecting
-- A job that's still needed at any one of its patches goes on with all of them.
+- A job is needed if an alert needs a look at any one of its patches, and one that goes on keeps all of them.
 - A revision cancels a job that no alert needs any more. It also redirects one that no unrevised alert needs, if another field offers more weighted probability per second than finishing does, unless there's time for both (rule 13). That field may overlap the job's, or need a wait. A new alert interrupts nothing.
 - A canceled job's patches are free at once, without waiting for the telescope to confirm, and an answer to it isn't counted.
 - After a canceled or missed exposure, a telescope may be anywhere along its turn, so its next turn is allowed the time for both.
